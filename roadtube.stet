@@ -1,0 +1,1 @@
+// Counts road traffic from the pulses of two air hoses.
