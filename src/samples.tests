@@ -1,6 +1,7 @@
 // Samples that the tests share.
 
 import ./classes { ClassRow, SpacingRange }
+import ./pulses { Axle, Direction, Time }
 
 pub const bike = 1
 pub const car = 2
@@ -24,3 +25,35 @@ pub const class_table: List<ClassRow> = [
   row(semi, [(3000, 4500), (4500, 9000), (1000, 1800), (1000, 1800)]),
   row(semi, [(3000, 6000), (1000, 1800), (5000, 11_500), (1000, 1800)]),
 ]
+
+// A vehicle as it really was, from which the tests work out what the hoses would feel.
+pub data Trip {
+  // When the front axle reaches its first hose, and its speed then.
+  time_us: Time = 1_000_000,
+  kmh: F64 = 50.0,
+  // In meters per second per second.
+  acceleration: F64 = 0.0,
+  direction: Direction = :a_to_b,
+  spacings_mm: List<Int> = [2700],
+}
+
+// When the vehicle has gone this far.
+pub fn Trip.time_after(self, distance_mm: Int) -> Time {
+  meters = F64(distance_mm) / 1000.0
+  first_speed = @kmh / 3.6
+  last_speed = (first_speed * first_speed + 2.0 * @acceleration * meters).sqrt()
+  micros = 2_000_000.0 * meters / (first_speed + last_speed)
+  @time_us + (micros.round().to_int() else panic("it stops on the hoses"))
+}
+
+pub fn Trip.axles(self, hose_gap_mm: Int = 1000) -> List<Axle> {
+  List.filled_by(@spacings_mm.size + 1, at => {
+    behind_mm = @spacings_mm[..at].sum()
+    entry_us = @time_after(behind_mm)
+    exit_us = @time_after(behind_mm + hose_gap_mm)
+    match @direction {
+      :a_to_b => Axle { a_us: entry_us, b_us: exit_us }
+      :b_to_a => Axle { a_us: exit_us, b_us: entry_us }
+    }
+  })
+}

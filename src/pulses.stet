@@ -1,0 +1,25 @@
+// Pulses, and the axles that pairs of them make.
+
+export const max_time_us = 1 << 59
+
+// Microseconds on the logger's clock, whose zero falls on a quarter hour, as Unix time's does.
+pub type Time = Int where 0 <= it <= max_time_us
+
+pub type Hose = a | b
+pub type Direction = a_to_b | b_to_a
+
+pub data Pulse { hose: Hose, time_us: Time }
+
+// When one axle crossed each hose.
+pub data Axle { a_us: Time, b_us: Time } where a_us != b_us
+
+pub fn Axle.direction(self) -> Direction {
+  if @a_us < @b_us { :a_to_b } else { :b_to_a }
+}
+
+pub fn Axle.entry_us(self) -> Time { min(@a_us, @b_us) }
+
+pub fn Axle.exit_us(self) -> Time { max(@a_us, @b_us) }
+
+// How long the axle took from one hose to the other.
+pub fn Axle.transit_us(self) -> Int { @exit_us() - @entry_us() }

@@ -1,0 +1,50 @@
+// Works out a vehicle's speed, spacings and class from its axles.
+
+import ./classes { ClassRow }
+import ./pulses { Axle, Direction, Time }
+
+pub data Vehicle {
+  // When the front axle reached its first hose.
+  time_us: Time,
+  direction: Direction,
+  // The mean of its axles' speeds.
+  speed_kmh: F64,
+  // None if no row of the table fits.
+  class_id: Int?,
+  // From front to back.
+  axles: List<Axle>,
+  // The distance from each axle to the next.
+  spacings_mm: List<Int>,
+}
+
+pub fn speed_kmh(axle: Axle, hose_gap_mm: Int) -> F64 {
+  3600.0 * F64(hose_gap_mm) / F64(axle.transit_us())
+}
+
+// The time between two axles passing the midpoint of the hoses, times the mean of their speeds.
+// That stays right for a vehicle that's steadily speeding up or braking.
+pub fn spacing_mm(front: Axle, back: Axle, hose_gap_mm: Int) -> Int {
+  delay_us = F64((back.a_us - front.a_us) + (back.b_us - front.b_us)) / 2.0
+  mean_kmh = (speed_kmh(front, hose_gap_mm) + speed_kmh(back, hose_gap_mm)) / 2.0
+  (delay_us * mean_kmh / 3600.0).round().to_int() else panic("axles are at most minutes apart")
+}
+
+pub fn measure(take axles: List<Axle>, hose_gap_mm: Int, rows: [ClassRow]) -> Vehicle {
+  require axles.size >= 2
+  claim result.axles == old axles
+  claim classes.is_class_of(result.class_id, rows, result.spacings_mm)
+
+  spacings_mm =
+    List.filled_by(axles.size - 1, at => spacing_mm(axles[at], axles[at + 1], hose_gap_mm))
+  var total_kmh = 0.0
+  for axle in axles { total_kmh += speed_kmh(axle, hose_gap_mm) }
+
+  Vehicle {
+    time_us: axles[0].entry_us(),
+    direction: axles[0].direction(),
+    speed_kmh: total_kmh / F64(axles.size),
+    class_id: classes.classify(rows, spacings_mm),
+    axles,
+    spacings_mm,
+  }
+}
