@@ -1,0 +1,39 @@
+// What the team says about its site.
+
+import ./classes { ClassRow }
+
+export const min_hose_gap_mm = 100
+export const max_hose_gap_mm = 6000
+
+// Two axles can't be closer than this, since their wheels would touch.
+export const min_spacing_mm = 500
+
+export const min_bounce_us = 1000
+export const max_bounce_us = 1_000_000
+
+// Start from default_settings. The numbers are plain, and not ranged types, so that a bad one from
+// C is an ordinary failure and doesn't stop the process.
+pub data Settings {
+  // The distance between the hoses.
+  hose_gap_mm: Int,
+  // The spacing table. The first row that fits a vehicle gives its class.
+  classes: List<ClassRow> = [],
+  // A pulse this soon after a hit on the same hose is a bounce, unless a vehicle needs it.
+  bounce_us: Int = 20_000,
+  // Axles that are further apart than this are never in the same vehicle.
+  max_spacing_mm: Int = 13_000,
+}
+
+// Which setting was refused. bad_class_row holds the row's index.
+pub type BadSetting = bad_hose_gap | bad_class_row(Size) | bad_bounce | bad_max_spacing
+
+// Returns the usual settings, with an empty table. They own no memory.
+export fn default_settings(hose_gap_mm: Int) -> Settings { Settings { hose_gap_mm } }
+
+pub fn Settings.problem(self) -> BadSetting? {
+  if not min_hose_gap_mm <= @hose_gap_mm <= max_hose_gap_mm { return :bad_hose_gap }
+  if @classes.find_where(row => not row.is_valid()) is some(at) { return :bad_class_row(at) }
+  if not min_bounce_us <= @bounce_us <= max_bounce_us { return :bad_bounce }
+  if @max_spacing_mm < min_spacing_mm { return :bad_max_spacing }
+  none
+}
