@@ -23,3 +23,7 @@ pub fn Axle.exit_us(self) -> Time { max(@a_us, @b_us) }
 
 // How long the axle took from one hose to the other.
 pub fn Axle.transit_us(self) -> Int { @exit_us() - @entry_us() }
+
+// A pulse that hasn't been explained yet. An echo came so soon after a hit on the same hose that
+// it's probably a bounce, but it could be a wheel of an oncoming vehicle.
+pub data Signal { pulse: Pulse, is_echo: Bool }

@@ -1,7 +1,7 @@
 // Samples that the tests share.
 
 import ./classes { ClassRow, SpacingRange }
-import ./pulses { Axle, Direction, Time }
+import ./pulses { Axle, Direction, Pulse, Time }
 
 pub const bike = 1
 pub const car = 2
@@ -56,4 +56,19 @@ pub fn Trip.axles(self, hose_gap_mm: Int = 1000) -> List<Axle> {
       :b_to_a => Axle { a_us: exit_us, b_us: entry_us }
     }
   })
+}
+
+// What the logger would send, in order.
+pub fn pulses_of(trips: [Trip], hose_gap_mm: Int = 1000) -> List<Pulse> {
+  var pulses = List<Pulse>()
+  for trip in trips {
+    for axle in trip.axles(hose_gap_mm) {
+      pulses.extend([
+        Pulse { hose: :a, time_us: axle.a_us },
+        Pulse { hose: :b, time_us: axle.b_us },
+      ])
+    }
+  }
+
+  pulses.sorted_by(pulse => pulse.time_us)
 }
