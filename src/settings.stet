@@ -25,13 +25,22 @@ pub data Settings {
 }
 
 // Which setting was refused. bad_class_row holds the row's index.
-pub type BadSetting = bad_hose_gap | bad_class_row(Size) | bad_bounce | bad_max_spacing
+pub type BadSetting =
+  | bad_start
+  | bad_hose_gap
+  | no_classes
+  | bad_class_row(Size)
+  | bad_bounce
+  | bad_max_spacing
 
-// Returns the usual settings, with an empty table. They own no memory.
+// Returns the usual settings, to which you add your table. They own no memory.
 export fn default_settings(hose_gap_mm: Int) -> Settings { Settings { hose_gap_mm } }
 
 pub fn Settings.problem(self) -> BadSetting? {
   if not min_hose_gap_mm <= @hose_gap_mm <= max_hose_gap_mm { return :bad_hose_gap }
+
+  // Without a table there would be little to tell a trailer from a follower.
+  if @classes.is_empty() { return :no_classes }
   if @classes.find_where(row => not row.is_valid()) is some(at) { return :bad_class_row(at) }
   if not min_bounce_us <= @bounce_us <= max_bounce_us { return :bad_bounce }
   if @max_spacing_mm < min_spacing_mm { return :bad_max_spacing }

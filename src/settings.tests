@@ -3,13 +3,14 @@ import ./samples { class_table, row }
 const usual = Settings { hose_gap_mm: 1000, classes: class_table }
 
 test "the ends of each range are allowed" {
-  expect default_settings(each(100, 6000)).problem() is none
+  expect Settings { ..usual, hose_gap_mm: each(100, 6000) }.problem() is none
   expect Settings { ..usual, bounce_us: each(1000, 1_000_000), max_spacing_mm: 500 }.problem()
     is none
 }
 
 test "a bad setting is named" {
   expect default_settings(each(-1, 0, 99, 6001)).problem() == :bad_hose_gap
+  expect default_settings(1000).problem() == :no_classes
   expect Settings { ..usual, bounce_us: each(999, 1_000_001) }.problem() == :bad_bounce
   expect Settings { ..usual, max_spacing_mm: 499 }.problem() == :bad_max_spacing
   expect Settings { ..usual, classes: [row(1, [(1, 2)]), row(2, [])] }.problem()
