@@ -13,9 +13,9 @@ pub const vehicle = 3.0
 // this, two alike cars in a row could be read as two trucks passing each other.
 pub const crossing = 2.0
 
-// Using a pulse in an axle saves leaving it unexplained. An echo already has an explanation.
-pub fn using(signal: Signal) -> F64 {
-  if signal.is_echo { 1.0 } else { -7.5 }
+// Paid for a pulse that's in no axle. All else being equal, an echo is better left as a bounce.
+pub fn leaving_out(signal: Signal) -> F64 {
+  if signal.is_echo { -1.0 } else { 7.5 }
 }
 
 // A slow axle can choose its two pulses from a longer time, so it's more easily a coincidence.

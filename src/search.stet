@@ -23,7 +23,7 @@ export const max_crossing_us = 30_000_000
 // These bound the work for each pulse, even when a hose chatters.
 const max_readings = 32
 const max_partners = 16
-const max_cost_behind = 40.0
+const max_cost_behind = 25.0
 
 // An axle that a reading chose. The first of a vehicle is its front.
 data Choice { axle: Axle, is_front: Bool }
@@ -51,7 +51,7 @@ data Reading {
 }
 
 // An axle that the current signal could begin, with the index of the signal that would end it.
-data Pairing { axle: Axle, partner: Size, cost: F64, could_be_front: Bool = false }
+data Pairing { axle: Axle, partner: Size, cost_if_alone: F64, could_be_front: Bool = false }
 
 // Returns each vehicle's axles, in the order that the vehicles arrived. The signals are in order.
 pub fn find_vehicles(signals: [Signal], site: Settings) -> List<List<Axle>> {
@@ -90,7 +90,10 @@ fn best_choices(signals: [Signal], site: Settings) -> List<Choice> {
   for at, pairings in all_pairings(signals, site) {
     var next = List<Reading>()
     for edit reading in readings { reading.end_distant_tracks(signals[at].pulse.time_us, site) }
-    for reading in take readings { branch(reading, at, pairings, site, edit links, edit next) }
+    for reading in take readings {
+      branch(reading, at, signals[at], pairings, site, edit links, edit next)
+    }
+
     readings = cheapest(next)
   }
 
@@ -163,8 +166,10 @@ fn pairings_from(signals: [Signal], first: Size, hose_gap_mm: Int) -> List<Pairi
     kmh = speed_kmh(axle, hose_gap_mm)
     if kmh < F64(min_speed_kmh) or pairings.size == max_partners { break }
     if exit.hose == entry.hose or kmh > F64(max_speed_kmh) { continue }
-    cost = costs.using(signals[first]) + costs.using(signals[partner])
-    pairings.push(Pairing { axle, partner, cost })
+
+    // A lone axle isn't a vehicle, so its pulses would be left out after all.
+    cost_if_alone = costs.leaving_out(signals[first]) + costs.leaving_out(signals[partner])
+    pairings.push(Pairing { axle, partner, cost_if_alone })
   }
 
   pairings
@@ -175,6 +180,7 @@ fn pairings_from(signals: [Signal], first: Size, hose_gap_mm: Int) -> List<Pairi
 fn branch(
   take reading: Reading,
   at: Size,
+  signal: Signal,
   pairings: [Pairing],
   site: Settings,
   edit links: List<Link>,
@@ -188,6 +194,10 @@ fn branch(
       if reading.with_next_axle(pairing, site, edit links) is some(longer) { next.push(longer) }
       if reading.with_front_axle(pairing, site, edit links) is some(another) { next.push(another) }
     }
+
+    // Paying here, as each signal is reached, means that all readings have paid for the same ones.
+    // Otherwise those that had claimed distant partners would look better than they are.
+    reading.cost += costs.leaving_out(signal)
   }
 
   next.push(reading)
@@ -245,8 +255,7 @@ fn Reading.with_front_axle(
     front: axle,
     back: axle,
     spacings_mm: [],
-    // A lone axle isn't a vehicle, and explains nothing.
-    cost_to_end: max(-pairing.cost, 0.0),
+    cost_to_end: pairing.cost_if_alone,
     paid_for_shape: 0.0,
   }
 
@@ -263,7 +272,7 @@ fn Reading.choose(
   edit links: List<Link>,
 ) {
   axle = pairing.axle
-  @cost += pairing.cost + costs.slowness(axle, site.hose_gap_mm)
+  @cost += costs.slowness(axle, site.hose_gap_mm)
   if @tracks[1 - Int(axle.direction())] is some(oncoming)
       and oncoming.back.exit_us() > axle.entry_us() {
     @cost += costs.crossing
