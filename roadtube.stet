@@ -3,16 +3,22 @@
 // Make a Counter, push each pulse as it arrives, and finish it when the survey ends. Each call
 // returns a Report of what has become certain since the last one.
 
-import ./src/backlog { Backlog }
+import ./src/backlog { Backlog, Findings }
 import ./src/pulses { Hose, Pulse, Time }
 import ./src/settings { BadSetting, Settings }
+import ./src/totals { Quarter, Totals, quarter_end }
 import ./src/vehicles { Vehicle }
 
 // Each list is in order of time. Nothing is reported twice.
-pub data Report { vehicles: List<Vehicle>, bounces: List<Pulse>, unexplained: List<Pulse> }
+pub data Report {
+  vehicles: List<Vehicle>,
+  bounces: List<Pulse>,
+  unexplained: List<Pulse>,
+  quarters: List<Quarter>,
+}
 
 // Why a time was refused. The counter is left as it was, and can still be used.
-pub type BadTime = out_of_range | in_the_past
+pub type BadTime = out_of_range | in_the_past | too_far_ahead
 
 // One survey at one site.
 pub type Counter {
@@ -20,13 +26,14 @@ pub type Counter {
   // The latest time that it was given.
   now: Time,
   backlog: Backlog,
+  totals: Totals,
 }
 
 // Begins a survey. The settings and their table are copied.
 export fn Counter.new(site: Settings, start_us: Int) -> Counter fails BadSetting {
   if site.problem() is some(problem) { fail problem }
   now = Time.of(start_us) else fail :bad_start
-  Counter { site, now, backlog: Backlog.new() }
+  Counter { site, now, backlog: Backlog.new(), totals: Totals.new(now) }
 }
 
 // Takes the next pulse. The two hoses' pulses have to come together in order of time.
@@ -41,15 +48,42 @@ export fn Counter.push(edit self, hose: Hose, time_us: Int) -> Report fails BadT
 export fn Counter.advance(edit self, time_us: Int) -> Report fails BadTime {
   now = Time.of(time_us) else fail :out_of_range
   if now < @now { fail :in_the_past }
+  if now - @now > @site.max_jump_us { fail :too_far_ahead }
 
   @now = now
   found = @backlog.settle(now, @site)
-  Report { vehicles: found.vehicles, bounces: found.bounces, unexplained: found.unexplained }
+  @totals.add(found.vehicles, found.unexplained)
+
+  settled_us = @backlog.oldest_us() else now
+  var quarters = List<Quarter>()
+  while quarter_end(@totals.from_us) <= settled_us {
+    quarters.push(@totals.close(quarter_end(@totals.from_us), @site.classes))
+  }
+
+  report_of(found, quarters)
 }
 
 // Ends the survey at the latest time that it was given, reports all that's left, and frees the
 // counter.
 export fn Counter.finish(take self) -> Report {
+  // A pulse at the very last moment still has to fall inside a quarter.
+  end_us = if @backlog.newest_us() == @now { @now + 1 } else { @now }
   found = @backlog.settle(@now + backlog.max_delay_us, @site)
-  Report { vehicles: found.vehicles, bounces: found.bounces, unexplained: found.unexplained }
+  @totals.add(found.vehicles, found.unexplained)
+
+  var quarters = List<Quarter>()
+  while @totals.from_us < end_us {
+    quarters.push(@totals.close(min(quarter_end(@totals.from_us), end_us), @site.classes))
+  }
+
+  report_of(found, quarters)
+}
+
+fn report_of(take found: Findings, take quarters: List<Quarter>) -> Report {
+  Report {
+    vehicles: found.vehicles,
+    bounces: found.bounces,
+    unexplained: found.unexplained,
+    quarters,
+  }
 }

@@ -2,13 +2,17 @@ import ./src/samples { Trip, car, class_table, pulses_of, semi }
 
 const site = Settings { hose_gap_mm: 1000, classes: class_table }
 const second = 1_000_000
+const minute = 60 * second
 
-fn Report.empty() -> Report { Report { vehicles: [], bounces: [], unexplained: [] } }
+fn Report.empty() -> Report {
+  Report { vehicles: [], bounces: [], unexplained: [], quarters: [] }
+}
 
 fn Report.add(edit self, more: Report) {
   @vehicles.extend(more.vehicles)
   @bounces.extend(more.bounces)
   @unexplained.extend(more.unexplained)
+  @quarters.extend(more.quarters)
 }
 
 // Runs a whole survey that starts at time 0, and joins its reports.
@@ -34,7 +38,7 @@ test "a car is reported a minute after it arrived" {
 
   expect counter.advance(61 * second - 1) == Report.empty()
   expect counter.advance(61 * second).vehicles.map(vehicle => vehicle.class_id) == [car]
-  expect counter.finish() == Report.empty()
+  expect counter.finish().vehicles == []
 }
 
 test "bounces are removed, even if every pulse has one" {
@@ -84,5 +88,52 @@ test "a bad time is refused, and changes nothing" {
   expect counter.push(:b, 6 * second - 1) fails :in_the_past
   expect counter.advance(6 * second - 1) fails :in_the_past
   expect counter.push(:b, each(-1, Int.max_value())) fails :out_of_range
+  expect counter.push(:b, 6 * second + 7 * 24 * 60 * minute + 1) fails :too_far_ahead
   expect counter.finish().unexplained == [Pulse { hose: :a, time_us: 6 * second }]
+}
+
+test "a quarter hour is totaled by direction and class" {
+  trips = [
+    Trip { time_us: 1 * minute, kmh: 36.0 },
+    Trip { time_us: 2 * minute, kmh: 72.0 },
+    Trip { time_us: 3 * minute, kmh: 72.0, spacings_mm: [8000] },
+    Trip { time_us: 4 * minute, kmh: 36.0, spacings_mm: [2700, 3500], direction: :b_to_a },
+  ]
+
+  [quarter] = survey(pulses_of(trips) + [Pulse { hose: :a, time_us: 5 * minute }]).quarters
+    else panic("one quarter")
+  expect quarter.a_to_b.vehicles == 3 and quarter.a_to_b.unclassified == 1
+  expect quarter.a_to_b.mean_speed_kmh == 60.0
+  expect quarter.a_to_b.by_class.map(count => (count.class_id, count.vehicles))
+    == [(1, 0), (2, 2), (3, 0), (4, 0), (5, 0), (6, 0)]
+  expect quarter.b_to_a.by_class.map(count => count.vehicles) == [0, 0, 0, 1, 0, 0]
+  expect quarter.b_to_a.vehicles == 1 and quarter.unexplained == 1
+}
+
+test "a car that's on the hoses as the quarter turns is counted when it arrived" {
+  (time_us, counts) = each((15 * minute - 1, [1, 0]), (15 * minute, [0, 1]))
+  quarters = survey(pulses_of([Trip { time_us }])).quarters
+  expect quarters.map(quarter => quarter.a_to_b.vehicles) == counts
+}
+
+test "quarters follow the clock from the start to the end, even when they're empty" {
+  var counter = Counter.new(site, 10 * minute)
+  (end_us, last) = each((45 * minute, List<(Int, Int)>()), (50 * minute, [(45, 50)]))
+  quarters = counter.advance(end_us).quarters + counter.finish().quarters
+
+  expect quarters.map(quarter => (quarter.from_us / minute, quarter.to_us / minute))
+    == [(10, 15), (15, 30), (30, 45)] + last
+  expect quarters.all(quarter => quarter.a_to_b.mean_speed_kmh is none)
+}
+
+test "a pulse at the last moment of a survey is in its totals" {
+  quarters = survey([Pulse { hose: :b, time_us: 15 * minute }]).quarters
+  expect quarters.map(quarter => quarter.unexplained) == [0, 1]
+  expect survey([]).quarters == []
+}
+
+test "a survey can run to the end of time" {
+  var counter = Counter.new(site, (1 << 59) - 1)
+  _ = counter.push(:a, 1 << 59)
+  expect counter.finish().quarters.map(quarter => quarter.unexplained) == [1]
 }

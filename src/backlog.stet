@@ -25,6 +25,10 @@ pub type Backlog {
 
 pub fn Backlog.new() -> Backlog { Backlog {} }
 
+pub fn Backlog.oldest_us(self) -> Time? { @signals.first()?.pulse.time_us }
+
+pub fn Backlog.newest_us(self) -> Time? { @signals.last()?.pulse.time_us }
+
 // The window starts at a hit and isn't extended by echoes, so a hose that chatters can't pass as
 // one long bounce.
 pub fn Backlog.add(edit self, pulse: Pulse, bounce_us: Int) {

@@ -22,6 +22,9 @@ pub data Settings {
   bounce_us: Int = 20_000,
   // Axles that are further apart than this are never in the same vehicle.
   max_spacing_mm: Int = 13_000,
+  // A time that's more than this after the last one is refused. If a garbled time were believed,
+  // it would make years of empty totals, and put every later pulse in the past.
+  max_jump_us: Int = 7 * 24 * 3_600_000_000,
 }
 
 // Which setting was refused. bad_class_row holds the row's index.
@@ -32,6 +35,7 @@ pub type BadSetting =
   | bad_class_row(Size)
   | bad_bounce
   | bad_max_spacing
+  | bad_max_jump
 
 // Returns the usual settings, to which you add your table. They own no memory.
 export fn default_settings(hose_gap_mm: Int) -> Settings { Settings { hose_gap_mm } }
@@ -44,5 +48,6 @@ pub fn Settings.problem(self) -> BadSetting? {
   if @classes.find_where(row => not row.is_valid()) is some(at) { return :bad_class_row(at) }
   if not min_bounce_us <= @bounce_us <= max_bounce_us { return :bad_bounce }
   if @max_spacing_mm < min_spacing_mm { return :bad_max_spacing }
+  if @max_jump_us < 1 { return :bad_max_jump }
   none
 }
