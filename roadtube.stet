@@ -8,12 +8,15 @@ import ./src/pulses { Hose, Pulse, Time }
 import ./src/settings { BadSetting, Settings }
 import ./src/totals { Quarter, Totals, quarter_end }
 import ./src/vehicles { Vehicle }
+import ./src/watch { Outage, Watch }
 
 // Each list is in order of time. Nothing is reported twice.
 pub data Report {
   vehicles: List<Vehicle>,
   bounces: List<Pulse>,
   unexplained: List<Pulse>,
+  // An outage is reported when it ends.
+  outages: List<Outage>,
   quarters: List<Quarter>,
 }
 
@@ -27,41 +30,40 @@ pub type Counter {
   now: Time,
   backlog: Backlog,
   totals: Totals,
+  watch: Watch,
 }
 
 // Begins a survey. The settings and their table are copied.
 export fn Counter.new(site: Settings, start_us: Int) -> Counter fails BadSetting {
   if site.problem() is some(problem) { fail problem }
   now = Time.of(start_us) else fail :bad_start
-  Counter { site, now, backlog: Backlog.new(), totals: Totals.new(now) }
+  Counter {
+    site,
+    now,
+    backlog: Backlog.new(),
+    totals: Totals.new(now),
+    watch: Watch.new(now, site.outage_hits),
+  }
 }
 
 // Takes the next pulse. The two hoses' pulses have to come together in order of time.
 export fn Counter.push(edit self, hose: Hose, time_us: Int) -> Report fails BadTime {
-  report = @advance(time_us)
-  @backlog.add(Pulse { hose, time_us: @now }, @site.bounce_us)
-  report
+  found = @move_to(time_us)
+  pulse = Pulse { hose, time_us: @now }
+  is_echo = @backlog.add(pulse, @site.bounce_us)
+  ended = if is_echo { none } else { @watch.hear(pulse) }
+  report_of(found, ended, @close_ready_quarters())
 }
 
-// Says that every pulse before this time has been pushed, so that results don't have to wait for
-// the next vehicle. It only changes when things are reported, and not what.
+// Says that every pulse before this time has been pushed, so that vehicles don't have to wait for
+// the next pulse. It only changes when things are reported, and not what.
 export fn Counter.advance(edit self, time_us: Int) -> Report fails BadTime {
-  now = Time.of(time_us) else fail :out_of_range
-  if now < @now { fail :in_the_past }
-  if now - @now > @site.max_jump_us { fail :too_far_ahead }
-
-  @now = now
-  found = @backlog.settle(now, @site)
-  @totals.add(found.vehicles, found.unexplained)
-
-  settled_us = @backlog.oldest_us() else now
-  var quarters = List<Quarter>()
-  while quarter_end(@totals.from_us) <= settled_us {
-    quarters.push(@totals.close(quarter_end(@totals.from_us), @site.classes))
-  }
-
-  report_of(found, quarters)
+  found = @move_to(time_us)
+  report_of(found, none, @close_ready_quarters())
 }
+
+// Returns the hose that's out of action now, if there is one, so that someone can go and mend it.
+export fn Counter.failed_hose(self) -> Hose? { @watch.open_outage(@now)?.hose }
 
 // Ends the survey at the latest time that it was given, reports all that's left, and frees the
 // counter.
@@ -73,17 +75,46 @@ export fn Counter.finish(take self) -> Report {
 
   var quarters = List<Quarter>()
   while @totals.from_us < end_us {
-    quarters.push(@totals.close(min(quarter_end(@totals.from_us), end_us), @site.classes))
+    to_us = min(quarter_end(@totals.from_us), end_us)
+    has_outage = @watch.judge(@totals.from_us, to_us) is :one_failed
+    quarters.push(@totals.close(to_us, has_outage, @site.classes))
   }
 
-  report_of(found, quarters)
+  report_of(found, @watch.open_outage(end_us), quarters)
 }
 
-fn report_of(take found: Findings, take quarters: List<Quarter>) -> Report {
+fn Counter.move_to(edit self, time_us: Int) -> Findings fails BadTime {
+  now = Time.of(time_us) else fail :out_of_range
+  if now < @now { fail :in_the_past }
+  if now - @now > @site.max_jump_us { fail :too_far_ahead }
+
+  @now = now
+  found = @backlog.settle(now, @site)
+  @totals.add(found.vehicles, found.unexplained)
+  found
+}
+
+// A quarter is ready when all its pulses are explained, and it's known whether a hose failed in it.
+fn Counter.close_ready_quarters(edit self) -> List<Quarter> {
+  settled_us = @backlog.oldest_us() else @now
+  var quarters = List<Quarter>()
+  while quarter_end(@totals.from_us) <= settled_us {
+    to_us = quarter_end(@totals.from_us)
+    verdict = @watch.judge(@totals.from_us, to_us)
+    if verdict is :too_early { break }
+    quarters.push(@totals.close(to_us, verdict is :one_failed, @site.classes))
+    @watch.forget_before(to_us)
+  }
+
+  quarters
+}
+
+fn report_of(take found: Findings, outage: Outage?, take quarters: List<Quarter>) -> Report {
   Report {
     vehicles: found.vehicles,
     bounces: found.bounces,
     unexplained: found.unexplained,
+    outages: if outage is some(ended) { [ended] } else { [] },
     quarters,
   }
 }

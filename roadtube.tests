@@ -1,17 +1,19 @@
 import ./src/samples { Trip, car, class_table, pulses_of, semi }
+import ./src/totals { Reliability }
 
 const site = Settings { hose_gap_mm: 1000, classes: class_table }
 const second = 1_000_000
 const minute = 60 * second
 
 fn Report.empty() -> Report {
-  Report { vehicles: [], bounces: [], unexplained: [], quarters: [] }
+  Report { vehicles: [], bounces: [], unexplained: [], outages: [], quarters: [] }
 }
 
 fn Report.add(edit self, more: Report) {
   @vehicles.extend(more.vehicles)
   @bounces.extend(more.bounces)
   @unexplained.extend(more.unexplained)
+  @outages.extend(more.outages)
   @quarters.extend(more.quarters)
 }
 
@@ -136,4 +138,75 @@ test "a survey can run to the end of time" {
   var counter = Counter.new(site, (1 << 59) - 1)
   _ = counter.push(:a, 1 << 59)
   expect counter.finish().quarters.map(quarter => quarter.unexplained) == [1]
+}
+
+// A car every so often for an hour and a bit, with one hose dead between two times.
+fn cars_with_outage(every_us: Int, dead: Hose, from_us: Int, to_us: Int) -> List<Pulse> {
+  trips = List.filled_by(62 * minute / every_us + 1, at => Trip { time_us: at * every_us + second })
+  pulses_of(trips).filter(pulse => pulse.hose != dead or not from_us <= pulse.time_us < to_us)
+}
+
+fn first_hour(report: Report) -> List<Reliability> {
+  report.quarters[..4].map(quarter => quarter.reliability)
+}
+
+test "the quarters in which a hose was dead are marked, and no others" {
+  (hose, lag_us) = each((Hose.a, 0), (Hose.b, 72_000))
+  report = survey(cars_with_outage(minute, hose, 25 * minute, 35 * minute))
+
+  expect first_hour(report) == [:reliable, :hose_failed, :hose_failed, :reliable]
+  expect report.outages == [
+    Outage {
+      hose,
+      from_us: 24 * minute + 1_194_400 + lag_us,
+      to_us: 35 * minute + second + lag_us,
+    },
+  ]
+  expect report.unexplained.size == 20
+}
+
+test "a quarter is marked even if the failure only shows after it has ended" {
+  report = survey(cars_with_outage(minute, :b, 14 * minute, 20 * minute))
+  expect first_hour(report) == [:hose_failed, :hose_failed, :reliable, :reliable]
+}
+
+test "a hose that never works is reported while the survey runs, and when it ends" {
+  var counter = Counter.new(site, 0), all = Report.empty()
+  for at, pulse in cars_with_outage(minute, :a, 0, 99 * minute) {
+    all.add(counter.push(pulse.hose, pulse.time_us))
+    expect counter.failed_hose() == if at >= 7 { some(:a) } else { none }
+  }
+
+  expect all.quarters.size == 4 and all.outages == []
+  all.add(counter.advance(70 * minute))
+  all.add(counter.finish())
+  expect all.quarters.map(quarter => quarter.reliability) == List.filled(5, :hose_failed)
+  expect all.outages == [Outage { hose: :a, from_us: 0, to_us: 70 * minute }]
+}
+
+test "a failure that's too short for an outage still marks a quiet quarter" {
+  report = survey(cars_with_outage(10 * minute, :b, 19 * minute, 21 * minute))
+  expect first_hour(report) == [:reliable, :noisy, :reliable, :reliable]
+  expect report.outages == []
+}
+
+test "a hose that feels only some wheels marks its quarters" {
+  var felt = List<Pulse>()
+  for at, pulse in cars_with_outage(minute, :b, 0, 0) {
+    if at % 6 != 1 { felt.push(pulse) }
+  }
+
+  expect first_hour(survey(felt)) == List.filled(4, :noisy)
+}
+
+test "bounces don't count toward an outage" {
+  hits = List.filled_by(7, at => Pulse { hose: :a, time_us: at * second })
+  expect survey(hits + delayed(hits, 5000)).outages == []
+}
+
+test "an empty road is reliable, and a quarter that's cut short says so" {
+  var counter = Counter.new(site, 10 * minute)
+  expect counter.advance(40 * minute).quarters == []
+  expect counter.finish().quarters.map(quarter => quarter.reliability)
+    == [:partial, :reliable, :partial]
 }

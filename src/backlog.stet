@@ -29,12 +29,13 @@ pub fn Backlog.oldest_us(self) -> Time? { @signals.first()?.pulse.time_us }
 
 pub fn Backlog.newest_us(self) -> Time? { @signals.last()?.pulse.time_us }
 
-// The window starts at a hit and isn't extended by echoes, so a hose that chatters can't pass as
-// one long bounce.
-pub fn Backlog.add(edit self, pulse: Pulse, bounce_us: Int) {
+// Returns whether the pulse is an echo. The time for echoes starts at a hit and isn't extended by
+// them, so a hose that chatters can't pass as one long bounce.
+pub fn Backlog.add(edit self, pulse: Pulse, bounce_us: Int) -> Bool {
   is_echo = @last_hit_us[Int(pulse.hose)] is some(hit_us) and pulse.time_us - hit_us <= bounce_us
   if not is_echo { @last_hit_us[Int(pulse.hose)] = pulse.time_us }
   @signals.push(Signal { pulse, is_echo })
+  is_echo
 }
 
 // Explains what it can, given that every pulse before `now` has been added. Call this before adding

@@ -22,6 +22,8 @@ pub data Settings {
   bounce_us: Int = 20_000,
   // Axles that are further apart than this are never in the same vehicle.
   max_spacing_mm: Int = 13_000,
+  // A hose has failed if it's silent while the other takes this many hits. It's at least 2.
+  outage_hits: Int = 8,
   // A time that's more than this after the last one is refused. If a garbled time were believed,
   // it would make years of empty totals, and put every later pulse in the past.
   max_jump_us: Int = 7 * 24 * 3_600_000_000,
@@ -35,6 +37,7 @@ pub type BadSetting =
   | bad_class_row(Size)
   | bad_bounce
   | bad_max_spacing
+  | bad_outage_hits
   | bad_max_jump
 
 // Returns the usual settings, to which you add your table. They own no memory.
@@ -48,6 +51,7 @@ pub fn Settings.problem(self) -> BadSetting? {
   if @classes.find_where(row => not row.is_valid()) is some(at) { return :bad_class_row(at) }
   if not min_bounce_us <= @bounce_us <= max_bounce_us { return :bad_bounce }
   if @max_spacing_mm < min_spacing_mm { return :bad_max_spacing }
+  if @outage_hits < 2 { return :bad_outage_hits }
   if @max_jump_us < 1 { return :bad_max_jump }
   none
 }

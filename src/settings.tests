@@ -13,6 +13,7 @@ test "a bad setting is named" {
   expect default_settings(1000).problem() == :no_classes
   expect Settings { ..usual, bounce_us: each(999, 1_000_001) }.problem() == :bad_bounce
   expect Settings { ..usual, max_spacing_mm: 499 }.problem() == :bad_max_spacing
+  expect Settings { ..usual, outage_hits: 1 }.problem() == :bad_outage_hits
   expect Settings { ..usual, max_jump_us: 0 }.problem() == :bad_max_jump
   expect Settings { ..usual, classes: [row(1, [(1, 2)]), row(2, [])] }.problem()
     == :bad_class_row(1)
