@@ -6,23 +6,15 @@
 // every way that it can, and keeps the cheapest.
 
 import ./costs
+import ./pairings { Pairing, all_pairings, is_long_gone, spacing_behind }
 import ./pulses { Axle, Direction, Signal, Time }
-import ./settings { Settings, min_spacing_mm }
-import ./vehicles { spacing_mm, speed_kmh }
-
-// An axle is only recognized between these speeds.
-export const min_speed_kmh = 5
-export const max_speed_kmh = 250
-
-// One axle is never more than this many times as fast as its neighbor.
-const max_speed_ratio = 1.5
+import ./settings { Settings }
 
 // The longest that one vehicle may take from its first pulse to its last.
 export const max_crossing_us = 30_000_000
 
 // These bound the work for each pulse, even when a hose chatters.
 const max_readings = 32
-const max_partners = 16
 const max_cost_behind = 25.0
 
 // An axle that a reading chose. The first of a vehicle is its front.
@@ -49,9 +41,6 @@ data Reading {
   tracks: [Track?; 2],
   last_link: Size?,
 }
-
-// An axle that the current signal could begin, with the index of the signal that would end it.
-data Pairing { axle: Axle, partner: Size, cost_if_alone: F64, could_be_front: Bool = false }
 
 // Returns each vehicle's axles, in the order that the vehicles arrived. The signals are in order.
 pub fn find_vehicles(signals: [Signal], site: Settings) -> List<List<Axle>> {
@@ -87,11 +76,11 @@ fn best_choices(signals: [Signal], site: Settings) -> List<Choice> {
     Reading { cost: 0.0, reserved: [], tracks: [none, none], last_link: none },
   ]
 
-  for at, pairings in all_pairings(signals, site) {
+  for at, options in all_pairings(signals, site) {
     var next = List<Reading>()
     for edit reading in readings { reading.end_distant_tracks(signals[at].pulse.time_us, site) }
     for reading in take readings {
-      branch(reading, at, signals[at], pairings, site, edit links, edit next)
+      branch(reading, at, signals[at], options, site, edit links, edit next)
     }
 
     readings = cheapest(next)
@@ -112,76 +101,13 @@ fn best_choices(signals: [Signal], site: Settings) -> List<Choice> {
   choices
 }
 
-// Returns the axles that each signal could begin.
-fn all_pairings(signals: [Signal], site: Settings) -> List<List<Pairing>> {
-  var all = List.filled_by(signals.size, at => pairings_from(signals, at, site.hose_gap_mm))
-  for at in 0..all.size {
-    for choice in 0..all[at].size {
-      all[at][choice].could_be_front = has_next_axle(all[at][choice].axle, all[at + 1..], site)
-    }
-  }
-
-  all
-}
-
-// Most false axles have nothing that could follow them, and would only crowd out better readings.
-fn has_next_axle(front: Axle, later: [List<Pairing>], site: Settings) -> Bool {
-  for pairings in later {
-    for pairing in pairings {
-      if is_long_gone(front, pairing.axle.entry_us(), site) { return false }
-      if spacing_behind(front, pairing.axle, site) is not none { return true }
-    }
-  }
-
-  false
-}
-
-// Returns the distance between two axles, or none if they can't be neighbors in one vehicle.
-fn spacing_behind(front: Axle, back: Axle, site: Settings) -> Int? {
-  if back.direction() != front.direction() or back.exit_us() <= front.exit_us() { return none }
-  (front_us, back_us) = (front.transit_us(), back.transit_us())
-  if F64(max(front_us, back_us)) > max_speed_ratio * F64(min(front_us, back_us)) { return none }
-
-  spacing = spacing_mm(front, back, site.hose_gap_mm)
-  if min_spacing_mm <= spacing <= site.max_spacing_mm { spacing } else { none }
-}
-
-// Whether it's too late for this axle to have another behind it, even if the vehicle is braking.
-fn is_long_gone(axle: Axle, now: Time, site: Settings) -> Bool {
-  gone_mm = F64(now - axle.entry_us()) * speed_kmh(axle, site.hose_gap_mm) / 3600.0
-  gone_mm > max_speed_ratio * F64(site.max_spacing_mm)
-}
-
-fn pairings_from(signals: [Signal], first: Size, hose_gap_mm: Int) -> List<Pairing> {
-  entry = signals[first].pulse
-  var pairings = List<Pairing>()
-  for partner in first + 1..signals.size {
-    exit = signals[partner].pulse
-    if exit.time_us == entry.time_us { continue }
-    axle = match entry.hose {
-      :a => Axle { a_us: entry.time_us, b_us: exit.time_us }
-      :b => Axle { a_us: exit.time_us, b_us: entry.time_us }
-    }
-
-    kmh = speed_kmh(axle, hose_gap_mm)
-    if kmh < F64(min_speed_kmh) or pairings.size == max_partners { break }
-    if exit.hose == entry.hose or kmh > F64(max_speed_kmh) { continue }
-
-    // A lone axle isn't a vehicle, so its pulses would be left out after all.
-    cost_if_alone = costs.leaving_out(signals[first]) + costs.leaving_out(signals[partner])
-    pairings.push(Pairing { axle, partner, cost_if_alone })
-  }
-
-  pairings
-}
-
 // Adds each way of continuing the reading with signal number `at`: as the next axle of a vehicle,
 // as the front of a new one, or in no new axle.
 fn branch(
   take reading: Reading,
   at: Size,
   signal: Signal,
-  pairings: [Pairing],
+  options: [Pairing],
   site: Settings,
   edit links: List<Link>,
   edit next: List<Reading>,
@@ -189,7 +115,7 @@ fn branch(
   if reading.reserved.first() == at {
     reading.reserved.remove(0)
   } else {
-    for pairing in pairings {
+    for pairing in options {
       if reading.reserved.has(pairing.partner) { continue }
       if reading.with_next_axle(pairing, site, edit links) is some(longer) { next.push(longer) }
       if reading.with_front_axle(pairing, site, edit links) is some(another) { next.push(another) }
