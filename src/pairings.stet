@@ -16,7 +16,13 @@ const max_speed_ratio = 1.5
 const max_partners = 16
 
 // An axle that a signal could begin, with the index of the signal that would end it.
-pub data Pairing { axle: Axle, partner: Size, cost_if_alone: F64, could_be_front: Bool = false }
+pub data Pairing {
+  axle: Axle,
+  partner: Size,
+  slowness: F64,
+  cost_if_alone: F64,
+  could_be_front: Bool = false,
+}
 
 // Returns the axles that each signal could begin.
 pub fn all_pairings(signals: [Signal], site: Settings) -> List<List<Pairing>> {
@@ -75,7 +81,12 @@ fn pairings_from(signals: [Signal], first: Size, hose_gap_mm: Int) -> List<Pairi
 
     // A lone axle isn't a vehicle, so its pulses would be left out after all.
     cost_if_alone = costs.leaving_out(signals[first]) + costs.leaving_out(signals[partner])
-    pairings.push(Pairing { axle, partner, cost_if_alone })
+    pairings.push(Pairing {
+      axle,
+      partner,
+      slowness: costs.slowness(axle, hose_gap_mm),
+      cost_if_alone,
+    })
   }
 
   pairings

@@ -13,6 +13,9 @@ import ./settings { Settings }
 // The longest that one vehicle may take from its first pulse to its last.
 export const max_crossing_us = 30_000_000
 
+// A vehicle can only have more axles than this if the table has a row for it.
+export const max_unlisted_axles = 16
+
 // These bound the work for each pulse, even when a hose chatters.
 const max_readings = 32
 const max_cost_behind = 25.0
@@ -41,6 +44,9 @@ data Reading {
   tracks: [Track?; 2],
   last_link: Size?,
 }
+
+// The readings that are kept after one signal, cheapest first, and every choice made so far.
+data Beam { readings: List<Reading>, links: List<Link> }
 
 // Returns each vehicle's axles, in the order that the vehicles arrived. The signals are in order.
 pub fn find_vehicles(signals: [Signal], site: Settings) -> List<List<Axle>> {
@@ -71,54 +77,47 @@ fn group(choices: [Choice]) -> List<List<Axle>> {
 }
 
 fn best_choices(signals: [Signal], site: Settings) -> List<Choice> {
-  var links = List<Link>()
-  var readings: List<Reading> = [
-    Reading { cost: 0.0, reserved: [], tracks: [none, none], last_link: none },
-  ]
+  empty = Reading { cost: 0.0, reserved: [], tracks: [none, none], last_link: none }
+  var beam = Beam { readings: [empty], links: [] }
 
   for at, options in all_pairings(signals, site) {
-    var next = List<Reading>()
-    for edit reading in readings { reading.end_distant_tracks(signals[at].pulse.time_us, site) }
-    for reading in take readings {
-      branch(reading, at, signals[at], options, site, edit links, edit next)
-    }
-
-    readings = cheapest(next)
+    var before = beam.readings.take()
+    for edit reading in before { reading.end_distant_tracks(signals[at].pulse.time_us, site) }
+    for reading in take before { beam.branch(reading, at, signals[at], options, site) }
   }
 
-  for edit reading in readings {
+  for edit reading in beam.readings {
     for direction in Direction.all { reading.end_track(direction) }
   }
 
-  best = readings.min_by(reading => reading.cost) else panic("the cheapest reading is always kept")
+  best = beam.readings.min_by(reading => reading.cost) else panic("one reading is always kept")
   var choices = List<Choice>(), link = best.last_link
   while link is some(at) {
-    choices.push(links[at].choice)
-    link = links[at].previous
+    choices.push(beam.links[at].choice)
+    link = beam.links[at].previous
   }
 
   choices.reverse()
   choices
 }
 
-// Adds each way of continuing the reading with signal number `at`: as the next axle of a vehicle,
+// Offers each way of continuing the reading with signal number `at`: as the next axle of a vehicle,
 // as the front of a new one, or in no new axle.
-fn branch(
+fn Beam.branch(
+  edit self,
   take reading: Reading,
   at: Size,
   signal: Signal,
   options: [Pairing],
   site: Settings,
-  edit links: List<Link>,
-  edit next: List<Reading>,
 ) {
   if reading.reserved.first() == at {
     reading.reserved.remove(0)
   } else {
     for pairing in options {
       if reading.reserved.has(pairing.partner) { continue }
-      if reading.with_next_axle(pairing, site, edit links) is some(longer) { next.push(longer) }
-      if reading.with_front_axle(pairing, site, edit links) is some(another) { next.push(another) }
+      @offer_next_axle(reading, pairing, site)
+      @offer_front_axle(reading, pairing, site)
     }
 
     // Paying here, as each signal is reached, means that all readings have paid for the same ones.
@@ -126,58 +125,40 @@ fn branch(
     reading.cost += costs.leaving_out(signal)
   }
 
-  next.push(reading)
+  @offer(reading)
 }
 
-fn Reading.with_next_axle(
-  self,
-  pairing: Pairing,
-  site: Settings,
-  edit links: List<Link>,
-) -> Reading? {
+fn Beam.offer_next_axle(edit self, reading: Reading, pairing: Pairing, site: Settings) {
   axle = pairing.axle
-  track = try @tracks[Int(axle.direction())]
-  spacing = try spacing_behind(track.back, axle, site)
-  if axle.exit_us() - track.front.entry_us() > max_crossing_us { return none }
+  track = reading.tracks[Int(axle.direction())] else return
+  spacing = spacing_behind(track.back, axle, site) else return
+  if axle.exit_us() - track.front.entry_us() > max_crossing_us { return }
+
+  // The shape can only add to the cost, and takes the longest to work out.
+  cost =
+    reading.cost_with(pairing) + costs.speed_change(track.front, track.back, axle, site.hose_gap_mm)
+  if not @has_room_for(cost) { return }
 
   spacings_mm = track.spacings_mm + [spacing]
   paid_for_shape = costs.shape_so_far(site.classes, spacings_mm)
+  if paid_for_shape > 0.0 and spacings_mm.size >= max_unlisted_axles { return }
+
   cost_to_end = costs.final_shape(site.classes, spacings_mm) - paid_for_shape
-
-  var longer = self
-  longer.cost += costs.speed_change(track.front, track.back, axle, site.hose_gap_mm)
-  longer.cost += paid_for_shape - track.paid_for_shape
-  longer.tracks[Int(axle.direction())] = Track {
-    front: track.front,
-    back: axle,
-    spacings_mm,
-    cost_to_end,
-    paid_for_shape,
-  }
-
-  longer.choose(pairing, false, site, edit links)
-  longer
+  longer = Track { front: track.front, back: axle, spacings_mm, cost_to_end, paid_for_shape }
+  @offer_choice(reading, pairing, longer, cost + paid_for_shape - track.paid_for_shape)
 }
 
-fn Reading.with_front_axle(
-  self,
-  pairing: Pairing,
-  site: Settings,
-  edit links: List<Link>,
-) -> Reading? {
-  if not pairing.could_be_front { return none }
+fn Beam.offer_front_axle(edit self, reading: Reading, pairing: Pairing, site: Settings) {
+  if not pairing.could_be_front { return }
   axle = pairing.axle
-  var following = 0.0
-  if @tracks[Int(axle.direction())] is some(leader) {
+  var cost = reading.cost_with(pairing) + costs.vehicle
+  if reading.tracks[Int(axle.direction())] is some(leader) {
     // The vehicle in front has to be whole, and can't be overtaken between the hoses.
-    if leader.spacings_mm.is_empty() or axle.exit_us() <= leader.back.exit_us() { return none }
-    following = costs.following(leader.back, axle, site.hose_gap_mm)
+    if leader.spacings_mm.is_empty() or axle.exit_us() <= leader.back.exit_us() { return }
+    cost += leader.cost_to_end + costs.following(leader.back, axle, site.hose_gap_mm)
   }
 
-  var another = self
-  another.end_track(axle.direction())
-  another.cost += costs.vehicle + following
-  another.tracks[Int(axle.direction())] = Track {
+  begun = Track {
     front: axle,
     back: axle,
     spacings_mm: [],
@@ -185,28 +166,53 @@ fn Reading.with_front_axle(
     paid_for_shape: 0.0,
   }
 
-  another.choose(pairing, true, site, edit links)
-  another
+  @offer_choice(reading, pairing, begun, cost)
 }
 
-// Does what's the same for every axle that a reading chooses.
-fn Reading.choose(
-  edit self,
-  pairing: Pairing,
-  is_front: Bool,
-  site: Settings,
-  edit links: List<Link>,
-) {
-  axle = pairing.axle
-  @cost += costs.slowness(axle, site.hose_gap_mm)
-  if @tracks[1 - Int(axle.direction())] is some(oncoming)
-      and oncoming.back.exit_us() > axle.entry_us() {
-    @cost += costs.crossing
+// Offers the reading with one more axle, which is the back of this track.
+fn Beam.offer_choice(edit self, reading: Reading, pairing: Pairing, take track: Track, cost: F64) {
+  if not @has_room_for(cost) { return }
+  choice = Choice { axle: pairing.axle, is_front: track.spacings_mm.is_empty() }
+  @links.push(Link { choice, previous: reading.last_link })
+
+  var reserved = copy reading.reserved
+  reserved.insert(reserved.count(other => other < pairing.partner), pairing.partner)
+  tracks: [Track?; 2] = match pairing.axle.direction() {
+    :a_to_b => [track, reading.tracks[1]]
+    :b_to_a => [reading.tracks[0], track]
   }
 
-  @reserved.insert(@reserved.count(other => other < pairing.partner), pairing.partner)
-  links.push(Link { choice: Choice { axle, is_front }, previous: @last_link })
-  @last_link = links.size - 1
+  @offer(Reading { cost, reserved, tracks, last_link: @links.size - 1 })
+}
+
+fn Beam.has_room_for(self, cost: F64) -> Bool {
+  best = @readings.first() else return true
+  if cost > best.cost + max_cost_behind { return false }
+  @readings.size < max_readings or cost < @readings[max_readings - 1].cost
+}
+
+fn Beam.offer(edit self, take reading: Reading) {
+  if not @has_room_for(reading.cost) { return }
+
+  // Of two readings that differ only in what's over and done with, just the cheaper can win.
+  twin = @readings.find_where(
+    other => other.reserved == reading.reserved and other.tracks == reading.tracks
+  )
+  if twin is some(at) {
+    if @readings[at].cost <= reading.cost { return }
+    @readings.remove(at)
+  }
+
+  rank = @readings.partition_point(other => other.cost <= reading.cost)
+  @readings.insert(rank, reading)
+  @readings.truncate(max_readings)
+}
+
+// The cost with what any new axle pays, whichever vehicle it's in.
+fn Reading.cost_with(self, pairing: Pairing) -> F64 {
+  is_crossing = @tracks[1 - Int(pairing.axle.direction())] is some(oncoming)
+    and oncoming.back.exit_us() > pairing.axle.entry_us()
+  @cost + pairing.slowness + if is_crossing { costs.crossing } else { 0.0 }
 }
 
 fn Reading.end_track(edit self, direction: Direction) {
@@ -219,21 +225,4 @@ fn Reading.end_distant_tracks(edit self, now: Time, site: Settings) {
       @end_track(direction)
     }
   }
-}
-
-// Of readings that differ only in what's over and done with, just the cheapest can win.
-fn cheapest(take readings: List<Reading>) -> List<Reading> {
-  readings.sort_by(reading => reading.cost)
-  var kept = List<Reading>()
-  for reading in take readings {
-    if kept.first() is some(best) and reading.cost > best.cost + max_cost_behind { break }
-    if kept.any(other => other.reserved == reading.reserved and other.tracks == reading.tracks) {
-      continue
-    }
-
-    kept.push(reading)
-    if kept.size == max_readings { break }
-  }
-
-  kept
 }

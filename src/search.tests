@@ -90,3 +90,13 @@ test "three pulses, or one axle, make no vehicle" {
   pulses.remove(each(0..4))
   expect find(pulses) == []
 }
+
+test "a vehicle has more than 16 axles only if the table says so" {
+  axle_count = each(16, 17)
+  trip = Trip { spacings_mm: List.filled(axle_count - 1, 1500) }
+  expect is_read_right([trip]) == (axle_count == 16)
+
+  rows = [samples.row(9, List.filled(axle_count - 1, (1400, 1600)))]
+  signals = pulses_of([trip]).map(pulse => Signal { pulse, is_echo: false })
+  expect find_vehicles(signals, Settings { hose_gap_mm: 1000, classes: rows }) == [trip.axles()]
+}

@@ -7,6 +7,9 @@ compile() {
   cc -O2 -Wall -Wextra -Werror -iquote dist/c "hosts/c/$1.c" dist/c/libroadtube.a -pthread -lm -o "dist/$1"
 }
 
+compile load
+dist/load
+
 compile survey
 dist/survey 1000 < hosts/c/sample.log > dist/sample.out
 diff hosts/c/sample.expected dist/sample.out

@@ -1,0 +1,135 @@
+// Tests the library from C at full size: a week on a busy road, and hoses that chatter up to a
+// thousand times a second. It also checks that memory doesn't grow as a survey goes on.
+#include <stdio.h>
+#include <stdlib.h>
+#include <sys/resource.h>
+#include <time.h>
+#include "roadtube.h"
+
+#define EXPECT(condition) \
+  do { \
+    if (!(condition)) { \
+      printf("FAILED at line %d: %s\n", __LINE__, #condition); \
+      exit(1); \
+    } \
+  } while (0)
+
+static const int64_t SECOND = 1000000, START = 1799308800000000;  // 2027-01-07 08:00 UTC
+
+typedef struct {
+  roadtube_Counter counter;
+  clock_t began;
+  int64_t pushed, reported, vehicles, totaled, quarters, reliable_quarters;
+} Run;
+
+static Run begin(int64_t hose_gap_mm, int64_t bounce_us) {
+  roadtube_SpacingRange wheelbase = {.min_mm = 1800, .max_mm = 3200};
+  roadtube_ClassRow car = {.class_id = 1, .spacings = {&wheelbase, 1, 0}};
+  roadtube_Settings settings = roadtube_default_settings(hose_gap_mm);
+  settings.classes = (roadtube_ClassRowList){&car, 1, 0};
+  settings.bounce_us = bounce_us;
+
+  // The table is copied, so it doesn't have to outlive this call.
+  roadtube_CounterOrBadSetting made = roadtube_Counter_new(&settings, START);
+  EXPECT(made.kind == roadtube_CounterOrBadSetting_ok);
+  return (Run){.counter = made.ok, .began = clock()};
+}
+
+static void tally(Run *run, roadtube_Report report) {
+  run->vehicles += report.vehicles.size;
+  run->reported += report.bounces.size + report.unexplained.size;
+  for (size_t i = 0; i < report.vehicles.size; i++) run->reported += 2 * report.vehicles.data[i].axles.size;
+  for (size_t i = 0; i < report.quarters.size; i++) {
+    const roadtube_Quarter *quarter = &report.quarters.data[i];
+    run->quarters++;
+    run->reliable_quarters += quarter->reliability == roadtube_Reliability_reliable;
+    run->totaled += quarter->a_to_b.vehicles + quarter->b_to_a.vehicles;
+  }
+  roadtube_drop_Report(&report);
+}
+
+static void push(Run *run, roadtube_Hose hose, int64_t elapsed_us) {
+  roadtube_ReportOrBadTime result = roadtube_Counter_push(&run->counter, hose, START + elapsed_us);
+  EXPECT(result.kind == roadtube_ReportOrBadTime_ok);
+  run->pushed++;
+  tally(run, result.ok);
+}
+
+static void finish(Run *run, int64_t elapsed_us, const char *title) {
+  roadtube_ReportOrBadTime result = roadtube_Counter_advance(&run->counter, START + elapsed_us);
+  EXPECT(result.kind == roadtube_ReportOrBadTime_ok);
+  tally(run, result.ok);
+  tally(run, roadtube_Counter_finish((roadtube_CounterTaken){&run->counter}));
+
+  EXPECT(run->reported == run->pushed);
+  EXPECT(run->totaled == run->vehicles);
+  printf("%s: %lld pulses, %lld vehicles, %.2f s\n", title, (long long)run->pushed, (long long)run->vehicles,
+         (double)(clock() - run->began) / CLOCKS_PER_SEC);
+}
+
+static long peak_kilobytes(void) {
+  struct rusage usage;
+  getrusage(RUSAGE_SELF, &usage);
+  return usage.ru_maxrss;
+}
+
+// A car every two seconds, day and night, in a random direction and at 40 to 70 km/h.
+static void test_busy_week(void) {
+  const int64_t day = 24 * 3600 * SECOND;
+  Run run = begin(1000, 20000);
+  long after_a_day = 0;
+  for (int64_t now = 0; now < 7 * day; now += 2 * SECOND) {
+    roadtube_Hose first = rand() % 2 ? roadtube_Hose_a : roadtube_Hose_b;
+    roadtube_Hose second = first == roadtube_Hose_a ? roadtube_Hose_b : roadtube_Hose_a;
+    int64_t meter_us = 3600000 / (40 + rand() % 31), wheelbase_us = meter_us * (23 + rand() % 8) / 10;
+    push(&run, first, now);
+    push(&run, first, now + 8000);
+    push(&run, second, now + meter_us);
+    push(&run, first, now + wheelbase_us);
+    push(&run, second, now + wheelbase_us + meter_us);
+    if (now == day) after_a_day = peak_kilobytes();
+  }
+
+  finish(&run, 7 * day, "a busy week");
+  EXPECT(run.vehicles == 7 * 24 * 1800);
+  EXPECT(run.quarters == 7 * 24 * 4 && run.reliable_quarters == run.quarters);
+  EXPECT(peak_kilobytes() - after_a_day < 2048);
+}
+
+// Pulses on random hoses, for long enough to fill the library's backlog.
+static void test_chatter(int64_t hose_gap_mm, int64_t bounce_us, int per_second) {
+  Run run = begin(hose_gap_mm, bounce_us);
+  for (int64_t now = 0; now < roadtube_max_delay_us + SECOND; now += rand() % (2 * SECOND / per_second)) {
+    push(&run, rand() % 2 ? roadtube_Hose_a : roadtube_Hose_b, now);
+  }
+
+  finish(&run, 900 * SECOND, "chatter");
+  EXPECT(run.quarters == 1 && run.reliable_quarters == 0);
+}
+
+static void test_refusals(void) {
+  roadtube_Settings no_table = roadtube_default_settings(1000);
+  roadtube_CounterOrBadSetting made = roadtube_Counter_new(&no_table, START);
+  EXPECT(made.kind == roadtube_CounterOrBadSetting_failed && made.failed.kind == roadtube_BadSetting_no_classes);
+
+  Run run = begin(1000, 20000);
+  roadtube_ReportOrBadTime result = roadtube_Counter_push(&run.counter, roadtube_Hose_a, INT64_MIN);
+  EXPECT(result.kind == roadtube_ReportOrBadTime_failed && result.failed == roadtube_BadTime_out_of_range);
+
+  for (int i = 0; i < 8; i++) {
+    EXPECT(!roadtube_Counter_failed_hose(&run.counter).is_some);
+    push(&run, roadtube_Hose_a, i * SECOND);
+  }
+  roadtube_HoseOrNone failed = roadtube_Counter_failed_hose(&run.counter);
+  EXPECT(failed.is_some && failed.value == roadtube_Hose_b);
+  roadtube_drop_Counter(&run.counter);
+}
+
+int main(void) {
+  test_refusals();
+  test_busy_week();
+  test_chatter(1000, 20000, 10);
+  test_chatter(100, 20000, 200);
+  test_chatter(1000, 20000, 1000);
+  test_chatter(roadtube_max_hose_gap_mm, roadtube_min_bounce_us, 1000);
+}
