@@ -50,7 +50,8 @@ fn has_next_axle(front: Axle, later: [List<Pairing>], site: Settings) -> Bool {
 
 // Returns the distance between two axles, or none if they can't be neighbors in one vehicle.
 pub fn spacing_behind(front: Axle, back: Axle, site: Settings) -> Int? {
-  if back.direction() != front.direction() or back.exit_us() <= front.exit_us() { return none }
+  if back.direction() != front.direction() { return none }
+  if back.a_us <= front.a_us or back.b_us <= front.b_us { return none }
   (front_us, back_us) = (front.transit_us(), back.transit_us())
   if F64(max(front_us, back_us)) > max_speed_ratio * F64(min(front_us, back_us)) { return none }
 
