@@ -3,8 +3,8 @@
 // Make a Counter, push each pulse as it arrives, and finish it when the survey ends. Each call
 // returns a Report of what has become certain since the last one.
 
-import ./src/backlog { Backlog, Findings }
-import ./src/pulses { Hose, Pulse, Time }
+import ./src/backlog { Backlog, Findings, copies_of }
+import ./src/pulses { Hose, Pulse, Time, uses_of }
 import ./src/settings { BadSetting, Settings }
 import ./src/totals { Quarter, Totals, quarter_end }
 import ./src/vehicles { Vehicle }
@@ -20,6 +20,12 @@ pub data Report {
   quarters: List<Quarter>,
 }
 
+spec fn Report.mentions(self, pulse: Pulse) -> Int {
+  @vehicles.sum(vehicle => uses_of(pulse, vehicle.axles))
+    + @bounces.count_of(pulse)
+    + @unexplained.count_of(pulse)
+}
+
 // Why a time was refused. The counter is left as it was, and can still be used.
 pub type BadTime = out_of_range | in_the_past | too_far_ahead
 
@@ -32,9 +38,24 @@ pub type Counter {
   totals: Totals,
   watch: Watch,
 }
+  claim every signal in @backlog.signals { signal.pulse.time_us <= @now }
+  claim every method { identical(@site, old @site) }
+
+// How many copies of this pulse have been pushed, and not reported yet.
+spec fn Counter.owes(self, pulse: Pulse) -> Int { copies_of(pulse, @backlog.signals) }
+
+spec fn Counter.accepts(self, time_us: Int) -> Bool {
+  @now <= time_us <= min(@now + @site.max_jump_us, pulses.max_time_us)
+}
 
 // Begins a survey. The settings and their table are copied.
 export fn Counter.new(site: Settings, start_us: Int) -> Counter fails BadSetting {
+  claim succeeds == (site.problem() is none and 0 <= start_us <= pulses.max_time_us)
+  claim if succeeds { identical(result.site, site) and result.now == start_us }
+  claim if succeeds {
+    every pulse: Pulse { result.owes(pulse) == 0 }
+  }
+
   if site.problem() is some(problem) { fail problem }
   now = Time.of(start_us) else fail :bad_start
   Counter {
@@ -48,6 +69,19 @@ export fn Counter.new(site: Settings, start_us: Int) -> Counter fails BadSetting
 
 // Takes the next pulse. The two hoses' pulses have to come together in order of time.
 export fn Counter.push(edit self, hose: Hose, time_us: Int) -> Report fails BadTime {
+  claim succeeds == (old self).accepts(time_us)
+  claim if fails { identical(self, old self) } else { @now == time_us }
+  claim if succeeds {
+    every vehicle in result.vehicles { vehicle.is_sound(@site.classes) }
+  }
+
+  claim if succeeds {
+    every pulse: Pulse {
+      result.mentions(pulse) + @owes(pulse)
+        == (old self).owes(pulse) + Int(pulse.hose == hose and pulse.time_us == time_us)
+    }
+  }
+
   found = @move_to(time_us)
   pulse = Pulse { hose, time_us: @now }
   is_echo = @backlog.add(pulse, @site.bounce_us)
@@ -58,6 +92,18 @@ export fn Counter.push(edit self, hose: Hose, time_us: Int) -> Report fails BadT
 // Says that every pulse before this time has been pushed, so that vehicles don't have to wait for
 // the next pulse. It only changes when things are reported, and not what.
 export fn Counter.advance(edit self, time_us: Int) -> Report fails BadTime {
+  claim succeeds == (old self).accepts(time_us)
+  claim if fails { identical(self, old self) } else { @now == time_us }
+  claim if succeeds {
+    every vehicle in result.vehicles { vehicle.is_sound(@site.classes) }
+  }
+
+  claim if succeeds {
+    every pulse: Pulse {
+      result.mentions(pulse) + @owes(pulse) == (old self).owes(pulse)
+    }
+  }
+
   found = @move_to(time_us)
   report_of(found, none, @close_ready_quarters())
 }
@@ -68,6 +114,9 @@ export fn Counter.failed_hose(self) -> Hose? { @watch.open_outage(@now)?.hose }
 // Ends the survey at the latest time that it was given, reports all that's left, and frees the
 // counter.
 export fn Counter.finish(take self) -> Report {
+  claim every pulse: Pulse { result.mentions(pulse) == (old self).owes(pulse) }
+  claim every vehicle in result.vehicles { vehicle.is_sound(old @site.classes) }
+
   // A pulse at the very last moment still has to fall inside a quarter.
   end_us = if @backlog.newest_us() == @now { @now + 1 } else { @now }
   found = @backlog.settle(@now + backlog.max_delay_us, @site)
@@ -84,6 +133,18 @@ export fn Counter.finish(take self) -> Report {
 }
 
 fn Counter.move_to(edit self, time_us: Int) -> Findings fails BadTime {
+  claim succeeds == (old self).accepts(time_us)
+  claim if fails { identical(self, old self) } else { @now == time_us }
+  claim if succeeds {
+    every vehicle in result.vehicles { vehicle.is_sound(@site.classes) }
+  }
+
+  claim if succeeds {
+    every pulse: Pulse {
+      result.mentions(pulse) + @owes(pulse) == (old self).owes(pulse)
+    }
+  }
+
   now = Time.of(time_us) else fail :out_of_range
   if now < @now { fail :in_the_past }
   if now - @now > @site.max_jump_us { fail :too_far_ahead }
@@ -96,6 +157,8 @@ fn Counter.move_to(edit self, time_us: Int) -> Findings fails BadTime {
 
 // A quarter is ready when all its pulses are explained, and it's known whether a hose failed in it.
 fn Counter.close_ready_quarters(edit self) -> List<Quarter> {
+  claim identical(@backlog, old @backlog) and @now == old @now
+
   settled_us = @backlog.oldest_us() else @now
   var quarters = List<Quarter>()
   while quarter_end(@totals.from_us) <= settled_us {

@@ -1,7 +1,7 @@
 // Holds each pulse until enough has come after it to tell what it was. The search only proposes
 // vehicles. It's this module that hands pulses out, so that each goes to just one place.
 
-import ./pulses { Axle, Pulse, Signal, Time }
+import ./pulses { Axle, Pulse, Signal, Time, uses_of }
 import ./search { max_crossing_us }
 import ./settings { Settings }
 import ./vehicles { Vehicle }
@@ -16,11 +16,21 @@ pub data Findings {
   unexplained: List<Pulse> = [],
 }
 
+pub spec fn Findings.mentions(self, pulse: Pulse) -> Int {
+  @vehicles.sum(vehicle => uses_of(pulse, vehicle.axles))
+    + @bounces.count_of(pulse)
+    + @unexplained.count_of(pulse)
+}
+
 pub type Backlog {
   // Oldest first.
-  signals: List<Signal> = [],
+  pub readonly signals: List<Signal> = [],
   // For each hose, its latest pulse that wasn't an echo.
   last_hit_us: [Time?; 2] = [none, none],
+}
+
+pub spec fn copies_of(pulse: Pulse, signals: [Signal]) -> Int {
+  signals.count(signal => signal.pulse == pulse)
 }
 
 pub fn Backlog.new() -> Backlog { Backlog {} }
@@ -32,6 +42,8 @@ pub fn Backlog.newest_us(self) -> Time? { @signals.last()?.pulse.time_us }
 // Returns whether the pulse is an echo. The time for echoes starts at a hit and isn't extended by
 // them, so a hose that chatters can't pass as one long bounce.
 pub fn Backlog.add(edit self, pulse: Pulse, bounce_us: Int) -> Bool {
+  claim @signals == old @signals + [Signal { pulse, is_echo: result }]
+
   is_echo = @last_hit_us[Int(pulse.hose)] is some(hit_us) and pulse.time_us - hit_us <= bounce_us
   if not is_echo { @last_hit_us[Int(pulse.hose)] = pulse.time_us }
   @signals.push(Signal { pulse, is_echo })
@@ -41,8 +53,23 @@ pub fn Backlog.add(edit self, pulse: Pulse, bounce_us: Int) -> Bool {
 // Explains what it can, given that every pulse before `now` has been added. Call this before adding
 // each pulse. Then each search sees the same pulses, however often it's called in between.
 pub fn Backlog.settle(edit self, now: Int, site: Settings) -> Findings {
+  claim every pulse: Pulse {
+    result.mentions(pulse) + copies_of(pulse, @signals) == copies_of(pulse, old @signals)
+  }
+
+  claim every vehicle in result.vehicles { vehicle.is_sound(site.classes) }
+  claim every signal in @signals { (old @signals).has(signal) }
+  claim @signals.is_empty() or now < @signals[0].pulse.time_us + max_delay_us
+
   var found = Findings {}
   while @signals.first() is some(oldest) and oldest.pulse.time_us + max_delay_us <= now {
+    invariant every pulse: Pulse {
+      found.mentions(pulse) + copies_of(pulse, @signals) == copies_of(pulse, old @signals)
+    }
+
+    invariant every vehicle in found.vehicles { vehicle.is_sound(site.classes) }
+    invariant every signal in @signals { (old @signals).has(signal) }
+
     settle_before(oldest.pulse.time_us + max_crossing_us, site, edit @signals, edit found)
   }
 
@@ -51,18 +78,42 @@ pub fn Backlog.settle(edit self, now: Int, site: Settings) -> Findings {
 
 // Explains the pulses before the cutoff, and the rest of each vehicle that had begun by then.
 fn settle_before(cutoff_us: Int, site: Settings, edit signals: List<Signal>, edit found: Findings) {
-  for axles in take search.find_vehicles(signals, site) {
-    if axles[0].entry_us() >= cutoff_us { continue }
-    for axle in axles {
-      remove_pulse(edit signals, Pulse { hose: :a, time_us: axle.a_us })
-      remove_pulse(edit signals, Pulse { hose: :b, time_us: axle.b_us })
+  claim every pulse: Pulse {
+    found.mentions(pulse) + copies_of(pulse, signals)
+      == old (found.mentions(pulse) + copies_of(pulse, signals))
+  }
+
+  claim every signal in signals {
+    (old signals).has(signal) and signal.pulse.time_us >= cutoff_us
+  }
+
+  claim if every vehicle in old found.vehicles { vehicle.is_sound(site.classes) } {
+    every vehicle in found.vehicles { vehicle.is_sound(site.classes) }
+  }
+
+  for axles in search.find_vehicles(signals, site) {
+    invariant every pulse: Pulse {
+      found.mentions(pulse) + copies_of(pulse, signals)
+        == old (found.mentions(pulse) + copies_of(pulse, signals))
     }
 
+    invariant every signal in signals { (old signals).has(signal) }
+
+    if axles[0].entry_us() >= cutoff_us { continue }
+    remove_axles(edit signals, axles)
     found.vehicles.push(vehicles.measure(axles, site.hose_gap_mm, site.classes))
   }
 
   var later = List<Signal>()
-  for signal in signals {
+  spec before = found
+  for at, signal in signals {
+    invariant identical(found.vehicles, before.vehicles)
+    invariant every kept in later { (old signals).has(kept) and kept.pulse.time_us >= cutoff_us }
+    invariant every pulse: Pulse {
+      found.mentions(pulse) + copies_of(pulse, later)
+        == before.mentions(pulse) + copies_of(pulse, signals[..at])
+    }
+
     if signal.pulse.time_us >= cutoff_us {
       later.push(signal)
     } else if signal.is_echo {
@@ -75,8 +126,29 @@ fn settle_before(cutoff_us: Int, site: Settings, edit signals: List<Signal>, edi
   signals = later
 }
 
-fn remove_pulse(edit signals: List<Signal>, pulse: Pulse) {
-  at = signals.find_where(signal => signal.pulse == pulse)
+fn remove_axles(edit signals: List<Signal>, axles: [Axle]) {
+  claim every signal in signals { (old signals).has(signal) }
+  claim every pulse: Pulse {
+    copies_of(pulse, signals) + uses_of(pulse, axles) == copies_of(pulse, old signals)
+  }
+
+  for at, axle in axles {
+    invariant every pulse: Pulse {
+      copies_of(pulse, signals) + uses_of(pulse, axles[..at]) == copies_of(pulse, old signals)
+    }
+
+    remove_pulse(edit signals, Pulse { hose: :a, time_us: axle.a_us })
+    remove_pulse(edit signals, Pulse { hose: :b, time_us: axle.b_us })
+  }
+}
+
+fn remove_pulse(edit signals: List<Signal>, used: Pulse) {
+  claim every signal in signals { (old signals).has(signal) }
+  claim every pulse: Pulse {
+    copies_of(pulse, signals) + Int(pulse == used) == copies_of(pulse, old signals)
+  }
+
+  at = signals.find_where(signal => signal.pulse == used)
     else panic("the search only uses the pulses that it's given, and each just once")
   signals.remove(at)
 }

@@ -24,6 +24,15 @@ pub fn Axle.exit_us(self) -> Time { max(@a_us, @b_us) }
 // How long the axle took from one hose to the other.
 pub fn Axle.transit_us(self) -> Int { @exit_us() - @entry_us() }
 
+pub spec fn is_one_way(axles: [Axle]) -> Bool {
+  every axle in axles { axle.direction() == axles[0].direction() }
+}
+
+// How many of these axles were made from the pulse.
+pub spec fn uses_of(pulse: Pulse, axles: [Axle]) -> Int {
+  axles.count(axle => pulse.time_us == if pulse.hose is :a { axle.a_us } else { axle.b_us })
+}
+
 // A pulse that hasn't been explained yet. An echo came so soon after a hit on the same hose that
 // it's probably a bounce, but it could be a wheel of an oncoming vehicle.
 pub data Signal { pulse: Pulse, is_echo: Bool }

@@ -7,7 +7,7 @@
 
 import ./costs
 import ./pairings { Pairing, all_pairings, is_long_gone, spacing_behind }
-import ./pulses { Axle, Direction, Signal, Time }
+import ./pulses { Axle, Direction, Signal, Time, is_one_way }
 import ./settings { Settings }
 
 // The longest that one vehicle may take from its first pulse to its last.
@@ -53,10 +53,6 @@ pub fn find_vehicles(signals: [Signal], site: Settings) -> List<List<Axle>> {
   claim every axles in result { axles.size >= 2 and is_one_way(axles) }
 
   group(best_choices(signals, site)).into_filtered(axles => axles.size >= 2)
-}
-
-pub spec fn is_one_way(axles: [Axle]) -> Bool {
-  every axle in axles { axle.direction() == axles[0].direction() }
 }
 
 fn group(choices: [Choice]) -> List<List<Axle>> {

@@ -1,7 +1,7 @@
 // Works out a vehicle's speed, spacings and class from its axles.
 
 import ./classes { ClassRow }
-import ./pulses { Axle, Direction, Time }
+import ./pulses { Axle, Direction, Time, is_one_way }
 
 pub data Vehicle {
   // When the front axle reached its first hose.
@@ -15,6 +15,17 @@ pub data Vehicle {
   axles: List<Axle>,
   // The distance from each axle to the next.
   spacings_mm: List<Int>,
+}
+
+// It has several axles, each of which crossed the hoses in the order that `direction` says, and it
+// has the table's class for its spacings.
+pub spec fn Vehicle.is_sound(self, rows: [ClassRow]) -> Bool {
+  @axles.size >= 2
+    and (every axle in @axles {
+      if @direction is :a_to_b { axle.a_us < axle.b_us } else { axle.b_us < axle.a_us }
+    })
+    and @spacings_mm.size == @axles.size - 1
+    and classes.is_class_of(@class_id, rows, @spacings_mm)
 }
 
 pub fn speed_kmh(axle: Axle, hose_gap_mm: Int) -> F64 {
@@ -32,7 +43,8 @@ pub fn spacing_mm(front: Axle, back: Axle, hose_gap_mm: Int) -> Int {
 pub fn measure(take axles: List<Axle>, hose_gap_mm: Int, rows: [ClassRow]) -> Vehicle {
   require axles.size >= 2
   claim result.axles == old axles
-  claim classes.is_class_of(result.class_id, rows, result.spacings_mm)
+  claim result.time_us == min(result.axles[0].a_us, result.axles[0].b_us)
+  claim if is_one_way(result.axles) { result.is_sound(rows) }
 
   spacings_mm =
     List.filled_by(axles.size - 1, at => spacing_mm(axles[at], axles[at + 1], hose_gap_mm))
