@@ -6,7 +6,7 @@
 import ./src/backlog { Backlog, Findings, copies_of }
 import ./src/pulses { Hose, Pulse, Time, uses_of }
 import ./src/settings { BadSetting, Settings }
-import ./src/totals { Quarter, Totals, quarter_end }
+import ./src/totals { Quarter, Totals, covers, quarter_end, quarter_us }
 import ./src/vehicles { Vehicle }
 import ./src/watch { Outage, Watch }
 
@@ -34,15 +34,28 @@ pub type Counter {
   site: Settings,
   // The latest time that it was given.
   now: Time,
+  // Where the survey would end. That's `now`, or just after it if there was a pulse then.
+  end_us: Int,
   backlog: Backlog,
   totals: Totals,
   watch: Watch,
 }
-  claim every signal in @backlog.signals { signal.pulse.time_us <= @now }
-  claim every method { identical(@site, old @site) }
+  claim every signal in @backlog.signals { @totals.from_us <= signal.pulse.time_us < @end_us }
+  claim @totals.from_us <= @now <= @end_us <= @now + 1
+  claim @totals.closed.size == 0 or @totals.from_us % quarter_us == 0
+  claim every vehicle in @totals.added { vehicle.time_us < @end_us }
+  claim every method {
+    identical(@site, old @site) and @totals.start_us == old @totals.start_us
+  }
 
 // How many copies of this pulse have been pushed, and not reported yet.
 spec fn Counter.owes(self, pulse: Pulse) -> Int { copies_of(pulse, @backlog.signals) }
+
+// The history that the claims speak of has grown by just what's in the report.
+spec fn Counter.follows(self, before: Counter, report: Report) -> Bool {
+  identical(@totals.added, before.totals.added + report.vehicles)
+    and identical(@totals.closed, before.totals.closed + report.quarters)
+}
 
 spec fn Counter.accepts(self, time_us: Int) -> Bool {
   @now <= time_us <= min(@now + @site.max_jump_us, pulses.max_time_us)
@@ -53,6 +66,12 @@ export fn Counter.new(site: Settings, start_us: Int) -> Counter fails BadSetting
   claim succeeds == (site.problem() is none and 0 <= start_us <= pulses.max_time_us)
   claim if succeeds { identical(result.site, site) and result.now == start_us }
   claim if succeeds {
+    result.totals.start_us == start_us
+      and result.totals.added.size == 0
+      and result.totals.closed.size == 0
+  }
+
+  claim if succeeds {
     every pulse: Pulse { result.owes(pulse) == 0 }
   }
 
@@ -61,6 +80,7 @@ export fn Counter.new(site: Settings, start_us: Int) -> Counter fails BadSetting
   Counter {
     site,
     now,
+    end_us: now,
     backlog: Backlog.new(),
     totals: Totals.new(now),
     watch: Watch.new(now, site.outage_hits),
@@ -69,6 +89,7 @@ export fn Counter.new(site: Settings, start_us: Int) -> Counter fails BadSetting
 
 // Takes the next pulse. The two hoses' pulses have to come together in order of time.
 export fn Counter.push(edit self, hose: Hose, time_us: Int) -> Report fails BadTime {
+  claim if succeeds { @follows(old self, result) }
   claim succeeds == (old self).accepts(time_us)
   claim if fails { identical(self, old self) } else { @now == time_us }
   claim if succeeds {
@@ -84,6 +105,7 @@ export fn Counter.push(edit self, hose: Hose, time_us: Int) -> Report fails BadT
 
   found = @move_to(time_us)
   pulse = Pulse { hose, time_us: @now }
+  @end_us = @now + 1
   is_echo = @backlog.add(pulse, @site.bounce_us)
   ended = if is_echo { none } else { @watch.hear(pulse) }
   report_of(found, ended, @close_ready_quarters())
@@ -92,6 +114,7 @@ export fn Counter.push(edit self, hose: Hose, time_us: Int) -> Report fails BadT
 // Says that every pulse before this time has been pushed, so that vehicles don't have to wait for
 // the next pulse. It only changes when things are reported, and not what.
 export fn Counter.advance(edit self, time_us: Int) -> Report fails BadTime {
+  claim if succeeds { @follows(old self, result) }
   claim succeeds == (old self).accepts(time_us)
   claim if fails { identical(self, old self) } else { @now == time_us }
   claim if succeeds {
@@ -117,22 +140,31 @@ export fn Counter.finish(take self) -> Report {
   claim every pulse: Pulse { result.mentions(pulse) == (old self).owes(pulse) }
   claim every vehicle in result.vehicles { vehicle.is_sound(old @site.classes) }
 
-  // A pulse at the very last moment still has to fall inside a quarter.
-  end_us = if @backlog.newest_us() == @now { @now + 1 } else { @now }
+  spec all_vehicles = old @totals.added + result.vehicles
+  spec all_quarters = old @totals.closed + result.quarters
+  claim covers(all_quarters, old @totals.start_us, old @end_us)
+  claim every quarter in all_quarters { quarter.counts(all_vehicles) }
+  claim every vehicle in all_vehicles { old @totals.start_us <= vehicle.time_us < old @end_us }
+
   found = @backlog.settle(@now + backlog.max_delay_us, @site)
   @totals.add(found.vehicles, found.unexplained)
 
   var quarters = List<Quarter>()
-  while @totals.from_us < end_us {
-    to_us = min(quarter_end(@totals.from_us), end_us)
+  while @totals.from_us < @end_us {
+    to_us = min(quarter_end(@totals.from_us), @end_us)
     has_outage = @watch.judge(@totals.from_us, to_us) is :one_failed
     quarters.push(@totals.close(to_us, has_outage, @site.classes))
   }
 
-  report_of(found, @watch.open_outage(end_us), quarters)
+  report_of(found, @watch.open_outage(@end_us), quarters)
 }
 
 fn Counter.move_to(edit self, time_us: Int) -> Findings fails BadTime {
+  claim if succeeds {
+    identical(@totals.added, old @totals.added + result.vehicles)
+  }
+
+  claim identical(@totals.closed, old @totals.closed)
   claim succeeds == (old self).accepts(time_us)
   claim if fails { identical(self, old self) } else { @now == time_us }
   claim if succeeds {
@@ -149,7 +181,7 @@ fn Counter.move_to(edit self, time_us: Int) -> Findings fails BadTime {
   if now < @now { fail :in_the_past }
   if now - @now > @site.max_jump_us { fail :too_far_ahead }
 
-  @now = now
+  (@now, @end_us) = (now, max(@end_us, now))
   found = @backlog.settle(now, @site)
   @totals.add(found.vehicles, found.unexplained)
   found
@@ -158,6 +190,8 @@ fn Counter.move_to(edit self, time_us: Int) -> Findings fails BadTime {
 // A quarter is ready when all its pulses are explained, and it's known whether a hose failed in it.
 fn Counter.close_ready_quarters(edit self) -> List<Quarter> {
   claim identical(@backlog, old @backlog) and @now == old @now
+  claim identical(@totals.added, old @totals.added)
+  claim identical(@totals.closed, old @totals.closed + result)
 
   settled_us = @backlog.oldest_us() else @now
   var quarters = List<Quarter>()

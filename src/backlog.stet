@@ -22,12 +22,24 @@ pub spec fn Findings.mentions(self, pulse: Pulse) -> Int {
     + @unexplained.count_of(pulse)
 }
 
+// Whether the vehicle arrived at the time of one of these signals.
+pub spec fn begins_in(vehicle: Vehicle, signals: [Signal]) -> Bool {
+  any signal in signals { signal.pulse.time_us == vehicle.time_us }
+}
+
+spec fn is_in_order(signals: [Signal]) -> Bool {
+  every later in 0..signals.size {
+    every at in 0..later { signals[at].pulse.time_us <= signals[later].pulse.time_us }
+  }
+}
+
 pub type Backlog {
   // Oldest first.
   pub readonly signals: List<Signal> = [],
   // For each hose, its latest pulse that wasn't an echo.
   last_hit_us: [Time?; 2] = [none, none],
 }
+  claim is_in_order(@signals)
 
 pub spec fn copies_of(pulse: Pulse, signals: [Signal]) -> Int {
   signals.count(signal => signal.pulse == pulse)
@@ -37,11 +49,10 @@ pub fn Backlog.new() -> Backlog { Backlog {} }
 
 pub fn Backlog.oldest_us(self) -> Time? { @signals.first()?.pulse.time_us }
 
-pub fn Backlog.newest_us(self) -> Time? { @signals.last()?.pulse.time_us }
-
 // Returns whether the pulse is an echo. The time for echoes starts at a hit and isn't extended by
 // them, so a hose that chatters can't pass as one long bounce.
 pub fn Backlog.add(edit self, pulse: Pulse, bounce_us: Int) -> Bool {
+  proved require every signal in @signals { signal.pulse.time_us <= pulse.time_us }
   claim @signals == old @signals + [Signal { pulse, is_echo: result }]
 
   is_echo = @last_hit_us[Int(pulse.hose)] is some(hit_us) and pulse.time_us - hit_us <= bounce_us
@@ -59,6 +70,7 @@ pub fn Backlog.settle(edit self, now: Int, site: Settings) -> Findings {
 
   claim every vehicle in result.vehicles { vehicle.is_sound(site.classes) }
   claim every signal in @signals { (old @signals).has(signal) }
+  claim every vehicle in result.vehicles { begins_in(vehicle, old @signals) }
   claim @signals.is_empty() or now < @signals[0].pulse.time_us + max_delay_us
 
   var found = Findings {}
@@ -68,12 +80,33 @@ pub fn Backlog.settle(edit self, now: Int, site: Settings) -> Findings {
     }
 
     invariant every vehicle in found.vehicles { vehicle.is_sound(site.classes) }
+    invariant is_in_order(@signals)
     invariant every signal in @signals { (old @signals).has(signal) }
 
     settle_before(oldest.pulse.time_us + max_crossing_us, site, edit @signals, edit found)
   }
 
+  prove every vehicle in found.vehicles { begins_in(vehicle, old @signals) } by {
+    is_not_made_up(vehicle, found, old @signals, site)
+  }
+
   found
+}
+
+proof fn is_not_made_up(vehicle: Vehicle, found: Findings, signals: [Signal], site: Settings) {
+  require any each_one in found.vehicles { identical(each_one, vehicle) }
+  require vehicle.is_sound(site.classes)
+  require every pulse: Pulse { found.mentions(pulse) <= copies_of(pulse, signals) }
+  claim begins_in(vehicle, signals)
+
+  first = Pulse {
+    hose: if vehicle.direction is :a_to_b { :a } else { :b },
+    time_us: vehicle.time_us,
+  }
+
+  prove uses_of(first, vehicle.axles) >= 1
+  prove found.mentions(first) >= 1
+  prove copies_of(first, signals) >= 1
 }
 
 // Explains the pulses before the cutoff, and the rest of each vehicle that had begun by then.
@@ -87,6 +120,7 @@ fn settle_before(cutoff_us: Int, site: Settings, edit signals: List<Signal>, edi
     (old signals).has(signal) and signal.pulse.time_us >= cutoff_us
   }
 
+  claim if is_in_order(old signals) { is_in_order(signals) }
   claim if every vehicle in old found.vehicles { vehicle.is_sound(site.classes) } {
     every vehicle in found.vehicles { vehicle.is_sound(site.classes) }
   }
@@ -98,36 +132,35 @@ fn settle_before(cutoff_us: Int, site: Settings, edit signals: List<Signal>, edi
     }
 
     invariant every signal in signals { (old signals).has(signal) }
+    invariant if is_in_order(old signals) { is_in_order(signals) }
 
     if axles[0].entry_us() >= cutoff_us { continue }
     remove_axles(edit signals, axles)
     found.vehicles.push(vehicles.measure(axles, site.hose_gap_mm, site.classes))
   }
 
-  var later = List<Signal>()
   spec before = found
   for at, signal in signals {
     invariant identical(found.vehicles, before.vehicles)
-    invariant every kept in later { (old signals).has(kept) and kept.pulse.time_us >= cutoff_us }
     invariant every pulse: Pulse {
-      found.mentions(pulse) + copies_of(pulse, later)
-        == before.mentions(pulse) + copies_of(pulse, signals[..at])
+      found.mentions(pulse) - before.mentions(pulse)
+        == if pulse.time_us < cutoff_us { copies_of(pulse, signals[..at]) } else { 0 }
     }
 
-    if signal.pulse.time_us >= cutoff_us {
-      later.push(signal)
-    } else if signal.is_echo {
+    if signal.pulse.time_us >= cutoff_us { continue }
+    if signal.is_echo {
       found.bounces.push(signal.pulse)
     } else {
       found.unexplained.push(signal.pulse)
     }
   }
 
-  signals = later
+  signals.retain(signal => signal.pulse.time_us >= cutoff_us)
 }
 
 fn remove_axles(edit signals: List<Signal>, axles: [Axle]) {
   claim every signal in signals { (old signals).has(signal) }
+  claim if is_in_order(old signals) { is_in_order(signals) }
   claim every pulse: Pulse {
     copies_of(pulse, signals) + uses_of(pulse, axles) == copies_of(pulse, old signals)
   }
@@ -144,6 +177,7 @@ fn remove_axles(edit signals: List<Signal>, axles: [Axle]) {
 
 fn remove_pulse(edit signals: List<Signal>, used: Pulse) {
   claim every signal in signals { (old signals).has(signal) }
+  claim if is_in_order(old signals) { is_in_order(signals) }
   claim every pulse: Pulse {
     copies_of(pulse, signals) + Int(pulse == used) == copies_of(pulse, old signals)
   }

@@ -36,17 +36,68 @@ pub data Quarter {
   unexplained: Int,
 }
 
+spec fn arrivals(all: [Vehicle], direction: Direction, from_us: Int, to_us: Int) -> [Vehicle] {
+  all.filter(vehicle => vehicle.direction == direction and from_us <= vehicle.time_us < to_us)
+}
+
+spec fn is_count_of(totals: Flow, passed: [Vehicle]) -> Bool {
+  opaque
+  totals.vehicles == passed.size
+    and totals.unclassified == passed.count(vehicle => vehicle.class_id is none)
+    and every entry in totals.by_class {
+      entry.vehicles == passed.count(vehicle => vehicle.class_id == entry.class_id)
+    }
+}
+
+// The quarter counts just those of these vehicles that arrived in it.
+pub spec fn Quarter.counts(self, all: [Vehicle]) -> Bool {
+  is_count_of(@a_to_b, arrivals(all, :a_to_b, @from_us, @to_us))
+    and is_count_of(@b_to_a, arrivals(all, :b_to_a, @from_us, @to_us))
+}
+
+// The quarters go from start_us to end_us with no gap or overlap, and each stays within one quarter
+// hour of the clock.
+pub spec fn covers(quarters: [Quarter], start_us: Int, end_us: Int) -> Bool {
+  if quarters.size == 0 { return start_us == end_us }
+  quarters[0].from_us == start_us
+    and quarters[quarters.size - 1].to_us == end_us
+    and (every at in 1..quarters.size {
+      quarters[at].from_us == quarters[at - 1].to_us and quarters[at].from_us % quarter_us == 0
+    })
+    and every quarter in quarters {
+      quarter.from_us < quarter.to_us
+        and quarter.from_us / quarter_us == (quarter.to_us - 1) / quarter_us
+    }
+}
+
 // What has been found, but isn't in a Quarter yet.
 pub type Totals {
   // Where the next Quarter begins.
   pub readonly from_us: Int,
   vehicles: List<Vehicle> = [],
   unexplained: List<Pulse> = [],
+  // The whole survey so far, which only the claims use.
+  pub readonly start_us: ProofOnly<Time>,
+  pub readonly added: ProofOnly<List<Vehicle>> = proof_only([]),
+  pub readonly closed: ProofOnly<List<Quarter>> = proof_only([]),
+}
+  // The quarters so far cover the survey from its start, and count every vehicle that was added.
+  claim @start_us <= @from_us and covers(@closed, @start_us, @from_us)
+  claim every quarter in @closed { quarter.to_us <= @from_us and quarter.counts(@added) }
+  claim every vehicle in @added { @start_us <= vehicle.time_us }
+  claim identical(@vehicles, @added.filter(vehicle => vehicle.time_us >= @from_us))
+
+pub fn Totals.new(start_us: Time) -> Totals {
+  Totals { from_us: start_us, start_us: proof_only(start_us) }
 }
 
-pub fn Totals.new(start_us: Time) -> Totals { Totals { from_us: start_us } }
-
 pub fn Totals.add(edit self, vehicles: [Vehicle], unexplained: [Pulse]) {
+  // No vehicle comes too late for its quarter.
+  proved require every vehicle in vehicles { vehicle.time_us >= @from_us }
+  claim identical(@added, old @added + vehicles) and identical(@closed, old @closed)
+  claim @from_us == old @from_us and @start_us == old @start_us
+
+  @added = proof_only(@added + vehicles)
   @vehicles.extend(vehicles)
   @unexplained.extend(unexplained)
 }
@@ -56,6 +107,13 @@ pub fn quarter_end(time_us: Int) -> Int { (time_us / quarter_us + 1) * quarter_u
 
 // Ends the next Quarter at to_us. Everything before then has to have been added.
 pub fn Totals.close(edit self, to_us: Int, has_outage: Bool, rows: [ClassRow]) -> Quarter {
+  proved require @from_us < to_us <= quarter_end(@from_us)
+  proved require @closed.size == 0 or @from_us % quarter_us == 0
+  claim identical(@closed, old @closed + [result]) and identical(@added, old @added)
+  claim result.from_us == old @from_us and result.to_us == to_us and @from_us == to_us
+  claim (result.reliability is :hose_failed) == has_outage
+  claim @start_us == old @start_us
+
   passed = @vehicles.filter(vehicle => vehicle.time_us < to_us)
   unexplained = @unexplained.count(pulse => pulse.time_us < to_us)
   axles = passed.sum(vehicle => vehicle.axles.size)
@@ -68,10 +126,48 @@ pub fn Totals.close(edit self, to_us: Int, has_outage: Bool, rows: [ClassRow]) -
     unexplained,
   }
 
+  prove identical(
+    passed,
+    @added
+      .filter(vehicle => vehicle.time_us >= @from_us)
+      .filter(vehicle => vehicle.time_us < to_us),
+  )
+  proof filters_combine(@added, :a_to_b, @from_us, to_us)
+  proof filters_combine(@added, :b_to_a, @from_us, to_us)
+  proof later_filter_wins(@added, @from_us, to_us)
+  prove identical(
+    passed.filter(vehicle => vehicle.direction == :a_to_b),
+    arrivals(@added, :a_to_b, @from_us, to_us),
+  )
+  prove identical(
+    passed.filter(vehicle => vehicle.direction == :b_to_a),
+    arrivals(@added, :b_to_a, @from_us, to_us),
+  )
+  prove quarter.counts(@added)
+
   @from_us = to_us
+  @closed = proof_only(@closed + [quarter])
   @vehicles.retain(vehicle => vehicle.time_us >= to_us)
   @unexplained.retain(pulse => pulse.time_us >= to_us)
   quarter
+}
+
+proof fn filters_combine(all: [Vehicle], direction: Direction, from_us: Int, to_us: Int) {
+  claim identical(
+    arrivals(all, direction, from_us, to_us),
+    all
+      .filter(vehicle => vehicle.time_us >= from_us)
+      .filter(vehicle => vehicle.time_us < to_us)
+      .filter(vehicle => vehicle.direction == direction),
+  )
+}
+
+proof fn later_filter_wins(all: [Vehicle], from_us: Int, to_us: Int) {
+  require from_us <= to_us
+  claim identical(
+    all.filter(vehicle => vehicle.time_us >= from_us).filter(vehicle => vehicle.time_us >= to_us),
+    all.filter(vehicle => vehicle.time_us >= to_us),
+  )
 }
 
 fn reliability(has_outage: Bool, axles: Int, unexplained: Int, covered_us: Int) -> Reliability {
@@ -83,6 +179,8 @@ fn reliability(has_outage: Bool, axles: Int, unexplained: Int, covered_us: Int) 
 }
 
 fn flow(passed: [Vehicle], direction: Direction, rows: [ClassRow]) -> Flow {
+  claim is_count_of(result, passed.filter(vehicle => vehicle.direction == direction))
+
   vehicles = passed.filter(vehicle => vehicle.direction == direction)
   var class_ids = List<Int>(), total_kmh = 0.0
   for row in rows { class_ids.push_unique(row.class_id) }

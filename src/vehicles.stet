@@ -17,13 +17,14 @@ pub data Vehicle {
   spacings_mm: List<Int>,
 }
 
-// It has several axles, each of which crossed the hoses in the order that `direction` says, and it
-// has the table's class for its spacings.
+// It has several axles, each of which crossed the hoses in the order that `direction` says. It has
+// the time of its front axle, and the table's class for its spacings.
 pub spec fn Vehicle.is_sound(self, rows: [ClassRow]) -> Bool {
   @axles.size >= 2
     and (every axle in @axles {
       if @direction is :a_to_b { axle.a_us < axle.b_us } else { axle.b_us < axle.a_us }
     })
+    and @time_us == min(@axles[0].a_us, @axles[0].b_us)
     and @spacings_mm.size == @axles.size - 1
     and classes.is_class_of(@class_id, rows, @spacings_mm)
 }
@@ -43,7 +44,6 @@ pub fn spacing_mm(front: Axle, back: Axle, hose_gap_mm: Int) -> Int {
 pub fn measure(take axles: List<Axle>, hose_gap_mm: Int, rows: [ClassRow]) -> Vehicle {
   require axles.size >= 2
   claim result.axles == old axles
-  claim result.time_us == min(result.axles[0].a_us, result.axles[0].b_us)
   claim if is_one_way(result.axles) { result.is_sound(rows) }
 
   spacings_mm =
