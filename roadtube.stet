@@ -44,6 +44,18 @@ pub type Counter {
   claim @totals.from_us <= @now <= @end_us <= @now + 1
   claim @totals.closed.size == 0 or @totals.from_us % quarter_us == 0
   claim every vehicle in @totals.added { vehicle.time_us < @end_us }
+  claim @watch.outage_hits == @site.outage_hits
+  claim @watch.forgotten_us <= @totals.from_us and @watch.latest_us() <= @now
+  claim every hit in @watch.hits {
+    @backlog.last_hit_us[Int(hit.hose)] is some(last_us) and hit.time_us <= last_us <= @now
+  }
+  claim every hose: Hose {
+    if @backlog.last_hit_us[Int(hose)] is some(time_us) { @watch.hits.has(Pulse { hose, time_us }) }
+  }
+  // A quarter that wasn't marked can never turn out to have had a failed hose.
+  claim every quarter in @totals.closed {
+    quarter.reliability is :hose_failed or @watch.has_cleared(quarter.from_us, quarter.to_us)
+  }
   claim every method {
     identical(@site, old @site) and @totals.start_us == old @totals.start_us
   }
@@ -69,6 +81,7 @@ export fn Counter.new(site: Settings, start_us: Int) -> Counter fails BadSetting
     result.totals.start_us == start_us
       and result.totals.added.size == 0
       and result.totals.closed.size == 0
+      and result.watch.hits.size == 0
   }
 
   claim if succeeds {
@@ -103,6 +116,15 @@ export fn Counter.push(edit self, hose: Hose, time_us: Int) -> Report fails BadT
     }
   }
 
+  // Every pulse counts toward an outage, unless it comes just after a hit on the same hose.
+  spec follows_hit = any hit in old @watch.hits {
+    hit.hose == hose and time_us - hit.time_us <= old @site.bounce_us
+  }
+
+  claim if succeeds {
+    @watch.hits == old @watch.hits + if follows_hit { [] } else { [Pulse { hose, time_us: @now }] }
+  }
+
   found = @move_to(time_us)
   pulse = Pulse { hose, time_us: @now }
   @end_us = @now + 1
@@ -127,6 +149,8 @@ export fn Counter.advance(edit self, time_us: Int) -> Report fails BadTime {
     }
   }
 
+  claim @watch.hits == old @watch.hits
+
   found = @move_to(time_us)
   report_of(found, none, @close_ready_quarters())
 }
@@ -144,6 +168,11 @@ export fn Counter.finish(take self) -> Report {
   spec all_quarters = old @totals.closed + result.quarters
   claim covers(all_quarters, old @totals.start_us, old @end_us)
   claim every quarter in all_quarters { quarter.counts(all_vehicles) }
+  claim every quarter in all_quarters {
+    quarter.reliability is :hose_failed
+      or (old @watch).has_no_run_in(quarter.from_us, quarter.to_us)
+  }
+
   claim every vehicle in all_vehicles { old @totals.start_us <= vehicle.time_us < old @end_us }
 
   found = @backlog.settle(@now + backlog.max_delay_us, @site)
@@ -164,7 +193,7 @@ fn Counter.move_to(edit self, time_us: Int) -> Findings fails BadTime {
     identical(@totals.added, old @totals.added + result.vehicles)
   }
 
-  claim identical(@totals.closed, old @totals.closed)
+  claim identical(@totals.closed, old @totals.closed) and identical(@watch, old @watch)
   claim succeeds == (old self).accepts(time_us)
   claim if fails { identical(self, old self) } else { @now == time_us }
   claim if succeeds {
@@ -189,7 +218,7 @@ fn Counter.move_to(edit self, time_us: Int) -> Findings fails BadTime {
 
 // A quarter is ready when all its pulses are explained, and it's known whether a hose failed in it.
 fn Counter.close_ready_quarters(edit self) -> List<Quarter> {
-  claim identical(@backlog, old @backlog) and @now == old @now
+  claim identical(@backlog, old @backlog) and @now == old @now and @watch.hits == old @watch.hits
   claim identical(@totals.added, old @totals.added)
   claim identical(@totals.closed, old @totals.closed + result)
 

@@ -37,7 +37,7 @@ pub type Backlog {
   // Oldest first.
   pub readonly signals: List<Signal> = [],
   // For each hose, its latest pulse that wasn't an echo.
-  last_hit_us: [Time?; 2] = [none, none],
+  pub readonly last_hit_us: [Time?; 2] = [none, none],
 }
   claim is_in_order(@signals)
 
@@ -54,6 +54,11 @@ pub fn Backlog.oldest_us(self) -> Time? { @signals.first()?.pulse.time_us }
 pub fn Backlog.add(edit self, pulse: Pulse, bounce_us: Int) -> Bool {
   proved require every signal in @signals { signal.pulse.time_us <= pulse.time_us }
   claim @signals == old @signals + [Signal { pulse, is_echo: result }]
+  claim result
+    == (old @last_hit_us[Int(pulse.hose)] is some(hit_us) and pulse.time_us - hit_us <= bounce_us)
+  claim @last_hit_us[Int(pulse.hose)]
+    == if result { old @last_hit_us[Int(pulse.hose)] } else { some(pulse.time_us) }
+  claim @last_hit_us[1 - Int(pulse.hose)] == old @last_hit_us[1 - Int(pulse.hose)]
 
   is_echo = @last_hit_us[Int(pulse.hose)] is some(hit_us) and pulse.time_us - hit_us <= bounce_us
   if not is_echo { @last_hit_us[Int(pulse.hose)] = pulse.time_us }
@@ -64,6 +69,7 @@ pub fn Backlog.add(edit self, pulse: Pulse, bounce_us: Int) -> Bool {
 // Explains what it can, given that every pulse before `now` has been added. Call this before adding
 // each pulse. Then each search sees the same pulses, however often it's called in between.
 pub fn Backlog.settle(edit self, now: Int, site: Settings) -> Findings {
+  claim @last_hit_us == old @last_hit_us
   claim every pulse: Pulse {
     result.mentions(pulse) + copies_of(pulse, @signals) == copies_of(pulse, old @signals)
   }
