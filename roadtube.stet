@@ -3,6 +3,9 @@
 // Make a Counter, push each pulse as it arrives, and finish it when the survey ends. Each call
 // returns a Report of what has become certain since the last one.
 
+// A panic would end the C program, so every index and sum has to be proved.
+must only panic explicitly
+
 import ./src/backlog { Backlog, Findings, copies_of }
 import ./src/pulses { Hose, Pulse, Time, uses_of }
 import ./src/settings { BadSetting, Settings }

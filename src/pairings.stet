@@ -66,6 +66,8 @@ pub fn is_long_gone(axle: Axle, now: Time, site: Settings) -> Bool {
 }
 
 fn pairings_from(signals: [Signal], first: Size, hose_gap_mm: Int) -> List<Pairing> {
+  require first < signals.size
+
   entry = signals[first].pulse
   var pairings = List<Pairing>()
   for partner in first + 1..signals.size {

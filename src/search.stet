@@ -89,8 +89,9 @@ fn best_choices(signals: [Signal], site: Settings) -> List<Choice> {
   best = beam.readings.min_by(reading => reading.cost) else panic("one reading is always kept")
   var choices = List<Choice>(), link = best.last_link
   while link is some(at) {
-    choices.push(beam.links[at].choice)
-    link = beam.links[at].previous
+    step = beam.links.get(at) else panic("links are never removed")
+    choices.push(step.choice)
+    link = step.previous
   }
 
   choices.reverse()

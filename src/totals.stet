@@ -103,11 +103,11 @@ pub fn Totals.add(edit self, vehicles: [Vehicle], unexplained: [Pulse]) {
 }
 
 // The end of the quarter hour that this time is in.
-pub fn quarter_end(time_us: Int) -> Int { (time_us / quarter_us + 1) * quarter_us }
+pub fn quarter_end(time_us: Time) -> Int { (time_us / quarter_us + 1) * quarter_us }
 
 // Ends the next Quarter at to_us. Everything before then has to have been added.
 pub fn Totals.close(edit self, to_us: Int, has_outage: Bool, rows: [ClassRow]) -> Quarter {
-  proved require @from_us < to_us <= quarter_end(@from_us)
+  proved require @from_us < to_us and @from_us / quarter_us == (to_us - 1) / quarter_us
   proved require @closed.size == 0 or @from_us % quarter_us == 0
   claim identical(@closed, old @closed + [result]) and identical(@added, old @added)
   claim result.from_us == old @from_us and result.to_us == to_us and @from_us == to_us
@@ -116,7 +116,11 @@ pub fn Totals.close(edit self, to_us: Int, has_outage: Bool, rows: [ClassRow]) -
 
   passed = @vehicles.filter(vehicle => vehicle.time_us < to_us)
   unexplained = @unexplained.count(pulse => pulse.time_us < to_us)
-  axles = passed.sum(vehicle => vehicle.axles.size)
+  var axles: Size = 0
+  for vehicle in passed {
+    axles = Size.of(axles + vehicle.axles.size) else panic("they all fit in memory")
+  }
+
   quarter = Quarter {
     from_us: @from_us,
     to_us,
@@ -170,7 +174,7 @@ proof fn later_filter_wins(all: [Vehicle], from_us: Int, to_us: Int) {
   )
 }
 
-fn reliability(has_outage: Bool, axles: Int, unexplained: Int, covered_us: Int) -> Reliability {
+fn reliability(has_outage: Bool, axles: Size, unexplained: Size, covered_us: Int) -> Reliability {
   if has_outage { return :hose_failed }
 
   // One stray pulse can't be a lost vehicle, however quiet the road is.

@@ -100,7 +100,7 @@ pub fn Watch.hear(edit self, hit: Pulse) -> Outage? {
     (@busy, @run) = (hit.hose, 0)
   }
 
-  @run = min(@run + 1, @outage_hits)
+  if @run < @outage_hits { @run += 1 }
   @heard_us[Int(hit.hose)] = hit.time_us
   @hits = proof_only(@hits + [hit])
   ended
