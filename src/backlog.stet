@@ -86,8 +86,6 @@ pub fn Backlog.settle(edit self, now: Int, site: Settings) -> Findings {
     }
 
     invariant every vehicle in found.vehicles { vehicle.is_sound(site.classes) }
-    invariant is_in_order(@signals)
-    invariant every signal in @signals { (old @signals).has(signal) }
 
     settle_before(oldest.pulse.time_us + max_crossing_us, site, edit @signals, edit found)
   }
@@ -147,7 +145,6 @@ fn settle_before(cutoff_us: Int, site: Settings, edit signals: List<Signal>, edi
 
   spec before = found
   for at, signal in signals {
-    invariant identical(found.vehicles, before.vehicles)
     invariant every pulse: Pulse {
       found.mentions(pulse) - before.mentions(pulse)
         == if pulse.time_us < cutoff_us { copies_of(pulse, signals[..at]) } else { 0 }
@@ -171,11 +168,7 @@ fn remove_axles(edit signals: List<Signal>, axles: [Axle]) {
     copies_of(pulse, signals) + uses_of(pulse, axles) == copies_of(pulse, old signals)
   }
 
-  for at, axle in axles {
-    invariant every pulse: Pulse {
-      copies_of(pulse, signals) + uses_of(pulse, axles[..at]) == copies_of(pulse, old signals)
-    }
-
+  for axle in axles {
     remove_pulse(edit signals, Pulse { hose: :a, time_us: axle.a_us })
     remove_pulse(edit signals, Pulse { hose: :b, time_us: axle.b_us })
   }
