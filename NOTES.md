@@ -2,7 +2,8 @@
 
 ## Open questions about the spec
 - **What is a failed hose?** The spec doesn't say. Here it's one that stays silent while the other
-  takes 8 hits in a row (a setting). If both fail at once, it looks like an empty road.
+  takes 8 hits in a row (a setting). If both fail at once, it looks like an empty road. A shorter
+  failure marks a quarter only if it makes it noisy (below).
 - **Is a car counted if a hose missed one of its axles?** Here it isn't, and its pulses are listed
   as unexplained, because three pulses fit a car in either direction.
 - **How many lanes?** One each way is assumed. Of two vehicles that cross side by side in the same
@@ -19,3 +20,21 @@
 5. A vehicle's class is that of the first row of the team's table that fits it. If none fits, it's
    still counted, with no class.
 6. A refused call changes nothing.
+
+## Other rules
+- An axle needs a pulse on each hose, at 5 to 250 km/h. A vehicle needs two axles.
+- Neighboring axles are from 0.5 m to `max_spacing_mm` (13 m) apart, and neither is more than 1.5
+  times as fast as the other.
+- A vehicle takes at most 30 s to cross, and has at most 16 axles unless its spacings follow a row
+  of the table.
+- A pulse within `bounce_us` (20 ms) after a hit on the same hose is a bounce, unless it completes a
+  vehicle better, as an oncoming wheel can. Bounces don't extend that time, or count as hits.
+- The hoses are 0.1 to 6 m apart. The table can't be empty, and its ranges include both ends.
+- A time that's more than `max_jump_us` (7 days) after the last one is refused as garbled.
+- An outage runs from when the silent hose was last heard until it's heard again, and every quarter
+  that it touches is `hose_failed`. If a hose chatters on an empty road, the quiet one is blamed.
+- Otherwise a quarter is `noisy` if at least two of its pulses, and over a tenth of those that
+  aren't bounces, are unexplained. Otherwise it's `partial` if the survey covered only some of it.
+- An unreliable quarter still has its counts, which aren't corrected, and may include false
+  vehicles made from noise.
+- Quarters begin at multiples of 15 minutes on the logger's clock.
