@@ -1,0 +1,111 @@
+// Runs the counter on slow queues, whose gaps are no longer than a truck's wheelbase.
+
+import random
+import ../roadtube { Counter, Report }
+import ../src/pulses { Direction }
+import ../src/samples { Trip, car, class_table, pulses_of, semi, towing }
+import ../src/settings { Settings }
+
+const site = Settings { hose_gap_mm: 1000, classes: class_table }
+const second = 1_000_000
+const slow = Trip { time_us: second, kmh: 9.0 }
+
+// Runs a survey from time 0 until the end of the last pulse's quarter hour.
+fn survey(trips: [Trip], settings: Settings = site) -> Report {
+  var counter = Counter.new(settings, 0), reports = List<Report>(), last_us = 0
+  for pulse in pulses_of(trips) {
+    reports.push(counter.push(pulse.hose, pulse.time_us))
+    last_us = pulse.time_us
+  }
+
+  reports.push(counter.advance(last_us.round_up(900 * second)))
+  reports.push(counter.finish())
+  Report {
+    vehicles: reports.flat_map(report => report.vehicles),
+    bounces: reports.flat_map(report => report.bounces),
+    unexplained: reports.flat_map(report => report.unexplained),
+    outages: reports.flat_map(report => report.outages),
+    quarters: reports.flat_map(report => report.quarters),
+  }
+}
+
+fn classes_of(trips: [Trip]) -> List<Int?> {
+  survey(trips).vehicles.map(vehicle => vehicle.class_id)
+}
+
+// Whether each vehicle is reported with exactly its own pulses.
+fn is_read_right(trips: [Trip]) -> Bool {
+  survey(trips).vehicles.map(vehicle => vehicle.axles) == trips.map(trip => trip.axles())
+}
+
+fn cars(count: Size) -> List<List<Int>> { List.filled(count, [2700]) }
+
+// Vehicles of these shapes, which go as `lead` does, with the same gap behind each.
+fn queue(shapes: [List<Int>], lead: Trip = slow, gap_mm: Int = 4300) -> List<Trip> {
+  var trips = List<Trip>(), behind_mm = 0
+  for spacings_mm in shapes {
+    trips.push(Trip { ..lead, time_us: lead.time_after(behind_mm), spacings_mm })
+    behind_mm += spacings_mm.sum() + gap_mm
+  }
+
+  trips
+}
+
+test "eight cars at 9 km/h are eight cars" {
+  trips = queue(cars(8))
+  expect pulses_of(trips)[..5].map(pulse => pulse.time_us / 1000) == [1000, 1400, 2080, 2480, 3800]
+
+  report = survey(trips)
+  expect report.vehicles.size == 8 and report.unexplained == []
+  for vehicle in report.vehicles {
+    expect vehicle.class_id == car and vehicle.direction is :a_to_b
+    expect vehicle.speed_kmh == 9.0 and vehicle.spacings_mm == [2700]
+  }
+}
+
+test "a queue of 2 to 40 cars is that many cars, in either direction" {
+  expect is_read_right(queue(cars(each(2..=40)), Trip { ..slow, direction: each(Direction.all) }))
+}
+
+test "forty cars at 30 km/h are forty cars" {
+  expect is_read_right(queue(cars(40), Trip { kmh: 30.0 }, 5600))
+}
+
+test "a car in a queue keeps its trailer" {
+  expect classes_of(queue(cars(3) + [[2700, 3500]] + cars(3)))
+    == [car, car, car, towing, car, car, car]
+}
+
+test "each car of a queue is counted in the quarter when it arrived" {
+  quarters = survey(queue(cars(8), Trip { ..slow, time_us: 890 * second })).quarters
+  expect quarters.map(quarter => quarter.to_us / second) == [900, 1800]
+  for quarter in quarters {
+    expect quarter.reliability is :reliable and quarter.a_to_b.vehicles == 4
+    expect quarter.a_to_b.by_class.any(count => count.class_id == car and count.vehicles == 4)
+  }
+}
+
+test "a slow long vehicle stays whole if it fits a row, or if its parts don't" {
+  expect classes_of(queue([[3800, 1300, 9000, 1300]])) == [semi]
+  expect classes_of(queue([[2700, 6500]])) == [none]
+}
+
+// How many vehicles are counted in 100 queues of ten varied cars, at about 10 km/h.
+fn counted_of_1000(min_gap_mm: Int, max_gap_mm: Int, seed: Int) -> Int {
+  var rng = random.new(seed), trips = List<Trip>()
+  for number in 0..100 {
+    var time_us = second + number * 90 * second
+    for _ in 0..10 {
+      trip = Trip { time_us, kmh: 9.8 + 0.4 * rng.float(), spacings_mm: [rng.between(2300, 3050)] }
+      time_us = trip.time_after(trip.spacings_mm.sum() + rng.between(min_gap_mm, max_gap_mm))
+      trips.push(trip)
+    }
+  }
+
+  survey(trips).vehicles.size
+}
+
+test "nearly all of 1,000 varied cars in queues are counted" {
+  counted = counted_of_1000(3500, 6000, each(1, 2))
+  expect 950 <= counted <= 1000
+}
