@@ -27,6 +27,10 @@ spec fn fits(row: ClassRow, spacings_mm: [Int]) -> Bool {
     and every at, range in row.spacings { range.min_mm <= spacings_mm[at] <= range.max_mm }
 }
 
+pub spec fn is_listed(rows: [ClassRow], spacings_mm: [Int]) -> Bool {
+  any row in rows { fits(row, spacings_mm) }
+}
+
 pub spec fn is_class_of(class_id: Int?, rows: [ClassRow], spacings_mm: [Int]) -> Bool {
   match rows.find_where(row => fits(row, spacings_mm)) {
     some(first) => class_id == rows[first].class_id

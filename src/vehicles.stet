@@ -17,9 +17,14 @@ pub data Vehicle {
   spacings_mm: List<Int>,
 }
 
+// What holds of every vehicle that's reported. A queue is never passed off as one with no class.
+pub spec fn Vehicle.is_sound(self, rows: [ClassRow]) -> Bool {
+  @is_well_formed(rows) and not (@class_id is none and @is_queue_from(0, rows))
+}
+
 // It has several axles, each of which crossed the hoses in the order that `direction` says. It has
 // the time of its front axle, and the table's class for its spacings.
-pub spec fn Vehicle.is_sound(self, rows: [ClassRow]) -> Bool {
+pub spec fn Vehicle.is_well_formed(self, rows: [ClassRow]) -> Bool {
   @axles.size >= 2
     and (every axle in @axles {
       if @direction is :a_to_b { axle.a_us < axle.b_us } else { axle.b_us < axle.a_us }
@@ -27,6 +32,21 @@ pub spec fn Vehicle.is_sound(self, rows: [ClassRow]) -> Bool {
     and @time_us == min(@axles[0].a_us, @axles[0].b_us)
     and @spacings_mm.size == @axles.size - 1
     and classes.is_class_of(@class_id, rows, @spacings_mm)
+}
+
+// Whether the axles from number `front` on are one or more vehicles that each fit a row, with roomy
+// gaps between them.
+pub spec fn Vehicle.is_queue_from(self, front: Int, rows: [ClassRow]) -> Bool {
+  decreases @axles.size - front
+
+  0 <= front and @spacings_mm.size == @axles.size - 1 and any back in front + 1..@axles.size {
+    classes.is_listed(rows, @spacings_mm[front..back])
+      and (back == @axles.size - 1 or (@has_room_behind(back) and @is_queue_from(back + 1, rows)))
+  }
+}
+
+spec fn Vehicle.has_room_behind(self, at: Int) -> Bool {
+  @spacings_mm[at] >= 3000 and @axles[at + 1].entry_us() - @axles[at].entry_us() >= 500_000
 }
 
 pub fn speed_kmh(axle: Axle, hose_gap_mm: Int) -> F64 {
@@ -44,7 +64,7 @@ pub fn spacing_mm(front: Axle, back: Axle, hose_gap_mm: Int) -> Int {
 pub fn measure(take axles: List<Axle>, hose_gap_mm: Int, rows: [ClassRow]) -> Vehicle {
   require axles.size >= 2
   claim result.axles == old axles
-  claim if is_one_way(result.axles) { result.is_sound(rows) }
+  claim if is_one_way(result.axles) { result.is_well_formed(rows) }
 
   spacings_mm =
     List.filled_by(axles.size - 1, at => spacing_mm(axles[at], axles[at + 1], hose_gap_mm))

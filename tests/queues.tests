@@ -2,9 +2,11 @@
 
 import random
 import ../roadtube { Counter, Report }
+import ../src/classes
 import ../src/pulses { Direction }
 import ../src/samples { Trip, car, class_table, pulses_of, semi, towing }
 import ../src/settings { Settings }
+import ../src/vehicles { Vehicle }
 
 const site = Settings { hose_gap_mm: 1000, classes: class_table }
 const second = 1_000_000
@@ -108,4 +110,40 @@ fn counted_of_1000(min_gap_mm: Int, max_gap_mm: Int, seed: Int) -> Int {
 test "nearly all of 1,000 varied cars in queues are counted" {
   counted = counted_of_1000(3500, 6000, each(1, 2))
   expect 950 <= counted <= 1000
+}
+
+// Up to 40 vehicles at one speed. Most are cars, and the rest have any shape that the table allows.
+fn random_queue(edit rng: random.Rng, direction: Direction) -> List<Trip> {
+  shapes = List.filled_by(rng.between(1, 40), _ => {
+    if rng.chance(0.7) { return [rng.between(2300, 3050)] }
+    row = class_table[rng.below(class_table.size)]
+    row.spacings.map(range => rng.between(range.min_mm, range.max_mm))
+  })
+
+  lead = Trip { time_us: rng.below(10 * second), kmh: 5.0 + 25.0 * rng.float(), direction }
+  queue(shapes, lead, rng.between(2800, 5500))
+}
+
+// Tries every way of cutting the axles from `front` on at roomy gaps, into vehicles of the table.
+fn can_be_cut(vehicle: Vehicle, front: Int) -> Bool {
+  (axles, spacings_mm) = (vehicle.axles, vehicle.spacings_mm)
+  for back in front + 1..axles.size {
+    if classes.classify(class_table, spacings_mm[front..back]) is none { continue }
+    if back == axles.size - 1 { return true }
+    delay_us = axles[back + 1].entry_us() - axles[back].entry_us()
+    is_roomy = spacings_mm[back] >= 3000 and delay_us >= second / 2
+    if is_roomy and can_be_cut(vehicle, back + 1) { return true }
+  }
+
+  false
+}
+
+test "queues are reported in order, and never as one unclassified vehicle" (seed: Int) {
+  var rng = random.new(seed)
+  directions = Direction.all[..rng.between(1, 2)]
+  trips = directions.flat_map(direction => random_queue(edit rng, direction))
+
+  found = survey(trips).vehicles
+  expect found.map(vehicle => vehicle.time_us).is_sorted()
+  expect not found.any(vehicle => vehicle.class_id is none and can_be_cut(vehicle, 0))
 }
