@@ -20,6 +20,9 @@
 5. A vehicle's class is that of the first row of the team's table that fits it. If none fits, it's
    still counted, with no class.
 6. A refused call changes nothing.
+7. An unclassified vehicle is never reported if it could be cut, at roomy gaps alone, into vehicles
+   that each fit a row, however many they are. The gap between two neighboring axles is roomy if it's
+   at least 3 m, and they reach their first hose at least half a second apart.
 
 ## Other rules
 - An axle needs a pulse on each hose, at 5 to 250 km/h. A vehicle needs two axles.
@@ -27,6 +30,8 @@
   times as fast as the other.
 - A vehicle takes at most 30 s to cross, and has at most 16 axles unless its spacings follow a row
   of the table.
+- Where a queue could be cut in several ways, each vehicle from the front gets as few axles as it
+  can, unless it and the next fit a row together.
 - A pulse within `bounce_us` (20 ms) after a hit on the same hose is a bounce, unless it completes a
   vehicle better, as an oncoming wheel can. Bounces don't extend that time, or count as hits.
 - The hoses are 0.1 to 6 m apart. The table can't be empty, and its ranges include both ends.

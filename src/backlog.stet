@@ -2,6 +2,7 @@
 // vehicles. It's this module that hands pulses out, so that each goes to just one place.
 
 import ./pulses { Axle, Pulse, Signal, Time, uses_of }
+import ./queues
 import ./search { max_crossing_us }
 import ./settings { Settings }
 import ./vehicles { Vehicle }
@@ -129,7 +130,7 @@ fn settle_before(cutoff_us: Int, site: Settings, edit signals: List<Signal>, edi
     every vehicle in found.vehicles { vehicle.is_sound(site.classes) }
   }
 
-  for axles in search.find_vehicles(signals, site) {
+  for vehicle in queues.vehicles_in(search.find_vehicles(signals, site), site) {
     invariant every pulse: Pulse {
       found.mentions(pulse) + copies_of(pulse, signals)
         == old (found.mentions(pulse) + copies_of(pulse, signals))
@@ -138,9 +139,9 @@ fn settle_before(cutoff_us: Int, site: Settings, edit signals: List<Signal>, edi
     invariant every signal in signals { (old signals).has(signal) }
     invariant if is_in_order(old signals) { is_in_order(signals) }
 
-    if axles[0].entry_us() >= cutoff_us { continue }
-    remove_axles(edit signals, axles)
-    found.vehicles.push(vehicles.measure(axles, site.hose_gap_mm, site.classes))
+    if vehicle.time_us >= cutoff_us { continue }
+    remove_axles(edit signals, vehicle.axles)
+    found.vehicles.push(vehicle)
   }
 
   spec before = found

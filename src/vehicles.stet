@@ -45,7 +45,7 @@ pub spec fn Vehicle.is_queue_from(self, front: Int, rows: [ClassRow]) -> Bool {
   }
 }
 
-spec fn Vehicle.has_room_behind(self, at: Int) -> Bool {
+pub spec fn Vehicle.has_room_behind(self, at: Int) -> Bool {
   @spacings_mm[at] >= 3000 and @axles[at + 1].entry_us() - @axles[at].entry_us() >= 500_000
 }
 
@@ -68,6 +68,26 @@ pub fn measure(take axles: List<Axle>, hose_gap_mm: Int, rows: [ClassRow]) -> Ve
 
   spacings_mm =
     List.filled_by(axles.size - 1, at => spacing_mm(axles[at], axles[at + 1], hose_gap_mm))
+  assemble(axles, spacings_mm, hose_gap_mm, rows)
+}
+
+// The vehicle that its axles from `front` to `back` would be on their own.
+pub fn Vehicle.part(self, front: Size, back: Size, hose_gap_mm: Int, rows: [ClassRow]) -> Vehicle {
+  proved require @is_well_formed(rows) and front < back < @axles.size
+  claim result.is_well_formed(rows)
+  claim (result.class_id is not none) == classes.is_listed(rows, @spacings_mm[front..back])
+
+  assemble(@axles[front..back + 1], @spacings_mm[front..back], hose_gap_mm, rows)
+}
+
+fn assemble(
+  take axles: List<Axle>,
+  take spacings_mm: List<Int>,
+  hose_gap_mm: Int,
+  rows: [ClassRow],
+) -> Vehicle {
+  require axles.size >= 2
+
   var total_kmh = 0.0
   for axle in axles { total_kmh += speed_kmh(axle, hose_gap_mm) }
 

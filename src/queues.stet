@@ -1,0 +1,112 @@
+// Cuts a queue that the search took for one long vehicle into the vehicles that it's made of.
+//
+// The search charges for each vehicle, but only once for a shape that isn't in the table, so it
+// runs the vehicles of a slow queue together. Charging more for a long shape doesn't help, since it
+// then reads three cars as two with trailers, and breaks up real vehicles that the table lacks.
+
+import ./classes { ClassRow }
+import ./pulses { Axle, is_one_way }
+import ./settings { Settings }
+import ./vehicles { Vehicle }
+
+const min_roomy_mm = 3000
+const min_roomy_us = 500_000
+
+// Returns the vehicles that the search's groups of axles make, in the order that they arrived.
+pub fn vehicles_in(take groups: List<List<Axle>>, site: Settings) -> List<Vehicle> {
+  proved require every axles in groups { axles.size >= 2 and is_one_way(axles) }
+  claim every vehicle in result { vehicle.is_sound(site.classes) }
+
+  var found = List<Vehicle>()
+  for axles in take groups {
+    found.append(cut(vehicles.measure(axles, site.hose_gap_mm, site.classes), site))
+  }
+
+  // Oncoming vehicles may have arrived between those of a queue.
+  found.sort_by(vehicle => vehicle.time_us)
+  found
+}
+
+// Leaves the vehicle whole if it has a class, or can't be cut into vehicles that all have one.
+fn cut(take whole: Vehicle, site: Settings) -> List<Vehicle> {
+  proved require whole.is_well_formed(site.classes)
+  claim every vehicle in result { vehicle.is_sound(site.classes) }
+  claim result.flat_map(vehicle => vehicle.axles) == old whole.axles
+
+  if whole.class_id is not none { return [whole] }
+  backs = plan_cuts(whole, site.classes)
+  if backs[0] is none { return [whole] }
+
+  var parts = List<Vehicle>(), front = 0
+  while front < backs.size and backs[front] is some(back) {
+    invariant parts.flat_map(vehicle => vehicle.axles) == whole.axles[..front]
+
+    parts.push(whole.part(front, back, site.hose_gap_mm, site.classes))
+    front = back + 1
+  }
+
+  parts
+}
+
+// For each axle, returns the last axle of the vehicle that it would be the front of, or none if the
+// axles from there on can't be cut into vehicles of the table.
+fn plan_cuts(whole: Vehicle, rows: [ClassRow]) -> List<Size?> {
+  proved require whole.spacings_mm.size == whole.axles.size - 1
+  claim result.size == whole.axles.size
+  claim every front in 0..result.size { is_right_plan(result[front], whole, front, rows) }
+
+  size = whole.axles.size
+  var backs: List<Size?> = List.filled(size, none)
+  for front in reverse 0..size {
+    invariant every later in front..size { is_right_plan(backs[later], whole, later, rows) }
+
+    backs[front] = choose_back(whole, front, backs, rows)
+  }
+
+  backs
+}
+
+// Plans for one axle, given the plans for those behind it.
+fn choose_back(whole: Vehicle, front: Size, backs: [Size?], rows: [ClassRow]) -> Size? {
+  proved require backs.size == whole.axles.size and backs.size == whole.spacings_mm.size + 1
+  proved require every at in front + 1..backs.size { is_right_plan(backs[at], whole, at, rows) }
+  claim is_right_plan(result, whole, front, rows)
+
+  var chosen: Size? = none
+  for back in front + 1..backs.size {
+    invariant chosen is none or is_right_plan(chosen, whole, front, rows)
+    invariant if chosen is none {
+      not any tried in front + 1..back {
+        classes.is_listed(rows, whole.spacings_mm[front..tried])
+          and (tried == backs.size - 1
+            or (whole.has_room_behind(tried) and backs[tried + 1] is not none))
+      }
+    }
+
+    can_end = back == backs.size - 1 or (is_roomy(whole, back) and backs[back + 1] is not none)
+    if not can_end or classes.classify(rows, whole.spacings_mm[front..back]) is none { continue }
+
+    // The shortest vehicle is the likeliest, unless it and the next fit a row together. So cars
+    // don't become trailers, and a semi doesn't become a truck and a motorbike.
+    if chosen is some(shorter) and backs[shorter + 1] != back { continue }
+    chosen = back
+  }
+
+  chosen
+}
+
+spec fn is_right_plan(chosen: Size?, whole: Vehicle, front: Int, rows: [ClassRow]) -> Bool {
+  back = chosen else return not whole.is_queue_from(front, rows)
+  0 <= front < back <= whole.spacings_mm.size
+    and classes.is_listed(rows, whole.spacings_mm[front..back])
+    and (back == whole.spacings_mm.size
+      or (whole.has_room_behind(back) and whole.is_queue_from(back + 1, rows)))
+}
+
+// Whether the gap behind this axle could be the road between two vehicles.
+fn is_roomy(vehicle: Vehicle, at: Size) -> Bool {
+  proved require at < vehicle.spacings_mm.size < vehicle.axles.size
+
+  delay_us = vehicle.axles[at + 1].entry_us() - vehicle.axles[at].entry_us()
+  vehicle.spacings_mm[at] >= min_roomy_mm and delay_us >= min_roomy_us
+}

@@ -1,0 +1,46 @@
+import ./pulses { Direction }
+import ./samples { Trip, class_table }
+
+const site = Settings { hose_gap_mm: 1000, classes: class_table }
+
+// The spacings of each vehicle that one group of axles is cut into.
+fn shapes_in(spacings_mm: [Int], kmh: F64 = 9.0) -> List<List<Int>> {
+  vehicles_in([Trip { kmh, spacings_mm }.axles()], site).map(vehicle => vehicle.spacings_mm)
+}
+
+test "a gap is roomy from 3 m" {
+  expect shapes_in([2700, 3000, 2700]) == [[2700], [2700]]
+  expect shapes_in([2700, 2999, 2700]) == [[2700, 2999, 2700]]
+}
+
+test "a gap is roomy from half a second, at the first hose" {
+  direction = each(Direction.all)
+  (delay_us, kmh, count) = each((500_000, 37.0, 2), (499_999, 35.0, 1))
+  leader = Trip { kmh: 36.0, direction }
+  follower = Trip { time_us: leader.time_after(2700) + delay_us, kmh, direction }
+  expect vehicles_in([leader.axles() + follower.axles()], site).size == count
+}
+
+test "nothing is cut unless every part would fit a row" {
+  expect shapes_in([2700, 4300, 2700, 6500]).size == 1
+  expect shapes_in([8000, 4300, 2700]).size == 1
+}
+
+test "a vehicle that fits a row stays whole, alone or in a queue" {
+  expect shapes_in([3800, 1300, 9000, 1300]).size == 1
+  expect shapes_in([3800, 1300, 9000, 1300, 4300, 2700]) == [[3800, 1300, 9000, 1300], [2700]]
+  expect shapes_in([2700, 3500, 4300, 2700]) == [[2700, 3500], [2700]]
+}
+
+test "a vehicle isn't given a trailer if it needn't have one" {
+  expect shapes_in([3050, 4000, 3050, 4000, 3050]) == [[3050], [3050], [3050]]
+  expect shapes_in([2700, 4300, 4500, 1300]) == [[2700], [4500, 1300]]
+}
+
+test "each part has its own time and speed, and takes its turn with oncoming vehicles" {
+  first = Trip { time_us: 0, kmh: 9.0 }.axles()
+  oncoming = Trip { time_us: 2_000_000, direction: :b_to_a }.axles()
+  second = Trip { time_us: 2_800_000, kmh: 10.0 }.axles()
+  expect vehicles_in([first + second, oncoming], site)
+    == [first, oncoming, second].map(axles => vehicles.measure(axles, 1000, class_table))
+}
