@@ -78,6 +78,11 @@ test "a car in a queue keeps its trailer" {
     == [car, car, car, towing, car, car, car]
 }
 
+test "a truck that's longer than the gaps doesn't hide the cars around it" {
+  ahead = each(0..25)
+  expect is_read_right(queue(cars(ahead) + [[5000]] + cars(24 - ahead)))
+}
+
 test "each car of a queue is counted in the quarter when it arrived" {
   quarters = survey(queue(cars(8), Trip { ..slow, time_us: 890 * second })).quarters
   expect quarters.map(quarter => quarter.to_us / second) == [900, 1800]
