@@ -117,14 +117,18 @@ test "nearly all of 1,000 varied cars in queues are counted" {
   expect 950 <= counted <= 1000
 }
 
-// Up to 40 vehicles at one speed. Most are cars, and the rest have any shape that the table allows.
-fn random_queue(edit rng: random.Rng, direction: Direction) -> List<Trip> {
-  shapes = List.filled_by(rng.between(1, 40), _ => {
+// Most are cars, and the rest have any shape that the table allows.
+fn random_shapes(edit rng: random.Rng) -> List<List<Int>> {
+  List.filled_by(rng.between(1, 40), _ => {
     if rng.chance(0.7) { return [rng.between(2300, 3050)] }
     row = class_table[rng.below(class_table.size)]
     row.spacings.map(range => rng.between(range.min_mm, range.max_mm))
   })
+}
 
+// Its gaps may or may not be roomy.
+fn random_queue(edit rng: random.Rng, direction: Direction) -> List<Trip> {
+  shapes = random_shapes(edit rng)
   lead = Trip { time_us: rng.below(10 * second), kmh: 5.0 + 25.0 * rng.float(), direction }
   queue(shapes, lead, rng.between(2800, 5500))
 }
@@ -151,4 +155,13 @@ test "queues are reported in order, and never as one unclassified vehicle" (seed
   found = survey(trips).vehicles
   expect found.map(vehicle => vehicle.time_us).is_sorted()
   expect not found.any(vehicle => vehicle.class_id is none and can_be_cut(vehicle, 0))
+}
+
+// This measures accuracy, as tests/traffic.tests does, so its seeds are fixed.
+test "100 queues of the table's vehicles, with roomy gaps, leave nothing unclassified" {
+  var rng = random.new(each(0..100))
+  shapes = random_shapes(edit rng)
+  trips = queue(shapes, Trip { kmh: 6.0 + 14.0 * rng.float() }, rng.between(3000, 5500))
+  report = survey(trips)
+  expect report.vehicles.all(vehicle => vehicle.class_id is not none) and report.unexplained == []
 }
