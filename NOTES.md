@@ -32,6 +32,8 @@
   of the table.
 - Where a queue could be cut in several ways, each vehicle from the front gets as few axles as it
   can, unless it and the next fit a row together.
+- An unclassified vehicle that can't be cut alone is cut together with up to three of its neighbors
+  in the lane, if every part then fits a row and keeps the limits above.
 - A pulse within `bounce_us` (20 ms) after a hit on the same hose is a bounce, unless it completes a
   vehicle better, as an oncoming wheel can. Bounces don't extend that time, or count as hits.
 - The hoses are 0.1 to 6 m apart. The table can't be empty, and its ranges include both ends.

@@ -5,26 +5,87 @@
 // then reads three cars as two with trailers, and breaks up real vehicles that the table lacks.
 
 import ./classes { ClassRow }
-import ./pulses { Axle, is_one_way }
+import ./pairings { spacing_behind }
+import ./pulses { Axle, Direction, is_one_way }
+import ./search { max_crossing_us }
 import ./settings { Settings }
 import ./vehicles { Vehicle }
 
 const min_roomy_mm = 3000
 const min_roomy_us = 500_000
 
+// This bounds the work for each vehicle, even when a hose chatters.
+const max_joined = 4
+
 // Returns the vehicles that the search's groups of axles make, in the order that they arrived.
 pub fn vehicles_in(take groups: List<List<Axle>>, site: Settings) -> List<Vehicle> {
   proved require every axles in groups { axles.size >= 2 and is_one_way(axles) }
   claim every vehicle in result { vehicle.is_sound(site.classes) }
 
-  var found = List<Vehicle>()
+  var wholes = List<Vehicle>()
   for axles in take groups {
-    found.append(cut(vehicles.measure(axles, site.hose_gap_mm, site.classes), site))
+    invariant every whole in wholes { whole.is_well_formed(site.classes) }
+
+    direction = axles[0].direction()
+    wholes.push(vehicles.measure(axles, site.hose_gap_mm, site.classes))
+    rejoin_latest(edit wholes, direction, site)
   }
+
+  var found = List<Vehicle>()
+  for whole in take wholes { found.append(cut(whole, site)) }
 
   // Oncoming vehicles may have arrived between those of a queue.
   found.sort_by(vehicle => vehicle.time_us)
   found
+}
+
+// The search may break a long queue in the middle of a truck, so that what's left can't be cut.
+// This joins the last few vehicles in one direction again, if together they can be.
+fn rejoin_latest(edit wholes: List<Vehicle>, direction: Direction, site: Settings) {
+  proved require every whole in wholes { whole.is_well_formed(site.classes) }
+  claim every whole in wholes { whole.is_well_formed(site.classes) }
+
+  var first = wholes.size, is_needed = false
+  for _ in 0..max_joined {
+    first = wholes[..first].find_last_where(whole => whole.direction == direction) else return
+    is_needed = is_needed or not can_classify(wholes[first], site.classes)
+    if not is_needed { continue }
+
+    joined = join(wholes[first..].filter(whole => whole.direction == direction), site) else return
+    if cut(joined, site).all(part => part.class_id is not none and crosses_in_time(part)) {
+      oncoming = wholes.split_off(first).into_filtered(whole => whole.direction != direction)
+      wholes.push(joined)
+      wholes.append(oncoming)
+      return
+    }
+  }
+}
+
+// Whether it has a class, or can be cut into vehicles that do.
+fn can_classify(vehicle: Vehicle, rows: [ClassRow]) -> Bool {
+  proved require vehicle.is_well_formed(rows)
+
+  vehicle.class_id is not none or plan_cuts(vehicle, rows)[0] is not none
+}
+
+// Returns none if an axle couldn't be in the same vehicle as the one before it.
+fn join(pieces: [Vehicle], site: Settings) -> Vehicle? {
+  proved require pieces.size >= 1 and pieces[0].is_well_formed(site.classes)
+  claim if result is some(whole) { whole.is_well_formed(site.classes) }
+
+  var axles = copy pieces[0].axles
+  for axle in pieces[1..].flat_map(piece => piece.axles) {
+    invariant axles.size >= 2 and is_one_way(axles)
+
+    if spacing_behind(axles[axles.size - 1], axle, site) is none { return none }
+    axles.push(axle)
+  }
+
+  vehicles.measure(axles, site.hose_gap_mm, site.classes)
+}
+
+fn crosses_in_time(vehicle: Vehicle) -> Bool {
+  vehicle.axles.all(axle => axle.exit_us() - vehicle.time_us <= max_crossing_us)
 }
 
 // Leaves the vehicle whole if it has a class, or can't be cut into vehicles that all have one.

@@ -44,3 +44,28 @@ test "each part has its own time and speed, and takes its turn with oncoming veh
   expect vehicles_in([first + second, oncoming], site)
     == [first, oncoming, second].map(axles => vehicles.measure(axles, 1000, class_table))
 }
+
+fn axle_counts_in(groups: [List<Axle>], settings: Settings = site) -> List<Int> {
+  vehicles_in(groups, settings).map(vehicle => vehicle.axles.size)
+}
+
+test "a queue that was broken inside its trucks is joined, past an oncoming car" {
+  axles =
+    Trip { kmh: 9.0, spacings_mm: [2700, 4300, 5000, 4300, 2700, 4300, 5000, 4300, 2700] }.axles()
+  oncoming = Trip { time_us: 2_000_000, direction: :b_to_a }.axles()
+  expect axle_counts_in([axles[..3], oncoming, axles[3..7], axles[7..]]) == [2, 2, 2, 2, 2, 2]
+}
+
+test "joining makes no vehicle whose axles are too far apart" {
+  axles = Trip { kmh: 9.0, spacings_mm: [2700, 4300, 5000, 4300, 2700] }.axles()
+  groups: List<List<Axle>> = [axles[..3], axles[3..]]
+  expect axle_counts_in(groups, Settings { ..site, max_spacing_mm: 5000 }) == [2, 2, 2]
+  expect axle_counts_in(groups, Settings { ..site, max_spacing_mm: 4999 }) == [3, 3]
+}
+
+test "joining makes no vehicle that takes over 30 s to cross" {
+  (kmh, count) = each((6.2, 1), (6.1, 2))
+  axles = Trip { kmh, spacings_mm: List.filled(5, 10_000) }.axles()
+  settings = Settings { ..site, classes: [samples.row(9, List.filled(5, (9000, 11_000)))] }
+  expect axle_counts_in([axles[..3], axles[3..]], settings).size == count
+}
