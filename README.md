@@ -82,6 +82,31 @@ tried on a real logger's data. Lay the hoses about a meter apart if you can.
 A week of a car every two seconds, which is 1.5 million pulses, takes about 3 seconds. Noise is
 slower: a minute of 1,000 random pulses a second takes about 8 seconds, and up to 180 MB.
 
+## Slow queues
+In a queue, the pulses can't always settle where one vehicle ends, so there's one rule. The gap
+between two neighboring axles is *roomy* if it's at least 3 m, and they reach their first hose at
+least half a second apart. **An unclassified vehicle is never reported if it could be cut, at roomy
+gaps alone, into vehicles that each fit a row of your table.** A vehicle that fits a row as a whole
+needn't be cut.
+
+**Cars are lost once gaps fall below 3 m,** or below half a second, which is 4.2 m at 30 km/h. A gap
+runs from one car's back axle to the next one's front axle. These figures are for simulated queues
+of ten varied cars at about 10 km/h, with hoses 1 m apart.
+
+| Gaps | Counted |
+|-|-:|
+| 3.5 to 6 m | 99.9% |
+| 3.1 to 4 m | 99.9% |
+| 3 to 4 m, of which a few are measured as under 3 m | 97% |
+| 2.5 to 6 m | 51% |
+| 2.5 to 3.5 m | 30% |
+
+- One gap that isn't roomy can leave up to eight cars as one unclassified vehicle, and the quarter
+  is still marked reliable. So distrust a count that has long unclassified vehicles in it.
+- With gaps under about 4 m, three cars are sometimes read as two with trailers.
+- **A slow long vehicle that your table lacks may be counted as two,** or more, if its parts fit
+  rows. Add a row for any that's common at your site.
+
 ## What's proved
 These hold for any pulses, in every call that returns.
 - Every accepted pulse is reported exactly once by the end of the survey: in one axle, as a bounce
@@ -89,6 +114,8 @@ These hold for any pulses, in every call that returns.
   the search used only pulses that were waiting.
 - A vehicle has at least two axles, and they all travel in its direction.
 - Its class is that of the first row that fits its reported spacings, or none if no row does.
+- An unclassified vehicle can't be cut at roomy gaps into vehicles that each fit a row, going by its
+  reported spacings and times.
 - The quarters cover the survey with no gap or overlap. Each one's counts, by direction and class,
   are those of the reported vehicles that arrived in it.
 - If one hose takes `outage_hits` hits in a row while the other is silent, every quarter from the
@@ -97,7 +124,7 @@ These hold for any pulses, in every call that returns.
 - No index or sum goes out of range. Six explicit checks of the library's own assumptions remain,
   and like a lack of memory or an invalid `roadtube_Hose`, one that failed would abort the process.
 
-**Only tested:** which pulses become which vehicles, and which are bounces; speeds and spacings; the
-times of outages, and that healthy quarters aren't marked; the `noisy` and `partial` marks; a
-quarter's mean speed, list of classes and count of unexplained pulses; how soon things are reported;
-and the C callers. NOTES.md has the rules, and the questions that the spec left open.
+**Only tested:** which pulses become which vehicles, including where a queue is cut, and which are
+bounces; speeds and spacings; the times of outages, and that healthy quarters aren't marked; the
+`noisy` and `partial` marks; a quarter's mean speed, list of classes and count of unexplained
+pulses; how soon and in what order things are reported; and the C callers. NOTES.md has the rules.

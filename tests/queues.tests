@@ -117,6 +117,11 @@ test "nearly all of 1,000 varied cars in queues are counted" {
   expect 950 <= counted <= 1000
 }
 
+test "cars are counted down to gaps of 3 m, as README.md says" {
+  (min_gap_mm, at_least) = each((3100, 995), (3000, 950))
+  expect at_least <= counted_of_1000(min_gap_mm, 4000, each(1, 2, 3)) <= 1000
+}
+
 // Most are cars, and the rest have any shape that the table allows.
 fn random_shapes(edit rng: random.Rng) -> List<List<Int>> {
   List.filled_by(rng.between(1, 40), _ => {
