@@ -1,15 +1,5 @@
 # Notes
 
-## Open questions about the spec
-- **What is a failed hose?** The spec doesn't say. Here it's one that stays silent while the other
-  takes 8 hits in a row (a setting). If both fail at once, it looks like an empty road. A shorter
-  failure marks a quarter only if it makes it noisy (below).
-- **Is a car counted if a hose missed one of its axles?** Here it isn't, and its pulses are listed
-  as unexplained, because three pulses fit a car in either direction.
-- **How many lanes?** One each way is assumed. Of two vehicles that cross side by side in the same
-  direction, one may be lost or the two misread.
-- **Can the logger send pulses out of order?** It's assumed that it doesn't. Such a pulse is refused.
-
 ## Rules that must always hold
 1. Every pulse that was accepted is reported exactly once: in one axle, as a bounce, or as
    unexplained. No pulse is made up.
@@ -25,6 +15,12 @@
    at least 3 m, and they reach their first hose at least half a second apart.
 
 ## Other rules
+- A hose has failed if it stays silent while the other takes `outage_hits` (8) hits in a row. A
+  shorter failure marks a quarter only if it makes it noisy (below).
+- A car isn't counted if a hose missed one of its axles. Its pulses are listed as unexplained,
+  because three pulses fit a car in either direction.
+- The road has one lane each way.
+- The logger sends pulses in order of time. One that's out of order is refused.
 - An axle needs a pulse on each hose, at 5 to 250 km/h. A vehicle needs two axles.
 - Neighboring axles are from 0.5 m to `max_spacing_mm` (13 m) apart, and neither is more than 1.5
   times as fast as the other.

@@ -61,6 +61,10 @@ int main(void) {
   for the next vehicle. `roadtube_Counter_failed_hose` tells you of a failure while it lasts.
 - **If you lose pulses,** as when the connection drops, finish the counter and begin another.
   Otherwise the gap looks like an empty road.
+- **Both hoses failing at once looks like an empty road,** and those quarters are marked reliable.
+  A failure only shows while the other hose is still being hit.
+- **Lay the hoses across one lane each way.** A second lane in one direction loses vehicles: of two
+  that cross side by side, one may be lost or the two misread.
 - Use a counter from one thread at a time. out/roadtube.h describes every field and setting.
 
 ## How well it reads traffic
