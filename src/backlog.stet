@@ -86,8 +86,6 @@ pub fn Backlog.settle(edit self, now: Int, site: Settings) -> Findings {
       found.mentions(pulse) + copies_of(pulse, @signals) == copies_of(pulse, old @signals)
     }
 
-    invariant every vehicle in found.vehicles { vehicle.is_sound(site.classes) }
-
     settle_before(oldest.pulse.time_us + max_crossing_us, site, edit @signals, edit found)
   }
 

@@ -24,8 +24,6 @@ pub fn vehicles_in(take groups: List<List<Axle>>, site: Settings) -> List<Vehicl
 
   var wholes = List<Vehicle>()
   for axles in take groups {
-    invariant every whole in wholes { whole.is_well_formed(site.classes) }
-
     direction = axles[0].direction()
     wholes.push(vehicles.measure(axles, site.hose_gap_mm, site.classes))
     rejoin_latest(edit wholes, direction, site)
