@@ -50,7 +50,8 @@ fn rejoin_latest(edit wholes: List<Vehicle>, direction: Direction, site: Setting
     if not is_needed { continue }
 
     joined = join(wholes[first..].filter(whole => whole.direction == direction), site) else return
-    if cut(joined, site).all(part => part.class_id is not none and crosses_in_time(part)) {
+    parts = cut(joined, site)
+    if parts.size >= 2 and parts.all(part => part.class_id is not none and crosses_in_time(part)) {
       oncoming = wholes.split_off(first).into_filtered(whole => whole.direction != direction)
       wholes.push(joined)
       wholes.append(oncoming)

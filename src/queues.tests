@@ -64,8 +64,14 @@ test "joining makes no vehicle whose axles are too far apart" {
 }
 
 test "joining makes no vehicle that takes over 30 s to cross" {
-  (kmh, count) = each((6.2, 1), (6.1, 2))
-  axles = Trip { kmh, spacings_mm: List.filled(5, 10_000) }.axles()
-  settings = Settings { ..site, classes: [samples.row(9, List.filled(5, (9000, 11_000)))] }
-  expect axle_counts_in([axles[..3], axles[3..]], settings).size == count
+  (kmh, first_axle_count) = each((6.2, 6), (6.1, 3))
+  axles = Trip { kmh, spacings_mm: List.filled(5, 10_000) + [4300, 2700] }.axles()
+  rows = class_table + [samples.row(9, List.filled(5, (9000, 11_000)))]
+  expect axle_counts_in([axles[..3], axles[3..]], Settings { ..site, classes: rows })
+    == [first_axle_count, 8 - first_axle_count]
+}
+
+test "two vehicles that the search told apart aren't joined just because they'd fit a row" {
+  axles = Trip { spacings_mm: [3800, 6000, 1300, 1300] }.axles()
+  expect axle_counts_in([axles[..2], axles[2..]]) == [2, 3]
 }
