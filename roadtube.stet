@@ -42,7 +42,11 @@ pub type Counter {
   backlog: Backlog,
   totals: Totals,
   watch: Watch,
+  // What `new` was given, which only the claims use.
+  given: ProofOnly<(Settings, Time)>,
 }
+  // The settings and the start never change.
+  claim identical(@site, @given.0) and @totals.start_us == @given.1
   claim every signal in @backlog.signals { @totals.from_us <= signal.pulse.time_us < @end_us }
   claim @totals.from_us <= @now <= @end_us <= @now + 1
   claim @totals.closed.size == 0 or @totals.from_us % quarter_us == 0
@@ -59,12 +63,15 @@ pub type Counter {
   claim every quarter in @totals.closed {
     quarter.reliability is :hose_failed or @watch.has_cleared(quarter.from_us, quarter.to_us)
   }
-  claim every method {
-    identical(@site, old @site) and @totals.start_us == old @totals.start_us
-  }
 
 // How many copies of this pulse have been pushed, and not reported yet.
 spec fn Counter.owes(self, pulse: Pulse) -> Int { copies_of(pulse, @backlog.signals) }
+
+// Each method claims this itself, since the C header lists a `claim every method` as not proved,
+// even when it is.
+spec fn Counter.is_same_survey(self, before: Counter) -> Bool {
+  identical(@site, before.site) and @totals.start_us == before.totals.start_us
+}
 
 // The history that the claims speak of has grown by just what's in the report.
 spec fn Counter.follows(self, before: Counter, report: Report) -> Bool {
@@ -100,11 +107,13 @@ export fn Counter.new(site: Settings, start_us: Int) -> Counter fails BadSetting
     backlog: Backlog.new(),
     totals: Totals.new(now),
     watch: Watch.new(now, site.outage_hits),
+    given: proof_only((site, now)),
   }
 }
 
 // Takes the next pulse. The two hoses' pulses have to come together in order of time.
 export fn Counter.push(edit self, hose: Hose, time_us: Int) -> Report fails BadTime {
+  claim @is_same_survey(old self)
   claim if succeeds { @follows(old self, result) }
   claim succeeds == (old self).accepts(time_us)
   claim if fails { identical(self, old self) } else { @now == time_us }
@@ -139,6 +148,7 @@ export fn Counter.push(edit self, hose: Hose, time_us: Int) -> Report fails BadT
 // Says that every pulse before this time has been pushed, so that vehicles don't have to wait for
 // the next pulse. It only changes when things are reported, and not what.
 export fn Counter.advance(edit self, time_us: Int) -> Report fails BadTime {
+  claim @is_same_survey(old self)
   claim if succeeds { @follows(old self, result) }
   claim succeeds == (old self).accepts(time_us)
   claim if fails { identical(self, old self) } else { @now == time_us }
@@ -192,6 +202,7 @@ export fn Counter.finish(take self) -> Report {
 }
 
 fn Counter.move_to(edit self, time_us: Int) -> Findings fails BadTime {
+  claim @is_same_survey(old self)
   claim if succeeds {
     identical(@totals.added, old @totals.added + result.vehicles)
   }
@@ -221,6 +232,7 @@ fn Counter.move_to(edit self, time_us: Int) -> Findings fails BadTime {
 
 // A quarter is ready when all its pulses are explained, and it's known whether a hose failed in it.
 fn Counter.close_ready_quarters(edit self) -> List<Quarter> {
+  claim @is_same_survey(old self)
   claim identical(@backlog, old @backlog) and @now == old @now and @watch.hits == old @watch.hits
   claim identical(@totals.added, old @totals.added)
   claim identical(@totals.closed, old @totals.closed + result)
