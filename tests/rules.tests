@@ -7,17 +7,44 @@ import ../src/pulses { Direction, Hose, Pulse }
 import ../src/samples { Trip, class_table, pulses_of }
 import ../src/settings { Settings }
 
-const site = Settings { hose_gap_mm: 1000, classes: class_table, outage_hits: 4 }
-const start_us = 600_000_000
 const quarter_us = 900_000_000
 
-// These fall on and beside the library's own limits.
-const pauses_us = [
-  0, 1, 20_000, 20_001, 72_000, 194_400, 720_000, 30_000_000, 60_000_000, 300_000_000,
-]
+// All that a survey is given.
+data Log { site: Settings, start_us: Int, stream: List<Pulse> }
+
+const usual_site = Settings { hose_gap_mm: 1000, classes: class_table, outage_hits: 4 }
+
+fn pick(edit rng: random.Rng, options: [Int]) -> Int { options[rng.below(options.size)] }
+
+// Its table is some of the usual rows, in any order, and may have a wide row that overlaps others.
+fn random_site(edit rng: random.Rng) -> Settings {
+  rows = class_table + [samples.row(-1, [(0, 5000)])]
+  row_count = rng.between(1, rows.size)
+  Settings {
+    hose_gap_mm: pick(edit rng, [100, 333, 1000, 2500, 4880, 6000]),
+    classes: rng.sample(rows, row_count),
+    bounce_us: pick(edit rng, [1000, 20_000, 50_000, 1_000_000]),
+    max_spacing_mm: pick(edit rng, [500, 4000, 13_000, 13_000, Int.max_value()]),
+    outage_hits: pick(edit rng, [2, 3, 8, 20, Int.max_value()]),
+  }
+}
 
 // A mix of vehicles, which may overlap, with stray pulses and ties, and spells with one hose dead.
-fn random_stream(edit rng: random.Rng) -> List<Pulse> {
+fn random_stream(edit rng: random.Rng, site: Settings, start_us: Int) -> List<Pulse> {
+  // These fall on and beside the library's own limits.
+  pauses_us = [
+    0,
+    1,
+    site.bounce_us,
+    site.bounce_us + 1,
+    72 * site.hose_gap_mm,
+    194_400,
+    720 * site.hose_gap_mm,
+    30_000_000,
+    60_000_000,
+    300_000_000,
+  ]
+
   var stream = List<Pulse>(), time_us = start_us, dead: Hose? = none
   for _ in 0..rng.below(150) {
     time_us += pauses_us[rng.below(pauses_us.size)]
@@ -33,7 +60,7 @@ fn random_stream(edit rng: random.Rng) -> List<Pulse> {
     }
 
     made = if rng.chance(0.4) {
-      pulses_of([trip])
+      pulses_of([trip], site.hose_gap_mm)
     } else {
       [Pulse { hose: Hose.all[rng.below(2)], time_us }]
     }
@@ -45,9 +72,9 @@ fn random_stream(edit rng: random.Rng) -> List<Pulse> {
 }
 
 // Before each pulse, it calls `advance` this many times.
-fn survey(stream: [Pulse], advances: Int = 0) -> Report {
-  var counter = Counter.new(site, start_us), reports = List<Report>(), now = start_us
-  for pulse in stream {
+fn survey(log: Log, advances: Int = 0) -> Report {
+  var counter = Counter.new(log.site, log.start_us), reports = List<Report>(), now = log.start_us
+  for pulse in log.stream {
     for step in 1..=advances {
       reports.push(counter.advance(now + (pulse.time_us - now) * step / advances))
     }
@@ -66,9 +93,20 @@ fn survey(stream: [Pulse], advances: Int = 0) -> Report {
   }
 }
 
-fn stream_for(seed: Int) -> List<Pulse> {
-  var rng = random.new(seed)
-  random_stream(edit rng)
+// Each seed is tried at the usual site, and at one that's drawn.
+fn log_for(seed: Int) -> Log {
+  var rng = random.new(seed), site = copy usual_site, start_us = 600_000_000
+  if each(false, true) {
+    site = random_site(edit rng)
+    start_us = pick(edit rng, [0, quarter_us - 1, 1_799_308_800_000_000, (1 << 59) - (1 << 36)])
+  }
+
+  stream = random_stream(edit rng, site, start_us)
+  Log { site, start_us, stream }
+}
+
+fn Log.end_us(self) -> Int {
+  @stream.last().map(pulse => pulse.time_us + 1) else @start_us
 }
 
 fn in_order(stream: [Pulse]) -> List<Pulse> {
@@ -76,33 +114,39 @@ fn in_order(stream: [Pulse]) -> List<Pulse> {
 }
 
 test "every pulse is reported exactly once" (seed: Int) {
-  stream = stream_for(seed)
-  report = survey(stream)
+  log = log_for(seed)
+  report = survey(log)
   in_axles = report.vehicles.flat_map(vehicle => vehicle.axles).flat_map(axle => {
     [Pulse { hose: :a, time_us: axle.a_us }, Pulse { hose: :b, time_us: axle.b_us }]
   })
 
-  expect in_order(in_axles + report.bounces + report.unexplained) == in_order(stream)
+  expect in_order(in_axles + report.bounces + report.unexplained) == in_order(log.stream)
 }
 
 test "a bounce comes just after another pulse on its hose" (seed: Int) {
-  stream = stream_for(seed)
-  for bounce in survey(stream).bounces {
-    expect stream.count(
-      pulse => pulse.hose == bounce.hose and 0 <= bounce.time_us - pulse.time_us <= 20_000
+  log = log_for(seed)
+  for bounce in survey(log).bounces {
+    expect log.stream.count(
+      pulse => pulse.hose == bounce.hose
+        and 0 <= bounce.time_us - pulse.time_us <= log.site.bounce_us
     ) >= 2
   }
 }
 
 test "vehicles come in order, and each has axles that go its way at consistent speeds" (seed: Int) {
-  vehicles = survey(stream_for(seed)).vehicles
+  log = log_for(seed)
+  vehicles = survey(log).vehicles
   expect vehicles.map(vehicle => vehicle.time_us).is_sorted()
 
   for vehicle in vehicles {
     sign = if vehicle.direction is :a_to_b { 1 } else { -1 }
     transits_us = vehicle.axles.map(axle => sign * (axle.b_us - axle.a_us))
-    expect transits_us.size >= 2 and transits_us.all(transit_us => 14_400 <= transit_us <= 720_000)
-    expect vehicle.spacings_mm.all(spacing => 500 <= spacing <= 13_000)
+    expect transits_us.size >= 2
+    expect transits_us.all(transit_us => {
+      5 * transit_us <= 3600 * log.site.hose_gap_mm <= 250 * transit_us
+    })
+
+    expect vehicle.spacings_mm.all(spacing => 500 <= spacing <= log.site.max_spacing_mm)
     for at in 1..transits_us.size {
       expect 2 * max(transits_us[at - 1], transits_us[at])
         <= 3 * min(transits_us[at - 1], transits_us[at])
@@ -111,11 +155,11 @@ test "vehicles come in order, and each has axles that go its way at consistent s
 }
 
 test "the quarters cover the survey, and count what was reported in them" (seed: Int) {
-  stream = stream_for(seed)
-  report = survey(stream)
+  log = log_for(seed)
+  report = survey(log)
 
-  var from_us = start_us
-  end_us = stream.last().map(pulse => pulse.time_us + 1) else start_us
+  var from_us = log.start_us
+  end_us = log.end_us()
   for quarter in report.quarters {
     expect quarter.from_us == from_us
     expect quarter.to_us == min(from_us - from_us % quarter_us + quarter_us, end_us)
@@ -144,24 +188,21 @@ test "the quarters cover the survey, and count what was reported in them" (seed:
 }
 
 // Each time that a hose was silent through enough hits on the other, as (from_us, to_us).
-fn silences(stream: [Pulse]) -> List<(Int, Int)> {
+fn silences(log: Log) -> List<(Int, Int)> {
   var hits = List<Pulse>(), found = List<(Int, Int)>()
-  for pulse in stream {
-    if not hits.any(hit => hit.hose == pulse.hose and pulse.time_us - hit.time_us <= 20_000) {
+  for pulse in log.stream {
+    if not hits.any(
+      hit => hit.hose == pulse.hose and pulse.time_us - hit.time_us <= log.site.bounce_us
+    ) {
       hits.push(pulse)
     }
   }
 
   runs = hits.chunks_by(hit => hit.hose)
   for at, run in runs {
-    if run.size < site.outage_hits { continue }
-    from_us = if at == 0 { start_us } else { runs[at - 1][runs[at - 1].size - 1].time_us }
-    to_us = if at + 1 == runs.size {
-      stream[stream.size - 1].time_us + 1
-    } else {
-      runs[at + 1][0].time_us
-    }
-
+    if run.size < log.site.outage_hits { continue }
+    from_us = if at == 0 { log.start_us } else { runs[at - 1][runs[at - 1].size - 1].time_us }
+    to_us = if at + 1 == runs.size { log.end_us() } else { runs[at + 1][0].time_us }
     found.push((from_us, to_us))
   }
 
@@ -169,9 +210,9 @@ fn silences(stream: [Pulse]) -> List<(Int, Int)> {
 }
 
 test "a quarter is marked as failed just when it overlaps a hose's silence" (seed: Int) {
-  stream = stream_for(seed)
-  report = survey(stream)
-  expected = silences(stream)
+  log = log_for(seed)
+  report = survey(log)
+  expected = silences(log)
 
   expect report.outages.map(outage => (outage.from_us, outage.to_us)) == expected
   for quarter in report.quarters {
@@ -182,6 +223,6 @@ test "a quarter is marked as failed just when it overlaps a hose's silence" (see
 }
 
 test "calling advance between pulses changes no result" (seed: Int) {
-  stream = stream_for(seed)
-  expect survey(stream, advances: 3) == survey(stream)
+  log = log_for(seed)
+  expect survey(log, advances: 3) == survey(log)
 }
