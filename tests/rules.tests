@@ -6,6 +6,7 @@ import ../roadtube { Counter, Report }
 import ../src/pulses { Direction, Hose, Pulse }
 import ../src/samples { Trip, class_table, pulses_of }
 import ../src/settings { Settings }
+import ../src/watch { Outage }
 
 const quarter_us = 900_000_000
 
@@ -71,19 +72,26 @@ fn random_stream(edit rng: random.Rng, site: Settings, start_us: Int) -> List<Pu
   stream.sorted_by(pulse => pulse.time_us)
 }
 
-// Before each pulse, it calls `advance` this many times.
-fn survey(log: Log, advances: Int = 0) -> Report {
-  var counter = Counter.new(log.site, log.start_us), reports = List<Report>(), now = log.start_us
+// Returns each call's time and report. Before each pulse, it calls `advance` this many times.
+fn calls(log: Log, advances: Int) -> List<(Int, Report)> {
+  var counter = Counter.new(log.site, log.start_us), made = List<(Int, Report)>()
+  var now = log.start_us
   for pulse in log.stream {
     for step in 1..=advances {
-      reports.push(counter.advance(now + (pulse.time_us - now) * step / advances))
+      time_us = now + (pulse.time_us - now) * step / advances
+      made.push((time_us, counter.advance(time_us)))
     }
 
-    reports.push(counter.push(pulse.hose, pulse.time_us))
     now = pulse.time_us
+    made.push((now, counter.push(pulse.hose, now)))
   }
 
-  reports.push(counter.finish())
+  made.push((now, counter.finish()))
+  made
+}
+
+fn survey(log: Log, advances: Int = 0) -> Report {
+  reports = calls(log, advances).map(((_, report)) => report)
   Report {
     vehicles: reports.flat_map(report => report.vehicles),
     bounces: reports.flat_map(report => report.bounces),
@@ -141,7 +149,8 @@ test "vehicles come in order, and each has axles that go its way at consistent s
   for vehicle in vehicles {
     sign = if vehicle.direction is :a_to_b { 1 } else { -1 }
     transits_us = vehicle.axles.map(axle => sign * (axle.b_us - axle.a_us))
-    expect transits_us.size >= 2
+    expect 2 <= transits_us.size <= 16
+    expect vehicle.axles.all(axle => max(axle.a_us, axle.b_us) - vehicle.time_us <= 30_000_000)
     expect transits_us.all(transit_us => {
       5 * transit_us <= 3600 * log.site.hose_gap_mm <= 250 * transit_us
     })
@@ -187,23 +196,39 @@ test "the quarters cover the survey, and count what was reported in them" (seed:
   expect from_us == end_us
 }
 
-// Each time that a hose was silent through enough hits on the other, as (from_us, to_us).
-fn silences(log: Log) -> List<(Int, Int)> {
-  var hits = List<Pulse>(), found = List<(Int, Int)>()
+// The pulses that count as hits, and those that come too soon after one.
+fn hits_and_echoes(log: Log) -> (List<Pulse>, List<Pulse>) {
+  var hits = List<Pulse>(), echoes = List<Pulse>()
   for pulse in log.stream {
-    if not hits.any(
-      hit => hit.hose == pulse.hose and pulse.time_us - hit.time_us <= log.site.bounce_us
-    ) {
-      hits.push(pulse)
-    }
+    is_echo =
+      hits.any(hit => hit.hose == pulse.hose and pulse.time_us - hit.time_us <= log.site.bounce_us)
+    if is_echo { echoes.push(pulse) } else { hits.push(pulse) }
   }
 
+  (hits, echoes)
+}
+
+test "a pulse that's in no axle is a bounce just when it follows a hit" (seed: Int) {
+  log = log_for(seed)
+  report = survey(log)
+  (hits, echoes) = hits_and_echoes(log)
+  for (listed, allowed) in [(report.bounces, echoes), (report.unexplained, hits)] {
+    for pulse in listed {
+      expect listed.count(other => other == pulse) <= allowed.count(other => other == pulse)
+    }
+  }
+}
+
+// Each time that a hose was silent through enough hits on the other.
+fn silences(log: Log) -> List<Outage> {
+  var found = List<Outage>()
+  (hits, _) = hits_and_echoes(log)
   runs = hits.chunks_by(hit => hit.hose)
   for at, run in runs {
     if run.size < log.site.outage_hits { continue }
     from_us = if at == 0 { log.start_us } else { runs[at - 1][runs[at - 1].size - 1].time_us }
     to_us = if at + 1 == runs.size { log.end_us() } else { runs[at + 1][0].time_us }
-    found.push((from_us, to_us))
+    found.push(Outage { hose: if run[0].hose is :a { :b } else { :a }, from_us, to_us })
   }
 
   found
@@ -214,12 +239,89 @@ test "a quarter is marked as failed just when it overlaps a hose's silence" (see
   report = survey(log)
   expected = silences(log)
 
-  expect report.outages.map(outage => (outage.from_us, outage.to_us)) == expected
+  expect report.outages == expected
   for quarter in report.quarters {
     overlaps =
-      expected.any(((from_us, to_us)) => from_us < quarter.to_us and quarter.from_us <= to_us)
+      expected.any(outage => outage.from_us < quarter.to_us and quarter.from_us <= outage.to_us)
     expect (quarter.reliability is :hose_failed) == overlaps
   }
+}
+
+test "a hose is named as failed just while the latest hits are all on the other" (seed: Int) {
+  log = log_for(seed)
+  (hits, _) = hits_and_echoes(log)
+  var counter = Counter.new(log.site, log.start_us), heard = 0
+  for pulse in log.stream {
+    _ = counter.push(pulse.hose, pulse.time_us)
+    if hits.get(heard) == pulse { heard += 1 }
+
+    latest = hits[..heard].last_items(min(log.site.outage_hits, heard))
+    for hose in Hose.all {
+      is_silent = heard >= log.site.outage_hits and latest.all(hit => hit.hose != hose)
+      expect (counter.failed_hose() == hose) == is_silent
+    }
+  }
+}
+
+test "any other quarter is noisy, partial or reliable, by what was reported in it" (seed: Int) {
+  report = survey(log_for(seed))
+  for quarter in report.quarters {
+    if quarter.reliability is :hose_failed { continue }
+    (from_us, to_us) = (quarter.from_us, quarter.to_us)
+    strays = report.unexplained.count(pulse => from_us <= pulse.time_us < to_us)
+    in_axles = report.vehicles
+      .filter(vehicle => from_us <= vehicle.time_us < to_us)
+      .sum(vehicle => 2 * vehicle.axles.size)
+
+    if strays >= 2 and F64(strays) / F64(strays + in_axles) > 0.1 {
+      expect quarter.reliability is :noisy
+    } else if from_us % quarter_us != 0 or to_us % quarter_us != 0 {
+      expect quarter.reliability is :partial
+    } else {
+      expect quarter.reliability is :reliable
+    }
+  }
+}
+
+test "a quarter has each class once, in the table's order, and its mean speeds" (seed: Int) {
+  log = log_for(seed)
+  report = survey(log)
+  class_ids = Set.of(log.site.classes.map(row => row.class_id)).keys()
+  for quarter in report.quarters {
+    for direction in Direction.all {
+      flow = if direction is :a_to_b { quarter.a_to_b } else { quarter.b_to_a }
+      expect flow.by_class.map(count => count.class_id) == class_ids
+
+      var total_kmh = 0.0
+      for vehicle in report.vehicles {
+        if vehicle.direction == direction and quarter.from_us <= vehicle.time_us < quarter.to_us {
+          total_kmh += vehicle.speed_kmh
+        }
+      }
+
+      match flow.mean_speed_kmh {
+        some(mean_kmh) => expect (mean_kmh - total_kmh / F64(flow.vehicles)).abs() < 1e-9
+        none => expect flow.vehicles == 0
+      }
+    }
+  }
+}
+
+test "each pulse is reported within a minute, and those in no axle come in order" (seed: Int) {
+  log = log_for(seed)
+  var before_us = log.start_us
+  for (now, report) in calls(log, advances: 2) {
+    // None was a minute old yet at the call before, or it would have been due then.
+    expect report.vehicles.all(vehicle => before_us - vehicle.time_us < 60_000_000)
+    expect (report.bounces + report.unexplained).all(
+      pulse => before_us - pulse.time_us < 60_000_000
+    )
+    before_us = now
+  }
+
+  all = survey(log)
+  expect all.bounces.map(pulse => pulse.time_us).is_sorted()
+  expect all.unexplained.map(pulse => pulse.time_us).is_sorted()
 }
 
 test "calling advance between pulses changes no result" (seed: Int) {
