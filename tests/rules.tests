@@ -6,6 +6,7 @@ import ../roadtube { Counter, Report }
 import ../src/pulses { Direction, Hose, Pulse }
 import ../src/samples { Trip, class_table, pulses_of }
 import ../src/settings { Settings }
+import ../src/vehicles { Vehicle }
 import ../src/watch { Outage }
 
 const quarter_us = 900_000_000
@@ -101,16 +102,50 @@ fn survey(log: Log, advances: Int = 0) -> Report {
   }
 }
 
-// Each seed is tried at the usual site, and at one that's drawn.
-fn log_for(seed: Int) -> Log {
-  var rng = random.new(seed), site = copy usual_site, start_us = 600_000_000
-  if each(false, true) {
-    site = random_site(edit rng)
-    start_us = pick(edit rng, [0, quarter_us - 1, 1_799_308_800_000_000, (1 << 59) - (1 << 36)])
+// A queue in one lane or both. It lasts over a minute, so its front is reported while its back is
+// still to come. Its gaps may or may not be roomy, and a few of its pulses may be missed.
+fn random_queues(edit rng: random.Rng, site: Settings, start_us: Int) -> List<Pulse> {
+  var trips = List<Trip>()
+  lane_count = rng.between(1, 2)
+  for direction in rng.sample(Direction.all, lane_count) {
+    var time_us = start_us + rng.below(10_000_000)
+    end_us = time_us + rng.between(65_000_000, 130_000_000)
+    (kmh, min_gap_mm) = (5.0 + 10.0 * rng.float(), rng.between(2800, 4500))
+    while time_us < end_us {
+      row = class_table[if rng.chance(0.7) { 1 } else { rng.below(class_table.size) }]
+      spacings_mm = row.spacings.map(range => rng.between(range.min_mm, range.max_mm))
+      trip = Trip { time_us, kmh: kmh * (1.0 + 0.02 * rng.float()), direction, spacings_mm }
+      time_us = trip.time_after(spacings_mm.sum() + min_gap_mm + rng.below(1000))
+      trips.push(trip)
+    }
   }
 
-  stream = random_stream(edit rng, site, start_us)
-  Log { site, start_us, stream }
+  miss_chance = if rng.chance(0.3) { 0.02 } else { 0.0 }
+  var stream = List<Pulse>()
+  for pulse in pulses_of(trips, site.hose_gap_mm) {
+    if not rng.chance(miss_chance) { stream.push(pulse) }
+  }
+
+  stream
+}
+
+// Each seed is tried at the usual site, and at one that's drawn.
+fn site_and_start(edit rng: random.Rng) -> (Settings, Int) {
+  if each(true, false) { return (usual_site, 600_000_000) }
+  site = random_site(edit rng)
+  (site, pick(edit rng, [0, quarter_us - 1, 1_799_308_800_000_000, (1 << 59) - (1 << 36)]))
+}
+
+fn log_for(seed: Int) -> Log {
+  var rng = random.new(seed)
+  (site, start_us) = site_and_start(edit rng)
+  Log { site, start_us, stream: random_stream(edit rng, site, start_us) }
+}
+
+fn queue_log_for(seed: Int) -> Log {
+  var rng = random.new(seed)
+  (site, start_us) = site_and_start(edit rng)
+  Log { site, start_us, stream: random_queues(edit rng, site, start_us) }
 }
 
 fn Log.end_us(self) -> Int {
@@ -142,7 +177,14 @@ test "a bounce comes just after another pulse on its hose" (seed: Int) {
 }
 
 test "vehicles come in order, and each has axles that go its way at consistent speeds" (seed: Int) {
-  log = log_for(seed)
+  expect_plausible_vehicles(log_for(seed))
+}
+
+test "vehicles that were cut from a long queue keep the same limits" (seed: Int) {
+  expect_plausible_vehicles(queue_log_for(seed))
+}
+
+fn expect_plausible_vehicles(log: Log) {
   vehicles = survey(log).vehicles
   expect vehicles.map(vehicle => vehicle.time_us).is_sorted()
 
@@ -327,4 +369,22 @@ test "each pulse is reported within a minute, and those in no axle come in order
 test "calling advance between pulses changes no result" (seed: Int) {
   log = log_for(seed)
   expect survey(log, advances: 3) == survey(log)
+}
+
+test "calling advance moves no cut in a long queue" (seed: Int) {
+  log = queue_log_for(seed)
+  expect survey(log, advances: 3) == survey(log)
+}
+
+test "waiting before the end of a survey moves no cut in a long queue" (seed: Int) {
+  log = queue_log_for(seed)
+  var counter = Counter.new(log.site, log.start_us)
+  for pulse in log.stream { _ = counter.push(pulse.hose, pulse.time_us) }
+
+  var patient = copy counter, vehicles = List<Vehicle>()
+  for seconds in 0..=seed.floor_mod(70) {
+    vehicles.extend(patient.advance(log.end_us() + seconds * 1_000_000).vehicles)
+  }
+
+  expect vehicles + patient.finish().vehicles == counter.finish().vehicles
 }
