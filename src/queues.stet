@@ -9,7 +9,7 @@ import ./pairings { spacing_behind }
 import ./pulses { Axle, Direction, is_one_way }
 import ./search { max_crossing_us }
 import ./settings { Settings }
-import ./vehicles { Vehicle }
+import ./vehicles { Vehicle, axles_of }
 
 const min_roomy_mm = 3000
 const min_roomy_us = 500_000
@@ -21,19 +21,29 @@ const max_joined = 4
 pub fn vehicles_in(take groups: List<List<Axle>>, site: Settings) -> List<Vehicle> {
   proved require every axles in groups { axles.size >= 2 and is_one_way(axles) }
   claim every vehicle in result { vehicle.is_sound(site.classes) }
+  claim is_permutation(axles_of(result), (old groups).flat_map(axles => axles))
 
   var wholes = List<Vehicle>()
-  for axles in take groups {
+  for at, axles in take groups {
+    invariant is_permutation(axles_of(wholes), (old groups)[..at].flat_map(group => group))
+
     direction = axles[0].direction()
     wholes.push(vehicles.measure(axles, site.hose_gap_mm, site.classes))
     rejoin_latest(edit wholes, direction, site)
   }
 
   var found = List<Vehicle>()
-  for whole in take wholes { found.append(cut(whole, site)) }
+  spec uncut = wholes
+  for at, whole in take wholes {
+    invariant axles_of(found) == axles_of(uncut[..at])
+
+    found.append(cut(whole, site))
+  }
 
   // Oncoming vehicles may have arrived between those of a queue.
+  spec unsorted = found
   found.sort_by(vehicle => vehicle.time_us)
+  proof order_keeps_axles(found, unsorted)
   found
 }
 
@@ -42,6 +52,7 @@ pub fn vehicles_in(take groups: List<List<Axle>>, site: Settings) -> List<Vehicl
 fn rejoin_latest(edit wholes: List<Vehicle>, direction: Direction, site: Settings) {
   proved require every whole in wholes { whole.is_well_formed(site.classes) }
   claim every whole in wholes { whole.is_well_formed(site.classes) }
+  claim is_permutation(axles_of(wholes), axles_of(old wholes))
 
   var first = wholes.size, is_needed = false
   for _ in 0..max_joined {
@@ -52,6 +63,8 @@ fn rejoin_latest(edit wholes: List<Vehicle>, direction: Direction, site: Setting
     joined = join(wholes[first..].filter(whole => whole.direction == direction), site) else return
     parts = cut(joined, site)
     if parts.size >= 2 and parts.all(part => part.class_id is not none and crosses_in_time(part)) {
+      proof lanes_keep_axles(wholes[first..], direction)
+      prove axles_of(wholes) == axles_of(wholes[..first]) + axles_of(wholes[first..])
       oncoming = wholes.split_off(first).into_filtered(whole => whole.direction != direction)
       wholes.push(joined)
       wholes.append(oncoming)
@@ -71,6 +84,7 @@ fn can_classify(vehicle: Vehicle, rows: [ClassRow]) -> Bool {
 fn join(pieces: [Vehicle], site: Settings) -> Vehicle? {
   proved require pieces.size >= 1 and pieces[0].is_well_formed(site.classes)
   claim if result is some(whole) { whole.is_well_formed(site.classes) }
+  claim if result is some(whole) { whole.axles == axles_of(pieces) }
 
   var axles = copy pieces[0].axles
   for axle in pieces[1..].flat_map(piece => piece.axles) {
@@ -91,7 +105,7 @@ fn crosses_in_time(vehicle: Vehicle) -> Bool {
 fn cut(take whole: Vehicle, site: Settings) -> List<Vehicle> {
   proved require whole.is_well_formed(site.classes)
   claim every vehicle in result { vehicle.is_sound(site.classes) }
-  claim result.flat_map(vehicle => vehicle.axles) == old whole.axles
+  claim axles_of(result) == old whole.axles
 
   if whole.class_id is not none { return [whole] }
   backs = plan_cuts(whole, site.classes)
@@ -99,7 +113,7 @@ fn cut(take whole: Vehicle, site: Settings) -> List<Vehicle> {
 
   var parts = List<Vehicle>(), front = 0
   while front < backs.size and backs[front] is some(back) {
-    invariant parts.flat_map(vehicle => vehicle.axles) == whole.axles[..front]
+    invariant axles_of(parts) == whole.axles[..front]
 
     parts.push(whole.part(front, back, site.hose_gap_mm, site.classes))
     front = back + 1
@@ -169,4 +183,38 @@ fn is_roomy(vehicle: Vehicle, at: Size) -> Bool {
 
   delay_us = vehicle.axles[at + 1].entry_us() - vehicle.axles[at].entry_us()
   vehicle.spacings_mm[at] >= min_roomy_mm and delay_us >= min_roomy_us
+}
+
+proof fn count_by_vehicle(all: [Vehicle], axle: Axle) {
+  claim axles_of(all).count_of(axle) == all.sum(vehicle => vehicle.axles.count_of(axle))
+}
+
+proof fn order_keeps_axles(after: [Vehicle], before: [Vehicle]) {
+  require is_permutation(after, before)
+  claim is_permutation(axles_of(after), axles_of(before))
+
+  prove every axle: Axle {
+    axles_of(after).count_of(axle) == axles_of(before).count_of(axle)
+  } by {
+    count_by_vehicle(after, axle)
+    count_by_vehicle(before, axle)
+    permutation_sum(after, before, vehicle => vehicle.axles.count_of(axle))
+  }
+}
+
+proof fn lanes_keep_axles(all: [Vehicle], direction: Direction) {
+  claim is_permutation(
+    axles_of(all.filter(whole => whole.direction == direction))
+      + axles_of(all.filter(whole => whole.direction != direction)),
+    axles_of(all),
+  )
+
+  near = all.filter(whole => whole.direction == direction)
+  far = all.filter(whole => whole.direction != direction)
+  permutation_partition(
+    all,
+    whole => whole.direction == direction,
+    whole => whole.direction != direction,
+  )
+  order_keeps_axles(near + far, all)
 }

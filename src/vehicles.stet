@@ -49,6 +49,8 @@ pub spec fn Vehicle.has_room_behind(self, at: Int) -> Bool {
   @spacings_mm[at] >= 3000 and @axles[at + 1].entry_us() - @axles[at].entry_us() >= 500_000
 }
 
+pub spec fn axles_of(all: [Vehicle]) -> [Axle] { all.flat_map(vehicle => vehicle.axles) }
+
 pub fn speed_kmh(axle: Axle, hose_gap_mm: Int) -> F64 {
   3600.0 * F64(hose_gap_mm) / F64(axle.transit_us())
 }
