@@ -6,8 +6,8 @@
 // A panic would end the C program, so every index and sum has to be proved.
 must only panic explicitly
 
-import ./src/backlog { Backlog, Findings, copies_of }
-import ./src/pulses { Hose, Pulse, Time, uses_of }
+import ./src/backlog { Backlog, Findings, copies_of, listings }
+import ./src/pulses { Hose, Pulse, Signal, Time, uses_of }
 import ./src/settings { BadSetting, Settings }
 import ./src/totals { Quarter, Totals, covers, quarter_end, quarter_us }
 import ./src/vehicles { Vehicle }
@@ -28,6 +28,8 @@ spec fn Report.mentions(self, pulse: Pulse) -> Int {
     + @bounces.count_of(pulse)
     + @unexplained.count_of(pulse)
 }
+
+spec fn Report.lists(self, signal: Signal) -> Int { listings(signal, @bounces, @unexplained) }
 
 // Why a time was refused. The counter is left as it was, and can still be used.
 pub type BadTime = out_of_range | in_the_past | too_far_ahead
@@ -59,6 +61,9 @@ pub type Counter {
   claim every hose: Hose {
     if @backlog.last_hit_us[Int(hose)] is some(time_us) { @watch.hits.has(Pulse { hose, time_us }) }
   }
+  claim every signal in @backlog.signals {
+    if signal.is_echo { @is_just_after_hit(signal.pulse) }
+  }
   // A quarter that wasn't marked can never turn out to have had a failed hose.
   claim every quarter in @totals.closed {
     quarter.reliability is :hose_failed or @watch.has_cleared(quarter.from_us, quarter.to_us)
@@ -66,6 +71,14 @@ pub type Counter {
 
 // How many copies of this pulse have been pushed, and not reported yet.
 spec fn Counter.owes(self, pulse: Pulse) -> Int { copies_of(pulse, @backlog.signals) }
+
+spec fn Counter.holds(self, signal: Signal) -> Int { @backlog.signals.count_of(signal) }
+
+spec fn Counter.is_just_after_hit(self, pulse: Pulse) -> Bool {
+  any hit in @watch.hits {
+    hit.hose == pulse.hose and 0 <= pulse.time_us - hit.time_us <= @site.bounce_us
+  }
+}
 
 // Each method claims this itself, since the C header lists a `claim every method` as not proved,
 // even when it is.
@@ -137,6 +150,18 @@ export fn Counter.push(edit self, hose: Hose, time_us: Int) -> Report fails BadT
     @watch.hits == old @watch.hits + if follows_hit { [] } else { [Pulse { hose, time_us: @now }] }
   }
 
+  // Only such an echo is ever called a bounce, and only a hit is ever unexplained.
+  claim if succeeds {
+    every signal: Signal {
+      is_new = signal.pulse == Pulse { hose, time_us: @now } and signal.is_echo == follows_hit
+      result.lists(signal) + @holds(signal) <= (old self).holds(signal) + Int(is_new)
+    }
+  }
+
+  claim if succeeds {
+    every bounce in result.bounces { @is_just_after_hit(bounce) }
+  }
+
   found = @move_to(time_us)
   pulse = Pulse { hose, time_us: @now }
   @end_us = @now + 1
@@ -162,6 +187,16 @@ export fn Counter.advance(edit self, time_us: Int) -> Report fails BadTime {
     }
   }
 
+  claim if succeeds {
+    every signal: Signal {
+      result.lists(signal) + @holds(signal) <= (old self).holds(signal)
+    }
+  }
+
+  claim if succeeds {
+    every bounce in result.bounces { @is_just_after_hit(bounce) }
+  }
+
   claim @watch.hits == old @watch.hits
 
   found = @move_to(time_us)
@@ -175,6 +210,8 @@ export fn Counter.failed_hose(self) -> Hose? { @watch.open_outage(@now)?.hose }
 // counter.
 export fn Counter.finish(take self) -> Report {
   claim every pulse: Pulse { result.mentions(pulse) == (old self).owes(pulse) }
+  claim every signal: Signal { result.lists(signal) <= (old self).holds(signal) }
+  claim every bounce in result.bounces { (old self).is_just_after_hit(bounce) }
   claim every vehicle in result.vehicles { vehicle.is_sound(old @site.classes) }
 
   spec all_vehicles = old @totals.added + result.vehicles
@@ -218,6 +255,16 @@ fn Counter.move_to(edit self, time_us: Int) -> Findings fails BadTime {
     every pulse: Pulse {
       result.mentions(pulse) + @owes(pulse) == (old self).owes(pulse)
     }
+  }
+
+  claim if succeeds {
+    every signal: Signal {
+      result.lists(signal) + @holds(signal) <= (old self).holds(signal)
+    }
+  }
+
+  claim if succeeds {
+    every bounce in result.bounces { @is_just_after_hit(bounce) }
   }
 
   now = Time.of(time_us) else fail :out_of_range

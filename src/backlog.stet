@@ -23,6 +23,14 @@ pub spec fn Findings.mentions(self, pulse: Pulse) -> Int {
     + @unexplained.count_of(pulse)
 }
 
+// How often the signal is listed as being in no axle: an echo as a bounce, and a hit as
+// unexplained.
+pub spec fn listings(signal: Signal, bounces: [Pulse], unexplained: [Pulse]) -> Int {
+  if signal.is_echo { bounces.count_of(signal.pulse) } else { unexplained.count_of(signal.pulse) }
+}
+
+pub spec fn Findings.lists(self, signal: Signal) -> Int { listings(signal, @bounces, @unexplained) }
+
 // Whether the vehicle arrived at the time of one of these signals.
 pub spec fn begins_in(vehicle: Vehicle, signals: [Signal]) -> Bool {
   any signal in signals { signal.pulse.time_us == vehicle.time_us }
@@ -75,8 +83,13 @@ pub fn Backlog.settle(edit self, now: Int, site: Settings) -> Findings {
     result.mentions(pulse) + copies_of(pulse, @signals) == copies_of(pulse, old @signals)
   }
 
+  claim every signal: Signal {
+    result.lists(signal) + @signals.count_of(signal) <= (old @signals).count_of(signal)
+  }
+
   claim every vehicle in result.vehicles { vehicle.is_sound(site.classes) }
   claim every signal in @signals { (old @signals).has(signal) }
+  claim every pulse in result.bounces { (old @signals).has(Signal { pulse, is_echo: true }) }
   claim every vehicle in result.vehicles { begins_in(vehicle, old @signals) }
   claim @signals.is_empty() or now < @signals[0].pulse.time_us + max_delay_us
 
@@ -86,11 +99,20 @@ pub fn Backlog.settle(edit self, now: Int, site: Settings) -> Findings {
       found.mentions(pulse) + copies_of(pulse, @signals) == copies_of(pulse, old @signals)
     }
 
+    invariant every signal: Signal {
+      found.lists(signal) + @signals.count_of(signal) <= (old @signals).count_of(signal)
+    }
+
     settle_before(oldest.pulse.time_us + max_crossing_us, site, edit @signals, edit found)
   }
 
   prove every vehicle in found.vehicles { begins_in(vehicle, old @signals) } by {
     is_not_made_up(vehicle, found, old @signals, site)
+  }
+
+  prove every pulse in found.bounces { (old @signals).has(Signal { pulse, is_echo: true }) } by {
+    prove found.lists(Signal { pulse, is_echo: true }) >= 1
+    prove (old @signals).count_of(Signal { pulse, is_echo: true }) >= 1
   }
 
   found
@@ -119,6 +141,11 @@ fn settle_before(cutoff_us: Int, site: Settings, edit signals: List<Signal>, edi
       == old (found.mentions(pulse) + copies_of(pulse, signals))
   }
 
+  claim every signal: Signal {
+    found.lists(signal) + signals.count_of(signal)
+      <= old (found.lists(signal) + signals.count_of(signal))
+  }
+
   claim every signal in signals {
     (old signals).has(signal) and signal.pulse.time_us >= cutoff_us
   }
@@ -135,6 +162,7 @@ fn settle_before(cutoff_us: Int, site: Settings, edit signals: List<Signal>, edi
     }
 
     invariant every signal in signals { (old signals).has(signal) }
+    invariant every signal: Signal { signals.count_of(signal) <= (old signals).count_of(signal) }
     invariant if is_in_order(old signals) { is_in_order(signals) }
 
     if vehicle.time_us >= cutoff_us { continue }
@@ -147,6 +175,11 @@ fn settle_before(cutoff_us: Int, site: Settings, edit signals: List<Signal>, edi
     invariant every pulse: Pulse {
       found.mentions(pulse) - before.mentions(pulse)
         == if pulse.time_us < cutoff_us { copies_of(pulse, signals[..at]) } else { 0 }
+    }
+
+    invariant every other: Signal {
+      found.lists(other) - before.lists(other)
+        == if other.pulse.time_us < cutoff_us { signals[..at].count_of(other) } else { 0 }
     }
 
     if signal.pulse.time_us >= cutoff_us { continue }
@@ -162,6 +195,7 @@ fn settle_before(cutoff_us: Int, site: Settings, edit signals: List<Signal>, edi
 
 fn remove_axles(edit signals: List<Signal>, axles: [Axle]) {
   claim every signal in signals { (old signals).has(signal) }
+  claim every signal: Signal { signals.count_of(signal) <= (old signals).count_of(signal) }
   claim if is_in_order(old signals) { is_in_order(signals) }
   claim every pulse: Pulse {
     copies_of(pulse, signals) + uses_of(pulse, axles) == copies_of(pulse, old signals)
@@ -175,6 +209,7 @@ fn remove_axles(edit signals: List<Signal>, axles: [Axle]) {
 
 fn remove_pulse(edit signals: List<Signal>, used: Pulse) {
   claim every signal in signals { (old signals).has(signal) }
+  claim every signal: Signal { signals.count_of(signal) <= (old signals).count_of(signal) }
   claim if is_in_order(old signals) { is_in_order(signals) }
   claim every pulse: Pulse {
     copies_of(pulse, signals) + Int(pulse == used) == copies_of(pulse, old signals)
