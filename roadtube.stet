@@ -48,7 +48,7 @@ pub type Counter {
   given: ProofOnly<(Settings, Time)>,
 }
   // The settings and the start never change.
-  claim identical(@site, @given.0) and @totals.start_us == @given.1
+  claim identical(@site, @given.0) and @totals.start_us == @given.1 and @watch.start_us == @given.1
   claim every signal in @backlog.signals { @totals.from_us <= signal.pulse.time_us < @end_us }
   claim @totals.from_us <= @now <= @end_us <= @now + 1
   claim @totals.closed.size == 0 or @totals.from_us % quarter_us == 0
@@ -162,6 +162,14 @@ export fn Counter.push(edit self, hose: Hose, time_us: Int) -> Report fails BadT
     every bounce in result.bounces { @is_just_after_hit(bounce) }
   }
 
+  // An outage is reported just when a hose that had failed is hit again.
+  claim if succeeds {
+    result.outages.size == Int(not follows_hit and (old @watch).has_failed(hose))
+      and every outage in result.outages {
+        outage.hose == hose and (old @watch).bears_out(outage, time_us)
+      }
+  }
+
   found = @move_to(time_us)
   pulse = Pulse { hose, time_us: @now }
   @end_us = @now + 1
@@ -198,13 +206,18 @@ export fn Counter.advance(edit self, time_us: Int) -> Report fails BadTime {
   }
 
   claim @watch.hits == old @watch.hits
+  claim if succeeds { result.outages.is_empty() }
 
   found = @move_to(time_us)
   report_of(found, none, @close_ready_quarters())
 }
 
 // Returns the hose that's out of action now, if there is one, so that someone can go and mend it.
-export fn Counter.failed_hose(self) -> Hose? { @watch.open_outage(@now)?.hose }
+export fn Counter.failed_hose(self) -> Hose? {
+  claim every hose: Hose { (result == hose) == @watch.has_failed(hose) }
+
+  @watch.open_outage(@now)?.hose
+}
 
 // Ends the survey at the latest time that it was given, reports all that's left, and frees the
 // counter.
@@ -213,6 +226,9 @@ export fn Counter.finish(take self) -> Report {
   claim every signal: Signal { result.lists(signal) <= (old self).holds(signal) }
   claim every bounce in result.bounces { (old self).is_just_after_hit(bounce) }
   claim every vehicle in result.vehicles { vehicle.is_sound(old @site.classes) }
+
+  claim result.outages.size == Int((old @watch).has_failed(:a)) + Int((old @watch).has_failed(:b))
+  claim every outage in result.outages { (old @watch).bears_out(outage, old @end_us) }
 
   spec all_vehicles = old @totals.added + result.vehicles
   spec all_quarters = old @totals.closed + result.quarters

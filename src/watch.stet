@@ -17,6 +17,8 @@ spec fn is_run(hits: [Pulse], first: Int, length: Int) -> Bool {
 }
 
 fn other(hose: Hose) -> Hose {
+  claim result != hose
+
   if hose is :a { :b } else { :a }
 }
 
@@ -30,6 +32,7 @@ pub type Watch {
   // Those that are over, and may overlap a period that hasn't been judged yet.
   outages: List<Outage> = [],
   // These are only for the claims.
+  pub readonly start_us: ProofOnly<Time>,
   pub readonly hits: ProofOnly<List<Pulse>> = proof_only([]),
   pub readonly forgotten_us: ProofOnly<Int> = proof_only(0),
 }
@@ -40,6 +43,7 @@ pub type Watch {
   }
   claim @run == @outage_hits or @run == @hits.size or @hits[@hits.size - @run - 1].hose != @busy
   claim @run > 0 or @hits.size == 0
+  claim @heard_us[0] == @last_heard_us(:a) and @heard_us[1] == @last_heard_us(:b)
   claim every first in 0..@hits.size {
     if is_run(@hits, first, @outage_hits) {
       @knows_of(@hits[first].time_us, @hits[first + @outage_hits - 1].time_us)
@@ -47,6 +51,24 @@ pub type Watch {
   }
 
 pub spec fn Watch.latest_us(self) -> Int { max(@heard_us[0], @heard_us[1]) }
+
+// The time of the hose's latest hit, or else the start of the survey.
+spec fn Watch.last_heard_us(self, hose: Hose) -> Int {
+  @hits.filter(hit => hit.hose == hose).last()?.time_us else @start_us
+}
+
+// The latest outage_hits hits were all on the other hose.
+pub spec fn Watch.has_failed(self, hose: Hose) -> Bool {
+  @outage_hits <= @hits.size
+    and every at in @hits.size - @outage_hits..@hits.size { @hits[at].hose != hose }
+}
+
+// The outage is of a hose that has failed, and runs from when that was last heard until to_us.
+pub spec fn Watch.bears_out(self, outage: Outage, to_us: Int) -> Bool {
+  @has_failed(outage.hose)
+    and outage.from_us == @last_heard_us(outage.hose)
+    and outage.to_us == to_us
+}
 
 // A run between these times is in the open outage or in a past one, or no longer matters.
 spec fn Watch.knows_of(self, first_us: Int, last_us: Int) -> Bool {
@@ -72,11 +94,14 @@ pub spec fn Watch.has_cleared(self, from_us: Int, to_us: Int) -> Bool {
 pub fn Watch.new(start_us: Time, outage_hits: Int) -> Watch {
   proved require outage_hits >= 1
 
-  Watch { outage_hits, heard_us: [start_us, start_us] }
+  Watch { outage_hits, heard_us: [start_us, start_us], start_us: proof_only(start_us) }
 }
 
 // Returns the outage that's going on now, if any, as if it ended at to_us.
 pub fn Watch.open_outage(self, to_us: Int) -> Outage? {
+  claim every hose: Hose { (result?.hose == hose) == @has_failed(hose) }
+  claim if result is some(outage) { @bears_out(outage, to_us) }
+
   if @run < @outage_hits { return none }
   hose = other(@busy)
   Outage { hose, from_us: @heard_us[Int(hose)], to_us }
@@ -87,6 +112,12 @@ pub fn Watch.hear(edit self, hit: Pulse) -> Outage? {
   proved require @latest_us() <= hit.time_us
   claim @hits == old @hits + [hit] and @latest_us() == hit.time_us
   claim @outage_hits == old @outage_hits and @forgotten_us == old @forgotten_us
+  claim @start_us == old @start_us
+  claim (result is not none) == (old self).has_failed(hit.hose)
+  claim if result is some(outage) {
+    outage.hose == hit.hose and (old self).bears_out(outage, hit.time_us)
+  }
+
   claim every from_us: Int {
     every to_us: Int {
       if (old self).has_cleared(from_us, to_us) { @has_cleared(from_us, to_us) }
@@ -124,7 +155,7 @@ pub fn Watch.judge(self, from_us: Int, to_us: Int) -> Verdict {
 // Says that no period before this time will be judged again.
 pub fn Watch.forget_before(edit self, time_us: Int) {
   proved require @forgotten_us <= time_us
-  claim @forgotten_us == time_us
+  claim @forgotten_us == time_us and @start_us == old @start_us
   claim @hits == old @hits and @heard_us == old @heard_us and @outage_hits == old @outage_hits
 
   @forgotten_us = proof_only(time_us)
