@@ -68,6 +68,10 @@ pub type Counter {
   claim every quarter in @totals.closed {
     quarter.reliability is :hose_failed or @watch.has_cleared(quarter.from_us, quarter.to_us)
   }
+  // One that was marked did have one.
+  claim every quarter in @totals.closed {
+    if quarter.reliability is :hose_failed { @watch.has_outage_in(quarter.from_us, quarter.to_us) }
+  }
 
 // How many copies of this pulse have been pushed, and not reported yet.
 spec fn Counter.owes(self, pulse: Pulse) -> Int { copies_of(pulse, @backlog.signals) }
@@ -90,6 +94,7 @@ spec fn Counter.is_same_survey(self, before: Counter) -> Bool {
 spec fn Counter.follows(self, before: Counter, report: Report) -> Bool {
   identical(@totals.added, before.totals.added + report.vehicles)
     and identical(@totals.closed, before.totals.closed + report.quarters)
+    and @watch.ended == before.watch.ended + report.outages
 }
 
 spec fn Counter.accepts(self, time_us: Int) -> Bool {
@@ -105,6 +110,7 @@ export fn Counter.new(site: Settings, start_us: Int) -> Counter fails BadSetting
       and result.totals.added.size == 0
       and result.totals.closed.size == 0
       and result.watch.hits.size == 0
+      and result.watch.ended.size == 0
   }
 
   claim if succeeds {
@@ -239,6 +245,12 @@ export fn Counter.finish(take self) -> Report {
       or (old @watch).has_no_run_in(quarter.from_us, quarter.to_us)
   }
 
+  spec all_outages = old @watch.ended + result.outages
+  claim every quarter in all_quarters {
+    (quarter.reliability is :hose_failed)
+      == any outage in all_outages { outage.touches(quarter.from_us, quarter.to_us) }
+  }
+
   claim every vehicle in all_vehicles { old @totals.start_us <= vehicle.time_us < old @end_us }
 
   found = @backlog.settle(@now + backlog.max_delay_us, @site)
@@ -246,9 +258,21 @@ export fn Counter.finish(take self) -> Report {
 
   var quarters = List<Quarter>()
   while @totals.from_us < @end_us {
+    invariant every quarter in quarters {
+      quarter.from_us < @end_us
+        and (quarter.reliability is :hose_failed)
+          == @watch.has_outage_in(quarter.from_us, quarter.to_us)
+    }
+
     to_us = min(quarter_end(@totals.from_us), @end_us)
     has_outage = @watch.judge(@totals.from_us, to_us) is :one_failed
     quarters.push(@totals.close(to_us, has_outage, @site.classes))
+  }
+
+  prove every quarter in old @totals.closed + quarters {
+    quarter.from_us < @end_us
+      and (quarter.reliability is :hose_failed)
+        == @watch.has_outage_in(quarter.from_us, quarter.to_us)
   }
 
   report_of(found, @watch.open_outage(@end_us), quarters)
@@ -297,7 +321,7 @@ fn Counter.move_to(edit self, time_us: Int) -> Findings fails BadTime {
 fn Counter.close_ready_quarters(edit self) -> List<Quarter> {
   claim @is_same_survey(old self)
   claim identical(@backlog, old @backlog) and @now == old @now and @watch.hits == old @watch.hits
-  claim identical(@totals.added, old @totals.added)
+  claim identical(@totals.added, old @totals.added) and @watch.ended == old @watch.ended
   claim identical(@totals.closed, old @totals.closed + result)
 
   settled_us = @backlog.oldest_us() else @now

@@ -6,6 +6,11 @@ import ./pulses { Hose, Pulse, Time }
 // began. At to_us it was heard again, or the survey ended.
 pub data Outage { hose: Hose, from_us: Int, to_us: Int }
 
+// The period includes its from_us and not its to_us, and the outage includes both of its own.
+pub spec fn Outage.touches(self, from_us: Int, to_us: Int) -> Bool {
+  @from_us < to_us and from_us <= @to_us
+}
+
 pub type Verdict = both_worked | one_failed | too_early
 
 // Whether this many hits in a row, from number `first`, were all on the same hose.
@@ -34,6 +39,7 @@ pub type Watch {
   // These are only for the claims.
   pub readonly start_us: ProofOnly<Time>,
   pub readonly hits: ProofOnly<List<Pulse>> = proof_only([]),
+  pub readonly ended: ProofOnly<List<Outage>> = proof_only([]),
   pub readonly forgotten_us: ProofOnly<Int> = proof_only(0),
 }
   claim 0 <= @run <= min(@outage_hits, @hits.size) and @outage_hits >= 1
@@ -44,6 +50,8 @@ pub type Watch {
   claim @run == @outage_hits or @run == @hits.size or @hits[@hits.size - @run - 1].hose != @busy
   claim @run > 0 or @hits.size == 0
   claim @heard_us[0] == @last_heard_us(:a) and @heard_us[1] == @last_heard_us(:b)
+  claim every outage in @outages { @ended.has(outage) }
+  claim every outage in @ended { outage.to_us < @forgotten_us or @outages.has(outage) }
   claim every first in 0..@hits.size {
     if is_run(@hits, first, @outage_hits) {
       @knows_of(@hits[first].time_us, @hits[first + @outage_hits - 1].time_us)
@@ -86,9 +94,17 @@ pub spec fn Watch.has_no_run_in(self, from_us: Int, to_us: Int) -> Bool {
   }
 }
 
-// That's so, and no later hit can change it.
+// An outage that has ended touches this period, or one that's still going on does.
+pub spec fn Watch.has_outage_in(self, from_us: Int, to_us: Int) -> Bool {
+  (any outage in @ended { outage.touches(from_us, to_us) })
+    or (@run == @outage_hits and @heard_us[Int(other(@busy))] < to_us)
+}
+
+// The period has no such run or outage, and no later hit can change that.
 pub spec fn Watch.has_cleared(self, from_us: Int, to_us: Int) -> Bool {
-  @has_no_run_in(from_us, to_us) and to_us <= min(@heard_us[0], @heard_us[1])
+  @has_no_run_in(from_us, to_us)
+    and not @has_outage_in(from_us, to_us)
+    and to_us <= min(@heard_us[0], @heard_us[1])
 }
 
 pub fn Watch.new(start_us: Time, outage_hits: Int) -> Watch {
@@ -118,6 +134,15 @@ pub fn Watch.hear(edit self, hit: Pulse) -> Outage? {
     outage.hose == hit.hose and (old self).bears_out(outage, hit.time_us)
   }
 
+  claim @ended == old @ended + if result is some(outage) { [outage] } else { [] }
+  claim every from_us: Int {
+    every to_us: Int {
+      if from_us <= hit.time_us and (old self).has_outage_in(from_us, to_us) {
+        @has_outage_in(from_us, to_us)
+      }
+    }
+  }
+
   claim every from_us: Int {
     every to_us: Int {
       if (old self).has_cleared(from_us, to_us) { @has_cleared(from_us, to_us) }
@@ -127,7 +152,11 @@ pub fn Watch.hear(edit self, hit: Pulse) -> Outage? {
   var ended: Outage? = none
   if hit.hose != @busy {
     ended = @open_outage(hit.time_us)
-    if ended is some(outage) { @outages.push(outage) }
+    if ended is some(outage) {
+      @outages.push(outage)
+      @ended = proof_only(@ended + [outage])
+    }
+
     (@busy, @run) = (hit.hose, 0)
   }
 
@@ -141,6 +170,7 @@ pub fn Watch.hear(edit self, hit: Pulse) -> Outage? {
 // a period is only cleared once both hoses have been heard from afterward.
 pub fn Watch.judge(self, from_us: Int, to_us: Int) -> Verdict {
   proved require @forgotten_us <= from_us
+  claim (result is :one_failed) == @has_outage_in(from_us, to_us)
   claim if result is not :one_failed { @has_no_run_in(from_us, to_us) }
   claim if result is :both_worked { @has_cleared(from_us, to_us) }
 
@@ -157,6 +187,7 @@ pub fn Watch.forget_before(edit self, time_us: Int) {
   proved require @forgotten_us <= time_us
   claim @forgotten_us == time_us and @start_us == old @start_us
   claim @hits == old @hits and @heard_us == old @heard_us and @outage_hits == old @outage_hits
+  claim @ended == old @ended and @run == old @run and @busy == old @busy
 
   @forgotten_us = proof_only(time_us)
   @outages.retain(outage => outage.to_us >= time_us)
