@@ -64,6 +64,7 @@ pub type Counter {
   claim every signal in @backlog.signals {
     if signal.is_echo { @is_just_after_hit(signal.pulse) }
   }
+  claim every quarter in @totals.closed { quarter.has_classes_of(@site.classes) }
   // A quarter that wasn't marked can never turn out to have had a failed hose.
   claim every quarter in @totals.closed {
     quarter.reliability is :hose_failed or @watch.has_cleared(quarter.from_us, quarter.to_us)
@@ -240,6 +241,7 @@ export fn Counter.finish(take self) -> Report {
   spec all_quarters = old @totals.closed + result.quarters
   claim covers(all_quarters, old @totals.start_us, old @end_us)
   claim every quarter in all_quarters { quarter.counts(all_vehicles) }
+  claim every quarter in all_quarters { quarter.has_classes_of(old @site.classes) }
   claim every quarter in all_quarters {
     quarter.reliability is :hose_failed
       or (old @watch).has_no_run_in(quarter.from_us, quarter.to_us)

@@ -55,6 +55,21 @@ pub spec fn Quarter.counts(self, all: [Vehicle]) -> Bool {
     and is_count_of(@b_to_a, arrivals(all, :b_to_a, @from_us, @to_us))
 }
 
+// It has each class of the table once, and no other.
+spec fn is_class_list(class_ids: [Int], rows: [ClassRow]) -> Bool {
+  every class_id: Int {
+    class_ids.count_of(class_id) == Int(rows.any(row => row.class_id == class_id))
+  }
+}
+
+spec fn Flow.has_classes_of(self, rows: [ClassRow]) -> Bool {
+  is_class_list(@by_class.map(entry => entry.class_id), rows)
+}
+
+pub spec fn Quarter.has_classes_of(self, rows: [ClassRow]) -> Bool {
+  @a_to_b.has_classes_of(rows) and @b_to_a.has_classes_of(rows)
+}
+
 // The quarters go from start_us to end_us with no gap or overlap, and each stays within one quarter
 // hour of the clock.
 pub spec fn covers(quarters: [Quarter], start_us: Int, end_us: Int) -> Bool {
@@ -112,6 +127,7 @@ pub fn Totals.close(edit self, to_us: Int, has_outage: Bool, rows: [ClassRow]) -
   claim identical(@closed, old @closed + [result]) and identical(@added, old @added)
   claim result.from_us == old @from_us and result.to_us == to_us and @from_us == to_us
   claim (result.reliability is :hose_failed) == has_outage
+  claim result.has_classes_of(rows)
   claim @start_us == old @start_us
 
   passed = @vehicles.filter(vehicle => vehicle.time_us < to_us)
@@ -184,18 +200,31 @@ fn reliability(has_outage: Bool, axles: Size, unexplained: Size, covered_us: Int
 
 fn flow(passed: [Vehicle], direction: Direction, rows: [ClassRow]) -> Flow {
   claim is_count_of(result, passed.filter(vehicle => vehicle.direction == direction))
+  claim result.has_classes_of(rows)
 
   vehicles = passed.filter(vehicle => vehicle.direction == direction)
-  var class_ids = List<Int>(), total_kmh = 0.0
-  for row in rows { class_ids.push_unique(row.class_id) }
+  var total_kmh = 0.0
   for vehicle in vehicles { total_kmh += vehicle.speed_kmh }
 
   Flow {
     vehicles: vehicles.size,
-    by_class: class_ids.map(class_id => {
+    by_class: class_ids_of(rows).map(class_id => {
       ClassCount { class_id, vehicles: vehicles.count(vehicle => vehicle.class_id == class_id) }
     }),
     unclassified: vehicles.count(vehicle => vehicle.class_id is none),
     mean_speed_kmh: if vehicles.is_empty() { none } else { total_kmh / F64(vehicles.size) },
   }
+}
+
+fn class_ids_of(rows: [ClassRow]) -> List<Int> {
+  claim is_class_list(result, rows)
+
+  var class_ids = List<Int>()
+  for at, row in rows {
+    invariant is_class_list(class_ids, rows[..at])
+
+    class_ids.push_unique(row.class_id)
+  }
+
+  class_ids
 }
