@@ -95,6 +95,7 @@ spec fn Counter.is_same_survey(self, before: Counter) -> Bool {
 spec fn Counter.follows(self, before: Counter, report: Report) -> Bool {
   identical(@totals.added, before.totals.added + report.vehicles)
     and identical(@totals.closed, before.totals.closed + report.quarters)
+    and @totals.strays == before.totals.strays + report.unexplained
     and @watch.ended == before.watch.ended + report.outages
 }
 
@@ -110,6 +111,7 @@ export fn Counter.new(site: Settings, start_us: Int) -> Counter fails BadSetting
     result.totals.start_us == start_us
       and result.totals.added.size == 0
       and result.totals.closed.size == 0
+      and result.totals.strays.size == 0
       and result.watch.hits.size == 0
       and result.watch.ended.size == 0
   }
@@ -238,9 +240,11 @@ export fn Counter.finish(take self) -> Report {
   claim every outage in result.outages { (old @watch).bears_out(outage, old @end_us) }
 
   spec all_vehicles = old @totals.added + result.vehicles
+  spec all_strays = old @totals.strays + result.unexplained
   spec all_quarters = old @totals.closed + result.quarters
   claim covers(all_quarters, old @totals.start_us, old @end_us)
   claim every quarter in all_quarters { quarter.counts(all_vehicles) }
+  claim every quarter in all_quarters { quarter.is_rated_by(all_vehicles, all_strays) }
   claim every quarter in all_quarters { quarter.has_classes_of(old @site.classes) }
   claim every quarter in all_quarters {
     quarter.reliability is :hose_failed
@@ -284,6 +288,7 @@ fn Counter.move_to(edit self, time_us: Int) -> Findings fails BadTime {
   claim @is_same_survey(old self)
   claim if succeeds {
     identical(@totals.added, old @totals.added + result.vehicles)
+      and @totals.strays == old @totals.strays + result.unexplained
   }
 
   claim identical(@totals.closed, old @totals.closed) and identical(@watch, old @watch)
@@ -325,6 +330,7 @@ fn Counter.close_ready_quarters(edit self) -> List<Quarter> {
   claim identical(@backlog, old @backlog) and @now == old @now and @watch.hits == old @watch.hits
   claim identical(@totals.added, old @totals.added) and @watch.ended == old @watch.ended
   claim identical(@totals.closed, old @totals.closed + result)
+    and @totals.strays == old @totals.strays
 
   settled_us = @backlog.oldest_us() else @now
   var quarters = List<Quarter>()

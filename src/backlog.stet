@@ -90,6 +90,7 @@ pub fn Backlog.settle(edit self, now: Int, site: Settings) -> Findings {
   claim every vehicle in result.vehicles { vehicle.is_sound(site.classes) }
   claim every signal in @signals { (old @signals).has(signal) }
   claim every pulse in result.bounces { (old @signals).has(Signal { pulse, is_echo: true }) }
+  claim every pulse in result.unexplained { (old @signals).has(Signal { pulse, is_echo: false }) }
   claim every vehicle in result.vehicles { begins_in(vehicle, old @signals) }
   claim @signals.is_empty() or now < @signals[0].pulse.time_us + max_delay_us
 
@@ -113,6 +114,13 @@ pub fn Backlog.settle(edit self, now: Int, site: Settings) -> Findings {
   prove every pulse in found.bounces { (old @signals).has(Signal { pulse, is_echo: true }) } by {
     prove found.lists(Signal { pulse, is_echo: true }) >= 1
     prove (old @signals).count_of(Signal { pulse, is_echo: true }) >= 1
+  }
+
+  prove every pulse in found.unexplained {
+    (old @signals).has(Signal { pulse, is_echo: false })
+  } by {
+    prove found.lists(Signal { pulse, is_echo: false }) >= 1
+    prove (old @signals).count_of(Signal { pulse, is_echo: false }) >= 1
   }
 
   found

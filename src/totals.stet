@@ -55,6 +55,21 @@ pub spec fn Quarter.counts(self, all: [Vehicle]) -> Bool {
     and is_count_of(@b_to_a, arrivals(all, :b_to_a, @from_us, @to_us))
 }
 
+// The quarter counts its unexplained pulses. Unless a hose failed, it has the mark that they, its
+// vehicles and its length call for.
+pub spec fn Quarter.is_rated_by(self, all: [Vehicle], strays: [Pulse]) -> Bool {
+  axles =
+    all.filter(vehicle => @from_us <= vehicle.time_us < @to_us).sum(vehicle => vehicle.axles.size)
+  is_noisy = @unexplained >= 2 and 10 * @unexplained > @unexplained + 2 * axles
+  is_whole = @to_us - @from_us == 15 * 60 * 1_000_000
+  @unexplained == strays.count(pulse => @from_us <= pulse.time_us < @to_us) and match @reliability {
+    :hose_failed => true
+    :noisy => is_noisy
+    :partial => not is_noisy and not is_whole
+    :reliable => not is_noisy and is_whole
+  }
+}
+
 // It has each class of the table once, and no other.
 spec fn is_class_list(class_ids: [Int], rows: [ClassRow]) -> Bool {
   every class_id: Int {
@@ -94,6 +109,7 @@ pub type Totals {
   // The whole survey so far, which only the claims use.
   pub readonly start_us: ProofOnly<Time>,
   pub readonly added: ProofOnly<List<Vehicle>> = proof_only([]),
+  pub readonly strays: ProofOnly<List<Pulse>> = proof_only([]),
   pub readonly closed: ProofOnly<List<Quarter>> = proof_only([]),
 }
   // The quarters so far cover the survey from its start, and count every vehicle that was added.
@@ -101,18 +117,23 @@ pub type Totals {
   claim every quarter in @closed { quarter.to_us <= @from_us and quarter.counts(@added) }
   claim every vehicle in @added { @start_us <= vehicle.time_us }
   claim identical(@vehicles, @added.filter(vehicle => vehicle.time_us >= @from_us))
+  claim every quarter in @closed { quarter.is_rated_by(@added, @strays) }
+  claim @unexplained == @strays.filter(pulse => pulse.time_us >= @from_us)
 
 pub fn Totals.new(start_us: Time) -> Totals {
   Totals { from_us: start_us, start_us: proof_only(start_us) }
 }
 
 pub fn Totals.add(edit self, vehicles: [Vehicle], unexplained: [Pulse]) {
-  // No vehicle comes too late for its quarter.
+  // Nothing comes too late for its quarter.
   proved require every vehicle in vehicles { vehicle.time_us >= @from_us }
+  proved require every pulse in unexplained { pulse.time_us >= @from_us }
+  claim @strays == old @strays + unexplained
   claim identical(@added, old @added + vehicles) and identical(@closed, old @closed)
   claim @from_us == old @from_us and @start_us == old @start_us
 
   @added = proof_only(@added + vehicles)
+  @strays = proof_only(@strays + unexplained)
   @vehicles.extend(vehicles)
   @unexplained.extend(unexplained)
 }
@@ -128,19 +149,27 @@ pub fn Totals.close(edit self, to_us: Int, has_outage: Bool, rows: [ClassRow]) -
   claim result.from_us == old @from_us and result.to_us == to_us and @from_us == to_us
   claim (result.reliability is :hose_failed) == has_outage
   claim result.has_classes_of(rows)
-  claim @start_us == old @start_us
+  claim @start_us == old @start_us and @strays == old @strays
+
+  prove identical(
+    @vehicles.filter(vehicle => vehicle.time_us >= to_us),
+    @added.filter(vehicle => vehicle.time_us >= to_us),
+  ) by {
+    later_filter_wins(@added, @strays, @from_us, to_us)
+  }
+
+  prove @unexplained.filter(pulse => pulse.time_us >= to_us)
+      == @strays.filter(pulse => pulse.time_us >= to_us) by {
+    later_filter_wins(@added, @strays, @from_us, to_us)
+  }
 
   passed = @vehicles.filter(vehicle => vehicle.time_us < to_us)
   unexplained = @unexplained.count(pulse => pulse.time_us < to_us)
-  var axles: Size = 0
-  for vehicle in passed {
-    axles = Size.of(axles + vehicle.axles.size) else panic("they all fit in memory")
-  }
 
   quarter = Quarter {
     from_us: @from_us,
     to_us,
-    reliability: reliability(has_outage, axles, unexplained, to_us - @from_us),
+    reliability: reliability(has_outage, count_axles(passed), unexplained, to_us - @from_us),
     a_to_b: flow(passed, :a_to_b, rows),
     b_to_a: flow(passed, :b_to_a, rows),
     unexplained,
@@ -154,7 +183,6 @@ pub fn Totals.close(edit self, to_us: Int, has_outage: Bool, rows: [ClassRow]) -
   )
   proof filters_combine(@added, :a_to_b, @from_us, to_us)
   proof filters_combine(@added, :b_to_a, @from_us, to_us)
-  proof later_filter_wins(@added, @from_us, to_us)
   prove identical(
     passed.filter(vehicle => vehicle.direction == :a_to_b),
     arrivals(@added, :a_to_b, @from_us, to_us),
@@ -164,6 +192,11 @@ pub fn Totals.close(edit self, to_us: Int, has_outage: Bool, rows: [ClassRow]) -
     arrivals(@added, :b_to_a, @from_us, to_us),
   )
   prove quarter.counts(@added)
+  proof periods_combine(@added, @strays, @from_us, to_us)
+  prove identical(passed, @added.filter(vehicle => @from_us <= vehicle.time_us < to_us))
+  prove unexplained == @strays.count(pulse => @from_us <= pulse.time_us < to_us)
+  prove to_us - @from_us <= quarter_us
+  prove quarter.is_rated_by(@added, @strays)
 
   @from_us = to_us
   @closed = proof_only(@closed + [quarter])
@@ -182,15 +215,42 @@ proof fn filters_combine(all: [Vehicle], direction: Direction, from_us: Int, to_
   )
 }
 
-proof fn later_filter_wins(all: [Vehicle], from_us: Int, to_us: Int) {
+proof fn periods_combine(all: [Vehicle], strays: [Pulse], from_us: Int, to_us: Int) {
+  claim identical(
+    all.filter(vehicle => from_us <= vehicle.time_us < to_us),
+    all.filter(vehicle => vehicle.time_us >= from_us).filter(vehicle => vehicle.time_us < to_us),
+  )
+  claim strays.count(pulse => from_us <= pulse.time_us < to_us)
+    == strays.filter(pulse => pulse.time_us >= from_us).count(pulse => pulse.time_us < to_us)
+}
+
+proof fn later_filter_wins(all: [Vehicle], strays: [Pulse], from_us: Int, to_us: Int) {
   require from_us <= to_us
   claim identical(
     all.filter(vehicle => vehicle.time_us >= from_us).filter(vehicle => vehicle.time_us >= to_us),
     all.filter(vehicle => vehicle.time_us >= to_us),
   )
+  claim strays.filter(pulse => pulse.time_us >= from_us).filter(pulse => pulse.time_us >= to_us)
+    == strays.filter(pulse => pulse.time_us >= to_us)
 }
 
-fn reliability(has_outage: Bool, axles: Size, unexplained: Size, covered_us: Int) -> Reliability {
+// An i128 can't overflow, however long the lists are.
+fn count_axles(passed: [Vehicle]) -> i128 {
+  claim result == passed.sum(vehicle => vehicle.axles.size) and 0 <= result <= 1 << 112
+
+  var axles: i128 = 0
+  for at, vehicle in passed {
+    invariant 0 <= axles <= at * (1 << 56)
+
+    axles += vehicle.axles.size
+  }
+
+  axles
+}
+
+fn reliability(has_outage: Bool, axles: i128, unexplained: Size, covered_us: Int) -> Reliability {
+  proved require 0 <= axles <= 1 << 112
+
   if has_outage { return :hose_failed }
 
   // One stray pulse can't be a lost vehicle, however quiet the road is.
