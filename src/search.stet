@@ -9,6 +9,7 @@ import ./costs
 import ./pairings { Pairing, all_pairings, is_long_gone, spacing_behind }
 import ./pulses { Axle, Direction, Signal, Time, is_one_way }
 import ./settings { Settings }
+import ./vehicles
 
 // The longest that one vehicle may take from its first pulse to its last.
 export const max_crossing_us = 30_000_000
@@ -43,10 +44,35 @@ data Reading {
   // One for each direction.
   tracks: [Track?; 2],
   last_link: Size?,
+  // What its links lead through, oldest first. Only the claims use this.
+  choices: ProofOnly<List<Choice>> = proof_only([]),
 }
 
 // The readings that are kept after one signal, cheapest first, and every choice made so far.
-data Beam { readings: List<Reading>, links: List<Link> }
+type Beam {
+  readings: List<Reading>,
+  links: List<Link> = [],
+  // For each link, the choices up to and including its own. Only the claims use this.
+  pasts: ProofOnly<List<List<Choice>>> = proof_only([]),
+}
+  claim @pasts.size == @links.size
+  claim every at, link in @links {
+    match link.previous {
+      some(previous) => previous < at and @pasts[at] == @pasts[previous] + [link.choice]
+      none => @pasts[at] == [link.choice]
+    }
+  }
+  claim every reading in @readings { leads_through(reading.last_link, reading.choices, @pasts) }
+  claim every method { (old @pasts).is_prefix_of(@pasts) }
+
+spec fn leads_through(link: Size?, choices: [Choice], pasts: [List<Choice>]) -> Bool {
+  at = link else return choices.size == 0
+  at < pasts.size and pasts[at] == choices
+}
+
+spec fn Beam.can_hold(self, reading: Reading) -> Bool {
+  leads_through(reading.last_link, reading.choices, @pasts)
+}
 
 // Returns each vehicle's axles, in the order that the vehicles arrived. The signals are in order.
 pub fn find_vehicles(signals: [Signal], site: Settings) -> List<List<Axle>> {
@@ -73,13 +99,15 @@ fn group(choices: [Choice]) -> List<List<Axle>> {
 }
 
 fn best_choices(signals: [Signal], site: Settings) -> List<Choice> {
+  claim never panics except [vehicles.spacing_mm]
+
   empty = Reading { cost: 0.0, reserved: [], tracks: [none, none], last_link: none }
-  var beam = Beam { readings: [empty], links: [] }
+  var beam = Beam { readings: [empty] }
 
   for at, options in all_pairings(signals, site) {
-    var before = beam.readings.take()
-    for edit reading in before { reading.end_distant_tracks(signals[at].pulse.time_us, site) }
-    for reading in take before { beam.branch(reading, at, signals[at], options, site) }
+    invariant beam.readings.size > 0
+
+    beam.pass(at, signals[at], options, site)
   }
 
   for edit reading in beam.readings {
@@ -87,15 +115,41 @@ fn best_choices(signals: [Signal], site: Settings) -> List<Choice> {
   }
 
   best = beam.readings.min_by(reading => reading.cost) else panic("one reading is always kept")
-  var choices = List<Choice>(), link = best.last_link
+  beam.choices_of(best)
+}
+
+fn Beam.choices_of(self, reading: Reading) -> List<Choice> {
+  proved require leads_through(reading.last_link, reading.choices, @pasts)
+  claim result == reading.choices
+
+  var choices = List<Choice>(), link = reading.last_link
   while link is some(at) {
-    step = beam.links.get(at) else panic("links are never removed")
-    choices.push(step.choice)
-    link = step.previous
+    invariant choices.size <= reading.choices.size
+    invariant leads_through(link, reading.choices[..reading.choices.size - choices.size], @pasts)
+    invariant every back, choice in choices {
+      choice == reading.choices[reading.choices.size - 1 - back]
+    }
+
+    choices.push(@links[at].choice)
+    link = @links[at].previous
   }
 
   choices.reverse()
   choices
+}
+
+// Replaces the readings with the cheapest ways of continuing them past signal number `at`.
+fn Beam.pass(edit self, at: Size, signal: Signal, options: [Pairing], site: Settings) {
+  proved require @readings.size > 0
+  claim @readings.size > 0
+
+  before = @readings.take()
+  for done, reading in take before {
+    invariant done == 0 or @readings.size > 0
+    invariant (old @pasts).is_prefix_of(@pasts)
+
+    @branch(reading, at, signal, options, site)
+  }
 }
 
 // Offers each way of continuing the reading with signal number `at`: as the next axle of a vehicle,
@@ -108,6 +162,10 @@ fn Beam.branch(
   options: [Pairing],
   site: Settings,
 ) {
+  proved require @can_hold(reading)
+  claim @readings.size > 0
+
+  reading.end_distant_tracks(signal.pulse.time_us, site)
   if reading.reserved.first() == at {
     reading.reserved.remove(0)
   } else {
@@ -126,6 +184,8 @@ fn Beam.branch(
 }
 
 fn Beam.offer_next_axle(edit self, reading: Reading, pairing: Pairing, site: Settings) {
+  proved require @can_hold(reading)
+
   axle = pairing.axle
   track = reading.tracks[Int(axle.direction())] else return
   spacing = spacing_behind(track.back, axle, site) else return
@@ -146,6 +206,8 @@ fn Beam.offer_next_axle(edit self, reading: Reading, pairing: Pairing, site: Set
 }
 
 fn Beam.offer_front_axle(edit self, reading: Reading, pairing: Pairing, site: Settings) {
+  proved require @can_hold(reading)
+
   if not pairing.could_be_front { return }
   axle = pairing.axle
   var cost = reading.cost_with(pairing) + costs.vehicle
@@ -168,8 +230,12 @@ fn Beam.offer_front_axle(edit self, reading: Reading, pairing: Pairing, site: Se
 
 // Offers the reading with one more axle, which is the back of this track.
 fn Beam.offer_choice(edit self, reading: Reading, pairing: Pairing, take track: Track, cost: F64) {
+  proved require @can_hold(reading)
+
   if not @has_room_for(cost) { return }
   choice = Choice { axle: pairing.axle, is_front: track.spacings_mm.is_empty() }
+  spec choices = reading.choices + [choice]
+  @pasts = proof_only(@pasts + [choices])
   @links.push(Link { choice, previous: reading.last_link })
 
   var reserved = copy reading.reserved
@@ -179,7 +245,13 @@ fn Beam.offer_choice(edit self, reading: Reading, pairing: Pairing, take track: 
     :b_to_a => [reading.tracks[0], track]
   }
 
-  @offer(Reading { cost, reserved, tracks, last_link: @links.size - 1 })
+  @offer(Reading {
+    cost,
+    reserved,
+    tracks,
+    last_link: @links.size - 1,
+    choices: proof_only(choices),
+  })
 }
 
 fn Beam.has_room_for(self, cost: F64) -> Bool {
@@ -189,6 +261,9 @@ fn Beam.has_room_for(self, cost: F64) -> Bool {
 }
 
 fn Beam.offer(edit self, take reading: Reading) {
+  proved require @can_hold(reading)
+  claim @readings.size > 0
+
   if not @has_room_for(reading.cost) { return }
 
   // Of two readings that differ only in what's over and done with, just the cheaper can win.
