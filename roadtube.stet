@@ -6,8 +6,8 @@
 // A panic would end the C program, so every index and sum has to be proved.
 must only panic explicitly
 
-import ./src/backlog { Backlog, Findings, copies_of, listings }
-import ./src/pulses { Hose, Pulse, Signal, Time, uses_of }
+import ./src/backlog { Backlog, Findings, listings }
+import ./src/pulses { Hose, Pulse, Signal, Time, copies_of, uses_of }
 import ./src/settings { BadSetting, Settings }
 import ./src/totals { Quarter, Totals, covers, quarter_end, quarter_us }
 import ./src/vehicles { Vehicle }

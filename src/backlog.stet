@@ -1,11 +1,11 @@
 // Holds each pulse until enough has come after it to tell what it was. The search only proposes
 // vehicles. It's this module that hands pulses out, so that each goes to just one place.
 
-import ./pulses { Axle, Pulse, Signal, Time, uses_of }
+import ./pulses { Axle, Pulse, Signal, Time, copies_of, uses_of }
 import ./queues
 import ./search { max_crossing_us }
 import ./settings { Settings }
-import ./vehicles { Vehicle }
+import ./vehicles { Vehicle, axles_of }
 
 // A pulse is explained at most this long after it happened. That's time for a vehicle to begin
 // within max_crossing_us of the oldest pulse, and then to finish.
@@ -49,10 +49,6 @@ pub type Backlog {
   pub readonly last_hit_us: [Time?; 2] = [none, none],
 }
   claim is_in_order(@signals)
-
-pub spec fn copies_of(pulse: Pulse, signals: [Signal]) -> Int {
-  signals.count(signal => signal.pulse == pulse)
-}
 
 pub fn Backlog.new() -> Backlog { Backlog {} }
 
@@ -163,7 +159,13 @@ fn settle_before(cutoff_us: Int, site: Settings, edit signals: List<Signal>, edi
     every vehicle in found.vehicles { vehicle.is_sound(site.classes) }
   }
 
-  for vehicle in queues.vehicles_in(search.find_vehicles(signals, site), site) {
+  proposed = propose_vehicles(signals, site)
+  spec all = proposed
+  for at, vehicle in take proposed {
+    invariant every pulse: Pulse {
+      all[at..].sum(later => uses_of(pulse, later.axles)) <= copies_of(pulse, signals)
+    }
+
     invariant every pulse: Pulse {
       found.mentions(pulse) + copies_of(pulse, signals)
         == old (found.mentions(pulse) + copies_of(pulse, signals))
@@ -201,7 +203,37 @@ fn settle_before(cutoff_us: Int, site: Settings, edit signals: List<Signal>, edi
   signals.retain(signal => signal.pulse.time_us >= cutoff_us)
 }
 
+fn propose_vehicles(signals: [Signal], site: Settings) -> List<Vehicle> {
+  claim every vehicle in result { vehicle.is_sound(site.classes) }
+  claim every pulse: Pulse {
+    result.sum(vehicle => uses_of(pulse, vehicle.axles)) <= copies_of(pulse, signals)
+  }
+
+  groups = search.find_vehicles(signals, site)
+  spec searched = groups
+  proposed = queues.vehicles_in(groups, site)
+  prove every pulse: Pulse {
+    proposed.sum(vehicle => uses_of(pulse, vehicle.axles))
+      == searched.sum(axles => uses_of(pulse, axles))
+  } by {
+    uses_by_vehicle(proposed, pulse)
+    uses_by_group(searched, pulse)
+  }
+
+  proposed
+}
+
+proof fn uses_by_vehicle(all: [Vehicle], pulse: Pulse) {
+  claim all.sum(vehicle => uses_of(pulse, vehicle.axles)) == uses_of(pulse, axles_of(all))
+}
+
+proof fn uses_by_group(groups: [List<Axle>], pulse: Pulse) {
+  claim groups.sum(axles => uses_of(pulse, axles))
+    == uses_of(pulse, groups.flat_map(axles => axles))
+}
+
 fn remove_axles(edit signals: List<Signal>, axles: [Axle]) {
+  proved require every pulse: Pulse { uses_of(pulse, axles) <= copies_of(pulse, signals) }
   claim every signal in signals { (old signals).has(signal) }
   claim every signal: Signal { signals.count_of(signal) <= (old signals).count_of(signal) }
   claim if is_in_order(old signals) { is_in_order(signals) }
@@ -216,6 +248,8 @@ fn remove_axles(edit signals: List<Signal>, axles: [Axle]) {
 }
 
 fn remove_pulse(edit signals: List<Signal>, used: Pulse) {
+  proved require copies_of(used, signals) >= 1
+  claim never panics
   claim every signal in signals { (old signals).has(signal) }
   claim every signal: Signal { signals.count_of(signal) <= (old signals).count_of(signal) }
   claim if is_in_order(old signals) { is_in_order(signals) }

@@ -24,8 +24,21 @@ pub data Pairing {
   could_be_front: Bool = false,
 }
 
+// Its axle is made of signal number `first`, and of its partner, which comes later.
+pub spec fn Pairing.begins_at(self, first: Int, signals: [Signal]) -> Bool {
+  0 <= first < @partner < signals.size
+    and signals[first].pulse.hose != signals[@partner].pulse.hose
+    and @axle.has(signals[first].pulse)
+    and @axle.has(signals[@partner].pulse)
+}
+
 // Returns the axles that each signal could begin.
 pub fn all_pairings(signals: [Signal], site: Settings) -> List<List<Pairing>> {
+  claim result.size == signals.size
+  claim every first, options in result {
+    every pairing in options { pairing.begins_at(first, signals) }
+  }
+
   var all = List.filled_by(signals.size, at => pairings_from(signals, at, site.hose_gap_mm))
   for at in 0..all.size {
     for choice in 0..all[at].size {
@@ -67,6 +80,7 @@ pub fn is_long_gone(axle: Axle, now: Time, site: Settings) -> Bool {
 
 fn pairings_from(signals: [Signal], first: Size, hose_gap_mm: Int) -> List<Pairing> {
   require first < signals.size
+  claim every pairing in result { pairing.begins_at(first, signals) }
 
   entry = signals[first].pulse
   var pairings = List<Pairing>()

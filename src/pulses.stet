@@ -28,11 +28,17 @@ pub spec fn is_one_way(axles: [Axle]) -> Bool {
   every axle in axles { axle.direction() == axles[0].direction() }
 }
 
-// How many of these axles were made from the pulse.
-pub spec fn uses_of(pulse: Pulse, axles: [Axle]) -> Int {
-  axles.count(axle => pulse.time_us == if pulse.hose is :a { axle.a_us } else { axle.b_us })
+pub spec fn Axle.has(self, pulse: Pulse) -> Bool {
+  pulse.time_us == if pulse.hose is :a { @a_us } else { @b_us }
 }
+
+// How many of these axles were made from the pulse.
+pub spec fn uses_of(pulse: Pulse, axles: [Axle]) -> Int { axles.count(axle => axle.has(pulse)) }
 
 // A pulse that hasn't been explained yet. An echo came so soon after a hit on the same hose that
 // it's probably a bounce, but it could be a wheel of an oncoming vehicle.
 pub data Signal { pulse: Pulse, is_echo: Bool }
+
+pub spec fn copies_of(pulse: Pulse, signals: [Signal]) -> Int {
+  signals.count(signal => signal.pulse == pulse)
+}

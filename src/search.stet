@@ -7,7 +7,7 @@
 
 import ./costs
 import ./pairings { Pairing, all_pairings, is_long_gone, spacing_behind }
-import ./pulses { Axle, Direction, Signal, Time, is_one_way }
+import ./pulses { Axle, Direction, Pulse, Signal, Time, copies_of, is_one_way, uses_of }
 import ./settings { Settings }
 import ./vehicles
 
@@ -48,11 +48,39 @@ data Reading {
   choices: ProofOnly<List<Choice>> = proof_only([]),
 }
 
+spec fn uses_in(choices: [Choice], pulse: Pulse) -> Int {
+  choices.count(choice => choice.axle.has(pulse))
+}
+
+// Its axles use only the first `passed` signals and the later ones that it has reserved, each once.
+spec fn Reading.is_up_to(self, passed: Int, signals: [Signal]) -> Bool {
+  0 <= passed <= signals.size
+    and (every later in @reserved { passed <= later < signals.size })
+    and is_rising(@reserved)
+    and every pulse: Pulse {
+      uses_in(@choices, pulse)
+        <= copies_of(pulse, signals[..passed]) + copies_at(@reserved, pulse, signals)
+    }
+}
+
+spec fn copies_at(indexes: [Size], pulse: Pulse, signals: [Signal]) -> Int {
+  indexes.count(at => signals.get(at)?.pulse == pulse)
+}
+
+spec fn is_rising(indexes: [Size]) -> Bool {
+  every later in 0..indexes.size {
+    every at in 0..later { indexes[at] < indexes[later] }
+  }
+}
+
 // The readings that are kept after one signal, cheapest first, and every choice made so far.
 type Beam {
   readings: List<Reading>,
   links: List<Link> = [],
-  // For each link, the choices up to and including its own. Only the claims use this.
+  // The rest is only for the claims. The readings have dealt with the first `passed` signals.
+  signals: ProofOnly<List<Signal>>,
+  passed: ProofOnly<Int> = proof_only(0),
+  // For each link, the choices up to and including its own.
   pasts: ProofOnly<List<List<Choice>>> = proof_only([]),
 }
   claim @pasts.size == @links.size
@@ -63,7 +91,11 @@ type Beam {
     }
   }
   claim every reading in @readings { leads_through(reading.last_link, reading.choices, @pasts) }
-  claim every method { (old @pasts).is_prefix_of(@pasts) }
+  claim every reading in @readings { reading.is_up_to(@passed, @signals) }
+  claim every method {
+    (old @pasts).is_prefix_of(@pasts) and @signals == old @signals
+  }
+  claim every method except [pass] { @passed == old @passed }
 
 spec fn leads_through(link: Size?, choices: [Choice], pasts: [List<Choice>]) -> Bool {
   at = link else return choices.size == 0
@@ -74,18 +106,36 @@ spec fn Beam.can_hold(self, reading: Reading) -> Bool {
   leads_through(reading.last_link, reading.choices, @pasts)
 }
 
+// The pairing begins at the signal that's being passed, and the reading has used neither of its
+// two.
+spec fn Beam.can_add(self, pairing: Pairing, reading: Reading) -> Bool {
+  reading.is_up_to(@passed - 1, @signals)
+    and pairing.begins_at(@passed - 1, @signals)
+    and every later in reading.reserved { later != @passed - 1 and later != pairing.partner }
+}
+
 // Returns each vehicle's axles, in the order that the vehicles arrived. The signals are in order.
 pub fn find_vehicles(signals: [Signal], site: Settings) -> List<List<Axle>> {
   claim every axles in result { axles.size >= 2 and is_one_way(axles) }
+  claim every pulse: Pulse {
+    result.sum(axles => uses_of(pulse, axles)) <= copies_of(pulse, signals)
+  }
 
   group(best_choices(signals, site)).into_filtered(axles => axles.size >= 2)
 }
 
 fn group(choices: [Choice]) -> List<List<Axle>> {
   claim every axles in result { axles.size >= 1 and is_one_way(axles) }
+  claim every pulse: Pulse {
+    result.sum(axles => uses_of(pulse, axles)) == uses_in(choices, pulse)
+  }
 
   var groups = List<List<Axle>>()
-  for choice in choices {
+  for at, choice in choices {
+    invariant every pulse: Pulse {
+      groups.sum(axles => uses_of(pulse, axles)) == uses_in(choices[..at], pulse)
+    }
+
     if choice.is_front {
       groups.push([choice.axle])
     } else {
@@ -100,12 +150,13 @@ fn group(choices: [Choice]) -> List<List<Axle>> {
 
 fn best_choices(signals: [Signal], site: Settings) -> List<Choice> {
   claim never panics except [vehicles.spacing_mm]
+  claim every pulse: Pulse { uses_in(result, pulse) <= copies_of(pulse, signals) }
 
   empty = Reading { cost: 0.0, reserved: [], tracks: [none, none], last_link: none }
-  var beam = Beam { readings: [empty] }
+  var beam = Beam { readings: [empty], signals: proof_only(signals) }
 
   for at, options in all_pairings(signals, site) {
-    invariant beam.readings.size > 0
+    invariant beam.readings.size > 0 and beam.passed == at and beam.signals == signals
 
     beam.pass(at, signals[at], options, site)
   }
@@ -140,13 +191,15 @@ fn Beam.choices_of(self, reading: Reading) -> List<Choice> {
 
 // Replaces the readings with the cheapest ways of continuing them past signal number `at`.
 fn Beam.pass(edit self, at: Size, signal: Signal, options: [Pairing], site: Settings) {
-  proved require @readings.size > 0
-  claim @readings.size > 0
+  proved require @readings.size > 0 and @passed == at and at < @signals.size
+  proved require every pairing in options { pairing.begins_at(at, @signals) }
+  claim @readings.size > 0 and @passed == at + 1
 
   before = @readings.take()
+  @passed = proof_only(at + 1)
   for done, reading in take before {
     invariant done == 0 or @readings.size > 0
-    invariant (old @pasts).is_prefix_of(@pasts)
+    invariant (old @pasts).is_prefix_of(@pasts) and @signals == old @signals and @passed == at + 1
 
     @branch(reading, at, signal, options, site)
   }
@@ -162,7 +215,9 @@ fn Beam.branch(
   options: [Pairing],
   site: Settings,
 ) {
-  proved require @can_hold(reading)
+  proved require @can_hold(reading) and reading.is_up_to(at, @signals)
+  proved require @passed == at + 1 and at < @signals.size
+  proved require every pairing in options { pairing.begins_at(at, @signals) }
   claim @readings.size > 0
 
   reading.end_distant_tracks(signal.pulse.time_us, site)
@@ -184,7 +239,7 @@ fn Beam.branch(
 }
 
 fn Beam.offer_next_axle(edit self, reading: Reading, pairing: Pairing, site: Settings) {
-  proved require @can_hold(reading)
+  proved require @can_hold(reading) and @can_add(pairing, reading)
 
   axle = pairing.axle
   track = reading.tracks[Int(axle.direction())] else return
@@ -206,7 +261,7 @@ fn Beam.offer_next_axle(edit self, reading: Reading, pairing: Pairing, site: Set
 }
 
 fn Beam.offer_front_axle(edit self, reading: Reading, pairing: Pairing, site: Settings) {
-  proved require @can_hold(reading)
+  proved require @can_hold(reading) and @can_add(pairing, reading)
 
   if not pairing.could_be_front { return }
   axle = pairing.axle
@@ -230,7 +285,7 @@ fn Beam.offer_front_axle(edit self, reading: Reading, pairing: Pairing, site: Se
 
 // Offers the reading with one more axle, which is the back of this track.
 fn Beam.offer_choice(edit self, reading: Reading, pairing: Pairing, take track: Track, cost: F64) {
-  proved require @can_hold(reading)
+  proved require @can_hold(reading) and @can_add(pairing, reading)
 
   if not @has_room_for(cost) { return }
   choice = Choice { axle: pairing.axle, is_front: track.spacings_mm.is_empty() }
@@ -238,8 +293,13 @@ fn Beam.offer_choice(edit self, reading: Reading, pairing: Pairing, take track: 
   @pasts = proof_only(@pasts + [choices])
   @links.push(Link { choice, previous: reading.last_link })
 
-  var reserved = copy reading.reserved
-  reserved.insert(reserved.count(other => other < pairing.partner), pairing.partner)
+  reserved = with_reserved(reading.reserved, pairing.partner)
+  prove every pulse: Pulse {
+    copies_at(reserved, pulse, @signals)
+      == copies_at(reading.reserved, pulse, @signals)
+        + Int(@signals[pairing.partner].pulse == pulse)
+  }
+
   tracks: [Track?; 2] = match pairing.axle.direction() {
     :a_to_b => [track, reading.tracks[1]]
     :b_to_a => [reading.tracks[0], track]
@@ -254,6 +314,25 @@ fn Beam.offer_choice(edit self, reading: Reading, pairing: Pairing, take track: 
   })
 }
 
+fn with_reserved(reserved: [Size], partner: Size) -> List<Size> {
+  proved require is_rising(reserved) and not reserved.has(partner)
+  claim is_rising(result) and is_permutation(result, reserved + [partner])
+
+  proof smaller_ones_come_first(reserved, partner)
+  var longer = copy reserved
+  longer.insert(reserved.count(other => other < partner), partner)
+  longer
+}
+
+proof fn smaller_ones_come_first(indexes: [Size], limit: Size) {
+  require is_rising(indexes)
+  claim every at, index in indexes {
+    (index < limit) == (at < indexes.count(other => other < limit))
+  }
+
+  if indexes.size > 0 { smaller_ones_come_first(indexes[..indexes.size - 1], limit) }
+}
+
 fn Beam.has_room_for(self, cost: F64) -> Bool {
   best = @readings.first() else return true
   if cost > best.cost + max_cost_behind { return false }
@@ -261,7 +340,7 @@ fn Beam.has_room_for(self, cost: F64) -> Bool {
 }
 
 fn Beam.offer(edit self, take reading: Reading) {
-  proved require @can_hold(reading)
+  proved require @can_hold(reading) and reading.is_up_to(@passed, @signals)
   claim @readings.size > 0
 
   if not @has_room_for(reading.cost) { return }
