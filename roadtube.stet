@@ -140,7 +140,7 @@ export fn Counter.push(edit self, hose: Hose, time_us: Int) -> Report fails BadT
   claim succeeds == (old self).accepts(time_us)
   claim if fails { identical(self, old self) } else { @now == time_us }
   claim if succeeds {
-    every vehicle in result.vehicles { vehicle.is_sound(@site.classes) }
+    every vehicle in result.vehicles { vehicle.is_sound(@site) }
   }
 
   claim if succeeds {
@@ -195,7 +195,7 @@ export fn Counter.advance(edit self, time_us: Int) -> Report fails BadTime {
   claim succeeds == (old self).accepts(time_us)
   claim if fails { identical(self, old self) } else { @now == time_us }
   claim if succeeds {
-    every vehicle in result.vehicles { vehicle.is_sound(@site.classes) }
+    every vehicle in result.vehicles { vehicle.is_sound(@site) }
   }
 
   claim if succeeds {
@@ -234,7 +234,7 @@ export fn Counter.finish(take self) -> Report {
   claim every pulse: Pulse { result.mentions(pulse) == (old self).owes(pulse) }
   claim every signal: Signal { result.lists(signal) <= (old self).holds(signal) }
   claim every bounce in result.bounces { (old self).is_just_after_hit(bounce) }
-  claim every vehicle in result.vehicles { vehicle.is_sound(old @site.classes) }
+  claim every vehicle in result.vehicles { vehicle.is_sound(old @site) }
 
   claim result.outages.size == Int((old @watch).has_failed(:a)) + Int((old @watch).has_failed(:b))
   claim every outage in result.outages { (old @watch).bears_out(outage, old @end_us) }
@@ -295,7 +295,7 @@ fn Counter.move_to(edit self, time_us: Int) -> Findings fails BadTime {
   claim succeeds == (old self).accepts(time_us)
   claim if fails { identical(self, old self) } else { @now == time_us }
   claim if succeeds {
-    every vehicle in result.vehicles { vehicle.is_sound(@site.classes) }
+    every vehicle in result.vehicles { vehicle.is_sound(@site) }
   }
 
   claim if succeeds {

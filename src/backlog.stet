@@ -83,7 +83,7 @@ pub fn Backlog.settle(edit self, now: Int, site: Settings) -> Findings {
     result.lists(signal) + @signals.count_of(signal) <= (old @signals).count_of(signal)
   }
 
-  claim every vehicle in result.vehicles { vehicle.is_sound(site.classes) }
+  claim every vehicle in result.vehicles { vehicle.is_sound(site) }
   claim every signal in @signals { (old @signals).has(signal) }
   claim every pulse in result.bounces { (old @signals).has(Signal { pulse, is_echo: true }) }
   claim every pulse in result.unexplained { (old @signals).has(Signal { pulse, is_echo: false }) }
@@ -124,7 +124,7 @@ pub fn Backlog.settle(edit self, now: Int, site: Settings) -> Findings {
 
 proof fn is_not_made_up(vehicle: Vehicle, found: Findings, signals: [Signal], site: Settings) {
   require any each_one in found.vehicles { identical(each_one, vehicle) }
-  require vehicle.is_sound(site.classes)
+  require vehicle.is_sound(site)
   require every pulse: Pulse { found.mentions(pulse) <= copies_of(pulse, signals) }
   claim begins_in(vehicle, signals)
 
@@ -155,8 +155,8 @@ fn settle_before(cutoff_us: Int, site: Settings, edit signals: List<Signal>, edi
   }
 
   claim if is_in_order(old signals) { is_in_order(signals) }
-  claim if every vehicle in old found.vehicles { vehicle.is_sound(site.classes) } {
-    every vehicle in found.vehicles { vehicle.is_sound(site.classes) }
+  claim if every vehicle in old found.vehicles { vehicle.is_sound(site) } {
+    every vehicle in found.vehicles { vehicle.is_sound(site) }
   }
 
   proposed = propose_vehicles(signals, site)
@@ -204,7 +204,7 @@ fn settle_before(cutoff_us: Int, site: Settings, edit signals: List<Signal>, edi
 }
 
 fn propose_vehicles(signals: [Signal], site: Settings) -> List<Vehicle> {
-  claim every vehicle in result { vehicle.is_sound(site.classes) }
+  claim every vehicle in result { vehicle.is_sound(site) }
   claim every pulse: Pulse {
     result.sum(vehicle => uses_of(pulse, vehicle.axles)) <= copies_of(pulse, signals)
   }

@@ -3,7 +3,7 @@
 import ./costs
 import ./pulses { Axle, Signal, Time }
 import ./settings { Settings, min_spacing_mm }
-import ./vehicles { spacing_mm, speed_kmh }
+import ./vehicles { are_neighbors, spacing_mm, speed_kmh }
 
 // An axle is only recognized between these speeds.
 export const min_speed_kmh = 5
@@ -63,12 +63,15 @@ fn has_next_axle(front: Axle, later: [List<Pairing>], site: Settings) -> Bool {
 
 // Returns the distance between two axles, or none if they can't be neighbors in one vehicle.
 pub fn spacing_behind(front: Axle, back: Axle, site: Settings) -> Int? {
+  claim (result is not none)
+    == (back.direction() == front.direction() and are_neighbors(front, back, site))
+
   if back.direction() != front.direction() { return none }
   if back.a_us <= front.a_us or back.b_us <= front.b_us { return none }
   (front_us, back_us) = (front.transit_us(), back.transit_us())
   if F64(max(front_us, back_us)) > max_speed_ratio * F64(min(front_us, back_us)) { return none }
 
-  spacing = spacing_mm(front, back, site.hose_gap_mm)
+  spacing = try spacing_mm(front, back, site.hose_gap_mm)
   if min_spacing_mm <= spacing <= site.max_spacing_mm { spacing } else { none }
 }
 

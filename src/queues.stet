@@ -9,7 +9,7 @@ import ./pairings { spacing_behind }
 import ./pulses { Axle, Direction, is_one_way }
 import ./search { max_crossing_us }
 import ./settings { Settings }
-import ./vehicles { Vehicle, axles_of }
+import ./vehicles { Vehicle, axles_of, is_chain }
 
 const min_roomy_mm = 3000
 const min_roomy_us = 500_000
@@ -19,8 +19,11 @@ const max_joined = 4
 
 // Returns the vehicles that the search's groups of axles make, in the order that they arrived.
 pub fn vehicles_in(take groups: List<List<Axle>>, site: Settings) -> List<Vehicle> {
-  proved require every axles in groups { axles.size >= 2 and is_one_way(axles) }
-  claim every vehicle in result { vehicle.is_sound(site.classes) }
+  proved require every axles in groups {
+    axles.size >= 2 and is_one_way(axles) and is_chain(axles, site)
+  }
+
+  claim every vehicle in result { vehicle.is_sound(site) }
   claim is_permutation(axles_of(result), (old groups).flat_map(axles => axles))
 
   var wholes = List<Vehicle>()
@@ -50,8 +53,14 @@ pub fn vehicles_in(take groups: List<List<Axle>>, site: Settings) -> List<Vehicl
 // The search may break a long queue in the middle of a truck, so that what's left can't be cut.
 // This joins the last few vehicles in one direction again, if together they can be.
 fn rejoin_latest(edit wholes: List<Vehicle>, direction: Direction, site: Settings) {
-  proved require every whole in wholes { whole.is_well_formed(site.classes) }
-  claim every whole in wholes { whole.is_well_formed(site.classes) }
+  proved require every whole in wholes {
+    whole.is_well_formed(site.classes) and whole.hangs_together(site)
+  }
+
+  claim every whole in wholes {
+    whole.is_well_formed(site.classes) and whole.hangs_together(site)
+  }
+
   claim is_permutation(axles_of(wholes), axles_of(old wholes))
 
   var first = wholes.size, is_needed = false
@@ -83,12 +92,16 @@ fn can_classify(vehicle: Vehicle, rows: [ClassRow]) -> Bool {
 // Returns none if an axle couldn't be in the same vehicle as the one before it.
 fn join(pieces: [Vehicle], site: Settings) -> Vehicle? {
   proved require pieces.size >= 1 and pieces[0].is_well_formed(site.classes)
-  claim if result is some(whole) { whole.is_well_formed(site.classes) }
+  proved require pieces[0].hangs_together(site)
+  claim if result is some(whole) {
+    whole.is_well_formed(site.classes) and whole.hangs_together(site)
+  }
+
   claim if result is some(whole) { whole.axles == axles_of(pieces) }
 
   var axles = copy pieces[0].axles
   for axle in pieces[1..].flat_map(piece => piece.axles) {
-    invariant axles.size >= 2 and is_one_way(axles)
+    invariant axles.size >= 2 and is_one_way(axles) and is_chain(axles, site)
 
     if spacing_behind(axles[axles.size - 1], axle, site) is none { return none }
     axles.push(axle)
@@ -103,8 +116,8 @@ fn crosses_in_time(vehicle: Vehicle) -> Bool {
 
 // Leaves the vehicle whole if it has a class, or can't be cut into vehicles that all have one.
 fn cut(take whole: Vehicle, site: Settings) -> List<Vehicle> {
-  proved require whole.is_well_formed(site.classes)
-  claim every vehicle in result { vehicle.is_sound(site.classes) }
+  proved require whole.is_well_formed(site.classes) and whole.hangs_together(site)
+  claim every vehicle in result { vehicle.is_sound(site) }
   claim axles_of(result) == old whole.axles
 
   if whole.class_id is not none { return [whole] }

@@ -9,7 +9,7 @@ import ./costs
 import ./pairings { Pairing, all_pairings, is_long_gone, spacing_behind }
 import ./pulses { Axle, Direction, Pulse, Signal, Time, copies_of, is_one_way, uses_of }
 import ./settings { Settings }
-import ./vehicles
+import ./vehicles { are_neighbors, is_chain }
 
 // The longest that one vehicle may take from its first pulse to its last.
 export const max_crossing_us = 30_000_000
@@ -73,11 +73,36 @@ spec fn is_rising(indexes: [Size]) -> Bool {
   }
 }
 
+spec fn latest_axle(choices: [Choice], direction: Direction) -> Axle? {
+  last = try choices.last()
+  if last.axle.direction() == direction { return last.axle }
+  latest_axle(choices[..choices.size - 1], direction)
+}
+
+// Each axle is a vehicle's front, or could follow the one that was last chosen in its direction.
+spec fn is_linked(choices: [Choice], site: Settings) -> Bool {
+  every at, choice in choices {
+    choice.is_front or can_follow(choices[..at], choice.axle, site)
+  }
+}
+
+spec fn can_follow(choices: [Choice], axle: Axle, site: Settings) -> Bool {
+  latest_axle(choices, axle.direction()) is some(front) and are_neighbors(front, axle, site)
+}
+
+// Its choices are linked, and each of its tracks ends with the last of them in that direction.
+spec fn Reading.is_on_track(self, site: Settings) -> Bool {
+  is_linked(@choices, site)
+    and (if @tracks[0] is some(track) { latest_axle(@choices, :a_to_b) == track.back })
+    and if @tracks[1] is some(track) { latest_axle(@choices, :b_to_a) == track.back }
+}
+
 // The readings that are kept after one signal, cheapest first, and every choice made so far.
 type Beam {
   readings: List<Reading>,
   links: List<Link> = [],
   // The rest is only for the claims. The readings have dealt with the first `passed` signals.
+  site: ProofOnly<Settings>,
   signals: ProofOnly<List<Signal>>,
   passed: ProofOnly<Int> = proof_only(0),
   // For each link, the choices up to and including its own.
@@ -92,8 +117,9 @@ type Beam {
   }
   claim every reading in @readings { leads_through(reading.last_link, reading.choices, @pasts) }
   claim every reading in @readings { reading.is_up_to(@passed, @signals) }
+  claim every reading in @readings { reading.is_on_track(@site) }
   claim every method {
-    (old @pasts).is_prefix_of(@pasts) and @signals == old @signals
+    (old @pasts).is_prefix_of(@pasts) and identical(@site, old @site) and @signals == old @signals
   }
   claim every method except [pass] { @passed == old @passed }
 
@@ -103,7 +129,7 @@ spec fn leads_through(link: Size?, choices: [Choice], pasts: [List<Choice>]) -> 
 }
 
 spec fn Beam.can_hold(self, reading: Reading) -> Bool {
-  leads_through(reading.last_link, reading.choices, @pasts)
+  leads_through(reading.last_link, reading.choices, @pasts) and reading.is_on_track(@site)
 }
 
 // The pairing begins at the signal that's being passed, and the reading has used neither of its
@@ -116,22 +142,35 @@ spec fn Beam.can_add(self, pairing: Pairing, reading: Reading) -> Bool {
 
 // Returns each vehicle's axles, in the order that the vehicles arrived. The signals are in order.
 pub fn find_vehicles(signals: [Signal], site: Settings) -> List<List<Axle>> {
-  claim every axles in result { axles.size >= 2 and is_one_way(axles) }
+  claim every axles in result {
+    axles.size >= 2 and is_one_way(axles) and is_chain(axles, site)
+  }
+
   claim every pulse: Pulse {
     result.sum(axles => uses_of(pulse, axles)) <= copies_of(pulse, signals)
   }
 
-  group(best_choices(signals, site)).into_filtered(axles => axles.size >= 2)
+  group(best_choices(signals, site), proof_only(site)).into_filtered(axles => axles.size >= 2)
 }
 
-fn group(choices: [Choice]) -> List<List<Axle>> {
-  claim every axles in result { axles.size >= 1 and is_one_way(axles) }
+fn group(choices: [Choice], site: ProofOnly<Settings>) -> List<List<Axle>> {
+  proved require is_linked(choices, site)
+  claim every axles in result {
+    axles.size >= 1 and is_one_way(axles) and is_chain(axles, site)
+  }
+
   claim every pulse: Pulse {
     result.sum(axles => uses_of(pulse, axles)) == uses_in(choices, pulse)
   }
 
   var groups = List<List<Axle>>()
   for at, choice in choices {
+    invariant every axles in groups {
+      axles.size >= 1 and is_one_way(axles) and is_chain(axles, site)
+    }
+
+    invariant latest_in_groups(groups, :a_to_b) == latest_axle(choices[..at], :a_to_b)
+    invariant latest_in_groups(groups, :b_to_a) == latest_axle(choices[..at], :b_to_a)
     invariant every pulse: Pulse {
       groups.sum(axles => uses_of(pulse, axles)) == uses_in(choices[..at], pulse)
     }
@@ -148,15 +187,21 @@ fn group(choices: [Choice]) -> List<List<Axle>> {
   groups
 }
 
+spec fn latest_in_groups(groups: [List<Axle>], direction: Direction) -> Axle? {
+  at = try groups.find_last_where(axles => axles.size > 0 and axles[0].direction() == direction)
+  groups[at].last()
+}
+
 fn best_choices(signals: [Signal], site: Settings) -> List<Choice> {
-  claim never panics except [vehicles.spacing_mm]
+  claim is_linked(result, site)
   claim every pulse: Pulse { uses_in(result, pulse) <= copies_of(pulse, signals) }
 
   empty = Reading { cost: 0.0, reserved: [], tracks: [none, none], last_link: none }
-  var beam = Beam { readings: [empty], signals: proof_only(signals) }
+  var beam = Beam { readings: [empty], site: proof_only(site), signals: proof_only(signals) }
 
   for at, options in all_pairings(signals, site) {
     invariant beam.readings.size > 0 and beam.passed == at and beam.signals == signals
+    invariant identical(beam.site, site)
 
     beam.pass(at, signals[at], options, site)
   }
@@ -193,13 +238,17 @@ fn Beam.choices_of(self, reading: Reading) -> List<Choice> {
 fn Beam.pass(edit self, at: Size, signal: Signal, options: [Pairing], site: Settings) {
   proved require @readings.size > 0 and @passed == at and at < @signals.size
   proved require every pairing in options { pairing.begins_at(at, @signals) }
+  proved require identical(site, @site)
   claim @readings.size > 0 and @passed == at + 1
 
   before = @readings.take()
   @passed = proof_only(at + 1)
   for done, reading in take before {
     invariant done == 0 or @readings.size > 0
-    invariant (old @pasts).is_prefix_of(@pasts) and @signals == old @signals and @passed == at + 1
+    invariant (old @pasts).is_prefix_of(@pasts)
+      and identical(@site, old @site)
+      and @signals == old @signals
+      and @passed == at + 1
 
     @branch(reading, at, signal, options, site)
   }
@@ -218,6 +267,7 @@ fn Beam.branch(
   proved require @can_hold(reading) and reading.is_up_to(at, @signals)
   proved require @passed == at + 1 and at < @signals.size
   proved require every pairing in options { pairing.begins_at(at, @signals) }
+  proved require identical(site, @site)
   claim @readings.size > 0
 
   reading.end_distant_tracks(signal.pulse.time_us, site)
@@ -239,7 +289,7 @@ fn Beam.branch(
 }
 
 fn Beam.offer_next_axle(edit self, reading: Reading, pairing: Pairing, site: Settings) {
-  proved require @can_hold(reading) and @can_add(pairing, reading)
+  proved require @can_hold(reading) and @can_add(pairing, reading) and identical(site, @site)
 
   axle = pairing.axle
   track = reading.tracks[Int(axle.direction())] else return
@@ -286,6 +336,8 @@ fn Beam.offer_front_axle(edit self, reading: Reading, pairing: Pairing, site: Se
 // Offers the reading with one more axle, which is the back of this track.
 fn Beam.offer_choice(edit self, reading: Reading, pairing: Pairing, take track: Track, cost: F64) {
   proved require @can_hold(reading) and @can_add(pairing, reading)
+  proved require track.back == pairing.axle
+  proved require track.spacings_mm.is_empty() or can_follow(reading.choices, pairing.axle, @site)
 
   if not @has_room_for(cost) { return }
   choice = Choice { axle: pairing.axle, is_front: track.spacings_mm.is_empty() }

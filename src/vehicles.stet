@@ -2,6 +2,7 @@
 
 import ./classes { ClassRow }
 import ./pulses { Axle, Direction, Time, is_one_way }
+import ./settings { Settings }
 
 pub data Vehicle {
   // When the front axle reached its first hose.
@@ -18,8 +19,37 @@ pub data Vehicle {
 }
 
 // What holds of every vehicle that's reported. A queue is never passed off as one with no class.
-pub spec fn Vehicle.is_sound(self, rows: [ClassRow]) -> Bool {
-  @is_well_formed(rows) and not (@class_id is none and @is_queue_from(0, rows))
+pub spec fn Vehicle.is_sound(self, site: Settings) -> Bool {
+  @is_well_formed(site.classes)
+    and @hangs_together(site)
+    and not (@class_id is none and @is_queue_from(0, site.classes))
+}
+
+// Each axle could follow the one before it, and each spacing is the one between its own two axles.
+pub spec fn Vehicle.hangs_together(self, site: Settings) -> Bool {
+  is_chain(@axles, site) and @is_measured(site.hose_gap_mm)
+}
+
+pub spec fn Vehicle.is_measured(self, hose_gap_mm: Int) -> Bool {
+  @spacings_mm.size == @axles.size - 1 and every at, spacing in @spacings_mm {
+    spacing_mm(@axles[at], @axles[at + 1], hose_gap_mm) == spacing
+  }
+}
+
+pub spec fn is_chain(axles: [Axle], site: Settings) -> Bool {
+  every at in 0..axles.size - 1 { are_neighbors(axles[at], axles[at + 1], site) }
+}
+
+// The back axle is later on both hoses, from 0.5 m to the site's limit behind, and neither is more
+// than 1.5 times as fast as the other.
+pub spec fn are_neighbors(front: Axle, back: Axle, site: Settings) -> Bool {
+  opaque
+  front.a_us < back.a_us
+    and front.b_us < back.b_us
+    and F64(max(front.transit_us(), back.transit_us()))
+      <= 1.5 * F64(min(front.transit_us(), back.transit_us()))
+    and spacing_mm(front, back, site.hose_gap_mm) is some(spacing)
+    and 500 <= spacing <= site.max_spacing_mm
 }
 
 // It has several axles, each of which crossed the hoses in the order that `direction` says. It has
@@ -56,20 +86,27 @@ pub fn speed_kmh(axle: Axle, hose_gap_mm: Int) -> F64 {
 }
 
 // The time between two axles passing the midpoint of the hoses, times the mean of their speeds.
-// That stays right for a vehicle that's steadily speeding up or braking.
-pub fn spacing_mm(front: Axle, back: Axle, hose_gap_mm: Int) -> Int {
+// That stays right for a vehicle that's steadily speeding up or braking. Returns none if the
+// distance is too great for an Int.
+pub fn spacing_mm(front: Axle, back: Axle, hose_gap_mm: Int) -> Int? {
   delay_us = F64((back.a_us - front.a_us) + (back.b_us - front.b_us)) / 2.0
   mean_kmh = (speed_kmh(front, hose_gap_mm) + speed_kmh(back, hose_gap_mm)) / 2.0
-  (delay_us * mean_kmh / 3600.0).round().to_int() else panic("axles are at most minutes apart")
+  (delay_us * mean_kmh / 3600.0).round().to_int()
 }
 
 pub fn measure(take axles: List<Axle>, hose_gap_mm: Int, rows: [ClassRow]) -> Vehicle {
   require axles.size >= 2
-  claim result.axles == old axles
+  proved require every at in 0..axles.size - 1 {
+    spacing_mm(axles[at], axles[at + 1], hose_gap_mm) is not none
+  }
+
+  claim result.axles == old axles and result.is_measured(hose_gap_mm)
   claim if is_one_way(result.axles) { result.is_well_formed(rows) }
 
-  spacings_mm =
-    List.filled_by(axles.size - 1, at => spacing_mm(axles[at], axles[at + 1], hose_gap_mm))
+  spacings_mm = List.filled_by(axles.size - 1, at => {
+    spacing_mm(axles[at], axles[at + 1], hose_gap_mm) else never
+  })
+
   assemble(axles, spacings_mm, hose_gap_mm, rows)
 }
 
@@ -77,6 +114,7 @@ pub fn measure(take axles: List<Axle>, hose_gap_mm: Int, rows: [ClassRow]) -> Ve
 pub fn Vehicle.part(self, front: Size, back: Size, hose_gap_mm: Int, rows: [ClassRow]) -> Vehicle {
   proved require @is_well_formed(rows) and front < back < @axles.size
   claim result.is_well_formed(rows)
+  claim result.axles == @axles[front..back + 1] and result.spacings_mm == @spacings_mm[front..back]
   claim (result.class_id is not none) == classes.is_listed(rows, @spacings_mm[front..back])
 
   assemble(@axles[front..back + 1], @spacings_mm[front..back], hose_gap_mm, rows)
