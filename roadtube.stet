@@ -3,8 +3,8 @@
 // Make a Counter, push each pulse as it arrives, and finish it when the survey ends. Each call
 // returns a Report of what has become certain since the last one.
 
-// A panic would end the C program, so every index and sum has to be proved.
-must only panic explicitly
+// A panic would end the C program, so each index, sum and `never` has to be proved.
+must not panic
 
 import ./src/backlog { Backlog, Findings, listings }
 import ./src/pulses { Hose, Pulse, Signal, Time, copies_of, uses_of }

@@ -249,7 +249,6 @@ fn remove_axles(edit signals: List<Signal>, axles: [Axle]) {
 
 fn remove_pulse(edit signals: List<Signal>, used: Pulse) {
   proved require copies_of(used, signals) >= 1
-  claim never panics
   claim every signal in signals { (old signals).has(signal) }
   claim every signal: Signal { signals.count_of(signal) <= (old signals).count_of(signal) }
   claim if is_in_order(old signals) { is_in_order(signals) }
@@ -257,7 +256,6 @@ fn remove_pulse(edit signals: List<Signal>, used: Pulse) {
     copies_of(pulse, signals) + Int(pulse == used) == copies_of(pulse, old signals)
   }
 
-  at = signals.find_where(signal => signal.pulse == used)
-    else panic("the search only uses the pulses that it's given, and each just once")
+  at = signals.find_where(signal => signal.pulse == used) else never
   signals.remove(at)
 }

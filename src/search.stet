@@ -178,8 +178,8 @@ fn group(choices: [Choice], site: ProofOnly<Settings>) -> List<List<Axle>> {
     if choice.is_front {
       groups.push([choice.axle])
     } else {
-      latest = groups.find_last_where(axles => axles[0].direction() == choice.axle.direction())
-        else panic("a vehicle's front axle is chosen first")
+      latest =
+        groups.find_last_where(axles => axles[0].direction() == choice.axle.direction()) else never
       groups[latest].push(choice.axle)
     }
   }
@@ -210,7 +210,7 @@ fn best_choices(signals: [Signal], site: Settings) -> List<Choice> {
     for direction in Direction.all { reading.end_track(direction) }
   }
 
-  best = beam.readings.min_by(reading => reading.cost) else panic("one reading is always kept")
+  best = beam.readings.min_by(reading => reading.cost) else never
   beam.choices_of(best)
 }
 
