@@ -50,6 +50,8 @@ pub type Counter {
   // The settings and the start never change.
   claim identical(@site, @given.0) and @totals.start_us == @given.1 and @watch.start_us == @given.1
   claim every signal in @backlog.signals { @totals.from_us <= signal.pulse.time_us < @end_us }
+  // No pulse waits for a minute to be reported.
+  claim every signal in @backlog.signals { @now - signal.pulse.time_us < 60_000_000 }
   claim @totals.from_us <= @now <= @end_us <= @now + 1
   claim @totals.closed.size == 0 or @totals.from_us % quarter_us == 0
   claim every vehicle in @totals.added { vehicle.time_us < @end_us }
@@ -135,6 +137,7 @@ export fn Counter.new(site: Settings, start_us: Int) -> Counter fails BadSetting
 
 // Takes the next pulse. The two hoses' pulses have to come together in order of time.
 export fn Counter.push(edit self, hose: Hose, time_us: Int) -> Report fails BadTime {
+  claim terminates
   claim @is_same_survey(old self)
   claim if succeeds { @follows(old self, result) }
   claim succeeds == (old self).accepts(time_us)
@@ -190,6 +193,7 @@ export fn Counter.push(edit self, hose: Hose, time_us: Int) -> Report fails BadT
 // Says that every pulse before this time has been pushed, so that vehicles don't have to wait for
 // the next pulse. It only changes when things are reported, and not what.
 export fn Counter.advance(edit self, time_us: Int) -> Report fails BadTime {
+  claim terminates
   claim @is_same_survey(old self)
   claim if succeeds { @follows(old self, result) }
   claim succeeds == (old self).accepts(time_us)
@@ -231,6 +235,7 @@ export fn Counter.failed_hose(self) -> Hose? {
 // Ends the survey at the latest time that it was given, reports all that's left, and frees the
 // counter.
 export fn Counter.finish(take self) -> Report {
+  claim terminates
   claim every pulse: Pulse { result.mentions(pulse) == (old self).owes(pulse) }
   claim every signal: Signal { result.lists(signal) <= (old self).holds(signal) }
   claim every bounce in result.bounces { (old self).is_just_after_hit(bounce) }
@@ -264,6 +269,7 @@ export fn Counter.finish(take self) -> Report {
 
   var quarters = List<Quarter>()
   while @totals.from_us < @end_us {
+    decreases @end_us - @totals.from_us
     invariant every quarter in quarters {
       quarter.from_us < @end_us
         and (quarter.reliability is :hose_failed)
@@ -335,6 +341,8 @@ fn Counter.close_ready_quarters(edit self) -> List<Quarter> {
   settled_us = @backlog.oldest_us() else @now
   var quarters = List<Quarter>()
   while quarter_end(@totals.from_us) <= settled_us {
+    decreases settled_us - @totals.from_us
+
     to_us = quarter_end(@totals.from_us)
     verdict = @watch.judge(@totals.from_us, to_us)
     if verdict is :too_early { break }

@@ -92,6 +92,12 @@ pub fn Backlog.settle(edit self, now: Int, site: Settings) -> Findings {
 
   var found = Findings {}
   while @signals.first() is some(oldest) and oldest.pulse.time_us + max_delay_us <= now {
+    decreases if @signals.is_empty() {
+      0
+    } else {
+      pulses.max_time_us + 1 - @signals[0].pulse.time_us
+    }
+
     invariant every pulse: Pulse {
       found.mentions(pulse) + copies_of(pulse, @signals) == copies_of(pulse, old @signals)
     }

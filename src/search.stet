@@ -220,6 +220,7 @@ fn Beam.choices_of(self, reading: Reading) -> List<Choice> {
 
   var choices = List<Choice>(), link = reading.last_link
   while link is some(at) {
+    decreases (link else -1) + 1
     invariant choices.size <= reading.choices.size
     invariant leads_through(link, reading.choices[..reading.choices.size - choices.size], @pasts)
     invariant every back, choice in choices {
