@@ -14,15 +14,25 @@ pub data Pulse { hose: Hose, time_us: Time }
 pub data Axle { a_us: Time, b_us: Time } where a_us != b_us
 
 pub fn Axle.direction(self) -> Direction {
+  claim (result is :b_to_a) == (@b_us < @a_us)
+
   if @a_us < @b_us { :a_to_b } else { :b_to_a }
 }
 
-pub fn Axle.entry_us(self) -> Time { min(@a_us, @b_us) }
+pub fn Axle.entry_us(self) -> Time {
+  claim result == if @direction() is :a_to_b { @a_us } else { @b_us }
+
+  min(@a_us, @b_us)
+}
 
 pub fn Axle.exit_us(self) -> Time { max(@a_us, @b_us) }
 
 // How long the axle took from one hose to the other.
-pub fn Axle.transit_us(self) -> Int { @exit_us() - @entry_us() }
+pub fn Axle.transit_us(self) -> Int {
+  claim result == (@a_us - @b_us).abs()
+
+  @exit_us() - @entry_us()
+}
 
 pub spec fn is_one_way(axles: [Axle]) -> Bool {
   every axle in axles { axle.direction() == axles[0].direction() }

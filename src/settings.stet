@@ -43,7 +43,21 @@ pub type BadSetting =
 // Returns the usual settings, to which you add your table. They own no memory.
 export fn default_settings(hose_gap_mm: Int) -> Settings { Settings { hose_gap_mm } }
 
+spec fn Settings.are_usable(self) -> Bool {
+  100 <= @hose_gap_mm <= 6000
+    and 1000 <= @bounce_us <= 1_000_000
+    and @max_spacing_mm >= 500
+    and @outage_hits >= 2
+    and @max_jump_us >= 1
+    and @classes.size >= 1
+    and every row in @classes {
+      row.spacings.size >= 1 and every range in row.spacings { 0 <= range.min_mm <= range.max_mm }
+    }
+}
+
 pub fn Settings.problem(self) -> BadSetting? {
+  claim (result is none) == @are_usable()
+
   if not min_hose_gap_mm <= @hose_gap_mm <= max_hose_gap_mm { return :bad_hose_gap }
 
   // Without a table there would be little to tell a trailer from a follower.
