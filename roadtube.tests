@@ -18,8 +18,8 @@ fn Report.add(edit self, more: Report) {
 }
 
 // Runs a whole survey that starts at time 0, and joins its reports.
-fn survey(all_pulses: [Pulse]) -> Report {
-  var counter = Counter.new(site, 0), all = Report.empty()
+fn survey(all_pulses: [Pulse], at_site: Settings = site) -> Report {
+  var counter = Counter.new(at_site, 0), all = Report.empty()
   for pulse in all_pulses.sorted_by(pulse => pulse.time_us) {
     all.add(counter.push(pulse.hose, pulse.time_us))
   }
@@ -78,6 +78,38 @@ test "a slow truck stays whole wherever the backlog is cut" {
   report = survey(pulses_of([trip]) + [stray])
   expect report.vehicles.map(vehicle => vehicle.class_id) == [semi]
   expect report.unexplained == [stray]
+}
+
+test "a vehicle may take 30 s to cross and no more, wherever the backlog is cut" {
+  rows = class_table + [samples.row(9, List.filled(5, (9000, 11_000)))]
+
+  // At 6 km/h, 30 s is 50 m, of which the hoses take one.
+  (last_mm, is_whole) = each((9000, true), (9001, false))
+  trip = Trip {
+    time_us: each(10 * second, 30 * second - 1, 30 * second, 31 * second, 59 * second),
+    kmh: 6.0,
+    spacings_mm: List.filled(4, 10_000) + [last_mm],
+  }
+
+  stray = Pulse { hose: :a, time_us: 0 }
+  report = survey(pulses_of([trip]) + [stray], Settings { ..site, classes: rows })
+  expect report.vehicles.any(vehicle => vehicle.axles == trip.axles()) == is_whole
+}
+
+test "a car is counted from 5 to 250 km/h" {
+  (kmh, count) = each((4.99, 0), (5.0, 1), (250.0, 1), (250.1, 0))
+  expect survey(pulses_of([Trip { kmh, direction: each(:a_to_b, :b_to_a) }])).vehicles.size == count
+}
+
+test "two axles make a vehicle from 0.5 to 13 m apart" {
+  (spacing_mm, count) = each((499, 0), (500, 1), (13_000, 1), (13_001, 0))
+  expect survey(pulses_of([Trip { spacings_mm: [spacing_mm] }])).vehicles.size == count
+}
+
+test "the time may jump by a whole week" {
+  var counter = Counter.new(site, second)
+  expect counter.advance(second + 7 * 24 * 60 * minute) succeeds
+  expect counter.finish().quarters.size == 7 * 24 * 4 + 1
 }
 
 test "a bad time is refused, and changes nothing" {

@@ -56,6 +56,18 @@ test "a queue that was broken inside its trucks is joined, past an oncoming car"
   expect axle_counts_in([axles[..3], oncoming, axles[3..7], axles[7..]]) == [2, 2, 2, 2, 2, 2]
 }
 
+test "up to four pieces of a queue are joined" {
+  (piece_count, expected) = each((4, List.filled(7, 2)), (5, [3, 4, 4, 4, 3]))
+  spacings_mm = [2700] + List<List<Int>>.filled(piece_count - 1, [4300, 5000, 4300, 2700]).flatten()
+  axles = Trip { kmh: 9.0, spacings_mm }.axles()
+  rows = [samples.row(1, [(2600, 2800)]), samples.row(2, [(4900, 5100)])]
+
+  // Each break is between a truck's two axles.
+  pieces =
+    List.filled_by(piece_count, at => copy axles[max(4 * at - 1, 0)..min(4 * at + 3, axles.size)])
+  expect axle_counts_in(pieces, Settings { ..site, classes: rows }) == expected
+}
+
 test "joining makes no vehicle whose axles are too far apart" {
   axles = Trip { kmh: 9.0, spacings_mm: [2700, 4300, 5000, 4300, 2700] }.axles()
   groups: List<List<Axle>> = [axles[..3], axles[3..]]

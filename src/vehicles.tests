@@ -12,6 +12,14 @@ test "a car at 20 m/s, worked out by hand" {
   }
 }
 
+test "the speed is the mean of the axles' own, and a spacing is to the nearest millimeter" {
+  // They go at 72 and 90 km/h, so the spacings are 2700.45 and 2700.675 mm.
+  (a_us, spacing) = each((125_020, 2700), (125_030, 2701))
+  axles: List<Axle> = [Axle { a_us: 0, b_us: 50_000 }, Axle { a_us, b_us: a_us + 40_000 }]
+  vehicle = measure(axles, 1000, class_table)
+  expect vehicle.speed_kmh == 81.0 and vehicle.spacings_mm == [spacing]
+}
+
 test "spacings are right to a centimeter while a vehicle brakes or speeds up" {
   trip = Trip {
     direction: each(Direction.all),
