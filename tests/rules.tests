@@ -366,6 +366,24 @@ test "each pulse is reported within a minute, and those in no axle come in order
   expect all.unexplained.map(pulse => pulse.time_us).is_sorted()
 }
 
+test "a quarter is held back over a minute only while a hose's silence is in doubt" (seed: Int) {
+  log = log_for(seed)
+  (hits, _) = hits_and_echoes(log)
+  var counter = Counter.new(log.site, log.start_us), reported_us = log.start_us
+  var heard = 0, heard_us = [log.start_us, log.start_us]
+  for pulse in log.stream {
+    reported_us = counter.push(pulse.hose, pulse.time_us).quarters.last()?.to_us else reported_us
+    if hits.get(heard) == pulse {
+      heard += 1
+      heard_us[Int(pulse.hose)] = pulse.time_us
+    }
+
+    next_end_us = (reported_us + 1).round_up(quarter_us)
+    is_in_doubt = counter.failed_hose() is none and min(heard_us[0], heard_us[1]) < next_end_us
+    expect is_in_doubt or pulse.time_us - next_end_us < 60_000_000
+  }
+}
+
 test "calling advance between pulses changes no result" (seed: Int) {
   log = log_for(seed)
   expect survey(log, advances: 3) == survey(log)
