@@ -165,9 +165,20 @@ fn settle_before(cutoff_us: Int, site: Settings, edit signals: List<Signal>, edi
     every vehicle in found.vehicles { vehicle.is_sound(site) }
   }
 
+  // No vehicle is dropped, which would only show as more unexplained pulses.
+  claim identical(
+    found.vehicles,
+    old found.vehicles
+      + propose_vehicles(old signals, site).filter(vehicle => vehicle.time_us < cutoff_us),
+  )
+
   proposed = propose_vehicles(signals, site)
   spec all = proposed
   for at, vehicle in take proposed {
+    invariant identical(
+      found.vehicles,
+      old found.vehicles + all[..at].filter(earlier => earlier.time_us < cutoff_us),
+    )
     invariant every pulse: Pulse {
       all[at..].sum(later => uses_of(pulse, later.axles)) <= copies_of(pulse, signals)
     }
@@ -210,6 +221,10 @@ fn settle_before(cutoff_us: Int, site: Settings, edit signals: List<Signal>, edi
 }
 
 fn propose_vehicles(signals: [Signal], site: Settings) -> List<Vehicle> {
+  claim is_permutation(
+    axles_of(result),
+    search.find_vehicles(signals, site).flat_map(axles => axles),
+  )
   claim every vehicle in result { vehicle.is_sound(site) }
   claim every pulse: Pulse {
     result.sum(vehicle => uses_of(pulse, vehicle.axles)) <= copies_of(pulse, signals)
