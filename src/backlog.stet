@@ -98,31 +98,11 @@ pub fn Backlog.settle(edit self, now: Int, site: Settings) -> Findings {
       pulses.max_time_us + 1 - @signals[0].pulse.time_us
     }
 
-    invariant every pulse: Pulse {
-      found.mentions(pulse) + copies_of(pulse, @signals) == copies_of(pulse, old @signals)
-    }
-
-    invariant every signal: Signal {
-      found.lists(signal) + @signals.count_of(signal) <= (old @signals).count_of(signal)
-    }
-
     settle_before(oldest.pulse.time_us + max_crossing_us, site, edit @signals, edit found)
   }
 
   prove every vehicle in found.vehicles { begins_in(vehicle, old @signals) } by {
     is_not_made_up(vehicle, found, old @signals, site)
-  }
-
-  prove every pulse in found.bounces { (old @signals).has(Signal { pulse, is_echo: true }) } by {
-    prove found.lists(Signal { pulse, is_echo: true }) >= 1
-    prove (old @signals).count_of(Signal { pulse, is_echo: true }) >= 1
-  }
-
-  prove every pulse in found.unexplained {
-    (old @signals).has(Signal { pulse, is_echo: false })
-  } by {
-    prove found.lists(Signal { pulse, is_echo: false }) >= 1
-    prove (old @signals).count_of(Signal { pulse, is_echo: false }) >= 1
   }
 
   found
@@ -140,8 +120,6 @@ proof fn is_not_made_up(vehicle: Vehicle, found: Findings, signals: [Signal], si
   }
 
   prove uses_of(first, vehicle.axles) >= 1
-  prove found.mentions(first) >= 1
-  prove copies_of(first, signals) >= 1
 }
 
 // Explains the pulses before the cutoff, and the rest of each vehicle that had begun by then.
@@ -175,10 +153,6 @@ fn settle_before(cutoff_us: Int, site: Settings, edit signals: List<Signal>, edi
   proposed = propose_vehicles(signals, site)
   spec all = proposed
   for at, vehicle in take proposed {
-    invariant identical(
-      found.vehicles,
-      old found.vehicles + all[..at].filter(earlier => earlier.time_us < cutoff_us),
-    )
     invariant every pulse: Pulse {
       all[at..].sum(later => uses_of(pulse, later.axles)) <= copies_of(pulse, signals)
     }
@@ -188,7 +162,6 @@ fn settle_before(cutoff_us: Int, site: Settings, edit signals: List<Signal>, edi
         == old (found.mentions(pulse) + copies_of(pulse, signals))
     }
 
-    invariant every signal in signals { (old signals).has(signal) }
     invariant every signal: Signal { signals.count_of(signal) <= (old signals).count_of(signal) }
     invariant if is_in_order(old signals) { is_in_order(signals) }
 

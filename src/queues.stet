@@ -126,6 +126,7 @@ fn cut(take whole: Vehicle, site: Settings) -> List<Vehicle> {
 
   var parts = List<Vehicle>(), front = 0
   while front < backs.size and backs[front] is some(back) {
+    // The parts so far have just the axles ahead of `front`.
     invariant axles_of(parts) == whole.axles[..front]
 
     parts.push(whole.part(front, back, site.hose_gap_mm, site.classes))
@@ -145,6 +146,7 @@ fn plan_cuts(whole: Vehicle, rows: [ClassRow]) -> List<Size?> {
   size = whole.axles.size
   var backs: List<Size?> = List.filled(size, none)
   for front in reverse 0..size {
+    // It plans from the back, since each plan rests on those behind it.
     invariant every later in front..size { is_right_plan(backs[later], whole, later, rows) }
 
     backs[front] = choose_back(whole, front, backs, rows)
@@ -206,6 +208,7 @@ proof fn order_keeps_axles(after: [Vehicle], before: [Vehicle]) {
   require is_permutation(after, before)
   claim is_permutation(axles_of(after), axles_of(before))
 
+  // Each count is a sum over the vehicles, which their order doesn't change.
   prove every axle: Axle {
     axles_of(after).count_of(axle) == axles_of(before).count_of(axle)
   } by {
@@ -224,6 +227,8 @@ proof fn lanes_keep_axles(all: [Vehicle], direction: Direction) {
 
   near = all.filter(whole => whole.direction == direction)
   far = all.filter(whole => whole.direction != direction)
+
+  // Each vehicle is in just one of the lanes.
   permutation_partition(
     all,
     whole => whole.direction == direction,

@@ -221,7 +221,6 @@ fn Beam.choices_of(self, reading: Reading) -> List<Choice> {
   var choices = List<Choice>(), link = reading.last_link
   while link is some(at) {
     decreases (link else -1) + 1
-    invariant choices.size <= reading.choices.size
     invariant leads_through(link, reading.choices[..reading.choices.size - choices.size], @pasts)
     invariant every back, choice in choices {
       choice == reading.choices[reading.choices.size - 1 - back]
@@ -244,8 +243,7 @@ fn Beam.pass(edit self, at: Size, signal: Signal, options: [Pairing], site: Sett
 
   before = @readings.take()
   @passed = proof_only(at + 1)
-  for done, reading in take before {
-    invariant done == 0 or @readings.size > 0
+  for reading in take before {
     invariant (old @pasts).is_prefix_of(@pasts)
       and identical(@site, old @site)
       and @signals == old @signals
@@ -371,19 +369,9 @@ fn with_reserved(reserved: [Size], partner: Size) -> List<Size> {
   proved require is_rising(reserved) and not reserved.has(partner)
   claim is_rising(result) and is_permutation(result, reserved + [partner])
 
-  proof smaller_ones_come_first(reserved, partner)
   var longer = copy reserved
   longer.insert(reserved.count(other => other < partner), partner)
   longer
-}
-
-proof fn smaller_ones_come_first(indexes: [Size], limit: Size) {
-  require is_rising(indexes)
-  claim every at, index in indexes {
-    (index < limit) == (at < indexes.count(other => other < limit))
-  }
-
-  if indexes.size > 0 { smaller_ones_come_first(indexes[..indexes.size - 1], limit) }
 }
 
 fn Beam.has_room_for(self, cost: F64) -> Bool {

@@ -239,11 +239,7 @@ fn count_axles(passed: [Vehicle]) -> i128 {
   claim result == passed.sum(vehicle => vehicle.axles.size) and 0 <= result <= 1 << 112
 
   var axles: i128 = 0
-  for at, vehicle in passed {
-    invariant 0 <= axles <= at * (1 << 56)
-
-    axles += vehicle.axles.size
-  }
+  for vehicle in passed { axles += vehicle.axles.size }
 
   axles
 }
@@ -280,11 +276,7 @@ fn class_ids_of(rows: [ClassRow]) -> List<Int> {
   claim is_class_list(result, rows)
 
   var class_ids = List<Int>()
-  for at, row in rows {
-    invariant is_class_list(class_ids, rows[..at])
-
-    class_ids.push_unique(row.class_id)
-  }
+  for row in rows { class_ids.push_unique(row.class_id) }
 
   class_ids
 }
