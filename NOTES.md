@@ -37,7 +37,8 @@
 - An outage runs from when the silent hose was last heard until it's heard again, and every quarter
   that it touches is `hose_failed`. If a hose chatters on an empty road, the quiet one is blamed.
 - Otherwise a quarter is `noisy` if at least two of its pulses, and over a tenth of those that
-  aren't bounces, are unexplained. Otherwise it's `partial` if the survey covered only some of it.
+  aren't bounces, are unexplained. All of a vehicle's pulses count in the quarter when it arrived.
+  Otherwise it's `partial` if the survey covered only some of it.
 - An unreliable quarter still has its counts, which aren't corrected, and may include false
   vehicles made from noise.
 - Quarters begin at multiples of 15 minutes on the logger's clock.

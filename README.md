@@ -112,23 +112,48 @@ of ten varied cars at about 10 km/h, with hoses 1 m apart.
   rows. Add a row for any that's common at your site.
 
 ## What's proved
-These hold for any pulses, in every call that returns.
-- Every accepted pulse is reported exactly once by the end of the survey: in one axle, as a bounce
-  or as unexplained. No other pulse is reported. This relies on a check, made on every call, that
-  the search used only pulses that were waiting.
+These hold for any settings and pulses. The proofs are of the Stet source, and trust its compiler.
+
+**Calls**
+- Every call ends, and none panics. Only a lack of memory or a misuse from C, such as an invalid
+  `roadtube_Hose`, can abort the process. How long a call takes is only measured.
+- A survey is refused just when its start or a setting is outside its limits. Once it has begun,
+  they never change.
+- A time is refused just when it's out of range, in the past or too far ahead, and then nothing
+  changes. Which reason a refusal gives is only tested.
+
+**Pulses**
+- Every accepted pulse is reported exactly once: in one axle, as a bounce or as unexplained. No
+  other pulse is reported.
+- That happens by the first call whose time is a minute or more after it, or else at the finish.
+- A bounce comes at most `bounce_us` after a hit on its own hose. Any pulse that doesn't is a hit,
+  and only a hit is ever unexplained.
+
+**Vehicles**
 - A vehicle has at least two axles, and they all travel in its direction.
+- Its spacings are from 0.5 m to `max_spacing_mm`, and no axle is more than 1.5 times as fast as its
+  neighbor. The formulas for spacing and speed are only tested.
 - Its class is that of the first row that fits its reported spacings, or none if no row does.
 - An unclassified vehicle can't be cut at roomy gaps into vehicles that each fit a row, going by its
   reported spacings and times.
+- Joining and cutting queues keeps every axle of the vehicles that the search found, and adds none.
+- **That the search finds the real vehicles, or any at all, is only tested,** and so is where a queue
+  is cut.
+
+**Quarters**
 - The quarters cover the survey with no gap or overlap. Each one's counts, by direction and class,
-  are those of the reported vehicles that arrived in it.
+  are those of the reported vehicles that arrived in it. It counts its unexplained pulses too.
+- Each `by_class` has every class of the table once, and no other. Their order is only tested.
 - If one hose takes `outage_hits` hits in a row while the other is silent, every quarter from the
   first of those hits to the last is marked `hose_failed`.
-- A time is refused only if it's out of range, in the past or too far ahead, and then nothing changes.
-- No index or sum goes out of range. Six explicit checks of the library's own assumptions remain,
-  and like a lack of memory or an invalid `roadtube_Hose`, one that failed would abort the process.
+- `roadtube_Counter_failed_hose` then names the silent hose until it's hit again. One outage is
+  reported for that hose, from its hit before (or the start) to its next (or the end). Nothing else
+  makes a hose count as failed.
+- A quarter is marked `hose_failed` just when a reported outage touches it. Any other is `noisy` or
+  `partial` just when NOTES.md's rule says so, going by what was reported, and is otherwise
+  `reliable`.
 
-**Only tested:** which pulses become which vehicles, including where a queue is cut, and which are
-bounces; speeds and spacings; the times of outages, and that healthy quarters aren't marked; the
-`noisy` and `partial` marks; a quarter's mean speed, list of classes and count of unexplained
-pulses; how soon and in what order things are reported; and the C callers. NOTES.md has the rules.
+**Also only tested:** the limits of 5 to 250 km/h, 30 s and 16 axles; a quarter's mean speed, and how
+soon the quarter is reported; the order of vehicles and pulses in the reports; that `advance`
+changes no result; and the C callers. The rules in NOTES.md are tried on random traffic, at sites
+with random settings, and the limits and `advance` on long queues as well.
