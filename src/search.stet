@@ -11,6 +11,8 @@ import ./pulses { Axle, Direction, Pulse, Signal, Time, copies_of, is_one_way, u
 import ./settings { Settings }
 import ./vehicles { are_neighbors, is_chain }
 
+part search_terms
+
 // The longest that one vehicle may take from its first pulse to its last.
 export const max_crossing_us = 30_000_000
 
@@ -48,55 +50,6 @@ data Reading {
   choices: ProofOnly<List<Choice>> = proof_only([]),
 }
 
-spec fn uses_in(choices: [Choice], pulse: Pulse) -> Int {
-  choices.count(choice => choice.axle.has(pulse))
-}
-
-// Its axles use only the first `passed` signals and the later ones that it has reserved, each once.
-spec fn Reading.is_up_to(self, passed: Int, signals: [Signal]) -> Bool {
-  0 <= passed <= signals.size
-    and (every later in @reserved { passed <= later < signals.size })
-    and is_rising(@reserved)
-    and every pulse: Pulse {
-      uses_in(@choices, pulse)
-        <= copies_of(pulse, signals[..passed]) + copies_at(@reserved, pulse, signals)
-    }
-}
-
-spec fn copies_at(indexes: [Size], pulse: Pulse, signals: [Signal]) -> Int {
-  indexes.count(at => signals.get(at)?.pulse == pulse)
-}
-
-spec fn is_rising(indexes: [Size]) -> Bool {
-  every later in 0..indexes.size {
-    every at in 0..later { indexes[at] < indexes[later] }
-  }
-}
-
-spec fn latest_axle(choices: [Choice], direction: Direction) -> Axle? {
-  last = try choices.last()
-  if last.axle.direction() == direction { return last.axle }
-  latest_axle(choices[..choices.size - 1], direction)
-}
-
-// Each axle is a vehicle's front, or could follow the one that was last chosen in its direction.
-spec fn is_linked(choices: [Choice], site: Settings) -> Bool {
-  every at, choice in choices {
-    choice.is_front or can_follow(choices[..at], choice.axle, site)
-  }
-}
-
-spec fn can_follow(choices: [Choice], axle: Axle, site: Settings) -> Bool {
-  latest_axle(choices, axle.direction()) is some(front) and are_neighbors(front, axle, site)
-}
-
-// Its choices are linked, and each of its tracks ends with the last of them in that direction.
-spec fn Reading.is_on_track(self, site: Settings) -> Bool {
-  is_linked(@choices, site)
-    and (if @tracks[0] is some(track) { latest_axle(@choices, :a_to_b) == track.back })
-    and if @tracks[1] is some(track) { latest_axle(@choices, :b_to_a) == track.back }
-}
-
 // The readings that are kept after one signal, cheapest first, and every choice made so far.
 type Beam {
   readings: List<Reading>,
@@ -122,23 +75,6 @@ type Beam {
     (old @pasts).is_prefix_of(@pasts) and identical(@site, old @site) and @signals == old @signals
   }
   claim every method except [pass] { @passed == old @passed }
-
-spec fn leads_through(link: Size?, choices: [Choice], pasts: [List<Choice>]) -> Bool {
-  at = link else return choices.size == 0
-  at < pasts.size and pasts[at] == choices
-}
-
-spec fn Beam.can_hold(self, reading: Reading) -> Bool {
-  leads_through(reading.last_link, reading.choices, @pasts) and reading.is_on_track(@site)
-}
-
-// The pairing begins at the signal that's being passed, and the reading has used neither of its
-// two.
-spec fn Beam.can_add(self, pairing: Pairing, reading: Reading) -> Bool {
-  reading.is_up_to(@passed - 1, @signals)
-    and pairing.begins_at(@passed - 1, @signals)
-    and every later in reading.reserved { later != @passed - 1 and later != pairing.partner }
-}
 
 // Returns each vehicle's axles, in the order that the vehicles arrived. The signals are in order.
 pub fn find_vehicles(signals: [Signal], site: Settings) -> List<List<Axle>> {
@@ -185,11 +121,6 @@ fn group(choices: [Choice], site: ProofOnly<Settings>) -> List<List<Axle>> {
   }
 
   groups
-}
-
-spec fn latest_in_groups(groups: [List<Axle>], direction: Direction) -> Axle? {
-  at = try groups.find_last_where(axles => axles.size > 0 and axles[0].direction() == direction)
-  groups[at].last()
 }
 
 fn best_choices(signals: [Signal], site: Settings) -> List<Choice> {
