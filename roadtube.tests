@@ -52,6 +52,18 @@ test "bounces are removed, even if every pulse has one" {
   expect report.bounces == bounces and report.unexplained == []
 }
 
+test "a vehicle is read right though every hit bounces many times" {
+  (trip, bounce_count, apart_us) = each(
+    (Trip { kmh: 24.0, spacings_mm: [3823, 7806, 1310, 1310] }, 8, 2000),
+    (Trip { kmh: 46.0, spacings_mm: [2333] }, 16, 1200),
+  )
+
+  hits = pulses_of([trip], 3000)
+  bounces = List.filled_by(bounce_count, at => delayed(hits, apart_us * (at + 1))).flatten()
+  report = survey(hits + bounces, Settings { ..site, hose_gap_mm: 3000 })
+  expect report.vehicles.map(vehicle => vehicle.axles) == [trip.axles(3000)]
+}
+
 test "a hose that chatters isn't one long bounce" {
   report = survey([0, 15_000, 20_001, 30_000].map(time_us => Pulse { hose: :a, time_us }))
   expect report.unexplained.map(pulse => pulse.time_us) == [0, 20_001]
