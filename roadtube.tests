@@ -1,3 +1,5 @@
+import random
+import ./src/pulses { Direction }
 import ./src/samples { Trip, car, class_table, pulses_of, semi }
 import ./src/totals { Reliability }
 
@@ -62,6 +64,27 @@ test "a vehicle is read right though every hit bounces many times" {
   bounces = List.filled_by(bounce_count, at => delayed(hits, apart_us * (at + 1))).flatten()
   report = survey(hits + bounces, Settings { ..site, hose_gap_mm: 3000 })
   expect report.vehicles.map(vehicle => vehicle.axles) == [trip.axles(3000)]
+}
+
+test "bounces change nothing about a lone vehicle, however many there are" (seed: Int) {
+  var rng = random.new(seed)
+  row = class_table[rng.below(class_table.size)]
+  trip = Trip {
+    kmh: 6.0 + 94.0 * rng.float(),
+    direction: Direction.all[rng.below(2)],
+    spacings_mm: row.spacings.map(range => rng.between(range.min_mm, range.max_mm)),
+  }
+
+  at_site = Settings { ..site, hose_gap_mm: rng.between(100, 6000) }
+  hits = pulses_of([trip], at_site.hose_gap_mm)
+  most = rng.between(1, 30)
+  var bounces = List<Pulse>()
+  for hit in hits {
+    for _ in 0..rng.between(0, most) { bounces.extend(delayed([hit], rng.between(0, 20_000))) }
+  }
+
+  report = survey(hits + bounces, at_site)
+  expect report.vehicles == survey(hits, at_site).vehicles and report.unexplained == []
 }
 
 test "a hose that chatters isn't one long bounce" {

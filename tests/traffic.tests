@@ -14,6 +14,9 @@ data Road {
   hose_gap_mm: Int = 1000,
   // The chance that a hose doesn't feel a wheel.
   miss_chance: F64 = 0.0,
+  // The chance that a hit bounces, and how many times it then does.
+  bounce_chance: F64 = 0.2,
+  bounce_count: Int = 1,
 }
 
 data Passage { trip: Trip, class_id: Int }
@@ -68,8 +71,7 @@ fn random_lane(edit rng: random.Rng, road: Road, direction: Direction) -> List<P
 
 fn micros(seconds: F64) -> Int { (seconds * 1_000_000.0).to_int() else panic("a short time") }
 
-// The logger counts whole milliseconds, a fifth of the pulses bounce, and two wheels that hit a
-// hose within 3 ms make one pulse.
+// The logger counts whole milliseconds, and two wheels that hit a hose within 3 ms make one pulse.
 fn logged(edit rng: random.Rng, road: Road, passages: [Passage]) -> List<Pulse> {
   var log = List<Pulse>(), last_us = [0, 0]
   for pulse in pulses_of(passages.map(passage => passage.trip), road.hose_gap_mm) {
@@ -77,7 +79,8 @@ fn logged(edit rng: random.Rng, road: Road, passages: [Passage]) -> List<Pulse> 
     last_us[Int(pulse.hose)] = pulse.time_us
     time_us = pulse.time_us / 1000 * 1000
     log.push(Pulse { ..pulse, time_us })
-    if rng.chance(0.2) {
+    if not rng.chance(road.bounce_chance) { continue }
+    for _ in 0..road.bounce_count {
       log.push(Pulse { ..pulse, time_us: time_us + 1000 * rng.between(4, 16) })
     }
   }
@@ -143,4 +146,18 @@ test "hoses that miss one wheel in a hundred lose some cars, but don't make any 
   result = score(road, each(1, 2))
   expect 950 <= result.counted <= 1000
   expect result.read_right >= result.counted - 25
+}
+
+test "hoses that bounce several times at every hit" {
+  set_time_limit(120s)
+  (kmh, hose_gap_mm, at_least) = each((50.0, 1000, 970), (15.0, 1000, 950), (20.0, 3000, 900))
+  road = Road {
+    vehicles_per_hour_each_way: 600.0,
+    kmh,
+    hose_gap_mm,
+    bounce_chance: 1.0,
+    bounce_count: each(3, 12),
+  }
+
+  expect score(road, 1).read_right >= at_least
 }
