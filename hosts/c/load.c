@@ -1,5 +1,5 @@
-// Tests the library from C at full size: a week on a busy road, and hoses that chatter up to a
-// thousand times a second. It also checks that memory doesn't grow as a survey goes on.
+// Tests the library from C at full size: a week on a busy road, hoses that chatter up to a thousand
+// times a second, and bursts. It also checks that memory doesn't grow as a survey goes on.
 #include <stdio.h>
 #include <stdlib.h>
 #include <sys/resource.h>
@@ -55,6 +55,8 @@ static void push(Run *run, roadtube_Hose hose, int64_t elapsed_us) {
   tally(run, result.ok);
 }
 
+static double seconds_taken(const Run *run) { return (double)(clock() - run->began) / CLOCKS_PER_SEC; }
+
 static void finish(Run *run, int64_t elapsed_us, const char *title) {
   roadtube_ReportOrBadTime result = roadtube_Counter_advance(&run->counter, START + elapsed_us);
   EXPECT(result.kind == roadtube_ReportOrBadTime_ok);
@@ -64,7 +66,7 @@ static void finish(Run *run, int64_t elapsed_us, const char *title) {
   EXPECT(run->reported == run->pushed);
   EXPECT(run->totaled == run->vehicles);
   printf("%s: %lld pulses, %lld vehicles, %.2f s\n", title, (long long)run->pushed, (long long)run->vehicles,
-         (double)(clock() - run->began) / CLOCKS_PER_SEC);
+         seconds_taken(run));
 }
 
 static long peak_kilobytes(void) {
@@ -107,6 +109,18 @@ static void test_chatter(int64_t hose_gap_mm, int64_t bounce_us, int per_second)
   EXPECT(run.quarters == 1 && run.reliable_quarters == 0);
 }
 
+// Pulses that are microseconds apart, or all at one time, as when the logger's clock has stuck. They
+// take a fraction of a second, and many seconds if each is tried with all the others.
+static void test_burst(int pulse_count, int64_t apart_us, bool is_on_both_hoses) {
+  Run run = begin(1000, 20000);
+  for (int i = 0; i < pulse_count; i++) {
+    push(&run, is_on_both_hoses && rand() % 2 ? roadtube_Hose_b : roadtube_Hose_a, i * apart_us);
+  }
+
+  finish(&run, 900 * SECOND, "a burst");
+  EXPECT(seconds_taken(&run) < 5);
+}
+
 static void test_refusals(void) {
   roadtube_Settings no_table = roadtube_default_settings(1000);
   roadtube_CounterOrBadSetting made = roadtube_Counter_new(&no_table, START);
@@ -132,4 +146,7 @@ int main(void) {
   test_chatter(100, 20000, 200);
   test_chatter(1000, 20000, 1000);
   test_chatter(roadtube_max_hose_gap_mm, roadtube_min_bounce_us, 1000);
+  test_burst(300000, 0, true);
+  test_burst(300000, 10, false);
+  test_burst(20000, 5, true);
 }
