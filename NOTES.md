@@ -31,7 +31,10 @@
 - An unclassified vehicle that can't be cut alone is cut together with up to three of its neighbors
   in the lane, if every part then fits a row and keeps the limits above.
 - A pulse within `bounce_us` (20 ms) after a hit on the same hose is a bounce, unless it completes a
-  vehicle better, as an oncoming wheel can. Bounces don't extend that time, or count as hits.
+  vehicle better, as an oncoming wheel can. Only the first three after a hit are tried as wheels.
+  Bounces don't extend that time, or count as hits.
+- A hose is chattering once it has taken eight hits without falling quiet for longer than
+  `bounce_us`. Its further hits are unexplained, until it does.
 - The hoses are 0.1 to 6 m apart. The table can't be empty, and its ranges include both ends.
 - A time that's more than `max_jump_us` (7 days) after the last one is refused as garbled.
 - An outage runs from when the silent hose was last heard until it's heard again, and every quarter

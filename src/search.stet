@@ -6,7 +6,7 @@
 // every way that it can, and keeps the cheapest.
 
 import ./costs
-import ./pairings { Pairing, all_pairings, is_long_gone, spacing_behind }
+import ./pairings { Pairing, all_pairings, is_long_gone, possible_wheels, spacing_behind }
 import ./pulses { Axle, Direction, Pulse, Signal, Time, copies_of, is_one_way, uses_of }
 import ./settings { Settings }
 import ./vehicles { are_neighbors, is_chain }
@@ -86,7 +86,8 @@ pub fn find_vehicles(signals: [Signal], site: Settings) -> List<List<Axle>> {
     result.sum(axles => uses_of(pulse, axles)) <= copies_of(pulse, signals)
   }
 
-  group(best_choices(signals, site), proof_only(site)).into_filtered(axles => axles.size >= 2)
+  choices = best_choices(possible_wheels(signals, site.bounce_us), site)
+  group(choices, proof_only(site)).into_filtered(axles => axles.size >= 2)
 }
 
 fn group(choices: [Choice], site: ProofOnly<Settings>) -> List<List<Axle>> {

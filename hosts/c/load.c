@@ -144,6 +144,7 @@ int main(void) {
   test_busy_week();
   test_chatter(1000, 20000, 10);
   test_chatter(100, 20000, 200);
+  test_chatter(1000, 20000, 500);
   test_chatter(1000, 20000, 1000);
   test_chatter(roadtube_max_hose_gap_mm, roadtube_min_bounce_us, 1000);
   test_burst(300000, 0, true);
