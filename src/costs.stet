@@ -18,6 +18,13 @@ pub fn leaving_out(signal: Signal) -> F64 {
   if signal.is_echo { -1.0 } else { 7.5 }
 }
 
+// Paid for the pulse that will end an axle, and paid back when the search reaches it. An axle that
+// ends in an echo usually leaves out the hit before it. Until the search got there, such readings
+// would look as good as the right one, and crowd out those that really differ.
+pub fn deposit(signal: Signal) -> F64 {
+  if signal.is_echo { 8.0 } else { 0.0 }
+}
+
 // A slow axle can choose its two pulses from a longer time, so it's more easily a coincidence.
 pub fn slowness(axle: Axle, hose_gap_mm: Int) -> F64 {
   max((50.0 / speed_kmh(axle, hose_gap_mm)).ln(), 0.0)

@@ -27,7 +27,8 @@ data Spell { last_us: Time = 0, hits: Int = 0, echoes: Int = 0 }
 pub data Pairing {
   axle: Axle,
   partner: Size,
-  slowness: F64,
+  // What any reading pays for choosing it.
+  cost: F64,
   cost_if_alone: F64,
   could_be_front: Bool = false,
 }
@@ -117,7 +118,7 @@ fn pairings_from(signals: [Signal], first: Size, hose_gap_mm: Int) -> List<Pairi
   claim every pairing in result { pairing.begins_at(first, signals) }
 
   entry = signals[first].pulse
-  var pairings = List<Pairing>()
+  var pairings = List<Pairing>(), hit_count = 0
   for partner in first + 1..signals.size {
     exit = signals[partner].pulse
     if exit.time_us == entry.time_us { continue }
@@ -127,15 +128,22 @@ fn pairings_from(signals: [Signal], first: Size, hose_gap_mm: Int) -> List<Pairi
     }
 
     kmh = speed_kmh(axle, hose_gap_mm)
-    if kmh < F64(min_speed_kmh) or pairings.size == max_partners { break }
+    if kmh < F64(min_speed_kmh) or hit_count == max_partners { break }
     if exit.hose == entry.hose or kmh > F64(max_speed_kmh) { continue }
+
+    // Echoes take no hit's place.
+    if not signals[partner].is_echo {
+      hit_count += 1
+    } else if pairings.size >= max_partners {
+      continue
+    }
 
     // A lone axle isn't a vehicle, so its pulses would be left out after all.
     cost_if_alone = costs.leaving_out(signals[first]) + costs.leaving_out(signals[partner])
     pairings.push(Pairing {
       axle,
       partner,
-      slowness: costs.slowness(axle, hose_gap_mm),
+      cost: costs.slowness(axle, hose_gap_mm) + costs.deposit(signals[partner]),
       cost_if_alone,
     })
   }

@@ -204,6 +204,7 @@ fn Beam.branch(
   reading.end_distant_tracks(signal.pulse.time_us, site)
   if reading.reserved.first() == at {
     reading.reserved.remove(0)
+    reading.cost -= costs.deposit(signal)
   } else {
     for pairing in options {
       if reading.reserved.has(pairing.partner) { continue }
@@ -336,7 +337,7 @@ fn Beam.offer(edit self, take reading: Reading) {
 fn Reading.cost_with(self, pairing: Pairing) -> F64 {
   is_crossing = @tracks[1 - Int(pairing.axle.direction())] is some(oncoming)
     and oncoming.back.exit_us() > pairing.axle.entry_us()
-  @cost + pairing.slowness + if is_crossing { costs.crossing } else { 0.0 }
+  @cost + pairing.cost + if is_crossing { costs.crossing } else { 0.0 }
 }
 
 fn Reading.end_track(edit self, direction: Direction) {
