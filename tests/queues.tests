@@ -3,7 +3,7 @@
 import random
 import ../roadtube { Counter, Report }
 import ../src/classes
-import ../src/pulses { Direction }
+import ../src/pulses { Direction, Pulse }
 import ../src/samples { Trip, car, class_table, pulses_of, semi, towing }
 import ../src/settings { Settings }
 import ../src/vehicles { Vehicle }
@@ -13,9 +13,9 @@ const second = 1_000_000
 const slow = Trip { time_us: second, kmh: 9.0 }
 
 // Runs a survey from time 0 until the end of the last pulse's quarter hour.
-fn survey(trips: [Trip], settings: Settings = site) -> Report {
-  var counter = Counter.new(settings, 0), reports = List<Report>(), last_us = 0
-  for pulse in pulses_of(trips) {
+fn survey_pulses(log: [Pulse]) -> Report {
+  var counter = Counter.new(site, 0), reports = List<Report>(), last_us = 0
+  for pulse in log {
     reports.push(counter.push(pulse.hose, pulse.time_us))
     last_us = pulse.time_us
   }
@@ -30,6 +30,8 @@ fn survey(trips: [Trip], settings: Settings = site) -> Report {
     quarters: reports.flat_map(report => report.quarters),
   }
 }
+
+fn survey(trips: [Trip]) -> Report { survey_pulses(pulses_of(trips)) }
 
 fn classes_of(trips: [Trip]) -> List<Int?> {
   survey(trips).vehicles.map(vehicle => vehicle.class_id)
@@ -81,6 +83,29 @@ test "a car in a queue keeps its trailer" {
 test "a truck that's longer than the gaps doesn't hide the cars around it" {
   ahead = each(0..25)
   expect is_read_right(queue(cars(ahead) + [[5000]] + cars(24 - ahead)))
+}
+
+test "a missed pulse loses its own car, and at most two more" {
+  var log = pulses_of(queue(cars(24)))
+  log.remove(each(0..log.size))
+  expect 21 <= survey_pulses(log).vehicles.size <= 23
+}
+
+test "a vehicle that the table lacks hides at most three of the cars around it" {
+  ahead = each(0..25)
+  expect 22 <= survey(queue(cars(ahead) + [[8000]] + cars(24 - ahead))).vehicles.size <= 25
+}
+
+test "two cars that are too close don't hide the cars around them" {
+  ahead = each(0..23)
+  trips = queue(cars(ahead) + [[2700, 2800, 2700]] + cars(22 - ahead))
+  expect 23 <= survey(trips).vehicles.size <= 24
+}
+
+test "a crawling queue that the search breaks inside a semi keeps its cars" {
+  shapes = [3803, 2804, 2333, 2569, 4047, 2441, 2953, 2792, 3654].map(mm => List.filled(1, mm))
+    + [[4169, 7286, 1419, 1412], [2891], [2991], [2836], [2842], [4156, 1320], [2446], [2597]]
+  expect survey(queue(shapes, Trip { kmh: 6.4984 }, 3161)).vehicles.size == 17
 }
 
 test "each car of a queue is counted in the quarter when it arrived" {
