@@ -185,11 +185,11 @@ fn choose_back(whole: Vehicle, front: Size, backs: [Size?], rows: [ClassRow]) ->
 }
 
 spec fn is_right_plan(chosen: Size?, whole: Vehicle, front: Int, rows: [ClassRow]) -> Bool {
-  back = chosen else return not whole.is_queue_from(front, rows)
+  back = chosen else return not whole.is_queue(front, whole.spacings_mm.size, rows)
   0 <= front < back <= whole.spacings_mm.size
     and classes.is_listed(rows, whole.spacings_mm[front..back])
     and (back == whole.spacings_mm.size
-      or (whole.has_room_behind(back) and whole.is_queue_from(back + 1, rows)))
+      or (whole.has_room_behind(back) and whole.is_queue(back + 1, whole.spacings_mm.size, rows)))
 }
 
 // Whether the gap behind this axle could be the road between two vehicles.

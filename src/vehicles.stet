@@ -18,11 +18,12 @@ pub data Vehicle {
   spacings_mm: List<Int>,
 }
 
-// What holds of every vehicle that's reported. A queue is never passed off as one with no class.
+// What holds of every vehicle that's reported. A queue is never passed off as one with no class, or
+// as part of one if it has six axles or more.
 pub spec fn Vehicle.is_sound(self, site: Settings) -> Bool {
   @is_well_formed(site.classes)
     and @hangs_together(site)
-    and not (@class_id is none and @is_queue_from(0, site.classes))
+    and not (@class_id is none and @hides_queue(6, site.classes))
 }
 
 // Each axle could follow the one before it, and each spacing is the one between its own two axles.
@@ -64,14 +65,33 @@ pub spec fn Vehicle.is_well_formed(self, rows: [ClassRow]) -> Bool {
     and classes.is_class_of(@class_id, rows, @spacings_mm)
 }
 
-// Whether the axles from number `front` on are one or more vehicles that each fit a row, with roomy
-// gaps between them.
-pub spec fn Vehicle.is_queue_from(self, front: Int, rows: [ClassRow]) -> Bool {
-  decreases @axles.size - front
+// Whether it's a queue, or one of at least this many axles could be cut out of it.
+pub spec fn Vehicle.hides_queue(self, min_axles: Int, rows: [ClassRow]) -> Bool {
+  any last in 0..@axles.size { @hides_queue_to(last, min_axles, rows) }
+}
 
-  0 <= front and @spacings_mm.size == @axles.size - 1 and any back in front + 1..@axles.size {
+// Whether such a queue ends with axle number `last`.
+pub spec fn Vehicle.hides_queue_to(self, last: Int, min_axles: Int, rows: [ClassRow]) -> Bool {
+  (last == @axles.size - 1 or @can_cut_behind(last)) and any front in 0..last {
+    (front == 0 or @can_cut_behind(front - 1))
+      and last + 1 - front >= min(min_axles, @axles.size)
+      and @is_queue(front, last, rows)
+  }
+}
+
+// The gap is roomy, and neither side of it is a lone axle, which wouldn't be a vehicle.
+pub spec fn Vehicle.can_cut_behind(self, at: Int) -> Bool {
+  1 <= at < @spacings_mm.size - 1 and @spacings_mm.size < @axles.size and @has_room_behind(at)
+}
+
+// Whether the axles from number `front` to `last` are one or more vehicles that each fit a row,
+// with roomy gaps between them.
+pub spec fn Vehicle.is_queue(self, front: Int, last: Int, rows: [ClassRow]) -> Bool {
+  decreases last - front
+
+  0 <= front and last <= @spacings_mm.size < @axles.size and any back in front + 1..=last {
     classes.is_listed(rows, @spacings_mm[front..back])
-      and (back == @axles.size - 1 or (@has_room_behind(back) and @is_queue_from(back + 1, rows)))
+      and (back == last or (@has_room_behind(back) and @is_queue(back + 1, last, rows)))
   }
 }
 

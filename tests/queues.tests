@@ -163,28 +163,49 @@ fn random_queue(edit rng: random.Rng, direction: Direction) -> List<Trip> {
   queue(shapes, lead, rng.between(2800, 5500))
 }
 
-// Tries every way of cutting the axles from `front` on at roomy gaps, into vehicles of the table.
-fn can_be_cut(vehicle: Vehicle, front: Int) -> Bool {
-  (axles, spacings_mm) = (vehicle.axles, vehicle.spacings_mm)
-  for back in front + 1..axles.size {
-    if classes.classify(class_table, spacings_mm[front..back]) is none { continue }
-    if back == axles.size - 1 { return true }
-    delay_us = axles[back + 1].entry_us() - axles[back].entry_us()
-    is_roomy = spacings_mm[back] >= 3000 and delay_us >= second / 2
-    if is_roomy and can_be_cut(vehicle, back + 1) { return true }
+fn is_roomy(vehicle: Vehicle, at: Int) -> Bool {
+  delay_us = vehicle.axles[at + 1].entry_us() - vehicle.axles[at].entry_us()
+  vehicle.spacings_mm[at] >= 3000 and delay_us >= second / 2
+}
+
+// Tries every way of cutting the axles from `front` to `last` at roomy gaps, into vehicles of the
+// table.
+fn can_be_cut(vehicle: Vehicle, front: Int, last: Int) -> Bool {
+  for back in front + 1..=last {
+    if classes.classify(class_table, vehicle.spacings_mm[front..back]) is none { continue }
+    if back == last { return true }
+    if is_roomy(vehicle, back) and can_be_cut(vehicle, back + 1, last) { return true }
   }
 
   false
 }
 
-test "queues are reported in order, and never as one unclassified vehicle" (seed: Int) {
+// Tries the whole vehicle, and every run of six axles or more that leaves no axle alone.
+fn has_queue(vehicle: Vehicle) -> Bool {
+  size = vehicle.axles.size
+  for front in 0..size {
+    for last in front + 5..size {
+      is_clear_ahead = front == 0 or (front >= 2 and is_roomy(vehicle, front - 1))
+      is_clear_behind = last == size - 1 or (last < size - 2 and is_roomy(vehicle, last))
+      if is_clear_ahead and is_clear_behind and can_be_cut(vehicle, front, last) { return true }
+    }
+  }
+
+  can_be_cut(vehicle, 0, size - 1)
+}
+
+test "queues are reported in order, and never in an unclassified vehicle" (seed: Int) {
   var rng = random.new(seed)
   directions = Direction.all[..rng.between(1, 2)]
-  trips = directions.flat_map(direction => random_queue(edit rng, direction))
+  var log = pulses_of(directions.flat_map(direction => random_queue(edit rng, direction)))
+  for _ in 0..rng.below(3) {
+    missed = rng.below(log.size)
+    log.remove(missed)
+  }
 
-  found = survey(trips).vehicles
+  found = survey_pulses(log).vehicles
   expect found.map(vehicle => vehicle.time_us).is_sorted()
-  expect not found.any(vehicle => vehicle.class_id is none and can_be_cut(vehicle, 0))
+  expect not found.any(vehicle => vehicle.class_id is none and has_queue(vehicle))
 }
 
 // This measures accuracy, as tests/traffic.tests does, so its seeds are fixed.
