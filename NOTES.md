@@ -13,12 +13,15 @@
 7. An unclassified vehicle is never reported if it could be cut, at roomy gaps alone, into vehicles
    that each fit a row, however many they are. The gap between two neighboring axles is roomy if it's
    at least 3 m, and they reach their first hose at least half a second apart.
+8. Nor is an unclassified vehicle reported if a line of such vehicles, with six axles or more, could
+   be cut out of it at roomy gaps, without leaving an axle alone.
 
 ## Other rules
 - A hose has failed if it stays silent while the other takes `outage_hits` (8) hits in a row. A
   shorter failure marks a quarter only if it makes it noisy (below).
 - A car isn't counted if a hose missed one of its axles. Its pulses are listed as unexplained,
-  because three pulses fit a car in either direction.
+  because three pulses fit a car in either direction. In a slow queue, its other axle may be given
+  to the vehicle next to it.
 - The road has one lane each way.
 - The logger sends pulses in order of time. One that's out of order is refused.
 - An axle needs a pulse on each hose, at 5 to 250 km/h. A vehicle needs two axles.
@@ -28,8 +31,9 @@
   of the table.
 - Where a queue could be cut in several ways, each vehicle from the front gets as few axles as it
   can, unless it and the next fit a row together.
-- An unclassified vehicle that can't be cut alone is cut together with up to three of its neighbors
-  in the lane, if every part then fits a row and keeps the limits above.
+- An unclassified vehicle that can't be cut entirely is cut together with up to three of its
+  neighbors in the lane, if every part then fits a row and keeps the limits above. Otherwise its
+  longest line of six axles or more is cut out, and then any vehicle of the table in what's left.
 - A pulse within `bounce_us` (20 ms) after a hit on the same hose is a bounce, unless it completes a
   vehicle better, as an oncoming wheel can. Only the first three after a hit are tried as wheels.
   Bounces don't extend that time, or count as hits.

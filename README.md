@@ -90,8 +90,9 @@ slower: a minute of 1,000 random pulses a second takes about 8 seconds, and up t
 In a queue, the pulses can't always settle where one vehicle ends, so there's one rule. The gap
 between two neighboring axles is *roomy* if it's at least 3 m, and they reach their first hose at
 least half a second apart. **An unclassified vehicle is never reported if it could be cut, at roomy
-gaps alone, into vehicles that each fit a row of your table.** A vehicle that fits a row as a whole
-needn't be cut.
+gaps alone, into vehicles that each fit a row of your table.** Nor is one reported that has a line
+of such vehicles in it, with six axles or more, unless cutting the line out would leave an axle
+alone. A vehicle that fits a row as a whole needn't be cut.
 
 **Cars are lost once gaps fall below 3 m,** or below half a second, which is 4.2 m at 30 km/h. A gap
 runs from one car's back axle to the next one's front axle. These figures are for simulated queues
@@ -101,15 +102,17 @@ of ten varied cars at about 10 km/h, with hoses 1 m apart.
 |-|-:|
 | 3.5 to 6 m | 99.9% |
 | 3.1 to 4 m | 99.9% |
-| 3 to 4 m, of which a few are measured as under 3 m | 97% |
-| 2.5 to 6 m | 51% |
-| 2.5 to 3.5 m | 30% |
+| 3 to 4 m, of which a few are measured as under 3 m | 99% |
+| 2.5 to 6 m | 82% |
+| 2.5 to 3.5 m | 42% |
 
-- One gap that isn't roomy can leave up to eight cars as one unclassified vehicle, and the quarter
-  is still marked reliable. So distrust a count that has long unclassified vehicles in it.
+- A gap that isn't roomy usually makes its two cars one unclassified vehicle, and now and then takes
+  in up to four more. A missed pulse, or a vehicle that your table lacks, can do much the same. Where
+  many gaps are tight, eight cars can become one. The quarter is still marked reliable, so distrust
+  a count that has long unclassified vehicles in it.
 - With gaps under about 4 m, three cars are sometimes read as two with trailers.
 - **A slow long vehicle that your table lacks may be counted as two,** or more, if its parts fit
-  rows. Add a row for any that's common at your site.
+  rows, or six of its axles in a line do. Add a row for any that's common at your site.
 
 ## What's proved
 These hold for any settings and pulses. The proofs are of the Stet source, and trust its compiler.
@@ -135,7 +138,8 @@ These hold for any settings and pulses. The proofs are of the Stet source, and t
   neighbor. The formulas for spacing and speed are only tested.
 - Its class is that of the first row that fits its reported spacings, or none if no row does.
 - An unclassified vehicle can't be cut at roomy gaps into vehicles that each fit a row, going by its
-  reported spacings and times.
+  reported spacings and times. Nor can a line of them with six axles or more be cut out of it,
+  without leaving an axle alone.
 - Joining and cutting queues keeps every axle of the vehicles that the search found, and adds none.
 - **That the search finds the real vehicles, or any at all, is only tested,** and so is where a queue
   is cut.

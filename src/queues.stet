@@ -14,6 +14,9 @@ import ./vehicles { Vehicle, axles_of, is_chain }
 const min_roomy_mm = 3000
 const min_roomy_us = 500_000
 
+// A real vehicle that the table lacks may have a part that fits a row, but seldom this much of it.
+const min_queue_axles = 6
+
 // This bounds the work for each vehicle, even when a hose chatters.
 const max_joined = 4
 
@@ -86,7 +89,7 @@ fn rejoin_latest(edit wholes: List<Vehicle>, direction: Direction, site: Setting
 fn can_classify(vehicle: Vehicle, rows: [ClassRow]) -> Bool {
   proved require vehicle.is_well_formed(rows)
 
-  vehicle.class_id is not none or plan_cuts(vehicle, rows)[0] is not none
+  vehicle.class_id is not none or plan_cuts(vehicle, vehicle.axles.size - 1, rows)[0] is not none
 }
 
 // Returns none if an axle couldn't be in the same vehicle as the one before it.
@@ -114,40 +117,96 @@ fn crosses_in_time(vehicle: Vehicle) -> Bool {
   vehicle.axles.all(axle => axle.exit_us() - vehicle.time_us <= max_crossing_us)
 }
 
-// Leaves the vehicle whole if it has a class, or can't be cut into vehicles that all have one.
-fn cut(take whole: Vehicle, site: Settings) -> List<Vehicle> {
+// Leaves the vehicle whole if it has a class, or has no queue in it.
+fn cut(whole: Vehicle, site: Settings) -> List<Vehicle> {
   proved require whole.is_well_formed(site.classes) and whole.hangs_together(site)
   claim every vehicle in result { vehicle.is_sound(site) }
-  claim axles_of(result) == old whole.axles
+  claim axles_of(result) == whole.axles
 
-  if whole.class_id is not none { return [whole] }
-  backs = plan_cuts(whole, site.classes)
-  if backs[0] is none { return [whole] }
+  last = whole.axles.size - 1
+  var parts = List<Vehicle>(), front = 0, back = last, min_axles = min_queue_axles
+  while front < last {
+    decreases (last - front, back)
 
-  var parts = List<Vehicle>(), front = 0
-  while front < backs.size and backs[front] is some(back) {
-    // The parts so far have just the axles ahead of `front`.
+    // The parts so far have just the axles ahead of `front`, and no axle is left alone.
     invariant axles_of(parts) == whole.axles[..front]
+    invariant 0 <= front < back or front == last + 1
+    invariant back == last or back < last - 1
+    invariant min_axles <= 6 and every part in parts { part.is_sound(site) }
 
-    parts.push(whole.part(front, back, site.hose_gap_mm, site.classes))
-    front = back + 1
+    next = whole.part(front, back, site.hose_gap_mm, site.classes)
+    if first_cut(next, min_axles, site.classes) is some(at) {
+      back = front + at
+
+      // Now that it's known to be a queue, even one vehicle is worth cutting out of the rest.
+      min_axles = 2
+    } else {
+      parts.push(next)
+      (front, back) = (back + 1, last)
+    }
   }
 
   parts
 }
 
-// For each axle, returns the last axle of the vehicle that it would be the front of, or none if the
-// axles from there on can't be cut into vehicles of the table.
-fn plan_cuts(whole: Vehicle, rows: [ClassRow]) -> List<Size?> {
-  proved require whole.spacings_mm.size == whole.axles.size - 1
-  claim result.size == whole.axles.size
-  claim every front in 0..result.size { is_right_plan(result[front], whole, front, rows) }
+// Finds the longest queue in a vehicle with no class, and returns the axle that's ahead of the
+// first cut that it calls for.
+fn first_cut(whole: Vehicle, min_axles: Size, rows: [ClassRow]) -> Size? {
+  proved require whole.is_well_formed(rows)
+  claim if result is some(at) { 1 <= at < whole.axles.size - 2 }
+  claim if result is none {
+    not (whole.class_id is none and whole.hides_queue(min_axles, rows))
+  }
 
+  if whole.class_id is not none { return none }
   size = whole.axles.size
-  var backs: List<Size?> = List.filled(size, none)
-  for front in reverse 0..size {
+  var chosen: Size? = none, axles_needed = min(min_axles, size)
+  for last in reverse 0..size {
+    invariant if chosen is none {
+      axles_needed == min(min_axles, size)
+        and every tried in last..size { not whole.hides_queue_to(tried, min_axles, rows) }
+    }
+
+    if last + 1 < axles_needed or (last < size - 1 and not can_part(whole, last)) { continue }
+    backs = plan_cuts(whole, last, rows)
+    front = first_front(whole, backs) else continue
+    if last + 1 - front < axles_needed { continue }
+    chosen = if front == 0 { backs[0] } else { front - 1 }
+    axles_needed = last + 2 - front
+  }
+
+  chosen
+}
+
+// The first axle at which a planned queue could be parted from what's ahead of it.
+fn first_front(whole: Vehicle, backs: [Size?]) -> Size? {
+  proved require whole.spacings_mm.size == whole.axles.size - 1
+
+  for front, back in backs {
+    if back is not none and (front == 0 or can_part(whole, front - 1)) { return front }
+  }
+
+  none
+}
+
+// Whether the vehicle could be cut in two behind this axle.
+fn can_part(whole: Vehicle, at: Size) -> Bool {
+  proved require whole.spacings_mm.size == whole.axles.size - 1
+
+  1 <= at < whole.axles.size - 2 and is_roomy(whole, at)
+}
+
+// For each axle up to `last`, returns the last axle of the vehicle that it would be the front of,
+// or none if the axles from there to `last` can't be cut into vehicles of the table.
+fn plan_cuts(whole: Vehicle, last: Size, rows: [ClassRow]) -> List<Size?> {
+  proved require last <= whole.spacings_mm.size < whole.axles.size
+  claim result.size == last + 1
+  claim every front in 0..=last { is_right_plan(result[front], whole, front, last, rows) }
+
+  var backs: List<Size?> = List.filled(last + 1, none)
+  for front in reverse 0..backs.size {
     // It plans from the back, since each plan rests on those behind it.
-    invariant every later in front..size { is_right_plan(backs[later], whole, later, rows) }
+    invariant every later in front..=last { is_right_plan(backs[later], whole, later, last, rows) }
 
     backs[front] = choose_back(whole, front, backs, rows)
   }
@@ -157,22 +216,25 @@ fn plan_cuts(whole: Vehicle, rows: [ClassRow]) -> List<Size?> {
 
 // Plans for one axle, given the plans for those behind it.
 fn choose_back(whole: Vehicle, front: Size, backs: [Size?], rows: [ClassRow]) -> Size? {
-  proved require backs.size == whole.axles.size and backs.size == whole.spacings_mm.size + 1
-  proved require every at in front + 1..backs.size { is_right_plan(backs[at], whole, at, rows) }
-  claim is_right_plan(result, whole, front, rows)
+  proved require 1 <= backs.size <= whole.spacings_mm.size + 1 <= whole.axles.size
+  proved require every at in front + 1..backs.size {
+    is_right_plan(backs[at], whole, at, backs.size - 1, rows)
+  }
 
+  claim is_right_plan(result, whole, front, backs.size - 1, rows)
+
+  last = backs.size - 1
   var chosen: Size? = none
-  for back in front + 1..backs.size {
-    invariant chosen is none or is_right_plan(chosen, whole, front, rows)
+  for back in front + 1..=last {
+    invariant chosen is none or is_right_plan(chosen, whole, front, last, rows)
     invariant if chosen is none {
       not any tried in front + 1..back {
         classes.is_listed(rows, whole.spacings_mm[front..tried])
-          and (tried == backs.size - 1
-            or (whole.has_room_behind(tried) and backs[tried + 1] is not none))
+          and (tried == last or (whole.has_room_behind(tried) and backs[tried + 1] is not none))
       }
     }
 
-    can_end = back == backs.size - 1 or (is_roomy(whole, back) and backs[back + 1] is not none)
+    can_end = back == last or (is_roomy(whole, back) and backs[back + 1] is not none)
     if not can_end or classes.classify(rows, whole.spacings_mm[front..back]) is none { continue }
 
     // The shortest vehicle is the likeliest, unless it and the next fit a row together. So cars
@@ -184,12 +246,17 @@ fn choose_back(whole: Vehicle, front: Size, backs: [Size?], rows: [ClassRow]) ->
   chosen
 }
 
-spec fn is_right_plan(chosen: Size?, whole: Vehicle, front: Int, rows: [ClassRow]) -> Bool {
-  back = chosen else return not whole.is_queue(front, whole.spacings_mm.size, rows)
-  0 <= front < back <= whole.spacings_mm.size
+spec fn is_right_plan(
+  chosen: Size?,
+  whole: Vehicle,
+  front: Int,
+  last: Int,
+  rows: [ClassRow],
+) -> Bool {
+  back = chosen else return not whole.is_queue(front, last, rows)
+  0 <= front < back <= last <= whole.spacings_mm.size < whole.axles.size
     and classes.is_listed(rows, whole.spacings_mm[front..back])
-    and (back == whole.spacings_mm.size
-      or (whole.has_room_behind(back) and whole.is_queue(back + 1, whole.spacings_mm.size, rows)))
+    and (back == last or (whole.has_room_behind(back) and whole.is_queue(back + 1, last, rows)))
 }
 
 // Whether the gap behind this axle could be the road between two vehicles.

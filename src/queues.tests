@@ -21,9 +21,23 @@ test "a gap is roomy from half a second, at the first hose" {
   expect vehicles_in([leader.axles() + follower.axles()], site).size == count
 }
 
-test "nothing is cut unless every part would fit a row" {
+test "a vehicle isn't cut just because a car or two could be cut out of it" {
   expect shapes_in([2700, 4300, 2700, 6500]).size == 1
   expect shapes_in([8000, 4300, 2700]).size == 1
+  expect shapes_in([8000, 6000, 2700, 6000, 2700]).size == 1
+}
+
+test "a queue of six axles is cut out, and then so is any vehicle in the rest" {
+  three_cars = [2700, 6000, 2700, 6000, 2700]
+  expect shapes_in([8000, 6000] + three_cars) == [[8000], [2700], [2700], [2700]]
+  expect shapes_in([2700, 6000, 8000, 6000] + three_cars + [6000, 8000, 6000, 2700])
+    == [[2700], [8000], [2700], [2700], [2700], [8000], [2700]]
+}
+
+test "an axle that would be left alone stays with its neighbor" {
+  four_cars = [2700, 6000, 2700, 6000, 2700, 6000, 2700]
+  expect shapes_in([6000] + four_cars) == [[6000, 2700], [2700], [2700], [2700]]
+  expect shapes_in(four_cars + [6000]) == [[2700], [2700], [2700], [2700, 6000]]
 }
 
 test "a vehicle that fits a row stays whole, alone or in a queue" {
