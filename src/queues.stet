@@ -280,7 +280,11 @@ proof fn order_keeps_axles(after: [Vehicle], before: [Vehicle]) {
     axles_of(after).count_of(axle) == axles_of(before).count_of(axle)
   } by {
     count_by_vehicle(after, axle)
+
+    // The same holds of the old order.
     count_by_vehicle(before, axle)
+
+    // And the two sums have the same terms.
     permutation_sum(after, before, vehicle => vehicle.axles.count_of(axle))
   }
 }
