@@ -1,5 +1,24 @@
 # Notes
 
+## Open questions
+Each of these gives a wrong count in a quarter that's marked reliable.
+1. Should a long unclassified vehicle mark its quarter? Today it doesn't. A queue with gaps of 2.5 to
+   3.5 m is counted at 42%, and five minutes of A and B in strict turn, every 0.1 s, are 94 vehicles
+   of up to 16 axles. The alternative is `noisy` once over a tenth of the axles have no class.
+2. Should hoses that are further apart than a car's axles be refused? Today up to 6 m is allowed. At
+   4.88 m, 40 identical cars at 9 km/h, with gaps of 4.3 m, are read as 39 trucks going the other way.
+   So is that queue at 4 km/h. The alternative is a limit of about 2 m.
+3. Should a row with a spacing over `max_spacing_mm` be refused? Today it's accepted, and that
+   spacing never fits, so a semi with a gap of 13.7 m is a truck and a motorbike even with a row of
+   its own. The alternative is `bad_class_row`, or to raise the limit to suit the table.
+4. Is a tenth of unexplained pulses the right limit for `noisy`? If one hose misses every sixth car,
+   83 of 100 are counted, and the quarter is under the limit. The alternative is a twentieth.
+5. Is 7 days the right default for `max_jump_us`? A garbled time that's a day ahead is believed, makes
+   95 empty quarters, and puts the next day's pulses in the past. The alternative is an hour, with
+   callers having to call `advance` on a quiet road.
+6. Is six axles the right size for rule 8? Fewer would recover more cars from queues, and split more
+   long vehicles that the table lacks.
+
 ## Rules that must always hold
 1. Every pulse that was accepted is reported exactly once: in one axle, as a bounce, or as
    unexplained. No pulse is made up.

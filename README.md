@@ -73,18 +73,21 @@ whether the spacings fit your table, and whether a follower would be implausibly
 table gives better counts, since two cars at the same speed that fit a row become one vehicle.
 
 These figures are from simulated two-way traffic with bounces and millisecond times. It hasn't been
-tried on a real logger's data. Lay the hoses about a meter apart if you can.
+tried on a real logger's data. Lay the hoses about a meter apart if you can. When they're further
+apart than a car's axles, a slow queue can be read as trucks going the other way.
 
 | Vehicles an hour each way | Hoses | Counted | With the right class, direction and speed |
 |-|-|-:|-:|
 | 100 at 50 km/h | 1 m | 100% | 100% |
 | 1,200 at 50 or 100 km/h | 1 m | 99.6% | 99% |
-| 1,200 at 50 km/h, with 1% of pulses missed | 1 m | 96.5% | 94% |
-| 800 at 15 km/h | 1 m | 99.8% | 97% |
-| 800 at 15 km/h | 4.88 m | 97.6% | 70% |
+| 1,200 at 50 km/h, with 1% of pulses missed | 1 m | 96.8% | 95% |
+| 1,200 at 50 km/h, with five bounces to each hit | 1 m | 100% | 99% |
+| 800 at 15 km/h | 1 m | 99.6% | 97% |
+| 800 at 15 km/h | 4.88 m | 97.6% | 74% |
 
 A week of a car every two seconds, which is 1.5 million pulses, takes about 3 seconds. Noise is
-slower: a minute of 1,000 random pulses a second takes about 8 seconds, and up to 180 MB.
+slower. A minute of random pulses takes up to about a second with the default settings. With
+`bounce_us` at 1 ms, a minute of 1,000 a second takes about 7 seconds, and 220 MB.
 
 ## Slow queues
 In a queue, the pulses can't always settle where one vehicle ends, so there's one rule. The gap
@@ -112,7 +115,9 @@ of ten varied cars at about 10 km/h, with hoses 1 m apart.
   a count that has long unclassified vehicles in it.
 - With gaps under about 4 m, three cars are sometimes read as two with trailers.
 - **A slow long vehicle that your table lacks may be counted as two,** or more, if its parts fit
-  rows, or six of its axles in a line do. Add a row for any that's common at your site.
+  rows, or six of its axles in a line do. Some are split at 50 km/h and over too. Add a row for any
+  that's common at your site. If it has a spacing of over 13 m, raise `max_spacing_mm` as well, or
+  the row will never fit.
 
 ## What's proved
 These hold for any settings and pulses. The proofs are of the Stet source, and trust its compiler.
@@ -157,7 +162,8 @@ These hold for any settings and pulses. The proofs are of the Stet source, and t
   `partial` just when NOTES.md's rule says so, going by what was reported, and is otherwise
   `reliable`.
 
-**Also only tested:** the limits of 5 to 250 km/h, 30 s and 16 axles; a quarter's mean speed, and how
-soon the quarter is reported; the order of vehicles and pulses in the reports; that `advance`
-changes no result; and the C callers. The rules in NOTES.md are tried on random traffic, at sites
-with random settings, and the limits and `advance` on long queues as well.
+**Also only tested:** the limits of 5 to 250 km/h, 30 s and 16 axles; that bounces don't change what's
+read, and that random chatter is marked `noisy`; a quarter's mean speed, and how soon the quarter is
+reported; the order of vehicles and pulses in the reports; that `advance` changes no result; and the
+C callers. The rules in NOTES.md are tried on random traffic, at sites with random settings, and the
+limits and `advance` on long queues as well.
