@@ -54,6 +54,12 @@ test "a close follower isn't a trailer, even at exactly the same speed" {
   expect is_read_right([leader, behind(leader, distance_mm, kmh)])
 }
 
+test "a follower can't overtake between the hoses" {
+  leader = Trip { kmh: 20.0 }
+  (kmh, is_possible) = each((38.0, true), (42.0, false))
+  expect is_read_right([leader, behind(leader, 3000, kmh)], 6000) == is_possible
+}
+
 test "where the table allows either, speed tells a trailer from a follower" {
   rows = class_table + [samples.row(9, [(2200, 3200), (2200, 9000), (2200, 3200)])]
   leader = Trip { kmh: 50.0 }
