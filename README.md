@@ -162,8 +162,8 @@ These hold for any settings and pulses. The proofs are of the Stet source, and t
   `partial` just when NOTES.md's rule says so, going by what was reported, and is otherwise
   `reliable`.
 
-**Also only tested:** the limits of 5 to 250 km/h, 30 s and 16 axles; that bounces don't change what's
-read, and that random chatter is marked `noisy`; a quarter's mean speed, and how soon the quarter is
-reported; the order of vehicles and pulses in the reports; that `advance` changes no result; and the
-C callers. The rules in NOTES.md are tried on random traffic, at sites with random settings, and the
-limits and `advance` on long queues as well.
+**Also only tested:** the limits of 5 to 250 km/h, 30 s and 16 axles; that bounces don't change how
+a lone vehicle is read, and that random chatter is marked `noisy`; a quarter's mean speed, and how
+soon the quarter is reported; the order of vehicles and pulses in the reports; that `advance`
+changes no result; and the C callers. The rules in NOTES.md are tried on random traffic, at sites
+with random settings, and the limits and `advance` on long queues as well.
