@@ -19,13 +19,19 @@ fn Report.add(edit self, more: Report) {
   @quarters.extend(more.quarters)
 }
 
-// Runs a whole survey that starts at time 0, and joins its reports.
-fn survey(all_pulses: [Pulse], at_site: Settings = site) -> Report {
-  var counter = Counter.new(at_site, 0), all = Report.empty()
+// Runs a whole survey, and joins its reports. With no end_us, it ends at its last pulse.
+fn survey(
+  all_pulses: [Pulse],
+  at_site: Settings = site,
+  start_us: Int = 0,
+  end_us: Int? = none,
+) -> Report {
+  var counter = Counter.new(at_site, start_us), all = Report.empty()
   for pulse in all_pulses.sorted_by(pulse => pulse.time_us) {
     all.add(counter.push(pulse.hose, pulse.time_us))
   }
 
+  if end_us is some(time_us) { all.add(counter.advance(time_us)) }
   all.add(counter.finish())
   all
 }
@@ -276,4 +282,37 @@ test "an empty road is reliable, and a quarter that's cut short says so" {
   expect counter.advance(40 * minute).quarters == []
   expect counter.finish().quarters.map(quarter => quarter.reliability)
     == [:partial, :reliable, :partial]
+}
+
+// The first arrives at 10 s, and the rest are 8 s apart.
+fn steady_cars(count: Size) -> List<Trip> {
+  List.filled_by(count, at => Trip { time_us: (10 + 8 * at) * second })
+}
+
+// The pulses of a vehicle that only one hose felt.
+fn felt_by(hose: Hose, trip: Trip) -> List<Pulse> {
+  pulses_of([trip]).filter(pulse => pulse.hose == hose)
+}
+
+fn whole_quarter(all_pulses: [Pulse]) -> Quarter {
+  [quarter] = survey(all_pulses, end_us: 15 * minute).quarters else panic("one quarter")
+  quarter
+}
+
+test "hoses that are hit in strict turn for five minutes mark their quarter" {
+  chatter =
+    List.filled_by(3000, at => Pulse { hose: Hose.all[at % 2], time_us: second + at * 100_000 })
+  expect whole_quarter(chatter).reliability is :noisy
+}
+
+test "a hose that misses every sixth car marks its quarter" {
+  var felt = List<Pulse>()
+  for at, trip in steady_cars(100) {
+    felt.extend(if at % 6 == 0 { felt_by(:a, trip) } else { pulses_of([trip]) })
+  }
+
+  quarter = whole_quarter(felt)
+  expect felt.size == 366 and quarter.unexplained == 34 and quarter.a_to_b.vehicles == 83
+  expect quarter.a_to_b.by_class.any(count => count.class_id == car and count.vehicles == 83)
+  expect quarter.reliability is :noisy
 }

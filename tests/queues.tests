@@ -117,6 +117,13 @@ test "each car of a queue is counted in the quarter when it arrived" {
   }
 }
 
+test "a tight queue that's run together marks its quarter" {
+  report = survey(queue(cars(24), gap_mm: 2800))
+  expect report.vehicles.map(vehicle => vehicle.class_id) == [none, none, none]
+  expect report.unexplained == []
+  expect report.quarters.map(quarter => quarter.reliability) == [:noisy]
+}
+
 test "a slow long vehicle stays whole if it fits a row, or if its parts don't" {
   expect classes_of(queue([[3800, 1300, 9000, 1300]])) == [semi]
   expect classes_of(queue([[2700, 6500]])) == [none]
