@@ -316,3 +316,27 @@ test "a hose that misses every sixth car marks its quarter" {
   expect quarter.a_to_b.by_class.any(count => count.class_id == car and count.vehicles == 83)
   expect quarter.reliability is :noisy
 }
+
+// This goes by what really passed, and not by the rule for the mark.
+test "dropouts and a tight queue can't leave a reliable quarter badly short" (seed: Int) {
+  var rng = random.new(seed), felt = List<Pulse>()
+  (free_count, miss_chance) = (rng.between(0, 85), 0.3 * rng.float())
+  for trip in steady_cars(free_count) {
+    hose = Hose.all[rng.below(2)]
+    felt.extend(if rng.chance(miss_chance) { felt_by(hose, trip) } else { pulses_of([trip]) })
+  }
+
+  queued_count = if rng.chance(0.5) { rng.between(2, 30) } else { 0 }
+  lead = Trip { time_us: 12 * minute, kmh: 6.0 + 14.0 * rng.float() }
+  gap_mm = rng.between(2000, 2990)
+  for at in 0..queued_count {
+    felt.extend(pulses_of([Trip { ..lead, time_us: lead.time_after(at * (2700 + gap_mm)) }]))
+  }
+
+  // It may lack a tenth, and one car more, since three close cars fit two rows for towing exactly.
+  quarter = whole_quarter(felt)
+  passed = free_count + queued_count
+  lost = passed - quarter.a_to_b.vehicles
+  if quarter.reliability is :reliable { expect lost <= passed / 10 + 1 }
+  if lost == 0 { expect quarter.reliability is :reliable }
+}

@@ -55,12 +55,15 @@ pub spec fn Quarter.counts(self, all: [Vehicle]) -> Bool {
     and is_count_of(@b_to_a, arrivals(all, :b_to_a, @from_us, @to_us))
 }
 
+spec fn pulses_in(passed: [Vehicle]) -> Int { passed.sum(vehicle => 2 * vehicle.axles.size) }
+
 // The quarter counts its unexplained pulses. Unless a hose failed, it has the mark that they, its
 // vehicles and its length call for.
 pub spec fn Quarter.is_rated_by(self, all: [Vehicle], strays: [Pulse]) -> Bool {
-  axles =
-    all.filter(vehicle => @from_us <= vehicle.time_us < @to_us).sum(vehicle => vehicle.axles.size)
-  is_noisy = @unexplained >= 2 and 10 * @unexplained > @unexplained + 2 * axles
+  passed = all.filter(vehicle => @from_us <= vehicle.time_us < @to_us)
+  doubtful = @unexplained
+    + pulses_in(passed.filter(vehicle => vehicle.class_id is none and vehicle.axles.size >= 4))
+  is_noisy = doubtful >= 2 and 20 * doubtful > @unexplained + pulses_in(passed)
   is_whole = @to_us - @from_us == 15 * 60 * 1_000_000
   @unexplained == strays.count(pulse => @from_us <= pulse.time_us < @to_us) and match @reliability {
     :hose_failed => true

@@ -306,16 +306,29 @@ test "a hose is named as failed just while the latest hits are all on the other"
 }
 
 test "any other quarter is noisy, partial or reliable, by what was reported in it" (seed: Int) {
-  report = survey(log_for(seed))
+  expect_right_marks(log_for(seed))
+}
+
+test "a quarter that has a long queue in it is marked by the same rule" (seed: Int) {
+  expect_right_marks(queue_log_for(seed))
+}
+
+fn expect_right_marks(log: Log) {
+  report = survey(log)
   for quarter in report.quarters {
     if quarter.reliability is :hose_failed { continue }
     (from_us, to_us) = (quarter.from_us, quarter.to_us)
     strays = report.unexplained.count(pulse => from_us <= pulse.time_us < to_us)
-    in_axles = report.vehicles
-      .filter(vehicle => from_us <= vehicle.time_us < to_us)
-      .sum(vehicle => 2 * vehicle.axles.size)
+    var doubtful = strays, trusted = 0
+    for vehicle in report.vehicles.filter(vehicle => from_us <= vehicle.time_us < to_us) {
+      if vehicle.class_id is not none or vehicle.axles.size < 4 {
+        trusted += 2 * vehicle.axles.size
+      } else {
+        doubtful += 2 * vehicle.axles.size
+      }
+    }
 
-    if strays >= 2 and F64(strays) / F64(strays + in_axles) > 0.1 {
+    if doubtful >= 2 and F64(doubtful) / F64(doubtful + trusted) > 0.05 {
       expect quarter.reliability is :noisy
     } else if from_us % quarter_us != 0 or to_us % quarter_us != 0 {
       expect quarter.reliability is :partial
