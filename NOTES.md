@@ -2,21 +2,16 @@
 
 ## Open questions
 Each of these gives a wrong count in a quarter that's marked reliable.
-1. Should a long unclassified vehicle mark its quarter? Today it doesn't. A queue with gaps of 2.5 to
-   3.5 m is counted at 42%, and five minutes of A and B in strict turn, every 0.1 s, are 94 vehicles
-   of up to 16 axles. The alternative is `noisy` once over a tenth of the axles have no class.
-2. Should hoses that are further apart than a car's axles be refused? Today up to 6 m is allowed. At
+1. Should hoses that are further apart than a car's axles be refused? Today up to 6 m is allowed. At
    4.88 m, 40 identical cars at 9 km/h, with gaps of 4.3 m, are read as 39 trucks going the other way.
    So is that queue at 4 km/h. The alternative is a limit of about 2 m.
-3. Should a row with a spacing over `max_spacing_mm` be refused? Today it's accepted, and that
+2. Should a row with a spacing over `max_spacing_mm` be refused? Today it's accepted, and that
    spacing never fits, so a semi with a gap of 13.7 m is a truck and a motorbike even with a row of
    its own. The alternative is `bad_class_row`, or to raise the limit to suit the table.
-4. Is a tenth of unexplained pulses the right limit for `noisy`? If one hose misses every sixth car,
-   83 of 100 are counted, and the quarter is under the limit. The alternative is a twentieth.
-5. Is 7 days the right default for `max_jump_us`? A garbled time that's a day ahead is believed, makes
+3. Is 7 days the right default for `max_jump_us`? A garbled time that's a day ahead is believed, makes
    95 empty quarters, and puts the next day's pulses in the past. The alternative is an hour, with
    callers having to call `advance` on a quiet road.
-6. Is six axles the right size for rule 8? Fewer would recover more cars from queues, and split more
+4. Is six axles the right size for rule 8? Fewer would recover more cars from queues, and split more
    long vehicles that the table lacks.
 
 ## Rules that must always hold
@@ -34,6 +29,9 @@ Each of these gives a wrong count in a quarter that's marked reliable.
    at least 3 m, and they reach their first hose at least half a second apart.
 8. Nor is an unclassified vehicle reported if a line of such vehicles, with six axles or more, could
    be cut out of it at roomy gaps, without leaving an axle alone.
+9. A quarter is never marked reliable if at least two of its pulses, and over a twentieth of those
+   that aren't bounces, are doubtful. A pulse is doubtful if it's unexplained, or belongs to an
+   unclassified vehicle with four or more axles.
 
 ## Other rules
 - A hose has failed if it stays silent while the other takes `outage_hits` (8) hits in a row. A
@@ -62,9 +60,6 @@ Each of these gives a wrong count in a quarter that's marked reliable.
 - A time that's more than `max_jump_us` (7 days) after the last one is refused as garbled.
 - An outage runs from when the silent hose was last heard until it's heard again, and every quarter
   that it touches is `hose_failed`. If a hose chatters on an empty road, the quiet one is blamed.
-- Otherwise a quarter is `noisy` if at least two of its pulses, and over a tenth of those that
-  aren't bounces, are unexplained. All of a vehicle's pulses count in the quarter when it arrived.
-  Otherwise it's `partial` if the survey covered only some of it.
 - An unreliable quarter still has its counts, which aren't corrected, and may include false
   vehicles made from noise.
 - Quarters begin at multiples of 15 minutes on the logger's clock.

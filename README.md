@@ -67,6 +67,23 @@ int main(void) {
   that cross side by side, one may be lost or the two misread.
 - Use a counter from one thread at a time. out/roadtube.h describes every field and setting.
 
+## How a quarter is marked
+A pulse is *doubtful* if it's unexplained, or belongs to an unclassified vehicle with four or more
+axles, which could be several vehicles run together. All of a vehicle's pulses count in the quarter
+when it arrived. A quarter's `reliability` is the first of these that applies.
+
+| Mark | When |
+|-|-|
+| `hose_failed` | An outage touches it. |
+| `noisy` | At least two of its pulses, and over a twentieth of those that aren't bounces, are doubtful. |
+| `partial` | The survey covered only some of it. |
+| `reliable` | Otherwise. |
+
+A quarter's `unexplained` counts only its unexplained pulses, so it can be 0 in a noisy quarter.
+
+**A common long vehicle that your table lacks will mark quarters `noisy` until you give it a row.**
+One with four axles among 37 cars is enough.
+
 ## How well it reads traffic
 It tries many readings of the pulses at once. It weighs each by how steady the axles' speeds are,
 whether the spacings fit your table, and whether a follower would be implausibly close. So a tight
@@ -111,9 +128,10 @@ of ten varied cars at about 10 km/h, with hoses 1 m apart.
 
 - A gap that isn't roomy usually makes its two cars one unclassified vehicle, and now and then takes
   in up to four more. A missed pulse, or a vehicle that your table lacks, can do much the same. Where
-  many gaps are tight, eight cars can become one. The quarter is still marked reliable, so distrust
-  a count that has long unclassified vehicles in it.
-- With gaps under about 4 m, three cars are sometimes read as two with trailers.
+  many gaps are tight, eight cars can become one. Their pulses are then doubtful, and count toward
+  marking the quarter `noisy`.
+- With gaps under about 4 m, three cars are sometimes read as two with trailers. Those have a class,
+  so they don't mark the quarter.
 - **A slow long vehicle that your table lacks may be counted as two,** or more, if its parts fit
   rows, or six of its axles in a line do. Some are split at 50 km/h and over too. Add a row for any
   that's common at your site. If it has a spacing of over 13 m, raise `max_spacing_mm` as well, or
@@ -158,9 +176,10 @@ These hold for any settings and pulses. The proofs are of the Stet source, and t
 - `roadtube_Counter_failed_hose` then names the silent hose until it's hit again. One outage is
   reported for that hose, from its hit before (or the start) to its next (or the end). Nothing else
   makes a hose count as failed.
-- A quarter is marked `hose_failed` just when a reported outage touches it. Any other is `noisy` or
-  `partial` just when NOTES.md's rule says so, going by what was reported, and is otherwise
-  `reliable`.
+- A quarter is marked `hose_failed` just when a reported outage touches it. Any other is `noisy`,
+  `partial` or `reliable` just as the table of marks says, going by what was reported. So none is
+  reliable if at least two of its pulses, and over a twentieth of those that aren't bounces, are
+  doubtful. How near a reliable count is to the real traffic is only tested.
 
 **Also only tested:** the limits of 5 to 250 km/h, 30 s and 16 axles; that bounces don't change how
 a lone vehicle is read, and that random chatter is marked `noisy`; a quarter's mean speed, and how

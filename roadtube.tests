@@ -317,6 +317,44 @@ test "a hose that misses every sixth car marks its quarter" {
   expect quarter.reliability is :noisy
 }
 
+test "a quarter is noisy from just over a twentieth, and bounces don't count" {
+  (is_towing, expected) = each((false, Reliability.noisy), (true, Reliability.reliable))
+  var trips = steady_cars(9)
+  if is_towing { trips[8].spacings_mm = [2700, 3500] }
+  hits = pulses_of(trips) + felt_by(:a, Trip { time_us: 850 * second })
+
+  quarter = whole_quarter(if each(false, true) { hits + delayed(hits, 5000) } else { hits })
+  expect quarter.reliability == expected and quarter.unexplained == 2
+}
+
+// It has four axles and no class.
+fn odd_vehicle(time_us: Time) -> Trip { Trip { time_us, spacings_mm: [2000, 2000, 2000] } }
+
+const lone_pulse = Pulse { hose: :a, time_us: 850 * second }
+
+test "the pulses of a long unclassified vehicle are doubtful, but not unexplained" {
+  (car_count, expected) = each((37, Reliability.noisy), (38, Reliability.reliable))
+  quarter = whole_quarter(pulses_of(steady_cars(car_count) + [odd_vehicle(850 * second)]))
+  expect quarter.reliability == expected and quarter.unexplained == 0
+}
+
+test "the two kinds of doubtful pulse add up" {
+  quarter = whole_quarter(pulses_of(steady_cars(40) + [odd_vehicle(830 * second)]) + [lone_pulse])
+  expect quarter.reliability is :noisy and quarter.unexplained == 1
+}
+
+test "a short unclassified vehicle, a long one with a class, or one stray pulse marks nothing" {
+  trip = Trip { spacings_mm: each([2000, 2000], [3800, 1300, 9000, 1300]) }
+  expect whole_quarter(pulses_of([trip])).reliability is :reliable
+  expect whole_quarter(pulses_of(steady_cars(1)) + [lone_pulse]).reliability is :reliable
+}
+
+test "a doubtful vehicle marks just the quarter when it arrived, even a partial one" {
+  trips = [odd_vehicle(899_800_000), Trip { time_us: 1000 * second }]
+  report = survey(pulses_of(trips), start_us: each(0, 800 * second), end_us: 30 * minute)
+  expect report.quarters.map(quarter => quarter.reliability) == [:noisy, :reliable]
+}
+
 // This goes by what really passed, and not by the rule for the mark.
 test "dropouts and a tight queue can't leave a reliable quarter badly short" (seed: Int) {
   var rng = random.new(seed), felt = List<Pulse>()

@@ -20,7 +20,8 @@ pub data Flow {
 
 // Whether a quarter's totals can be used. If several of these apply, the first is given.
 //   hose_failed: it overlaps an outage.
-//   noisy: over a tenth of its hits are unexplained, as with a hose that works only now and then.
+//   noisy: at least two of its pulses, and over a twentieth of those that aren't bounces, are
+//     doubtful. That means unexplained, or in an unclassified vehicle with four or more axles.
 //   partial: the survey covered only some of the quarter hour.
 pub type Reliability = hose_failed | noisy | partial | reliable
 
@@ -168,11 +169,13 @@ pub fn Totals.close(edit self, to_us: Int, has_outage: Bool, rows: [ClassRow]) -
 
   passed = @vehicles.filter(vehicle => vehicle.time_us < to_us)
   unexplained = @unexplained.count(pulse => pulse.time_us < to_us)
+  pulse_count = unexplained + count_pulses(passed)
+  doubtful = unexplained + count_pulses(passed.filter(vehicle => could_be_several(vehicle)))
 
   quarter = Quarter {
     from_us: @from_us,
     to_us,
-    reliability: reliability(has_outage, count_axles(passed), unexplained, to_us - @from_us),
+    reliability: reliability(has_outage, pulse_count, doubtful, to_us - @from_us),
     a_to_b: flow(passed, :a_to_b, rows),
     b_to_a: flow(passed, :b_to_a, rows),
     unexplained,
@@ -237,23 +240,34 @@ proof fn later_filter_wins(all: [Vehicle], strays: [Pulse], from_us: Int, to_us:
     == strays.filter(pulse => pulse.time_us >= to_us)
 }
 
-// An i128 can't overflow, however long the lists are.
-fn count_axles(passed: [Vehicle]) -> i128 {
-  claim result == passed.sum(vehicle => vehicle.axles.size) and 0 <= result <= 1 << 112
-
-  var axles: i128 = 0
-  for vehicle in passed { axles += vehicle.axles.size }
-
-  axles
+// Four axles are enough for two vehicles that were run together.
+fn could_be_several(vehicle: Vehicle) -> Bool {
+  vehicle.class_id is none and vehicle.axles.size >= 4
 }
 
-fn reliability(has_outage: Bool, axles: i128, unexplained: Size, covered_us: Int) -> Reliability {
-  proved require 0 <= axles <= 1 << 112
+// An i128 can't overflow, however long the lists are.
+fn count_pulses(passed: [Vehicle]) -> i128 {
+  claim result == pulses_in(passed) and 0 <= result <= 1 << 113
+
+  var count: i128 = 0
+  for vehicle in passed { count += 2 * vehicle.axles.size }
+
+  count
+}
+
+// Bounces are in neither count.
+fn reliability(
+  has_outage: Bool,
+  pulse_count: i128,
+  doubtful: i128,
+  covered_us: Int,
+) -> Reliability {
+  proved require doubtful <= 1 << 114
 
   if has_outage { return :hose_failed }
 
   // One stray pulse can't be a lost vehicle, however quiet the road is.
-  if unexplained >= 2 and 10 * unexplained > 2 * axles + unexplained { return :noisy }
+  if doubtful >= 2 and 20 * doubtful > pulse_count { return :noisy }
   if covered_us < quarter_us { :partial } else { :reliable }
 }
 

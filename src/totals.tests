@@ -1,9 +1,9 @@
 test reliability {
-  false, 0, 1, quarter_us     => :reliable
-  false, 0, 2, quarter_us     => :noisy
-  false, 9, 2, quarter_us     => :reliable
-  false, 8, 2, quarter_us     => :noisy
-  false, 9, 0, quarter_us - 1 => :partial
-  false, 0, 2, quarter_us - 1 => :noisy
-  true, 0, 2, quarter_us - 1  => :hose_failed
+  false, 1, 1, quarter_us      => :reliable
+  false, 2, 2, quarter_us      => :noisy
+  false, 40, 2, quarter_us     => :reliable
+  false, 39, 2, quarter_us     => :noisy
+  false, 18, 0, quarter_us - 1 => :partial
+  false, 2, 2, quarter_us - 1  => :noisy
+  true, 2, 2, quarter_us - 1   => :hose_failed
 }

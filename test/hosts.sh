@@ -14,6 +14,9 @@ compile survey
 dist/survey 1000 < hosts/c/sample.log > dist/sample.out
 diff hosts/c/sample.expected dist/sample.out
 
+printf '0 A\n1000000 A\n' | dist/survey 1000 > dist/sample.out
+grep -qxF 'quarter 1970-01-01 00:00:00.000 UNRELIABLE (many pulses doubtful)' dist/sample.out
+
 # Bad lines are reported, and leave the results as they were.
 status=0
 sed '3a\
