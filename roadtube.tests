@@ -147,6 +147,18 @@ test "two axles make a vehicle from 0.5 to 13 m apart" {
   expect survey(pulses_of([Trip { spacings_mm: [spacing_mm] }])).vehicles.size == count
 }
 
+test "a row for a long semi is refused until max_spacing_mm allows it" {
+  long_semi = samples.row(semi, [(3000, 6000), (1000, 1800), (12_000, 14_000), (1000, 1800)])
+  var at_site = Settings { ..site, classes: class_table + [long_semi] }
+  expect Counter.new(at_site, 0) fails :bad_class_row(9)
+  at_site.max_spacing_mm = 13_999
+  expect Counter.new(at_site, 0) fails :bad_class_row(9)
+
+  at_site.max_spacing_mm = 14_000
+  report = survey(pulses_of([Trip { spacings_mm: [3800, 1300, 13_700, 1300] }]), at_site)
+  expect report.vehicles.map(vehicle => vehicle.class_id) == [semi]
+}
+
 test "the time may jump by a whole week" {
   var counter = Counter.new(site, second)
   expect counter.advance(second + 7 * 24 * 60 * minute) succeeds
