@@ -49,6 +49,7 @@ pub type Counter {
 }
   // The settings and the start never change.
   claim identical(@site, @given.0) and @totals.start_us == @given.1 and @watch.start_us == @given.1
+  claim @site.table_is_within_limit()
   claim every signal in @backlog.signals { @totals.from_us <= signal.pulse.time_us < @end_us }
   // No pulse waits for a minute to be reported.
   claim every signal in @backlog.signals { @now - signal.pulse.time_us < 60_000_000 }
@@ -107,7 +108,10 @@ spec fn Counter.accepts(self, time_us: Int) -> Bool {
 
 // Begins a survey. The settings and their table are copied.
 export fn Counter.new(site: Settings, start_us: Int) -> Counter fails BadSetting {
-  claim succeeds == (site.problem() is none and 0 <= start_us <= pulses.max_time_us)
+  claim succeeds
+    == (site.problem() is none
+      and site.table_is_within_limit()
+      and 0 <= start_us <= pulses.max_time_us)
   claim if succeeds { identical(result.site, site) and result.now == start_us }
   claim if succeeds {
     result.totals.start_us == start_us

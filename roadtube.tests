@@ -159,6 +159,28 @@ test "a row for a long semi is refused until max_spacing_mm allows it" {
   expect report.vehicles.map(vehicle => vehicle.class_id) == [semi]
 }
 
+test "a row is either refused, or its longest vehicle is counted in its class" (seed: Int) {
+  var rng = random.new(seed)
+  max_spacing_mm = rng.between(600, 20_000)
+  spacings_mm = List.filled_by(rng.between(1, 4), _ => {
+    if rng.chance(0.3) {
+      max_spacing_mm + rng.between(-1, 1)
+    } else {
+      rng.between(500, max_spacing_mm + 1000)
+    }
+  })
+
+  row = samples.row(9, spacings_mm.map(spacing => (0, spacing)))
+  at_site = Settings { ..site, classes: [row], max_spacing_mm }
+  _ = Counter.new(at_site, 0) catch problem {
+    expect problem == :bad_class_row(0) and spacings_mm.any(spacing => spacing > max_spacing_mm)
+    return
+  }
+
+  report = survey(pulses_of([Trip { spacings_mm }]), at_site)
+  expect report.vehicles.map(vehicle => vehicle.class_id) == [9]
+}
+
 test "the time may jump by a whole week" {
   var counter = Counter.new(site, second)
   expect counter.advance(second + 7 * 24 * 60 * minute) succeeds
