@@ -5,13 +5,10 @@ Each of these gives a wrong count in a quarter that's marked reliable.
 1. Should hoses that are further apart than a car's axles be refused? Today up to 6 m is allowed. At
    4.88 m, 40 identical cars at 9 km/h, with gaps of 4.3 m, are read as 39 trucks going the other way.
    So is that queue at 4 km/h. The alternative is a limit of about 2 m.
-2. Should a row with a spacing over `max_spacing_mm` be refused? Today it's accepted, and that
-   spacing never fits, so a semi with a gap of 13.7 m is a truck and a motorbike even with a row of
-   its own. The alternative is `bad_class_row`, or to raise the limit to suit the table.
-3. Is 7 days the right default for `max_jump_us`? A garbled time that's a day ahead is believed, makes
+2. Is 7 days the right default for `max_jump_us`? A garbled time that's a day ahead is believed, makes
    95 empty quarters, and puts the next day's pulses in the past. The alternative is an hour, with
    callers having to call `advance` on a quiet road.
-4. Is six axles the right size for rule 8? Fewer would recover more cars from queues, and split more
+3. Is six axles the right size for rule 8? Fewer would recover more cars from queues, and split more
    long vehicles that the table lacks.
 
 ## Rules that must always hold
@@ -32,6 +29,7 @@ Each of these gives a wrong count in a quarter that's marked reliable.
 9. A quarter is never marked reliable if at least two of its pulses, and over a twentieth of those
    that aren't bounces, are doubtful. A pulse is doubtful if it's unexplained, or belongs to an
    unclassified vehicle with four or more axles.
+10. No accepted table allows a spacing over `max_spacing_mm`.
 
 ## Other rules
 - A hose has failed if it stays silent while the other takes `outage_hits` (8) hits in a row. A
@@ -57,6 +55,8 @@ Each of these gives a wrong count in a quarter that's marked reliable.
 - A hose is chattering once it has taken eight hits without falling quiet for longer than
   `bounce_us`. Its further hits are unexplained, until it does.
 - The hoses are 0.1 to 6 m apart. The table can't be empty, and its ranges include both ends.
+- A row that ends over `max_spacing_mm` is given as the reason for a refusal only if the start and
+  the settings have no other fault.
 - A time that's more than `max_jump_us` (7 days) after the last one is refused as garbled.
 - An outage runs from when the silent hose was last heard until it's heard again, and every quarter
   that it touches is `hose_failed`. If a hose chatters on an empty road, the quiet one is blamed.

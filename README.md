@@ -51,6 +51,8 @@ int main(void) {
   use(roadtube_Counter_finish((roadtube_CounterTaken){&made.ok}));  // 72 km/h
 }
 ```
+- **No range in your table may end above `max_spacing_mm`,** which is 13 m unless you change it.
+  Otherwise the survey is refused with `bad_class_row` and the index of the first such row, from 0.
 - **Times** are microseconds, such as Unix time, and must not go backward.
 - **Each call returns a report** of the vehicles, bounces, unexplained pulses, outages and quarters
   that have become certain. Free it with `roadtube_drop_Report`.
@@ -135,7 +137,7 @@ of ten varied cars at about 10 km/h, with hoses 1 m apart.
 - **A slow long vehicle that your table lacks may be counted as two,** or more, if its parts fit
   rows, or six of its axles in a line do. Some are split at 50 km/h and over too. Add a row for any
   that's common at your site. If it has a spacing of over 13 m, raise `max_spacing_mm` as well, or
-  the row will never fit.
+  the table is refused.
 
 ## What's proved
 These hold for any settings and pulses. The proofs are of the Stet source, and trust its compiler.
@@ -143,8 +145,9 @@ These hold for any settings and pulses. The proofs are of the Stet source, and t
 **Calls**
 - Every call ends, and none panics. Only a lack of memory or a misuse from C, such as an invalid
   `roadtube_Hose`, can abort the process. How long a call takes is only measured.
-- A survey is refused just when its start or a setting is outside its limits. Once it has begun,
-  they never change.
+- A survey is refused just when its start or a setting is outside its limits, or a range in its
+  table ends above `max_spacing_mm`. Which reason or row is named is only tested. Once it has begun,
+  its start and settings never change.
 - A time is refused just when it's out of range, in the past or too far ahead, and then nothing
   changes. Which reason a refusal gives is only tested.
 

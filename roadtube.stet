@@ -128,6 +128,7 @@ export fn Counter.new(site: Settings, start_us: Int) -> Counter fails BadSetting
 
   if site.problem() is some(problem) { fail problem }
   now = Time.of(start_us) else fail :bad_start
+  if site.first_row_over_limit() is some(at) { fail :bad_class_row(at) }
   Counter {
     site,
     now,

@@ -159,6 +159,25 @@ test "a row for a long semi is refused until max_spacing_mm allows it" {
   expect report.vehicles.map(vehicle => vehicle.class_id) == [semi]
 }
 
+test "the first row that ends over max_spacing_mm is named" {
+  expect Counter.new(Settings { ..site, max_spacing_mm: 11_500 }, 0) succeeds
+  expect Counter.new(Settings { ..site, max_spacing_mm: 11_499 }, 0) fails :bad_class_row(8)
+  expect Counter.new(Settings { ..site, max_spacing_mm: 7000 }, 0) fails :bad_class_row(5)
+}
+
+test "any other reason to refuse a survey comes before a row that ends over the limit" {
+  tight = Settings { ..site, max_spacing_mm: 7000 }
+  expect Counter.new(Settings { ..tight, max_spacing_mm: 499 }, 0) fails :bad_max_spacing
+  expect Counter.new(Settings { ..tight, hose_gap_mm: 99 }, 0) fails :bad_hose_gap
+  expect Counter.new(Settings { ..tight, bounce_us: 999 }, 0) fails :bad_bounce
+  expect Counter.new(Settings { ..tight, outage_hits: 1 }, 0) fails :bad_outage_hits
+  expect Counter.new(Settings { ..tight, max_jump_us: 0 }, 0) fails :bad_max_jump
+  expect Counter.new(tight, -1) fails :bad_start
+
+  rows = class_table + [samples.row(9, [])]
+  expect Counter.new(Settings { ..tight, classes: rows }, 0) fails :bad_class_row(9)
+}
+
 test "a row is either refused, or its longest vehicle is counted in its class" (seed: Int) {
   var rng = random.new(seed)
   max_spacing_mm = rng.between(600, 20_000)

@@ -82,11 +82,15 @@ test "up to four pieces of a queue are joined" {
   expect axle_counts_in(pieces, Settings { ..site, classes: rows }) == expected
 }
 
+fn site_with_limit(max_spacing_mm: Int) -> Settings {
+  Settings { ..site, classes: samples.limited_to(max_spacing_mm, class_table), max_spacing_mm }
+}
+
 test "joining makes no vehicle whose axles are too far apart" {
   axles = Trip { kmh: 9.0, spacings_mm: [2700, 4300, 5000, 4300, 2700] }.axles()
   groups: List<List<Axle>> = [axles[..3], axles[3..]]
-  expect axle_counts_in(groups, Settings { ..site, max_spacing_mm: 5000 }) == [2, 2, 2]
-  expect axle_counts_in(groups, Settings { ..site, max_spacing_mm: 4999 }) == [3, 3]
+  expect axle_counts_in(groups, site_with_limit(5000)) == [2, 2, 2]
+  expect axle_counts_in(groups, site_with_limit(4999)) == [3, 3]
 }
 
 test "joining makes no vehicle that takes over 30 s to cross" {

@@ -26,6 +26,15 @@ pub const class_table: List<ClassRow> = [
   row(semi, [(3000, 6000), (1000, 1800), (5000, 11_500), (1000, 1800)]),
 ]
 
+// These rows, with their ranges cut down to suit a site's max_spacing_mm.
+pub fn limited_to(max_spacing_mm: Int, rows: [ClassRow]) -> List<ClassRow> {
+  rows.map(wide => {
+    row(wide.class_id, wide.spacings.map(range => {
+      (min(range.min_mm, max_spacing_mm), min(range.max_mm, max_spacing_mm))
+    }))
+  })
+}
+
 // A vehicle as it really was, from which the tests work out what the hoses would feel.
 pub data Trip {
   // When the front axle reaches its first hose, and its speed then.

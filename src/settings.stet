@@ -20,7 +20,8 @@ pub data Settings {
   classes: List<ClassRow> = [],
   // A pulse this soon after a hit on the same hose is a bounce, unless a vehicle needs it.
   bounce_us: Int = 20_000,
-  // Axles that are further apart than this are never in the same vehicle.
+  // Axles that are further apart than this are never in the same vehicle. A table with a range
+  // that ends above it is refused with bad_class_row.
   max_spacing_mm: Int = 13_000,
   // A hose has failed if it's silent while the other takes this many hits. It's at least 2.
   outage_hits: Int = 8,
@@ -62,6 +63,7 @@ pub spec fn Settings.table_is_within_limit(self) -> Bool {
   }
 }
 
+// Checks each setting on its own.
 pub fn Settings.problem(self) -> BadSetting? {
   claim (result is none) == @are_usable()
 
@@ -75,4 +77,11 @@ pub fn Settings.problem(self) -> BadSetting? {
   if @outage_hits < 2 { return :bad_outage_hits }
   if @max_jump_us < 1 { return :bad_max_jump }
   none
+}
+
+// A vehicle with such a row's longest spacing would be counted as two.
+pub fn Settings.first_row_over_limit(self) -> Size? {
+  claim (result is none) == @table_is_within_limit()
+
+  @classes.find_where(row => row.spacings.any(range => range.max_mm > @max_spacing_mm))
 }

@@ -1,11 +1,13 @@
-import ./samples { class_table, row }
+import ./samples { class_table, limited_to, row }
 
 const usual = Settings { hose_gap_mm: 1000, classes: class_table }
 
 test "the ends of each range are allowed" {
   expect Settings { ..usual, hose_gap_mm: each(100, 6000) }.problem() is none
-  expect Settings { ..usual, bounce_us: each(1000, 1_000_000), max_spacing_mm: 500 }.problem()
-    is none
+
+  smallest = Settings { ..usual, classes: limited_to(500, class_table), max_spacing_mm: 500 }
+  expect Settings { ..smallest, bounce_us: each(1000, 1_000_000) }.problem() is none
+  expect smallest.first_row_over_limit() is none
 }
 
 test "a bad setting is named" {

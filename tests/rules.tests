@@ -22,13 +22,15 @@ fn pick(edit rng: random.Rng, options: [Int]) -> Int { options[rng.below(options
 fn random_site(edit rng: random.Rng) -> Settings {
   rows = class_table + [samples.row(-1, [(0, 5000)])]
   row_count = rng.between(1, rows.size)
-  Settings {
+  site = Settings {
     hose_gap_mm: pick(edit rng, [100, 333, 1000, 2500, 4880, 6000]),
     classes: rng.sample(rows, row_count),
     bounce_us: pick(edit rng, [1000, 20_000, 50_000, 1_000_000]),
     max_spacing_mm: pick(edit rng, [500, 4000, 13_000, 13_000, Int.max_value()]),
     outage_hits: pick(edit rng, [2, 3, 8, 20, Int.max_value()]),
   }
+
+  Settings { ..site, classes: samples.limited_to(site.max_spacing_mm, site.classes) }
 }
 
 // A mix of vehicles, which may overlap, with stray pulses and ties, and spells with one hose dead.
