@@ -1,16 +1,5 @@
 # Notes
 
-## Open questions
-Each of these gives a wrong count in a quarter that's marked reliable.
-1. Should hoses that are further apart than a car's axles be refused? Today up to 6 m is allowed. At
-   4.88 m, 40 identical cars at 9 km/h, with gaps of 4.3 m, are read as 39 trucks going the other way.
-   So is that queue at 4 km/h. The alternative is a limit of about 2 m.
-2. Is 7 days the right default for `max_jump_us`? A garbled time that's a day ahead is believed, makes
-   95 empty quarters, and puts the next day's pulses in the past. The alternative is an hour, with
-   callers having to call `advance` on a quiet road.
-3. Is six axles the right size for rule 8? Fewer would recover more cars from queues, and split more
-   long vehicles that the table lacks.
-
 ## Rules that must always hold
 1. Every pulse that was accepted is reported exactly once: in one axle, as a bounce, or as
    unexplained. No pulse is made up.
@@ -38,6 +27,8 @@ Each of these gives a wrong count in a quarter that's marked reliable.
   because three pulses fit a car in either direction. In a slow queue, its other axle may be given
   to the vehicle next to it.
 - The road has one lane each way.
+- A follower never overtakes between the hoses. That's only enforced until the leader's back axle is
+  1.5 times `max_spacing_mm` past its first hose, which covers any hoses if that limit is 4 m or more.
 - The logger sends pulses in order of time. One that's out of order is refused.
 - An axle needs a pulse on each hose, at 5 to 250 km/h. A vehicle needs two axles.
 - Neighboring axles are from 0.5 m to `max_spacing_mm` (13 m) apart, and neither is more than 1.5
@@ -54,10 +45,12 @@ Each of these gives a wrong count in a quarter that's marked reliable.
   Bounces don't extend that time, or count as hits.
 - A hose is chattering once it has taken eight hits without falling quiet for longer than
   `bounce_us`. Its further hits are unexplained, until it does.
-- The hoses are 0.1 to 6 m apart. The table can't be empty, and its ranges include both ends.
+- The hoses are 0.1 to 6 m apart, even where that lets a slow queue be read as going the wrong way.
+- The table can't be empty, and its ranges include both ends.
 - A row that ends over `max_spacing_mm` is given as the reason for a refusal only if the start and
   the settings have no other fault.
-- A time that's more than `max_jump_us` (7 days) after the last one is refused as garbled.
+- A time that's more than `max_jump_us` (7 days) after the last one is refused as garbled. One
+  inside that limit is believed.
 - An outage runs from when the silent hose was last heard until it's heard again, and every quarter
   that it touches is `hose_failed`. If a hose chatters on an empty road, the quiet one is blamed.
 - An unreliable quarter still has its counts, which aren't corrected, and may include false

@@ -19,6 +19,8 @@ quarter 2027-01-07 08:15:00.000 UNRELIABLE (a hose failed)
   A>B 1 at 55.4 km/h, van 1
   B>A 1 at 48.0 km/h, car 1
 ```
+**It trusts its first line's time,** and starts the survey there. If that time is garbled, the survey
+gains empty quarters, or the good lines after it are refused as in the past or too far ahead.
 
 ## Call it
 ```c
@@ -54,6 +56,11 @@ int main(void) {
 - **No range in your table may end above `max_spacing_mm`,** which is 13 m unless you change it.
   Otherwise the survey is refused with `bad_class_row` and the index of the first such row, from 0.
 - **Times** are microseconds, such as Unix time, and must not go backward.
+- **A garbled time is believed if it's ahead by no more than `max_jump_us`,** which is 7 days. The
+  quarters that it skips look like an empty road, and are marked reliable unless a hose has failed.
+  Real pulses are then refused as `in_the_past`, until the logger's clock catches up. If you call
+  `roadtube_Counter_advance` regularly, you can lower `max_jump_us` to a little over the longest
+  time between your calls.
 - **Each call returns a report** of the vehicles, bounces, unexplained pulses, outages and quarters
   that have become certain. Free it with `roadtube_drop_Report`.
 - **A vehicle is reported within a minute** of the logger's time. While no pulses come, pass that
@@ -92,8 +99,7 @@ whether the spacings fit your table, and whether a follower would be implausibly
 table gives better counts, since two cars at the same speed that fit a row become one vehicle.
 
 These figures are from simulated two-way traffic with bounces and millisecond times. It hasn't been
-tried on a real logger's data. Lay the hoses about a meter apart if you can. When they're further
-apart than a car's axles, a slow queue can be read as trucks going the other way.
+tried on a real logger's data.
 
 | Vehicles an hour each way | Hoses | Counted | With the right class, direction and speed |
 |-|-|-:|-:|
@@ -103,6 +109,14 @@ apart than a car's axles, a slow queue can be read as trucks going the other way
 | 1,200 at 50 km/h, with five bounces to each hit | 1 m | 100% | 99% |
 | 800 at 15 km/h | 1 m | 99.6% | 97% |
 | 800 at 15 km/h | 4.88 m | 97.6% | 74% |
+
+**A slow queue can be read as going the wrong way,** in a reliable quarter, even when the hoses are
+closer together than a car's axles. With hoses 1.5 m apart, 40 identical cars at 6 km/h, with
+wheelbases of 2.8 m and gaps of 3.05 m, give 29 vehicles going the wrong way. Lay the hoses about a
+meter apart if you can, where that queue is read right.
+
+**Two axles that pass within `bounce_us` can be read as one,** which can change the vehicle's class.
+With the default of 20 ms, that happens to axles 700 mm apart at 130 km/h.
 
 A week of a car every two seconds, which is 1.5 million pulses, takes about 3 seconds. Noise is
 slower. A minute of random pulses takes up to about a second with the default settings. With

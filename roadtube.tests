@@ -93,6 +93,20 @@ test "bounces change nothing about a lone vehicle, however many there are" (seed
   expect report.vehicles == survey(hits, at_site).vehicles and report.unexplained == []
 }
 
+test "two axles that pass within bounce_us can be read as one, as README.md says" {
+  (kmh, axle_count) = each((120.0, 4), (130.0, 3))
+  report = survey(pulses_of([Trip { kmh, spacings_mm: [2700, 3500, 700] }]))
+  expect report.vehicles.map(vehicle => vehicle.axles.size) == [axle_count]
+}
+
+test "hoses 1.5 m apart can reverse a slow queue, as README.md says" {
+  (hose_gap_mm, wrong_way) = each((1000, 0), (1500, 29))
+  lead = Trip { kmh: 6.0, spacings_mm: [2800] }
+  trips = List.filled_by(40, at => Trip { ..lead, time_us: lead.time_after(at * (2800 + 3050)) })
+  report = survey(pulses_of(trips, hose_gap_mm), Settings { ..site, hose_gap_mm })
+  expect report.vehicles.count(vehicle => vehicle.direction is :b_to_a) == wrong_way
+}
+
 test "a hose that chatters isn't one long bounce" {
   report = survey([0, 15_000, 20_001, 30_000].map(time_us => Pulse { hose: :a, time_us }))
   expect report.unexplained.map(pulse => pulse.time_us) == [0, 20_001]
@@ -204,6 +218,19 @@ test "the time may jump by a whole week" {
   var counter = Counter.new(site, second)
   expect counter.advance(second + 7 * 24 * 60 * minute) succeeds
   expect counter.finish().quarters.size == 7 * 24 * 4 + 1
+}
+
+test "a garbled time a day ahead is believed, unless max_jump_us was lowered" {
+  day = 24 * 60 * minute
+  var counter = Counter.new(site, 0)
+  quarters = counter.push(:a, day).quarters
+  expect counter.push(:b, second) fails :in_the_past
+  expect (quarters + counter.finish().quarters).map(quarter => quarter.reliability)
+    == List.filled(96, Reliability.reliable) + [:partial]
+
+  var wary = Counter.new(Settings { ..site, max_jump_us: 60 * minute }, 0)
+  expect wary.push(:a, day) fails :too_far_ahead
+  expect wary.push(:b, second) succeeds
 }
 
 test "a bad time is refused, and changes nothing" {
