@@ -1,5 +1,14 @@
 # Notes
 
+## Open questions
+1. Should a row also be refused if one of its ranges ends under 0.5 m? No axles are that close, so it
+   never fits, as when a wheelbase is given in centimeters (180 to 320). Today it's accepted. The
+   alternative is `bad_class_row`.
+2. Should close slow vehicles be doubtful even if they have a class? Three cars at 9 km/h, with
+   wheelbases of 2.7 m and gaps of 2.8 m, are read as two with trailers. Twenty such groups are
+   counted as 40 of 60, in a reliable quarter. The alternative is to doubt the vehicles on both sides
+   of a gap that isn't roomy.
+
 ## Rules that must always hold
 1. Every pulse that was accepted is reported exactly once: in one axle, as a bounce, or as
    unexplained. No pulse is made up.

@@ -56,7 +56,6 @@ spec fn Settings.are_usable(self) -> Bool {
     }
 }
 
-// No row allows a spacing that a vehicle can't have, for being over the limit.
 pub spec fn Settings.table_is_within_limit(self) -> Bool {
   every row in @classes {
     every range in row.spacings { range.max_mm <= @max_spacing_mm }
