@@ -1,13 +1,7 @@
 # Notes
 
 ## Open questions
-1. Should a row also be refused if one of its ranges ends under 0.5 m? No axles are that close, so it
-   never fits, as when a wheelbase is given in centimeters (180 to 320). Today it's accepted. The
-   alternative is `bad_class_row`.
-2. Should close slow vehicles be doubtful even if they have a class? Three cars at 9 km/h, with
-   wheelbases of 2.7 m and gaps of 2.8 m, are read as two with trailers. Twenty such groups are
-   counted as 40 of 60, in a reliable quarter. The alternative is to doubt the vehicles on both sides
-   of a gap that isn't roomy.
+None.
 
 ## Rules that must always hold
 1. Every pulse that was accepted is reported exactly once: in one axle, as a bounce, or as
@@ -27,7 +21,12 @@
 9. A quarter is never marked reliable if at least two of its pulses, and over a twentieth of those
    that aren't bounces, are doubtful. A pulse is doubtful if it's unexplained, or belongs to an
    unclassified vehicle with four or more axles.
-10. No accepted table allows a spacing over `max_spacing_mm`.
+10. No accepted table allows a spacing over `max_spacing_mm`, or has a range that ends under 500 mm.
+11. No count, mean, peak or speed in a day or the summary takes anything from a quarter that isn't
+    reliable.
+12. Every quarter lies in exactly one reported day, whose counts are the sums of its reliable
+    quarters.
+13. Memory doesn't grow with the survey's length.
 
 ## Other rules
 - A hose has failed if it stays silent while the other takes `outage_hits` (8) hits in a row. A
@@ -56,8 +55,8 @@
   `bounce_us`. Its further hits are unexplained, until it does.
 - The hoses are 0.1 to 6 m apart, even where that lets a slow queue be read as going the wrong way.
 - The table can't be empty, and its ranges include both ends.
-- A row that ends over `max_spacing_mm` is given as the reason for a refusal only if the start and
-  the settings have no other fault.
+- Three reasons to refuse a survey come after all the others, in this order: a row with a range that
+  ends over `max_spacing_mm`, a row with one that ends under 500 mm, and a bad `utc_offset_min`.
 - A time that's more than `max_jump_us` (7 days) after the last one is refused as garbled. One
   inside that limit is believed.
 - An outage runs from when the silent hose was last heard until it's heard again, and every quarter
@@ -65,3 +64,13 @@
 - An unreliable quarter still has its counts, which aren't corrected, and may include false
   vehicles made from noise.
 - Quarters begin at multiples of 15 minutes on the logger's clock.
+- Close slow vehicles that have a class aren't doubtful, even if they were misread.
+- Local time is the logger's clock plus `utc_offset_min`, a multiple of 15 from -720 to 840. A day
+  runs between local midnights, and is complete just when it has 96 reliable quarters.
+- An average weekday or weekend day has totals only if all 96 times of day have a mean, and there's
+  an average daily traffic only if both have totals.
+- A peak hour is the busiest four reliable quarters in a row, within a day. The earliest wins a tie.
+  In an average, the hours are compared as exact fractions, so rounding never breaks a tie.
+- The 85th percentile goes by each vehicle's reported `speed_kmh`, rounded to a whole km/h.
+- A pulse exactly at midnight belongs to the new day, so a survey that ends with one has a last day
+  of one microsecond.
