@@ -53,8 +53,9 @@ int main(void) {
   use(roadtube_Counter_finish((roadtube_CounterTaken){&made.ok}));  // 72 km/h
 }
 ```
-- **No range in your table may end above `max_spacing_mm`,** which is 13 m unless you change it.
-  Otherwise the survey is refused with `bad_class_row` and the index of the first such row, from 0.
+- **No range in your table may end above `max_spacing_mm`,** which is 13 m unless you change it, **or
+  under 500 mm.** Otherwise the survey is refused with `bad_class_row` and the index, from 0, of the
+  first row that's too long, or else the first that's too short.
 - **Times** are microseconds, such as Unix time, and must not go backward.
 - **A garbled time is believed if it's ahead by no more than `max_jump_us`,** which is 7 days. The
   quarters that it skips look like an empty road, and are marked reliable unless a hose has failed.
@@ -160,8 +161,8 @@ These hold for any settings and pulses. The proofs are of the Stet source, and t
 - Every call ends, and none panics. Only a lack of memory or a misuse from C, such as an invalid
   `roadtube_Hose`, can abort the process. How long a call takes is only measured.
 - A survey is refused just when its start or a setting is outside its limits, or a range in its
-  table ends above `max_spacing_mm`. Which reason or row is named is only tested. Once it has begun,
-  its start and settings never change.
+  table ends above `max_spacing_mm` or under 500 mm. Which reason or row is named is only tested.
+  Once it has begun, its start and settings never change.
 - A time is refused just when it's out of range, in the past or too far ahead, and then nothing
   changes. Which reason a refusal gives is only tested.
 

@@ -49,7 +49,7 @@ pub type Counter {
 }
   // The settings and the start never change.
   claim identical(@site, @given.0) and @totals.start_us == @given.1 and @watch.start_us == @given.1
-  claim @site.table_is_within_limit()
+  claim @site.table_is_within_limit() and @site.table_reaches_minimum()
   claim every signal in @backlog.signals { @totals.from_us <= signal.pulse.time_us < @end_us }
   // No pulse waits for a minute to be reported.
   claim every signal in @backlog.signals { @now - signal.pulse.time_us < 60_000_000 }
@@ -111,6 +111,7 @@ export fn Counter.new(site: Settings, start_us: Int) -> Counter fails BadSetting
   claim succeeds
     == (site.problem() is none
       and site.table_is_within_limit()
+      and site.table_reaches_minimum()
       and 0 <= start_us <= pulses.max_time_us)
   claim if succeeds { identical(result.site, site) and result.now == start_us }
   claim if succeeds {
@@ -129,6 +130,7 @@ export fn Counter.new(site: Settings, start_us: Int) -> Counter fails BadSetting
   if site.problem() is some(problem) { fail problem }
   now = Time.of(start_us) else fail :bad_start
   if site.first_row_over_limit() is some(at) { fail :bad_class_row(at) }
+  if site.first_row_under_minimum() is some(at) { fail :bad_class_row(at) }
   Counter {
     site,
     now,

@@ -192,6 +192,29 @@ test "any other reason to refuse a survey comes before a row that ends over the 
   expect Counter.new(Settings { ..tight, classes: rows }, 0) fails :bad_class_row(9)
 }
 
+fn with_row(ranges: [(Int, Int)]) -> Settings {
+  Settings { ..site, classes: class_table + [samples.row(9, ranges)] }
+}
+
+test "the first row with a range that ends under 500 mm is named" {
+  expect Counter.new(with_row([each((180, 320), (0, 499))]), 0) fails :bad_class_row(9)
+  expect Counter.new(with_row([(2200, 4200), (60, 120)]), 0) fails :bad_class_row(9)
+  expect Counter.new(with_row([(0, 500)]), 0) succeeds
+
+  twice = [class_table[0]] + List.filled(2, samples.row(9, [(180, 320)]))
+  expect Counter.new(Settings { ..site, classes: twice }, 0) fails :bad_class_row(1)
+}
+
+test "the older reasons to refuse a survey come before a row that ends under 500 mm" {
+  short = with_row([(180, 320)])
+  expect Counter.new(Settings { ..short, max_spacing_mm: 7000 }, 0) fails :bad_class_row(5)
+  expect Counter.new(Settings { ..short, max_jump_us: 0 }, 0) fails :bad_max_jump
+  expect Counter.new(short, -1) fails :bad_start
+
+  rows = short.classes + [samples.row(10, [(3000, 13_001)])]
+  expect Counter.new(Settings { ..site, classes: rows }, 0) fails :bad_class_row(10)
+}
+
 test "a row is either refused, or its longest vehicle is counted in its class" (seed: Int) {
   var rng = random.new(seed)
   max_spacing_mm = rng.between(600, 20_000)

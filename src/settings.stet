@@ -16,7 +16,8 @@ export const max_bounce_us = 1_000_000
 pub data Settings {
   // The distance between the hoses.
   hose_gap_mm: Int,
-  // The spacing table. The first row that fits a vehicle gives its class.
+  // The spacing table. The first row that fits a vehicle gives its class. A table with a range that
+  // ends under min_spacing_mm is refused with bad_class_row.
   classes: List<ClassRow> = [],
   // A pulse this soon after a hit on the same hose is a bounce, unless a vehicle needs it.
   bounce_us: Int = 20_000,
@@ -62,6 +63,12 @@ pub spec fn Settings.table_is_within_limit(self) -> Bool {
   }
 }
 
+pub spec fn Settings.table_reaches_minimum(self) -> Bool {
+  every row in @classes {
+    every range in row.spacings { range.max_mm >= 500 }
+  }
+}
+
 // Checks each setting on its own.
 pub fn Settings.problem(self) -> BadSetting? {
   claim (result is none) == @are_usable()
@@ -83,4 +90,11 @@ pub fn Settings.first_row_over_limit(self) -> Size? {
   claim (result is none) == @table_is_within_limit()
 
   @classes.find_where(row => row.spacings.any(range => range.max_mm > @max_spacing_mm))
+}
+
+// No vehicle could fit such a row, which may have been given in centimeters.
+pub fn Settings.first_row_under_minimum(self) -> Size? {
+  claim (result is none) == @table_reaches_minimum()
+
+  @classes.find_where(row => row.spacings.any(range => range.max_mm < min_spacing_mm))
 }
