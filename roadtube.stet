@@ -7,9 +7,12 @@
 must not panic
 
 import ./src/backlog { Backlog, Findings, listings }
+import ./src/calendar { Calendar }
+import ./src/days { Day }
+import ./src/local_time { UtcOffset }
 import ./src/pulses { Hose, Pulse, Signal, Time, copies_of, uses_of }
 import ./src/settings { BadSetting, Settings }
-import ./src/totals { Quarter, Totals, covers, quarter_end, quarter_us }
+import ./src/totals { Quarter, Totals, class_ids_of, covers, quarter_end, quarter_us }
 import ./src/vehicles { Vehicle }
 import ./src/watch { Outage, Watch }
 
@@ -21,7 +24,12 @@ pub data Report {
   // An outage is reported when it ends.
   outages: List<Outage>,
   quarters: List<Quarter>,
+  // A day is reported with its last quarter, or at the finish if the survey ends before midnight.
+  days: List<Day>,
 }
+
+// The quarters and days that one call has ended.
+data Periods { quarters: List<Quarter> = [], days: List<Day> = [] }
 
 spec fn Report.mentions(self, pulse: Pulse) -> Int {
   @vehicles.sum(vehicle => uses_of(pulse, vehicle.axles))
@@ -43,6 +51,7 @@ pub type Counter {
   end_us: Int,
   backlog: Backlog,
   totals: Totals,
+  calendar: Calendar,
   watch: Watch,
   // What `new` was given, which only the claims use.
   given: ProofOnly<(Settings, Time)>,
@@ -112,6 +121,8 @@ export fn Counter.new(site: Settings, start_us: Int) -> Counter fails BadSetting
     == (site.problem() is none
       and site.table_is_within_limit()
       and site.table_reaches_minimum()
+      and -720 <= site.utc_offset_min <= 840
+      and site.utc_offset_min % 15 == 0
       and 0 <= start_us <= pulses.max_time_us)
   claim if succeeds { identical(result.site, site) and result.now == start_us }
   claim if succeeds {
@@ -131,12 +142,14 @@ export fn Counter.new(site: Settings, start_us: Int) -> Counter fails BadSetting
   now = Time.of(start_us) else fail :bad_start
   if site.first_row_over_limit() is some(at) { fail :bad_class_row(at) }
   if site.first_row_under_minimum() is some(at) { fail :bad_class_row(at) }
+  offset = UtcOffset.of(site.utc_offset_min) else fail :bad_utc_offset
   Counter {
     site,
     now,
     end_us: now,
     backlog: Backlog.new(),
     totals: Totals.new(now),
+    calendar: Calendar.new(now, offset, class_ids_of(site.classes)),
     watch: Watch.new(now, site.outage_hits),
     given: proof_only((site, now)),
   }
@@ -274,10 +287,10 @@ export fn Counter.finish(take self) -> Report {
   found = @backlog.settle(@now + backlog.max_delay_us, @site)
   @totals.add(found.vehicles, found.unexplained)
 
-  var quarters = List<Quarter>()
+  var periods = Periods {}
   while @totals.from_us < @end_us {
     decreases @end_us - @totals.from_us
-    invariant every quarter in quarters {
+    invariant every quarter in periods.quarters {
       quarter.from_us < @end_us
         and (quarter.reliability is :hose_failed)
           == @watch.has_outage_in(quarter.from_us, quarter.to_us)
@@ -285,16 +298,19 @@ export fn Counter.finish(take self) -> Report {
 
     to_us = min(quarter_end(@totals.from_us), @end_us)
     has_outage = @watch.judge(@totals.from_us, to_us) is :one_failed
-    quarters.push(@totals.close(to_us, has_outage, @site.classes))
+    quarter = @totals.close(to_us, has_outage, @site.classes)
+    if @calendar.add(quarter) is some(day) { periods.days.push(day) }
+    periods.quarters.push(quarter)
   }
 
-  prove every quarter in old @totals.closed + quarters {
+  prove every quarter in old @totals.closed + periods.quarters {
     quarter.from_us < @end_us
       and (quarter.reliability is :hose_failed)
         == @watch.has_outage_in(quarter.from_us, quarter.to_us)
   }
 
-  report_of(found, @watch.open_outage(@end_us), quarters)
+  if @calendar.end_day() is some(day) { periods.days.push(day) }
+  report_of(found, @watch.open_outage(@end_us), periods)
 }
 
 fn Counter.move_to(edit self, time_us: Int) -> Findings fails BadTime {
@@ -338,34 +354,37 @@ fn Counter.move_to(edit self, time_us: Int) -> Findings fails BadTime {
 }
 
 // A quarter is ready when all its pulses are explained, and it's known whether a hose failed in it.
-fn Counter.close_ready_quarters(edit self) -> List<Quarter> {
+fn Counter.close_ready_quarters(edit self) -> Periods {
   claim @is_same_survey(old self)
   claim identical(@backlog, old @backlog) and @now == old @now and @watch.hits == old @watch.hits
   claim identical(@totals.added, old @totals.added) and @watch.ended == old @watch.ended
-  claim identical(@totals.closed, old @totals.closed + result)
+  claim identical(@totals.closed, old @totals.closed + result.quarters)
     and @totals.strays == old @totals.strays
 
   settled_us = @backlog.oldest_us() else @now
-  var quarters = List<Quarter>()
+  var periods = Periods {}
   while quarter_end(@totals.from_us) <= settled_us {
     decreases settled_us - @totals.from_us
 
     to_us = quarter_end(@totals.from_us)
     verdict = @watch.judge(@totals.from_us, to_us)
     if verdict is :too_early { break }
-    quarters.push(@totals.close(to_us, verdict is :one_failed, @site.classes))
+    quarter = @totals.close(to_us, verdict is :one_failed, @site.classes)
+    if @calendar.add(quarter) is some(day) { periods.days.push(day) }
+    periods.quarters.push(quarter)
     @watch.forget_before(to_us)
   }
 
-  quarters
+  periods
 }
 
-fn report_of(take found: Findings, outage: Outage?, take quarters: List<Quarter>) -> Report {
+fn report_of(take found: Findings, outage: Outage?, take periods: Periods) -> Report {
   Report {
     vehicles: found.vehicles,
     bounces: found.bounces,
     unexplained: found.unexplained,
     outages: if outage is some(ended) { [ended] } else { [] },
-    quarters,
+    quarters: periods.quarters,
+    days: periods.days,
   }
 }

@@ -8,7 +8,7 @@ const second = 1_000_000
 const minute = 60 * second
 
 fn Report.empty() -> Report {
-  Report { vehicles: [], bounces: [], unexplained: [], outages: [], quarters: [] }
+  Report { vehicles: [], bounces: [], unexplained: [], outages: [], quarters: [], days: [] }
 }
 
 fn Report.add(edit self, more: Report) {
@@ -17,6 +17,7 @@ fn Report.add(edit self, more: Report) {
   @unexplained.extend(more.unexplained)
   @outages.extend(more.outages)
   @quarters.extend(more.quarters)
+  @days.extend(more.days)
 }
 
 // Runs a whole survey, and joins its reports. With no end_us, it ends at its last pulse.
@@ -213,6 +214,22 @@ test "the older reasons to refuse a survey come before a row that ends under 500
 
   rows = short.classes + [samples.row(10, [(3000, 13_001)])]
   expect Counter.new(Settings { ..site, classes: rows }, 0) fails :bad_class_row(10)
+}
+
+test "the offset is a multiple of 15 from -720 to 840" {
+  expect Counter.new(Settings { ..site, utc_offset_min: each(-720, 345, 840) }, 0) succeeds
+  utc_offset_min = each(-735, -10, 10, 855, Int.min_value(), Int.max_value())
+  expect Counter.new(Settings { ..site, utc_offset_min }, 0) fails :bad_utc_offset
+}
+
+test "every other reason to refuse a survey comes before the offset" {
+  short = with_row([each((180, 320), (0, 499))])
+  expect Counter.new(Settings { ..short, utc_offset_min: 10 }, 0) fails :bad_class_row(9)
+
+  odd = Settings { ..site, utc_offset_min: 10 }
+  expect Counter.new(Settings { ..odd, max_spacing_mm: 7000 }, 0) fails :bad_class_row(5)
+  expect Counter.new(Settings { ..odd, max_jump_us: 0 }, 0) fails :bad_max_jump
+  expect Counter.new(odd, -1) fails :bad_start
 }
 
 test "a row is either refused, or its longest vehicle is counted in its class" (seed: Int) {

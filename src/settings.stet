@@ -29,6 +29,9 @@ pub data Settings {
   // A time that's more than this after the last one is refused. If a garbled time were believed,
   // it would make years of empty totals, and put every later pulse in the past.
   max_jump_us: Int = 7 * 24 * 3_600_000_000,
+  // The minutes to add to the logger's clock, taken as Unix time, to get local time. It's a
+  // multiple of 15 from -720 to 840. Reported timestamps stay on the logger's clock.
+  utc_offset_min: Int = 0,
 }
 
 // Which setting was refused. bad_class_row holds the row's index.
@@ -41,6 +44,7 @@ pub type BadSetting =
   | bad_max_spacing
   | bad_outage_hits
   | bad_max_jump
+  | bad_utc_offset
 
 // Returns the usual settings, to which you add your table. They own no memory.
 export fn default_settings(hose_gap_mm: Int) -> Settings { Settings { hose_gap_mm } }
@@ -69,7 +73,7 @@ pub spec fn Settings.table_reaches_minimum(self) -> Bool {
   }
 }
 
-// Checks each setting on its own.
+// Checks each setting on its own, apart from the offset, which is checked last of all.
 pub fn Settings.problem(self) -> BadSetting? {
   claim (result is none) == @are_usable()
 

@@ -37,6 +37,10 @@ pub data Quarter {
   unexplained: Int,
 }
 
+pub fn Quarter.flow(self, direction: Direction) -> read Flow {
+  if direction is :a_to_b { @a_to_b } else { @b_to_a }
+}
+
 spec fn arrivals(all: [Vehicle], direction: Direction, from_us: Int, to_us: Int) -> [Vehicle] {
   all.filter(vehicle => vehicle.direction == direction and from_us <= vehicle.time_us < to_us)
 }
@@ -289,7 +293,7 @@ fn flow(passed: [Vehicle], direction: Direction, rows: [ClassRow]) -> Flow {
   }
 }
 
-fn class_ids_of(rows: [ClassRow]) -> List<Int> {
+pub fn class_ids_of(rows: [ClassRow]) -> List<Int> {
   claim is_class_list(result, rows)
 
   var class_ids = List<Int>()

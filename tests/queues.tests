@@ -28,6 +28,7 @@ fn survey_pulses(log: [Pulse]) -> Report {
     unexplained: reports.flat_map(report => report.unexplained),
     outages: reports.flat_map(report => report.outages),
     quarters: reports.flat_map(report => report.quarters),
+    days: reports.flat_map(report => report.days),
   }
 }
 

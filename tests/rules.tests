@@ -101,6 +101,7 @@ fn survey(log: Log, advances: Int = 0) -> Report {
     unexplained: reports.flat_map(report => report.unexplained),
     outages: reports.flat_map(report => report.outages),
     quarters: reports.flat_map(report => report.quarters),
+    days: reports.flat_map(report => report.days),
   }
 }
 

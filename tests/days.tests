@@ -1,0 +1,146 @@
+// Whole days of traffic, and what's reported of them.
+
+import ../roadtube { Counter, Report }
+import ../src/days { Day }
+import ../src/pulses { Pulse }
+import ../src/samples { Trip, car, class_table, pulses_of, van }
+import ../src/settings { Settings }
+
+const minute = 60_000_000
+const hour = 60 * minute
+const day = 24 * hour
+
+// 4 January 2027.
+const monday = 1_799_020_800_000_000
+const tuesday = monday + day
+const saturday = monday + 5 * day
+
+const site = Settings { hose_gap_mm: 1000, classes: class_table }
+
+// So many cars in each quarter between these times, a minute apart from a minute into it.
+fn cars(each_quarter: Int, from_us: Int, to_us: Int) -> List<Trip> {
+  var trips = List<Trip>()
+  for quarter_us in from_us..to_us by 15 * minute {
+    for number in 1..=each_quarter { trips.push(Trip { time_us: quarter_us + number * minute }) }
+  }
+
+  trips
+}
+
+// Each call's report, of which the last is the finish's.
+data Survey { reports: List<Report> }
+
+fn survey(log: [Pulse], from_us: Int, to_us: Int, utc_offset_min: Int = 0) -> Survey {
+  var counter = Counter.new(Settings { ..site, utc_offset_min }, from_us), reports = List<Report>()
+  for pulse in log.sorted_by(pulse => pulse.time_us) {
+    reports.push(counter.push(pulse.hose, pulse.time_us))
+  }
+
+  reports.push(counter.advance(to_us))
+  reports.push(counter.finish())
+  Survey { reports }
+}
+
+fn Survey.days(self) -> List<Day> { @reports.flat_map(report => report.days) }
+
+fn Survey.spans(self) -> List<(Int, Int)> { @days().map(each => (each.from_us, each.to_us)) }
+
+// Each day's reliable quarters, whether it's complete, and its vehicles from A to B.
+fn Survey.counts(self) -> List<(Int, Bool, Int)> {
+  @days().map(each => (each.reliable_quarters, each.complete, each.a_to_b.vehicles))
+}
+
+fn rush_hour() -> Survey {
+  trips = cars(1, monday, monday + 8 * hour)
+    + cars(4, monday + 8 * hour, monday + 9 * hour)
+    + cars(1, monday + 9 * hour, tuesday)
+    + [20, 21].map(past => Trip {
+      time_us: monday + 17 * hour + past * minute,
+      direction: :b_to_a,
+      spacings_mm: [3600],
+    })
+
+  survey(pulses_of(trips), monday, tuesday)
+}
+
+test "a whole day is totaled by direction and class" {
+  [only] = rush_hour().days() else panic("one day")
+  expect (only.from_us, only.to_us, only.reliable_quarters, only.complete)
+    == (monday, tuesday, 96, true)
+  expect only.a_to_b.vehicles == 108 and only.b_to_a.vehicles == 2
+  expect only.a_to_b.by_class.map(count => (count.class_id, count.vehicles))
+    == [(1, 0), (car, 108), (3, 0), (4, 0), (5, 0), (6, 0)]
+  expect only.b_to_a.by_class.map(count => (count.class_id, count.vehicles))
+    == [(1, 0), (2, 0), (van, 2), (4, 0), (5, 0), (6, 0)]
+  expect only.a_to_b.unclassified == 0 and only.b_to_a.unclassified == 0
+}
+
+// B is silent on Tuesday from 10:00 to 11:00.
+fn hour_without_b() -> Survey {
+  log = pulses_of(cars(1, monday, tuesday) + cars(3, tuesday, tuesday + day)).filter(pulse => {
+    pulse.hose is :a or not tuesday + 10 * hour <= pulse.time_us < tuesday + 11 * hour
+  })
+
+  survey(log, monday, tuesday + day)
+}
+
+test "a day leaves out the quarters when a hose had failed" {
+  run = hour_without_b()
+  failed = run.reports
+    .flat_map(report => report.quarters)
+    .filter(quarter => quarter.reliability is :hose_failed)
+  expect failed.map(quarter => (quarter.from_us - tuesday) / minute)
+    == [585, 600, 615, 630, 645, 660]
+  expect run.counts() == [(96, true, 96), (90, false, 270)]
+}
+
+// From Monday 12:05 until so many minutes past noon on Tuesday.
+fn noon_to_noon(end_min: Int) -> Survey {
+  trips = cars(1, monday + 12 * hour + 15 * minute, tuesday + 12 * hour + 15 * minute)
+  end_us = tuesday + 12 * hour + end_min * minute
+  survey(pulses_of(trips), monday + 12 * hour + 5 * minute, end_us)
+}
+
+test "the days at a survey's ends are short, and leave out its partial quarters" {
+  run = noon_to_noon(5)
+  expect run.spans() == [(tuesday - 715 * minute, tuesday), (tuesday, tuesday + 725 * minute)]
+  expect run.counts() == [(47, false, 47), (48, false, 48)]
+  expect noon_to_noon(15).counts() == [(47, false, 47), (49, false, 49)]
+}
+
+fn western_saturday() -> Survey {
+  survey(pulses_of(cars(1, saturday, saturday + day)), saturday, saturday + day, -300)
+}
+
+test "days end at local midnight, even before 1970" {
+  run = western_saturday()
+  expect run.spans() == [(saturday, saturday + 5 * hour), (saturday + 5 * hour, saturday + day)]
+  expect run.counts() == [(20, false, 20), (76, false, 76)]
+  expect survey([], 0, day, -300).spans() == [(0, 5 * hour), (5 * hour, day)]
+}
+
+fn around_midnight() -> List<Pulse> {
+  times_us = [monday + 710 * minute, monday + 755 * minute, tuesday - 100_000, tuesday + 5 * minute]
+  pulses_of(times_us.map(time_us => Trip { time_us }))
+}
+
+test "a day comes with its last quarter, and has the car that was on the hoses at midnight" {
+  run = survey(around_midnight(), monday, tuesday + day)
+  expect run.counts() == [(96, true, 3), (96, true, 1)]
+  for report in run.reports {
+    expect report.days.map(each => each.to_us)
+      == report.quarters.map(quarter => quarter.to_us).filter(to_us => to_us % day == 0)
+  }
+}
+
+test "a day that ends early comes at the finish, even if its last quarter came before" {
+  log = List.filled_by(8, at => Pulse { hose: :a, time_us: monday + at * minute })
+  last = survey(log, monday, monday + hour).reports.last() else panic("it finished")
+  expect last.quarters == [] and last.days.map(each => each.to_us) == [monday + hour]
+}
+
+test "a survey that ends at its start has no days, and a pulse at midnight begins one" {
+  expect survey([], monday, monday).days() == []
+  expect survey([Pulse { hose: :a, time_us: tuesday }], monday, tuesday).spans()
+    == [(monday, tuesday), (tuesday, tuesday + 1)]
+}
