@@ -29,7 +29,7 @@ pub fn Calendar.add(edit self, quarter: Quarter) -> Day? {
 // Ends the day with its latest quarter. Returns none if it hasn't had any.
 pub fn Calendar.end_day(edit self) -> Day? {
   if @from_us == @to_us { return none }
-  day = days.add_up(@from_us, @to_us, @today, @class_ids)
+  day = days.add_up(@from_us, @to_us, @today, @class_ids, @offset)
   @from_us = @to_us
   @today.clear()
   day

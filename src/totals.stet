@@ -41,6 +41,8 @@ pub fn Quarter.flow(self, direction: Direction) -> read Flow {
   if direction is :a_to_b { @a_to_b } else { @b_to_a }
 }
 
+pub fn Quarter.vehicles(self) -> Int { @a_to_b.vehicles + @b_to_a.vehicles }
+
 spec fn arrivals(all: [Vehicle], direction: Direction, from_us: Int, to_us: Int) -> [Vehicle] {
   all.filter(vehicle => vehicle.direction == direction and from_us <= vehicle.time_us < to_us)
 }

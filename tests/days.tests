@@ -1,7 +1,7 @@
 // Whole days of traffic, and what's reported of them.
 
 import ../roadtube { Counter, Report }
-import ../src/days { Day }
+import ../src/days { Day, PeakHour }
 import ../src/pulses { Pulse }
 import ../src/samples { Trip, car, class_table, pulses_of, van }
 import ../src/settings { Settings }
@@ -48,6 +48,14 @@ fn Survey.spans(self) -> List<(Int, Int)> { @days().map(each => (each.from_us, e
 // Each day's reliable quarters, whether it's complete, and its vehicles from A to B.
 fn Survey.counts(self) -> List<(Int, Bool, Int)> {
   @days().map(each => (each.reliable_quarters, each.complete, each.a_to_b.vehicles))
+}
+
+fn peak(hours: Int, minutes: Int, vehicles: Int) -> PeakHour? {
+  PeakHour { start_min: 60 * hours + minutes, vehicles }
+}
+
+fn Survey.peaks(self) -> List<(PeakHour?, PeakHour?)> {
+  @days().map(each => (each.morning_peak, each.afternoon_peak))
 }
 
 fn rush_hour() -> Survey {
@@ -143,4 +151,19 @@ test "a survey that ends at its start has no days, and a pulse at midnight begin
   expect survey([], monday, monday).days() == []
   expect survey([Pulse { hose: :a, time_us: tuesday }], monday, tuesday).spans()
     == [(monday, tuesday), (tuesday, tuesday + 1)]
+}
+
+test "a day's peaks count both directions, and the earliest hour wins a tie" {
+  expect rush_hour().peaks() == [(peak(8, 0, 16), peak(16, 30, 6))]
+  expect hour_without_b().peaks()[1] == (peak(0, 0, 12), peak(12, 0, 12))
+}
+
+test "a short day has peaks only among its whole hours, in local time" {
+  expect noon_to_noon(5).peaks() == [(none, peak(12, 15, 4)), (peak(0, 0, 4), none)]
+  expect western_saturday().peaks() == [(none, peak(19, 0, 4)), (peak(0, 0, 4), peak(12, 0, 4))]
+}
+
+test "a morning peak may run past noon, but no peak crosses midnight" {
+  expect survey(around_midnight(), monday, tuesday + day).peaks()
+    == [(peak(11, 45, 2), peak(12, 0, 1)), (peak(0, 0, 1), none)]
 }
