@@ -298,8 +298,9 @@ export fn Counter.finish(take self) -> Report {
 
     to_us = min(quarter_end(@totals.from_us), @end_us)
     has_outage = @watch.judge(@totals.from_us, to_us) is :one_failed
+    speeds = @totals.speeds_before(to_us)
     quarter = @totals.close(to_us, has_outage, @site.classes)
-    if @calendar.add(quarter) is some(day) { periods.days.push(day) }
+    if @calendar.add(quarter, speeds) is some(day) { periods.days.push(day) }
     periods.quarters.push(quarter)
   }
 
@@ -369,8 +370,9 @@ fn Counter.close_ready_quarters(edit self) -> Periods {
     to_us = quarter_end(@totals.from_us)
     verdict = @watch.judge(@totals.from_us, to_us)
     if verdict is :too_early { break }
+    speeds = @totals.speeds_before(to_us)
     quarter = @totals.close(to_us, verdict is :one_failed, @site.classes)
-    if @calendar.add(quarter) is some(day) { periods.days.push(day) }
+    if @calendar.add(quarter, speeds) is some(day) { periods.days.push(day) }
     periods.quarters.push(quarter)
     @watch.forget_before(to_us)
   }

@@ -3,6 +3,7 @@
 import ./local_time { UtcOffset, quarter_min, quarters_per_day, time_of_day }
 import ./peaks { HalfOfDay, Load, busiest_hour, quarters_per_hour }
 import ./pulses { Direction }
+import ./speeds { Speeds }
 import ./totals { ClassCount, Quarter }
 
 // A day's traffic in one direction.
@@ -11,6 +12,8 @@ pub data DayFlow {
   // Each class of the table once, in the table's order, even if it had no vehicles.
   by_class: List<ClassCount>,
   unclassified: Int,
+  // The 85th percentile, or none if there were no vehicles.
+  speed_85th_kmh: Int?,
 }
 
 // The busiest four reliable quarters in a row. The earliest wins a tie.
@@ -41,6 +44,7 @@ pub fn add_up(
   from_us: Int,
   to_us: Int,
   reliable: [Quarter],
+  speeds: Speeds,
   class_ids: [Int],
   offset: UtcOffset,
 ) -> Day {
@@ -49,14 +53,19 @@ pub fn add_up(
     to_us,
     reliable_quarters: reliable.size,
     complete: reliable.size == quarters_per_day,
-    a_to_b: day_flow(reliable, :a_to_b, class_ids),
-    b_to_a: day_flow(reliable, :b_to_a, class_ids),
+    a_to_b: day_flow(reliable, speeds, :a_to_b, class_ids),
+    b_to_a: day_flow(reliable, speeds, :b_to_a, class_ids),
     morning_peak: peak_hour(reliable, :morning, offset),
     afternoon_peak: peak_hour(reliable, :afternoon, offset),
   }
 }
 
-fn day_flow(reliable: [Quarter], direction: Direction, class_ids: [Int]) -> DayFlow {
+fn day_flow(
+  reliable: [Quarter],
+  speeds: Speeds,
+  direction: Direction,
+  class_ids: [Int],
+) -> DayFlow {
   DayFlow {
     vehicles: reliable.sum(quarter => quarter.flow(direction).vehicles),
     by_class: List.filled_by(class_ids.size, at => {
@@ -64,6 +73,7 @@ fn day_flow(reliable: [Quarter], direction: Direction, class_ids: [Int]) -> DayF
       ClassCount { class_id: class_ids[at], vehicles }
     }),
     unclassified: reliable.sum(quarter => quarter.flow(direction).unclassified),
+    speed_85th_kmh: speeds.percentile_85(direction),
   }
 }
 

@@ -2,6 +2,7 @@
 
 import ./classes { ClassRow }
 import ./pulses { Direction, Pulse, Time }
+import ./speeds { Speeds }
 import ./vehicles { Vehicle }
 
 export const quarter_us = 900_000_000
@@ -150,6 +151,11 @@ pub fn Totals.add(edit self, vehicles: [Vehicle], unexplained: [Pulse]) {
 
 // The end of the quarter hour that this time is in.
 pub fn quarter_end(time_us: Time) -> Int { (time_us / quarter_us + 1) * quarter_us }
+
+// The speeds in the next Quarter, if it ends at to_us.
+pub fn Totals.speeds_before(self, to_us: Int) -> Speeds {
+  Speeds.new(@vehicles.filter(vehicle => vehicle.time_us < to_us))
+}
 
 // Ends the next Quarter at to_us. Everything before then has to have been added.
 pub fn Totals.close(edit self, to_us: Int, has_outage: Bool, rows: [ClassRow]) -> Quarter {

@@ -167,3 +167,32 @@ test "a morning peak may run past noon, but no peak crosses midnight" {
   expect survey(around_midnight(), monday, tuesday + day).peaks()
     == [(peak(11, 45, 2), peak(12, 0, 1)), (peak(0, 0, 1), none)]
 }
+
+// Monday has 17 cars at 40 km/h from 08:00, and Tuesday a few at 80 km/h.
+fn slow_then_fast(fast_count: Size, strays: [Pulse] = []) -> Survey {
+  slow = List.filled_by(17, at => Trip { time_us: monday + 8 * hour + at * minute, kmh: 40.0 })
+  fast = List.filled_by(fast_count, at => {
+    Trip { time_us: tuesday + 8 * hour + at * minute, kmh: 80.0 }
+  })
+
+  survey(pulses_of(slow + fast) + strays, monday, tuesday + day)
+}
+
+fn strays_on_tuesday() -> List<Pulse> {
+  [10, 11].map(past => Pulse { hose: :a, time_us: tuesday + 8 * hour + past * minute })
+}
+
+fn Survey.speeds(self) -> List<(Int?, Int?)> {
+  @days().map(each => (each.a_to_b.speed_85th_kmh, each.b_to_a.speed_85th_kmh))
+}
+
+test "each day and direction has its own 85th percentile speed" {
+  expect rush_hour().speeds() == [(50, 50)]
+  expect slow_then_fast(3).speeds() == [(40, none), (80, none)]
+}
+
+test "a noisy quarter gives its day no vehicles, speed or peak" {
+  run = slow_then_fast(4, strays_on_tuesday())
+  expect run.counts() == [(96, true, 17), (95, false, 0)]
+  expect run.speeds()[1] == (none, none) and run.peaks()[1] == (none, none)
+}
