@@ -7,7 +7,7 @@
 must not panic
 
 import ./src/backlog { Backlog, Findings, listings }
-import ./src/calendar { Calendar }
+import ./src/calendar { Calendar, Summary }
 import ./src/days { Day }
 import ./src/local_time { UtcOffset }
 import ./src/pulses { Hose, Pulse, Signal, Time, copies_of, uses_of }
@@ -26,6 +26,8 @@ pub data Report {
   quarters: List<Quarter>,
   // A day is reported with its last quarter, or at the finish if the survey ends before midnight.
   days: List<Day>,
+  // The final summary, which only the finish gives.
+  summary: Summary? = none,
 }
 
 // The quarters and days that one call has ended.
@@ -252,6 +254,13 @@ export fn Counter.failed_hose(self) -> Hose? {
   @watch.open_outage(@now)?.hose
 }
 
+// Sums up the reliable quarters that have been reported so far, even those of an unfinished day.
+export fn Counter.summary(self) -> Summary {
+  claim terminates
+
+  @calendar.summary()
+}
+
 // Ends the survey at the latest time that it was given, reports all that's left, and frees the
 // counter.
 export fn Counter.finish(take self) -> Report {
@@ -311,7 +320,7 @@ export fn Counter.finish(take self) -> Report {
   }
 
   if @calendar.end_day() is some(day) { periods.days.push(day) }
-  report_of(found, @watch.open_outage(@end_us), periods)
+  Report { ..report_of(found, @watch.open_outage(@end_us), periods), summary: @calendar.summary() }
 }
 
 fn Counter.move_to(edit self, time_us: Int) -> Findings fails BadTime {

@@ -1,10 +1,19 @@
-// Gathers the quarters into local days. It's this module that leaves out the unreliable ones.
+// Gathers the quarters into local days, and into the summary. It's this module that leaves out the
+// unreliable ones.
 
+import ./averages { AverageDay, Profile }
 import ./days { Day }
-import ./local_time { UtcOffset, day_end }
+import ./local_time { UtcOffset, day_end, is_weekend, time_of_day }
 import ./pulses { Time }
 import ./speeds { Speeds }
 import ./totals { Quarter }
+
+// All of its figures are from reliable quarters alone.
+pub data Summary {
+  // The average of the local Mondays to Fridays, and of the Saturdays and Sundays.
+  weekday: AverageDay,
+  weekend: AverageDay,
+}
 
 pub type Calendar {
   pub readonly offset: UtcOffset,
@@ -15,10 +24,14 @@ pub type Calendar {
   // The reliable ones among those, and their vehicles' speeds.
   today: List<Quarter> = [],
   speeds_today: Speeds = Speeds.new([]),
+  // The reliable quarters of the whole survey so far.
+  weekday: Profile,
+  weekend: Profile,
 }
 
 pub fn Calendar.new(start_us: Time, offset: UtcOffset, take class_ids: List<Int>) -> Calendar {
-  Calendar { offset, class_ids, from_us: start_us, to_us: start_us }
+  empty = Profile.new(class_ids)
+  Calendar { offset, class_ids, from_us: start_us, to_us: start_us, weekday: empty, weekend: empty }
 }
 
 // Takes the next quarter, and its vehicles' speeds. Returns its day, if it ends at midnight.
@@ -27,6 +40,8 @@ pub fn Calendar.add(edit self, quarter: Quarter, speeds: Speeds) -> Day? {
   if quarter.reliability is :reliable {
     @today.push(quarter)
     @speeds_today.add(speeds)
+    edit profile = if is_weekend(quarter.from_us, @offset) { @weekend } else { @weekday }
+    profile.add(time_of_day(quarter.from_us, @offset), quarter)
   }
 
   if quarter.to_us == day_end(quarter.from_us, @offset) { @end_day() } else { none }
@@ -40,4 +55,8 @@ pub fn Calendar.end_day(edit self) -> Day? {
   @today.clear()
   @speeds_today = Speeds.new([])
   day
+}
+
+pub fn Calendar.summary(self) -> Summary {
+  Summary { weekday: @weekday.average(), weekend: @weekend.average() }
 }

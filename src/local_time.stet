@@ -28,3 +28,8 @@ pub fn time_of_day(time_us: Time, offset: UtcOffset) -> TimeOfDay {
 pub fn day_end(time_us: Time, offset: UtcOffset) -> Int {
   (time_us / quarter_us + quarters_per_day - time_of_day(time_us, offset)) * quarter_us
 }
+
+// Whether it's Saturday or Sunday in local time. 1 January 1970 was three days after a Monday.
+pub fn is_weekend(time_us: Time, offset: UtcOffset) -> Bool {
+  (local_quarter(time_us, offset).floor_div(quarters_per_day) + 3).floor_mod(7) >= 5
+}

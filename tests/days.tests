@@ -1,6 +1,8 @@
 // Whole days of traffic, and what's reported of them.
 
 import ../roadtube { Counter, Report }
+import ../src/averages { AverageDay, AverageQuarter, MeanTraffic }
+import ../src/calendar { Summary }
 import ../src/days { Day, PeakHour }
 import ../src/pulses { Pulse }
 import ../src/samples { Trip, car, class_table, pulses_of, van }
@@ -195,4 +197,82 @@ test "a noisy quarter gives its day no vehicles, speed or peak" {
   run = slow_then_fast(4, strays_on_tuesday())
   expect run.counts() == [(96, true, 17), (95, false, 0)]
   expect run.speeds()[1] == (none, none) and run.peaks()[1] == (none, none)
+}
+
+fn Survey.summary(self) -> Summary { @reports.last()?.summary else panic("the finish gives one") }
+
+fn totals(average: AverageDay) -> (F64, F64)? {
+  average.totals.map(both => (both.a_to_b.vehicles, both.b_to_a.vehicles))
+}
+
+// The quarters of the day, from 0 to 95, that have a mean.
+fn times_with_means(average: AverageDay) -> List<Int> {
+  numbers(0, 96).filter(time => average.times[time].mean is not none)
+}
+
+fn numbers(from: Int, to: Int) -> List<Int> { List.filled_by(to - from, at => from + at) }
+
+const no_average = AverageDay {
+  times: List.filled(96, AverageQuarter { reliable_quarters: 0, mean: none }),
+  totals: none,
+}
+
+test "one whole weekday is the average weekday, and gives the weekend nothing" {
+  summary = rush_hour().summary()
+  expect totals(summary.weekday) == (108.0, 2.0) and summary.weekend == no_average
+
+  both = summary.weekday.totals else panic("it has totals")
+  expect both.a_to_b.by_class.map(mean => (mean.class_id, mean.vehicles))
+    == [(1, 0.0), (car, 108.0), (3, 0.0), (4, 0.0), (5, 0.0), (6, 0.0)]
+  expect both.b_to_a.by_class.map(mean => mean.vehicles) == [0.0, 0.0, 2.0, 0.0, 0.0, 0.0]
+  expect both.a_to_b.unclassified == 0.0 and both.b_to_a.unclassified == 0.0
+}
+
+test "each time of day is averaged over its own reliable quarters" {
+  weekday = hour_without_b().summary().weekday
+  for time, average in weekday.times {
+    count = if 39 <= time < 45 { 1 } else { 2 }
+    mean = MeanTraffic { a_to_b: F64(count), b_to_a: 0.0 }
+    expect average == AverageQuarter { reliable_quarters: count, mean }
+  }
+
+  expect totals(weekday) == (186.0, 0.0)
+  expect totals(slow_then_fast(4, strays_on_tuesday()).summary().weekday) == (16.0, 0.0)
+}
+
+test "an average has totals just when every time has a mean, even with no complete day" {
+  weekday = noon_to_noon(5).summary().weekday
+  expect times_with_means(weekday) == numbers(0, 48) + numbers(49, 96) and weekday.totals is none
+  expect totals(noon_to_noon(15).summary().weekday) == (96.0, 0.0)
+}
+
+test "weekdays and times of day are local" {
+  summary = western_saturday().summary()
+  expect times_with_means(summary.weekday) == numbers(76, 96)
+  expect times_with_means(summary.weekend) == numbers(0, 76)
+  expect totals(survey([], 0, day, -300).summary().weekday) == (0.0, 0.0)
+}
+
+test "the summary can be asked for at any time, and covers the quarters reported by then" {
+  var counter = Counter.new(site, monday), reported = 0
+  for pulse in around_midnight() {
+    report = counter.push(pulse.hose, pulse.time_us)
+    reported += report.quarters.size
+    weekday = counter.summary().weekday
+    expect weekday.times.map(average => average.reliable_quarters)
+      == List.filled_by(96, time => Int(time < reported))
+    expect report.summary is none
+    if not report.days.is_empty() { expect totals(weekday) == (3.0, 0.0) }
+  }
+
+  expect reported == 96
+  _ = counter.advance(tuesday + day)
+  final = counter.finish().summary else panic("the finish gives one")
+  expect totals(final.weekday) == (2.0, 0.0)
+  expect final == survey(around_midnight(), monday, tuesday + day).summary()
+}
+
+test "a survey that ends at its start has no means" {
+  summary = survey([], monday, monday).summary()
+  expect summary.weekday == no_average and summary.weekend == no_average
 }

@@ -102,6 +102,7 @@ fn survey(log: Log, advances: Int = 0) -> Report {
     outages: reports.flat_map(report => report.outages),
     quarters: reports.flat_map(report => report.quarters),
     days: reports.flat_map(report => report.days),
+    summary: reports.last()?.summary,
   }
 }
 
