@@ -1,7 +1,8 @@
 // Works out an average day, one time of day at a time. So a quarter that's left out doesn't count
 // as an empty road.
 
-import ./local_time { TimeOfDay, quarters_per_day }
+import ./local_time { TimeOfDay, quarter_min, quarters_per_day }
+import ./peaks { HalfOfDay, Load, busiest_hour, quarters_per_hour }
 import ./pulses { Direction }
 import ./totals { Flow, Quarter }
 
@@ -23,11 +24,22 @@ pub data AverageFlow {
 
 pub data AverageTotals { a_to_b: AverageFlow, b_to_a: AverageFlow }
 
+// The four times in a row whose means add up to most. The earliest wins a tie.
+pub data AveragePeakHour {
+  // When it begins, in minutes after local midnight.
+  start_min: Int,
+  // In both directions together.
+  vehicles: F64,
+}
+
 pub data AverageDay {
   // The 96 local times of day, from midnight.
   times: List<AverageQuarter>,
   // None unless every time has a mean.
   totals: AverageTotals?,
+  // A morning hour is one that begins before noon. Each is none if no such hour had a vehicle.
+  morning_peak: AveragePeakHour?,
+  afternoon_peak: AveragePeakHour?,
 }
 
 // An i128 can't overflow, however long the survey is.
@@ -45,6 +57,8 @@ data Sums { quarters: Int = 0, a_to_b: FlowSums, b_to_a: FlowSums }
 fn Sums.flow(self, direction: Direction) -> read FlowSums {
   if direction is :a_to_b { @a_to_b } else { @b_to_a }
 }
+
+fn Sums.vehicles(self) -> i128 { @a_to_b.vehicles + @b_to_a.vehicles }
 
 fn Sums.mean_of(self, vehicles: i128) -> F64 { F64(vehicles) / F64(@quarters) }
 
@@ -70,7 +84,21 @@ pub fn Profile.add(edit self, time: TimeOfDay, quarter: Quarter) {
 }
 
 pub fn Profile.average(self) -> AverageDay {
-  AverageDay { times: @times.map(sums => sums.average()), totals: @totals() }
+  AverageDay {
+    times: @times.map(sums => sums.average()),
+    totals: @totals(),
+    morning_peak: @peak_hour(:morning),
+    afternoon_peak: @peak_hour(:afternoon),
+  }
+}
+
+fn Profile.peak_hour(self, half: HalfOfDay) -> AveragePeakHour? {
+  loads = @times.map(sums => Load { quarters: sums.quarters, vehicles: sums.vehicles() })
+  start = try busiest_hour(loads, half)
+  AveragePeakHour {
+    start_min: start * quarter_min,
+    vehicles: sum_of_means(@times[start..start + quarters_per_hour], sums => sums.vehicles()),
+  }
 }
 
 fn Profile.totals(self) -> AverageTotals? {
@@ -94,4 +122,13 @@ fn sum_of_means(times: [Sums], vehicles_in: fn(Sums) -> i128) -> F64 {
   for sums in times { total += sums.mean_of(vehicles_in(sums)) }
 
   total
+}
+
+// The average of a week with five such weekdays and two such weekend days.
+pub fn daily_traffic(weekday: AverageDay, weekend: AverageDay) -> MeanTraffic? {
+  (work, rest) = (try weekday.totals, try weekend.totals)
+  MeanTraffic {
+    a_to_b: (5.0 * work.a_to_b.vehicles + 2.0 * rest.a_to_b.vehicles) / 7.0,
+    b_to_a: (5.0 * work.b_to_a.vehicles + 2.0 * rest.b_to_a.vehicles) / 7.0,
+  }
 }

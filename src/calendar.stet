@@ -1,7 +1,7 @@
 // Gathers the quarters into local days, and into the summary. It's this module that leaves out the
 // unreliable ones.
 
-import ./averages { AverageDay, Profile }
+import ./averages { AverageDay, MeanTraffic, Profile, daily_traffic }
 import ./days { Day }
 import ./local_time { UtcOffset, day_end, is_weekend, time_of_day }
 import ./pulses { Time }
@@ -13,6 +13,11 @@ pub data Summary {
   // The average of the local Mondays to Fridays, and of the Saturdays and Sundays.
   weekday: AverageDay,
   weekend: AverageDay,
+  // Five weekdays and two weekend days, divided by seven. None unless both have totals.
+  average_daily_traffic: MeanTraffic?,
+  // Each direction's 85th percentile speed, or none if it had no vehicles.
+  a_to_b_speed_85th_kmh: Int?,
+  b_to_a_speed_85th_kmh: Int?,
 }
 
 pub type Calendar {
@@ -27,6 +32,7 @@ pub type Calendar {
   // The reliable quarters of the whole survey so far.
   weekday: Profile,
   weekend: Profile,
+  speeds: Speeds = Speeds.new([]),
 }
 
 pub fn Calendar.new(start_us: Time, offset: UtcOffset, take class_ids: List<Int>) -> Calendar {
@@ -42,6 +48,7 @@ pub fn Calendar.add(edit self, quarter: Quarter, speeds: Speeds) -> Day? {
     @speeds_today.add(speeds)
     edit profile = if is_weekend(quarter.from_us, @offset) { @weekend } else { @weekday }
     profile.add(time_of_day(quarter.from_us, @offset), quarter)
+    @speeds.add(speeds)
   }
 
   if quarter.to_us == day_end(quarter.from_us, @offset) { @end_day() } else { none }
@@ -58,5 +65,12 @@ pub fn Calendar.end_day(edit self) -> Day? {
 }
 
 pub fn Calendar.summary(self) -> Summary {
-  Summary { weekday: @weekday.average(), weekend: @weekend.average() }
+  (weekday, weekend) = (@weekday.average(), @weekend.average())
+  Summary {
+    average_daily_traffic: daily_traffic(weekday, weekend),
+    weekday,
+    weekend,
+    a_to_b_speed_85th_kmh: @speeds.percentile_85(:a_to_b),
+    b_to_a_speed_85th_kmh: @speeds.percentile_85(:b_to_a),
+  }
 }

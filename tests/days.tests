@@ -1,7 +1,7 @@
 // Whole days of traffic, and what's reported of them.
 
 import ../roadtube { Counter, Report }
-import ../src/averages { AverageDay, AverageQuarter, MeanTraffic }
+import ../src/averages { AverageDay, AveragePeakHour, AverageQuarter, MeanTraffic }
 import ../src/calendar { Summary }
 import ../src/days { Day, PeakHour }
 import ../src/pulses { Pulse }
@@ -215,6 +215,8 @@ fn numbers(from: Int, to: Int) -> List<Int> { List.filled_by(to - from, at => fr
 const no_average = AverageDay {
   times: List.filled(96, AverageQuarter { reliable_quarters: 0, mean: none }),
   totals: none,
+  morning_peak: none,
+  afternoon_peak: none,
 }
 
 test "one whole weekday is the average weekday, and gives the weekend nothing" {
@@ -275,4 +277,57 @@ test "the summary can be asked for at any time, and covers the quarters reported
 test "a survey that ends at its start has no means" {
   summary = survey([], monday, monday).summary()
   expect summary.weekday == no_average and summary.weekend == no_average
+}
+
+fn mean_peak(hours: Int, minutes: Int, vehicles: F64) -> AveragePeakHour? {
+  AveragePeakHour { start_min: 60 * hours + minutes, vehicles }
+}
+
+fn Survey.weekday_peaks(self) -> (AveragePeakHour?, AveragePeakHour?) {
+  weekday = @summary().weekday
+  (weekday.morning_peak, weekday.afternoon_peak)
+}
+
+test "an average's peaks come from its means, even if it has no totals" {
+  expect rush_hour().weekday_peaks() == (mean_peak(8, 0, 16.0), mean_peak(16, 30, 6.0))
+  expect hour_without_b().weekday_peaks() == (mean_peak(0, 0, 8.0), mean_peak(12, 0, 8.0))
+  expect western_saturday().weekday_peaks() == (none, mean_peak(19, 0, 4.0))
+  expect survey([], 0, day, -300).weekday_peaks() == (none, none)
+}
+
+test "the average daily traffic is five weekdays and two weekend days, however many there were" {
+  (sunday, next_monday) = (saturday + day, saturday + 2 * day)
+  end_us = each(next_monday, next_monday + day)
+  trips = cars(1, monday, saturday)
+    + cars(2, saturday, sunday)
+    + cars(4, sunday, next_monday)
+    + cars(1, next_monday, end_us)
+
+  summary = survey(pulses_of(trips), monday, end_us).summary()
+  expect totals(summary.weekday) == (96.0, 0.0) and totals(summary.weekend) == (288.0, 0.0)
+  expect summary.average_daily_traffic == MeanTraffic { a_to_b: 1056.0 / 7.0, b_to_a: 0.0 }
+}
+
+test "there's no average daily traffic without both a weekday and a weekend day" {
+  expect rush_hour().summary().average_daily_traffic is none
+  expect survey([], saturday, saturday + 2 * day).summary().average_daily_traffic is none
+}
+
+test "a hose that's off for 18 hours doesn't lower a week's average daily traffic" {
+  (off_us, end_us) = (tuesday + 4 * hour, monday + 7 * day)
+  log = pulses_of(cars(2, monday, end_us)).filter(pulse => {
+    pulse.hose is :a or not off_us <= pulse.time_us < off_us + 18 * hour
+  })
+
+  expect survey(log, monday, end_us).summary().average_daily_traffic?.a_to_b == 192.0
+}
+
+test "the summary's 85th percentile is over the vehicles of all its reliable quarters" {
+  (run, kmh) = each(
+    (slow_then_fast(3), 40),
+    (slow_then_fast(4), 80),
+    (slow_then_fast(4, strays_on_tuesday()), 40),
+  )
+
+  expect run.summary().a_to_b_speed_85th_kmh == kmh and run.summary().b_to_a_speed_85th_kmh is none
 }
