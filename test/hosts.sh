@@ -33,6 +33,35 @@ line 6: the time is out of range
 line 7: the time is too far ahead
 END
 
-status=0
-dist/survey 50 < /dev/null 2> /dev/null || status=$?
-test $status = 2
+for arguments in '50' '1000 10' '1000 -735' '1000 855' '1000 60x' '1000 x' '1000 0 0'; do
+  status=0
+  dist/survey $arguments < /dev/null 2> /dev/null || status=$?
+  test $status = 2
+done
+
+has_line() { grep -qxF "$1" dist/sample.out || { echo "missing: $1"; exit 1; }; }
+
+# Days are in local time, even before 1970, and quarters stay on the logger's clock.
+printf '0 -\n86400000000 -\n' | dist/survey 1000 -300 > dist/sample.out
+has_line 'quarter 1970-01-01 00:00:00.000 reliable'
+has_line 'day 1969-12-31 19:00:00.000 to 1970-01-01 00:00:00.000 local time, INCOMPLETE (20 of 96 quarters are reliable, and only those are counted)'
+has_line '  A>B 0.00'
+
+# Monday to Sunday, with one car a quarter on weekdays, two on Saturday and four on Sunday.
+awk 'BEGIN {
+  monday = 1799020800
+  print monday "000000 -"
+  for (quarter = 0; quarter < 7 * 96; quarter++) {
+    for (car = 1; car <= (quarter < 5 * 96 ? 1 : quarter < 6 * 96 ? 2 : 4); car++) {
+      at = monday + 900 * quarter + 60 * car
+      print at "000000 A\n" at "072000 B\n" at "194400 A\n" at "266400 B"
+    }
+  }
+  print monday + 7 * 86400 "000000 -"
+}' | dist/survey 1000 0 > dist/sample.out
+has_line 'day 2027-01-10 00:00:00.000 to 2027-01-11 00:00:00.000 local time, complete'
+has_line '  afternoon peak 12:00 with 16'
+has_line '  A>B 288.00, car 288.00'
+has_line '  afternoon peak 12:00 with 12.00'
+has_line '  23:45 A>B 3.00, B>A 0.00, from 2 quarters'
+has_line '  average daily traffic A>B 150.86, B>A 0.00'

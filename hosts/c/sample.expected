@@ -26,3 +26,26 @@ vehicle 2027-01-07 08:33:20.000 A>B 52.2 km/h truck, spacings 5.52 m
 quarter 2027-01-07 08:30:00.000 reliable
   A>B 1 at 52.2 km/h, truck 1
   B>A 0
+day 2027-01-07 08:00:00.000 to 2027-01-07 08:45:00.000 local time, INCOMPLETE (2 of 96 quarters are reliable, and only those are counted)
+  A>B 5, car 3, towing 1, truck 1
+  A>B 85th percentile 52 km/h
+  B>A 2, car 1, semi 1
+  B>A 85th percentile 60 km/h
+  morning peak none
+  afternoon peak none
+average weekday in local time, INCOMPLETE (no totals, since some times have no mean)
+  morning peak none
+  afternoon peak none
+  no mean from 00:00 to 08:00
+  08:00 A>B 4.00, B>A 2.00, from 1 quarter
+  no mean from 08:15 to 08:30
+  08:30 A>B 1.00, B>A 0.00, from 1 quarter
+  no mean from 08:45 to 24:00
+average weekend day in local time, INCOMPLETE (no totals, since some times have no mean)
+  morning peak none
+  afternoon peak none
+  no mean from 00:00 to 24:00
+summary of the reliable quarters
+  average daily traffic none (it needs the totals of both averages)
+  A>B 85th percentile 52 km/h
+  B>A 85th percentile 60 km/h
