@@ -1,5 +1,7 @@
-// Tests the library from C at full size: a week on a busy road, hoses that chatter up to a thousand
-// times a second, and bursts. It also checks that memory doesn't grow as a survey goes on.
+// Tests the library from C at full size: a week on a busy road, ten years on a quiet one, hoses that
+// chatter up to a thousand times a second, and bursts. It also checks that memory doesn't grow as a
+// survey goes on.
+#include <math.h>
 #include <stdio.h>
 #include <stdlib.h>
 #include <sys/resource.h>
@@ -20,6 +22,8 @@ typedef struct {
   roadtube_Counter counter;
   clock_t began;
   int64_t pushed, reported, vehicles, totaled, quarters, reliable_quarters;
+  int64_t complete_days, in_days, in_reliable_quarters;
+  roadtube_MeanTrafficOrNone daily_traffic;
 } Run;
 
 static Run begin(int64_t hose_gap_mm, int64_t bounce_us) {
@@ -44,7 +48,16 @@ static void tally(Run *run, roadtube_Report report) {
     run->quarters++;
     run->reliable_quarters += quarter->reliability == roadtube_Reliability_reliable;
     run->totaled += quarter->a_to_b.vehicles + quarter->b_to_a.vehicles;
+    if (quarter->reliability == roadtube_Reliability_reliable) {
+      run->in_reliable_quarters += quarter->a_to_b.vehicles + quarter->b_to_a.vehicles;
+    }
   }
+  for (size_t i = 0; i < report.days.size; i++) {
+    const roadtube_Day *day = &report.days.data[i];
+    run->complete_days += day->complete;
+    run->in_days += day->a_to_b.vehicles + day->b_to_a.vehicles;
+  }
+  if (report.summary.is_some) run->daily_traffic = report.summary.value.average_daily_traffic;
   roadtube_drop_Report(&report);
 }
 
@@ -65,6 +78,7 @@ static void finish(Run *run, int64_t elapsed_us, const char *title) {
 
   EXPECT(run->reported == run->pushed);
   EXPECT(run->totaled == run->vehicles);
+  EXPECT(run->in_days == run->in_reliable_quarters);
   printf("%s: %lld pulses, %lld vehicles, %.2f s\n", title, (long long)run->pushed, (long long)run->vehicles,
          seconds_taken(run));
 }
@@ -96,6 +110,32 @@ static void test_busy_week(void) {
   EXPECT(run.vehicles == 7 * 24 * 1800);
   EXPECT(run.quarters == 7 * 24 * 4 && run.reliable_quarters == run.quarters);
   EXPECT(peak_kilobytes() - after_a_day < 2048);
+  EXPECT(run.complete_days == 6 && run.daily_traffic.is_some);
+  EXPECT(fabs(run.daily_traffic.value.a_to_b + run.daily_traffic.value.b_to_a - 24 * 1800) < 1e-6);
+}
+
+// A car an hour, with the summary asked for every day.
+static void test_quiet_decade(void) {
+  const int64_t hour = 3600 * SECOND, days = 3650;
+  Run run = begin(1000, 20000);
+  long after_a_week = 0;
+  for (int64_t now = 0; now < days * 24 * hour; now += hour) {
+    push(&run, roadtube_Hose_a, now);
+    push(&run, roadtube_Hose_b, now + 72000);
+    push(&run, roadtube_Hose_a, now + 194400);
+    push(&run, roadtube_Hose_b, now + 266400);
+    if (now == 7 * 24 * hour) after_a_week = peak_kilobytes();
+    if (now % (24 * hour) == 0) {
+      roadtube_Summary summary = roadtube_Counter_summary(&run.counter);
+      EXPECT(now == 0 || summary.a_to_b_speed_85th_kmh.value == 50);
+      roadtube_drop_Summary(&summary);
+    }
+  }
+
+  finish(&run, days * 24 * hour, "a quiet decade");
+  EXPECT(run.complete_days == days - 1);
+  EXPECT(run.daily_traffic.is_some && run.daily_traffic.value.a_to_b == 24);
+  EXPECT(peak_kilobytes() - after_a_week < 512);
 }
 
 // Pulses on random hoses, for long enough to fill the library's backlog.
@@ -141,6 +181,7 @@ static void test_refusals(void) {
 
 int main(void) {
   test_refusals();
+  test_quiet_decade();
   test_busy_week();
   test_chatter(1000, 20000, 10);
   test_chatter(100, 20000, 200);
