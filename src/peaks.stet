@@ -15,12 +15,90 @@ pub table HalfOfDay | first: TimeOfDay | last: TimeOfDay {
   afternoon         | 48               | 92
 }
 
+// It's small enough for an hour's total to be exact. No survey has as many as 2^30 quarters.
+pub spec fn Load.is_in_range(self) -> Bool {
+  0 <= @quarters <= 1 << 30 and 0 <= @vehicles <= 1 << 100
+}
+
+// In these, `n` has the number of quarters at each time of day, and `v` their vehicles. The hour
+// from `at` has v[at] / n[at] + … + v[at + 3] / n[at + 3] vehicles, which is its top / its bottom.
+spec fn hour_top(n: [Int], v: [Int], at: Int) -> Int {
+  opaque
+  if not (0 <= at and at + 4 <= min(n.size, v.size)) { return 0 }
+  v[at] * n[at + 1] * n[at + 2] * n[at + 3]
+    + n[at] * v[at + 1] * n[at + 2] * n[at + 3]
+    + n[at] * n[at + 1] * v[at + 2] * n[at + 3]
+    + n[at] * n[at + 1] * n[at + 2] * v[at + 3]
+}
+
+spec fn hour_bottom(n: [Int], at: Int) -> Int {
+  opaque
+  if not (0 <= at and at + 4 <= n.size) { return 0 }
+  n[at] * n[at + 1] * n[at + 2] * n[at + 3]
+}
+
+spec fn is_busier(n: [Int], v: [Int], at: Int, other: Int) -> Bool {
+  opaque
+  hour_top(n, v, at) * hour_bottom(n, other) > hour_top(n, v, other) * hour_bottom(n, at)
+}
+
+spec fn has_four_means(n: [Int], at: Int) -> Bool {
+  0 <= at and at + 4 <= n.size and every time in at..at + 4 { n[time] > 0 }
+}
+
+spec fn could_be_peak(n: [Int], v: [Int], at: Int, half: HalfOfDay) -> Bool {
+  has_four_means(n, at) and (15 * at < 12 * 60) == (half is :morning) and hour_top(n, v, at) > 0
+}
+
+// It's the earliest of the busiest hours, or none if no hour could be the peak.
+pub spec fn is_peak(start: Int?, n: [Int], v: [Int], half: HalfOfDay) -> Bool {
+  opaque
+  (if start is some(peak) { could_be_peak(n, v, peak, half) }) and every at in 0..96 {
+    if could_be_peak(n, v, at, half) {
+      start is some(peak)
+        and if at < peak { is_busier(n, v, peak, at) } else { not is_busier(n, v, at, peak) }
+    }
+  }
+}
+
+pub spec fn quarters_in(loads: [Load]) -> [Int] { loads.map(load => load.quarters) }
+pub spec fn vehicles_in(loads: [Load]) -> [Int] { loads.map(load => load.vehicles) }
+
 // Returns when the hour begins whose four means add up to most, or none if no hour with four means
 // has a vehicle. There's a load for each time of day.
 pub fn busiest_hour(loads: [Load], half: HalfOfDay) -> TimeOfDay? {
+  proved require loads.size == 96 and every load in loads { load.is_in_range() }
+  claim is_peak(result, quarters_in(loads), vehicles_in(loads), half)
+  claim if result is some(start) { start <= 92 }
+
+  spec n = quarters_in(loads)
+  spec v = vehicles_in(loads)
   var busiest: TimeOfDay? = none, most = Fraction {}
-  for start in half.first..=half.last {
+  for start in half.first..half.last + 1 {
+    invariant match busiest {
+      some(peak) => peak < start
+        and could_be_peak(n, v, peak, half)
+        and most.top() == hour_top(n, v, peak)
+        and most.parts == hour_bottom(n, peak)
+      none => most.top() == 0 and most.parts == 1
+    }
+
+    invariant every at in 0..start {
+      if could_be_peak(n, v, at, half) {
+        busiest is some(peak)
+          and if at < peak { is_busier(n, v, peak, at) } else { not is_busier(n, v, at, peak) }
+      }
+    }
+
     if hour_total(loads, start) is some(total) and total.exceeds(most) {
+      prove if busiest is not none {
+        every at in 0..start {
+          if could_be_peak(n, v, at, half) { is_busier(n, v, start, at) }
+        }
+      } by {
+        if busiest is some(peak) { beats_the_rest(n, v, start, peak) }
+      }
+
       (busiest, most) = (start, total)
     }
   }
@@ -28,12 +106,55 @@ pub fn busiest_hour(loads: [Load], half: HalfOfDay) -> TimeOfDay? {
   busiest
 }
 
-fn hour_total(loads: [Load], start: TimeOfDay) -> Fraction? {
-  var total = Fraction {}
-  for load in loads[start..start + quarters_per_hour] {
-    if load.quarters == 0 { return none }
-    total = total.plus(load.vehicles, load.quarters)
+proof fn beats_the_rest(n: [Int], v: [Int], start: Int, peak: Int) {
+  require has_four_means(n, start) and has_four_means(n, peak) and is_busier(n, v, start, peak)
+  claim every at in 0..96 {
+    if has_four_means(n, at) and (is_busier(n, v, peak, at) or not is_busier(n, v, at, peak)) {
+      is_busier(n, v, start, at)
+    }
+  } by {
+    beats_one(n, v, start, peak, at)
+  }
+}
+
+proof fn beats_one(n: [Int], v: [Int], start: Int, peak: Int, at: Int) {
+  require has_four_means(n, start) and has_four_means(n, peak) and is_busier(n, v, start, peak)
+  claim if has_four_means(n, at) and (is_busier(n, v, peak, at) or not is_busier(n, v, at, peak)) {
+    is_busier(n, v, start, at)
   }
 
-  total
+  if has_four_means(n, at) {
+    prove hour_bottom(n, start) > 0 and hour_bottom(n, peak) > 0 and hour_bottom(n, at) > 0
+    order_carries(
+      hour_top(n, v, start),
+      hour_bottom(n, start),
+      hour_top(n, v, peak),
+      hour_bottom(n, peak),
+      hour_top(n, v, at),
+      hour_bottom(n, at),
+    )
+  }
+}
+
+// If a / b > c / d >= e / f, then a / b > e / f.
+proof fn order_carries(a: Int, b: Int, c: Int, d: Int, e: Int, f: Int) {
+  require b > 0 and d > 0 and f > 0
+  claim if a * d > c * b and c * f >= e * d { a * f > e * b }
+}
+
+fn hour_total(loads: [Load], start: TimeOfDay) -> Fraction? {
+  proved require start + 4 <= loads.size and every load in loads { load.is_in_range() }
+  claim (result is not none) == has_four_means(quarters_in(loads), start)
+  claim if result is some(total) {
+    total.top() == hour_top(quarters_in(loads), vehicles_in(loads), start)
+      and total.parts == hour_bottom(quarters_in(loads), start)
+  }
+
+  hour = loads[start..start + quarters_per_hour]
+  if hour.any(load => load.quarters == 0) { return none }
+  Fraction {}
+    .plus(hour[0].vehicles, hour[0].quarters)
+    .plus(hour[1].vehicles, hour[1].quarters)
+    .plus(hour[2].vehicles, hour[2].quarters)
+    .plus(hour[3].vehicles, hour[3].quarters)
 }
