@@ -1,7 +1,8 @@
 // Finds the peak hours of a day, or of an average day.
 
 import ./fractions { Fraction }
-import ./local_time { TimeOfDay }
+import ./local_time { TimeOfDay, place_in_day }
+import ./totals { Quarter }
 
 pub const quarters_per_hour = 4
 
@@ -59,6 +60,23 @@ pub spec fn is_peak(start: Int?, n: [Int], v: [Int], half: HalfOfDay) -> Bool {
         and if at < peak { is_busier(n, v, peak, at) } else { not is_busier(n, v, at, peak) }
     }
   }
+}
+
+pub spec fn at_time(quarters: [Quarter], time: Int, offset: Int) -> [Quarter] {
+  quarters.filter(quarter => place_in_day(quarter.from_us, offset) == time)
+}
+
+pub spec fn vehicles_at(quarters: [Quarter], time: Int, offset: Int) -> Int {
+  at_time(quarters, time, offset).sum(quarter => quarter.a_to_b.vehicles + quarter.b_to_a.vehicles)
+}
+
+// For each time of day, how many of these quarters are at it, and how many vehicles those have.
+pub spec fn quarters_by_time(quarters: [Quarter], offset: Int) -> [Int] {
+  range_list(0, 96).map(time => at_time(quarters, time, offset).size)
+}
+
+pub spec fn vehicles_by_time(quarters: [Quarter], offset: Int) -> [Int] {
+  range_list(0, 96).map(time => vehicles_at(quarters, time, offset))
 }
 
 pub spec fn quarters_in(loads: [Load]) -> [Int] { loads.map(load => load.quarters) }

@@ -42,7 +42,24 @@ pub fn Quarter.flow(self, direction: Direction) -> read Flow {
   if direction is :a_to_b { @a_to_b } else { @b_to_a }
 }
 
-pub fn Quarter.vehicles(self) -> Int { @a_to_b.vehicles + @b_to_a.vehicles }
+// The count of the class at this place in by_class.
+pub spec fn Flow.in_class(self, at: Int) -> Int {
+  if 0 <= at < @by_class.size { @by_class[at].vehicles } else { 0 }
+}
+
+// It lists these classes in this order, and each count is one that a list could hold.
+pub spec fn Flow.can_be_added(self, class_ids: [Int]) -> Bool {
+  0 <= @vehicles <= 1 << 48
+    and 0 <= @unclassified <= 1 << 48
+    and @by_class.size == class_ids.size
+    and every at, entry in @by_class {
+      entry.class_id == class_ids[at] and 0 <= entry.vehicles <= 1 << 48
+    }
+}
+
+pub spec fn Quarter.can_be_added(self, class_ids: [Int]) -> Bool {
+  @a_to_b.can_be_added(class_ids) and @b_to_a.can_be_added(class_ids)
+}
 
 spec fn arrivals(all: [Vehicle], direction: Direction, from_us: Int, to_us: Int) -> [Vehicle] {
   all.filter(vehicle => vehicle.direction == direction and from_us <= vehicle.time_us < to_us)
@@ -164,7 +181,8 @@ pub fn Totals.close(edit self, to_us: Int, has_outage: Bool, rows: [ClassRow]) -
   claim identical(@closed, old @closed + [result]) and identical(@added, old @added)
   claim result.from_us == old @from_us and result.to_us == to_us and @from_us == to_us
   claim (result.reliability is :hose_failed) == has_outage
-  claim result.has_classes_of(rows)
+  claim result.has_classes_of(rows) and result.can_be_added(class_ids_of(rows))
+  claim if result.reliability is :reliable { to_us - result.from_us == quarter_us }
   claim @start_us == old @start_us and @strays == old @strays
 
   prove identical(
@@ -285,7 +303,7 @@ fn reliability(
 
 fn flow(passed: [Vehicle], direction: Direction, rows: [ClassRow]) -> Flow {
   claim is_count_of(result, passed.filter(vehicle => vehicle.direction == direction))
-  claim result.has_classes_of(rows)
+  claim result.has_classes_of(rows) and result.can_be_added(class_ids_of(rows))
 
   vehicles = passed.filter(vehicle => vehicle.direction == direction)
   var total_kmh = 0.0
