@@ -1,8 +1,8 @@
 // Works out an average day, one time of day at a time. So a quarter that's left out doesn't count
 // as an empty road.
 
-import ./local_time { TimeOfDay, quarter_min, quarters_per_day }
-import ./peaks { HalfOfDay, Load, busiest_hour, quarters_per_hour }
+import ./local_time { UtcOffset, quarter_min, quarters_per_day, time_of_day }
+import ./peaks { HalfOfDay, Load, at_time, busiest_hour, quarters_per_hour }
 import ./pulses { Direction }
 import ./totals { Flow, Quarter }
 
@@ -42,10 +42,70 @@ pub data AverageDay {
   afternoon_peak: AveragePeakHour?,
 }
 
+// Its means are of these quarters, its peaks begin where those are busiest, and it has totals just
+// when there's a quarter for every time.
+pub spec fn AverageDay.averages(self, reliable: [Quarter], offset: Int) -> Bool {
+  opaque
+  @times.size == 96
+    and (every time, average in @times { average.averages(at_time(reliable, time, offset)) })
+    and (@totals is not none) == (every time in 0..96 { at_time(reliable, time, offset).size > 0 })
+    and is_peak_of(@morning_peak, reliable, :morning, offset)
+    and is_peak_of(@afternoon_peak, reliable, :afternoon, offset)
+}
+
+spec fn AverageQuarter.averages(self, quarters: [Quarter]) -> Bool {
+  @reliable_quarters == quarters.size and match @mean {
+    some(mean) => quarters.size > 0
+      and is_mean(mean.a_to_b, vehicles_going(:a_to_b, quarters), @reliable_quarters)
+      and is_mean(mean.b_to_a, vehicles_going(:b_to_a, quarters), @reliable_quarters)
+    none => quarters.size == 0
+  }
+}
+
+spec fn is_mean(mean: F64, vehicles: Int, quarters: Int) -> Bool {
+  0 <= vehicles <= 1 << 78
+    and 0 <= quarters <= 1 << 30
+    and identical(mean, F64(vehicles) / F64(quarters))
+}
+
+spec fn vehicles_going(direction: Direction, quarters: [Quarter]) -> Int {
+  quarters.sum(quarter => quarter.flow(direction).vehicles)
+}
+
+spec fn is_peak_of(
+  peak: AveragePeakHour?,
+  reliable: [Quarter],
+  half: HalfOfDay,
+  offset: Int,
+) -> Bool {
+  start = peak.map(hour => hour.start_min / 15)
+  peaks.is_peak(
+    start,
+    peaks.quarters_by_time(reliable, offset),
+    peaks.vehicles_by_time(reliable, offset),
+    half,
+  ) and if peak is some(hour) { hour.start_min % 15 == 0 }
+}
+
 // An i128 can't overflow, however long the survey is.
 data FlowSums { vehicles: i128 = 0, by_class: List<i128>, unclassified: i128 = 0 }
 
+spec fn FlowSums.could_be_of(self, quarters: Int, class_count: Int) -> Bool {
+  0 <= @vehicles <= quarters * (1 << 48)
+    and 0 <= @unclassified <= quarters * (1 << 48)
+    and @by_class.size == class_count
+    and every count in @by_class { 0 <= count <= quarters * (1 << 48) }
+}
+
 fn FlowSums.add(edit self, flow: Flow) {
+  proved require @could_be_of(1 << 30, flow.by_class.size)
+  proved require every count in flow.by_class { 0 <= count.vehicles <= 1 << 48 }
+  proved require 0 <= flow.vehicles <= 1 << 48 and 0 <= flow.unclassified <= 1 << 48
+  claim @vehicles == old @vehicles + flow.vehicles
+  claim @unclassified == old @unclassified + flow.unclassified
+  claim @by_class.size == flow.by_class.size
+    and every at, count in @by_class { count == (old @by_class)[at] + flow.by_class[at].vehicles }
+
   @vehicles += flow.vehicles
   for at in 0..@by_class.size { @by_class[at] += flow.by_class[at].vehicles }
   @unclassified += flow.unclassified
@@ -54,11 +114,27 @@ fn FlowSums.add(edit self, flow: Flow) {
 // The quarters at one time of day, added up.
 data Sums { quarters: Int = 0, a_to_b: FlowSums, b_to_a: FlowSums }
 
+spec fn Sums.is_of(self, quarters: [Quarter]) -> Bool {
+  @quarters == quarters.size
+    and @a_to_b.vehicles == vehicles_going(:a_to_b, quarters)
+    and @b_to_a.vehicles == vehicles_going(:b_to_a, quarters)
+}
+
+spec fn Sums.is_in_range(self, class_count: Int) -> Bool {
+  0 <= @quarters <= 1 << 30
+    and @a_to_b.could_be_of(@quarters, class_count)
+    and @b_to_a.could_be_of(@quarters, class_count)
+}
+
 fn Sums.flow(self, direction: Direction) -> read FlowSums {
   if direction is :a_to_b { @a_to_b } else { @b_to_a }
 }
 
-fn Sums.vehicles(self) -> i128 { @a_to_b.vehicles + @b_to_a.vehicles }
+fn Sums.vehicles(self) -> i128 {
+  proved require 0 <= @a_to_b.vehicles <= 1 << 78 and 0 <= @b_to_a.vehicles <= 1 << 78
+
+  @a_to_b.vehicles + @b_to_a.vehicles
+}
 
 fn Sums.mean_of(self, vehicles: i128) -> F64 { F64(vehicles) / F64(@quarters) }
 
@@ -69,21 +145,39 @@ fn Sums.average(self) -> AverageQuarter {
 }
 
 // The sums for each time of day, over any number of days.
-pub type Profile { class_ids: List<Int>, times: List<Sums> }
+pub type Profile {
+  pub readonly offset: UtcOffset,
+  pub readonly class_ids: List<Int>,
+  times: List<Sums>,
+  // The quarters that it's of, which only the claims use.
+  pub readonly added: ProofOnly<List<Quarter>> = proof_only([]),
+}
+  claim @times.size == 96 and every sums in @times { sums.is_in_range(@class_ids.size) }
+  claim every time, sums in @times { sums.is_of(at_time(@added, time, @offset)) }
 
-pub fn Profile.new(class_ids: [Int]) -> Profile {
+pub fn Profile.new(offset: UtcOffset, class_ids: [Int]) -> Profile {
+  claim result.offset == offset and result.class_ids == class_ids and result.added.size == 0
+
   empty = FlowSums { by_class: List.filled(class_ids.size, i128(0)) }
-  Profile { class_ids, times: List.filled(quarters_per_day, Sums { a_to_b: empty, b_to_a: empty }) }
+  times = List.filled(quarters_per_day, Sums { a_to_b: empty, b_to_a: empty })
+  Profile { offset, class_ids, times }
 }
 
-pub fn Profile.add(edit self, time: TimeOfDay, quarter: Quarter) {
-  edit sums = @times[time]
+pub fn Profile.add(edit self, quarter: Quarter) {
+  proved require quarter.can_be_added(@class_ids) and @added.size < 1 << 30
+  claim identical(@added, old @added + [quarter])
+  claim @offset == old @offset and @class_ids == old @class_ids
+
+  @added = proof_only(@added + [quarter])
+  edit sums = @times[time_of_day(quarter.from_us, @offset)]
   sums.quarters += 1
   sums.a_to_b.add(quarter.a_to_b)
   sums.b_to_a.add(quarter.b_to_a)
 }
 
 pub fn Profile.average(self) -> AverageDay {
+  claim result.averages(@added, @offset)
+
   AverageDay {
     times: @times.map(sums => sums.average()),
     totals: @totals(),
@@ -93,7 +187,11 @@ pub fn Profile.average(self) -> AverageDay {
 }
 
 fn Profile.peak_hour(self, half: HalfOfDay) -> AveragePeakHour? {
+  claim is_peak_of(result, @added, half, @offset)
+
   loads = @times.map(sums => Load { quarters: sums.quarters, vehicles: sums.vehicles() })
+  prove peaks.quarters_in(loads) == peaks.quarters_by_time(@added, @offset)
+  prove peaks.vehicles_in(loads) == peaks.vehicles_by_time(@added, @offset)
   start = try busiest_hour(loads, half)
   AveragePeakHour {
     start_min: start * quarter_min,
@@ -102,6 +200,8 @@ fn Profile.peak_hour(self, half: HalfOfDay) -> AveragePeakHour? {
 }
 
 fn Profile.totals(self) -> AverageTotals? {
+  claim (result is not none) == every time in 0..96 { at_time(@added, time, @offset).size > 0 }
+
   if @times.any(sums => sums.quarters == 0) { return none }
   AverageTotals { a_to_b: @total_flow(:a_to_b), b_to_a: @total_flow(:b_to_a) }
 }
@@ -126,6 +226,8 @@ fn sum_of_means(times: [Sums], vehicles_in: fn(Sums) -> i128) -> F64 {
 
 // The average of a week with five such weekdays and two such weekend days.
 pub fn daily_traffic(weekday: AverageDay, weekend: AverageDay) -> MeanTraffic? {
+  claim (result is not none) == (weekday.totals is not none and weekend.totals is not none)
+
   (work, rest) = (try weekday.totals, try weekend.totals)
   MeanTraffic {
     a_to_b: (5.0 * work.a_to_b.vehicles + 2.0 * rest.a_to_b.vehicles) / 7.0,

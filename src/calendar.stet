@@ -3,7 +3,7 @@
 
 import ./averages { AverageDay, MeanTraffic, Profile, daily_traffic }
 import ./days { Day }
-import ./local_time { UtcOffset, day_end, is_weekend, time_of_day }
+import ./local_time { UtcOffset, day_end, is_weekend }
 import ./pulses { Time }
 import ./speeds { Speeds }
 import ./totals { Quarter }
@@ -36,7 +36,7 @@ pub type Calendar {
 }
 
 pub fn Calendar.new(start_us: Time, offset: UtcOffset, take class_ids: List<Int>) -> Calendar {
-  empty = Profile.new(class_ids)
+  empty = Profile.new(offset, class_ids)
   Calendar { offset, class_ids, from_us: start_us, to_us: start_us, weekday: empty, weekend: empty }
 }
 
@@ -47,7 +47,7 @@ pub fn Calendar.add(edit self, quarter: Quarter, speeds: Speeds) -> Day? {
     @today.push(quarter)
     @speeds_today.add(speeds)
     edit profile = if is_weekend(quarter.from_us, @offset) { @weekend } else { @weekday }
-    profile.add(time_of_day(quarter.from_us, @offset), quarter)
+    profile.add(quarter)
     @speeds.add(speeds)
   }
 
