@@ -7,12 +7,12 @@
 must not panic
 
 import ./src/backlog { Backlog, Findings, listings }
-import ./src/calendar { Calendar, Summary }
+import ./src/calendar { Calendar, Summary, are_local_days, days_holding, is_day_of, is_summary_of }
 import ./src/days { Day }
 import ./src/local_time { UtcOffset }
 import ./src/pulses { Hose, Pulse, Signal, Time, copies_of, uses_of }
 import ./src/settings { BadSetting, Settings }
-import ./src/totals { Quarter, Totals, class_ids_of, covers, quarter_end, quarter_us }
+import ./src/totals { Quarter, Totals, class_ids_of, covers, in_reliable, quarter_end, quarter_us }
 import ./src/vehicles { Vehicle }
 import ./src/watch { Outage, Watch }
 
@@ -79,6 +79,9 @@ pub type Counter {
     if signal.is_echo { @is_just_after_hit(signal.pulse) }
   }
   claim every quarter in @totals.closed { quarter.has_classes_of(@site.classes) }
+  claim @calendar.keeps_up_with(@totals)
+  claim @calendar.offset == @site.utc_offset_min
+    and @calendar.class_ids == class_ids_of(@site.classes)
   // A quarter that wasn't marked can never turn out to have had a failed hose.
   claim every quarter in @totals.closed {
     quarter.reliability is :hose_failed or @watch.has_cleared(quarter.from_us, quarter.to_us)
@@ -109,6 +112,7 @@ spec fn Counter.is_same_survey(self, before: Counter) -> Bool {
 spec fn Counter.follows(self, before: Counter, report: Report) -> Bool {
   identical(@totals.added, before.totals.added + report.vehicles)
     and identical(@totals.closed, before.totals.closed + report.quarters)
+    and identical(@calendar.ended, before.calendar.ended + report.days)
     and @totals.strays == before.totals.strays + report.unexplained
     and @watch.ended == before.watch.ended + report.outages
 }
@@ -132,6 +136,7 @@ export fn Counter.new(site: Settings, start_us: Int) -> Counter fails BadSetting
       and result.totals.added.size == 0
       and result.totals.closed.size == 0
       and result.totals.strays.size == 0
+      and result.calendar.ended.size == 0
       and result.watch.hits.size == 0
       and result.watch.ended.size == 0
   }
@@ -257,6 +262,12 @@ export fn Counter.failed_hose(self) -> Hose? {
 // Sums up the reliable quarters that have been reported so far, even those of an unfinished day.
 export fn Counter.summary(self) -> Summary {
   claim terminates
+  claim is_summary_of(
+    result,
+    @totals.closed,
+    in_reliable(@totals.closed, @totals.added),
+    @site.utc_offset_min,
+  )
 
   @calendar.summary()
 }
@@ -293,12 +304,28 @@ export fn Counter.finish(take self) -> Report {
 
   claim every vehicle in all_vehicles { old @totals.start_us <= vehicle.time_us < old @end_us }
 
+  spec all_days = old @calendar.ended + result.days
+  spec trusted = in_reliable(all_quarters, all_vehicles)
+  spec offset = old @site.utc_offset_min
+  claim are_local_days(all_days, old @totals.start_us, old @end_us, offset)
+  claim every quarter in all_quarters { days_holding(quarter, all_days) == 1 }
+  claim every day in all_days {
+    is_day_of(day, all_quarters, trusted, old @calendar.class_ids, offset)
+  }
+
+  claim result.summary is some(summary) and is_summary_of(summary, all_quarters, trusted, offset)
+
   found = @backlog.settle(@now + backlog.max_delay_us, @site)
   @totals.add(found.vehicles, found.unexplained)
 
   var periods = Periods {}
   while @totals.from_us < @end_us {
     decreases @end_us - @totals.from_us
+    invariant @totals.from_us <= @end_us
+    invariant @calendar.offset == offset and @calendar.class_ids == old @calendar.class_ids
+    invariant identical(@totals.closed, old @totals.closed + periods.quarters)
+    invariant @calendar.keeps_up_with(@totals)
+    invariant identical(@calendar.ended, old @calendar.ended + periods.days)
     invariant every quarter in periods.quarters {
       quarter.from_us < @end_us
         and (quarter.reliability is :hose_failed)
@@ -307,10 +334,9 @@ export fn Counter.finish(take self) -> Report {
 
     to_us = min(quarter_end(@totals.from_us), @end_us)
     has_outage = @watch.judge(@totals.from_us, to_us) is :one_failed
-    speeds = @totals.speeds_before(to_us)
-    quarter = @totals.close(to_us, has_outage, @site.classes)
-    if @calendar.add(quarter, speeds) is some(day) { periods.days.push(day) }
+    (quarter, day) = @calendar.close_quarter(edit @totals, to_us, has_outage, @site.classes)
     periods.quarters.push(quarter)
+    if day is some(ended) { periods.days.push(ended) }
   }
 
   prove every quarter in old @totals.closed + periods.quarters {
@@ -319,8 +345,23 @@ export fn Counter.finish(take self) -> Report {
         == @watch.has_outage_in(quarter.from_us, quarter.to_us)
   }
 
-  if @calendar.end_day() is some(day) { periods.days.push(day) }
-  Report { ..report_of(found, @watch.open_outage(@end_us), periods), summary: @calendar.summary() }
+  prove @calendar.to_us == @end_us and @calendar.start_us == old @totals.start_us
+  spec quarters = old @totals.closed + periods.quarters
+  prove identical(@calendar.quarters, quarters)
+  prove identical(
+    @calendar.speeds.counted,
+    in_reliable(quarters, old @totals.added + found.vehicles),
+  )
+
+  if @calendar.last_day() is some(day) { periods.days.push(day) }
+  spec days = old @calendar.ended + periods.days
+  prove are_local_days(days, old @totals.start_us, @end_us, offset)
+  prove every quarter in quarters { days_holding(quarter, days) == 1 }
+  prove every day in days {
+    is_day_of(day, quarters, @calendar.speeds.counted, old @calendar.class_ids, offset)
+  }
+
+  report_of(found, @watch.open_outage(@end_us), periods, @calendar.summary())
 }
 
 fn Counter.move_to(edit self, time_us: Int) -> Findings fails BadTime {
@@ -331,6 +372,7 @@ fn Counter.move_to(edit self, time_us: Int) -> Findings fails BadTime {
   }
 
   claim identical(@totals.closed, old @totals.closed) and identical(@watch, old @watch)
+  claim identical(@calendar, old @calendar)
   claim succeeds == (old self).accepts(time_us)
   claim if fails { identical(self, old self) } else { @now == time_us }
   claim if succeeds {
@@ -370,26 +412,34 @@ fn Counter.close_ready_quarters(edit self) -> Periods {
   claim identical(@totals.added, old @totals.added) and @watch.ended == old @watch.ended
   claim identical(@totals.closed, old @totals.closed + result.quarters)
     and @totals.strays == old @totals.strays
+  claim identical(@calendar.ended, old @calendar.ended + result.days)
 
   settled_us = @backlog.oldest_us() else @now
   var periods = Periods {}
   while quarter_end(@totals.from_us) <= settled_us {
     decreases settled_us - @totals.from_us
+    invariant @calendar.keeps_up_with(@totals)
+    invariant identical(@calendar.ended, old @calendar.ended + periods.days)
 
     to_us = quarter_end(@totals.from_us)
     verdict = @watch.judge(@totals.from_us, to_us)
     if verdict is :too_early { break }
-    speeds = @totals.speeds_before(to_us)
-    quarter = @totals.close(to_us, verdict is :one_failed, @site.classes)
-    if @calendar.add(quarter, speeds) is some(day) { periods.days.push(day) }
+    (quarter, day) =
+      @calendar.close_quarter(edit @totals, to_us, verdict is :one_failed, @site.classes)
     periods.quarters.push(quarter)
+    if day is some(ended) { periods.days.push(ended) }
     @watch.forget_before(to_us)
   }
 
   periods
 }
 
-fn report_of(take found: Findings, outage: Outage?, take periods: Periods) -> Report {
+fn report_of(
+  take found: Findings,
+  outage: Outage?,
+  take periods: Periods,
+  take summary: Summary? = none,
+) -> Report {
   Report {
     vehicles: found.vehicles,
     bounces: found.bounces,
@@ -397,5 +447,6 @@ fn report_of(take found: Findings, outage: Outage?, take periods: Periods) -> Re
     outages: if outage is some(ended) { [ended] } else { [] },
     quarters: periods.quarters,
     days: periods.days,
+    summary,
   }
 }

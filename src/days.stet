@@ -116,6 +116,7 @@ fn day_flow(
   DayFlow {
     vehicles: reliable.sum(quarter => quarter.flow(direction).vehicles),
     by_class: List.filled_by(class_ids.size, at => {
+      proof sum_bounds(reliable, quarter => quarter.flow(direction).in_class(at), 0, 1 << 48)
       vehicles = reliable.sum(quarter => quarter.flow(direction).by_class[at].vehicles)
       ClassCount { class_id: class_ids[at], vehicles }
     }),
@@ -149,8 +150,7 @@ fn peak_hour(reliable: [Quarter], half: HalfOfDay, offset: UtcOffset) -> PeakHou
   prove every load in loads { 0 <= load.vehicles <= 96 << 49 }
 
   start = try busiest_hour(loads, half)
-  PeakHour {
-    start_min: start * quarter_min,
-    vehicles: Int(loads[start..start + quarters_per_hour].sum(load => load.vehicles)),
-  }
+  hour = loads[start..start + quarters_per_hour]
+  proof sum_bounds(hour, load => load.vehicles, 0, 96 << 49)
+  PeakHour { start_min: start * quarter_min, vehicles: Int(hour.sum(load => load.vehicles)) }
 }

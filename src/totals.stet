@@ -128,6 +128,14 @@ pub spec fn covers(quarters: [Quarter], start_us: Int, end_us: Int) -> Bool {
     }
 }
 
+// Those of the vehicles that arrived in one of these quarters that's reliable, quarter by quarter.
+pub spec fn in_reliable(quarters: [Quarter], all: [Vehicle]) -> [Vehicle] {
+  last = quarters.last() else return []
+  before = in_reliable(quarters[..quarters.size - 1], all)
+  if last.reliability is not :reliable { return before }
+  before + all.filter(vehicle => last.from_us <= vehicle.time_us < last.to_us)
+}
+
 // What has been found, but isn't in a Quarter yet.
 pub type Totals {
   // Where the next Quarter begins.
@@ -159,7 +167,9 @@ pub fn Totals.add(edit self, vehicles: [Vehicle], unexplained: [Pulse]) {
   claim @strays == old @strays + unexplained
   claim identical(@added, old @added + vehicles) and identical(@closed, old @closed)
   claim @from_us == old @from_us and @start_us == old @start_us
+  claim identical(in_reliable(@closed, @added), in_reliable(old @closed, old @added))
 
+  proof later_vehicles_are_outside(@closed, @added, vehicles, @from_us)
   @added = proof_only(@added + vehicles)
   @strays = proof_only(@strays + unexplained)
   @vehicles.extend(vehicles)
@@ -171,6 +181,10 @@ pub fn quarter_end(time_us: Time) -> Int { (time_us / quarter_us + 1) * quarter_
 
 // The speeds in the next Quarter, if it ends at to_us.
 pub fn Totals.speeds_before(self, to_us: Int) -> Speeds {
+  claim identical(result.counted, @added.filter(vehicle => @from_us <= vehicle.time_us < to_us))
+  claim result.counted.size <= 1 << 48
+
+  proof periods_combine(@added, @strays, @from_us, to_us)
   Speeds.new(@vehicles.filter(vehicle => vehicle.time_us < to_us))
 }
 
@@ -239,6 +253,21 @@ pub fn Totals.close(edit self, to_us: Int, has_outage: Bool, rows: [ClassRow]) -
   @vehicles.retain(vehicle => vehicle.time_us >= to_us)
   @unexplained.retain(pulse => pulse.time_us >= to_us)
   quarter
+}
+
+proof fn later_vehicles_are_outside(
+  quarters: [Quarter],
+  all: [Vehicle],
+  later: [Vehicle],
+  from_us: Int,
+) {
+  require every quarter in quarters { quarter.to_us <= from_us }
+  require every vehicle in later { vehicle.time_us >= from_us }
+  claim identical(in_reliable(quarters, all + later), in_reliable(quarters, all))
+
+  if quarters.size > 0 {
+    later_vehicles_are_outside(quarters[..quarters.size - 1], all, later, from_us)
+  }
 }
 
 proof fn filters_combine(all: [Vehicle], direction: Direction, from_us: Int, to_us: Int) {
