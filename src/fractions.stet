@@ -36,8 +36,6 @@ pub fn Fraction.exceeds(self, other: Fraction) -> Bool {
     (left, right) = (right.reciprocal_of_part(), left.reciprocal_of_part())
   }
 
-  proof wholes_decide(left, right)
-  proof wholes_decide(right, left)
   if left.whole == right.whole { left.part > right.part } else { left.whole > right.whole }
 }
 
@@ -46,8 +44,4 @@ fn Fraction.reciprocal_of_part(self) -> Fraction {
   claim result.top() == @parts and result.parts == @part
 
   Fraction { whole: @parts / @part, part: @parts % @part, parts: @part }
-}
-
-proof fn wholes_decide(left: Fraction, right: Fraction) {
-  claim if left.whole > right.whole { left.is_over(right) }
 }

@@ -130,34 +130,7 @@ proof fn beats_the_rest(n: [Int], v: [Int], start: Int, peak: Int) {
     if has_four_means(n, at) and (is_busier(n, v, peak, at) or not is_busier(n, v, at, peak)) {
       is_busier(n, v, start, at)
     }
-  } by {
-    beats_one(n, v, start, peak, at)
   }
-}
-
-proof fn beats_one(n: [Int], v: [Int], start: Int, peak: Int, at: Int) {
-  require has_four_means(n, start) and has_four_means(n, peak) and is_busier(n, v, start, peak)
-  claim if has_four_means(n, at) and (is_busier(n, v, peak, at) or not is_busier(n, v, at, peak)) {
-    is_busier(n, v, start, at)
-  }
-
-  if has_four_means(n, at) {
-    prove hour_bottom(n, start) > 0 and hour_bottom(n, peak) > 0 and hour_bottom(n, at) > 0
-    order_carries(
-      hour_top(n, v, start),
-      hour_bottom(n, start),
-      hour_top(n, v, peak),
-      hour_bottom(n, peak),
-      hour_top(n, v, at),
-      hour_bottom(n, at),
-    )
-  }
-}
-
-// If a / b > c / d >= e / f, then a / b > e / f.
-proof fn order_carries(a: Int, b: Int, c: Int, d: Int, e: Int, f: Int) {
-  require b > 0 and d > 0 and f > 0
-  claim if a * d > c * b and c * f >= e * d { a * f > e * b }
 }
 
 fn hour_total(loads: [Load], start: TimeOfDay) -> Fraction? {

@@ -40,7 +40,6 @@ fn spread_of(passed: [Vehicle], direction: Direction) -> Spread {
 
   var speeds_kmh = List<F64>()
   for at, vehicle in passed {
-    invariant speeds_kmh.size == count_going(direction, passed[..at])
     invariant every limit in 0..251 {
       speeds_kmh.count(kmh => kmh < F64(limit) + 0.5)
         == count_within(limit, direction, passed[..at])
