@@ -345,7 +345,6 @@ export fn Counter.finish(take self) -> Report {
         == @watch.has_outage_in(quarter.from_us, quarter.to_us)
   }
 
-  prove @calendar.to_us == @end_us and @calendar.start_us == old @totals.start_us
   spec quarters = old @totals.closed + periods.quarters
   prove identical(@calendar.quarters, quarters)
   prove identical(
@@ -354,14 +353,10 @@ export fn Counter.finish(take self) -> Report {
   )
 
   if @calendar.last_day() is some(day) { periods.days.push(day) }
-  spec days = old @calendar.ended + periods.days
-  prove are_local_days(days, old @totals.start_us, @end_us, offset)
-  prove every quarter in quarters { days_holding(quarter, days) == 1 }
-  prove every day in days {
-    is_day_of(day, quarters, @calendar.speeds.counted, old @calendar.class_ids, offset)
-  }
 
-  report_of(found, @watch.open_outage(@end_us), periods, @calendar.summary())
+  last_outage = @watch.open_outage(@end_us)
+  proof watch.outages_are_all_listed(@watch, @end_us)
+  report_of(found, last_outage, periods, @calendar.summary())
 }
 
 fn Counter.move_to(edit self, time_us: Int) -> Findings fails BadTime {

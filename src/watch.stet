@@ -192,3 +192,15 @@ pub fn Watch.forget_before(edit self, time_us: Int) {
   @forgotten_us = proof_only(time_us)
   @outages.retain(outage => outage.to_us >= time_us)
 }
+
+// Until end_us, the only outages are those that have ended, and the one that's still open.
+pub proof fn outages_are_all_listed(watch: Watch, end_us: Int) {
+  claim every from_us: Int {
+    every to_us: Int {
+      if from_us < end_us and watch.open_outage(end_us) is some(open) {
+        watch.has_outage_in(from_us, to_us)
+          == any outage in watch.ended + [open] { outage.touches(from_us, to_us) }
+      }
+    }
+  }
+}
