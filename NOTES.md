@@ -1,7 +1,10 @@
 # Notes
 
 ## Open questions
-None.
+1. Should a long silence on both hoses be left out of the days and the summary? Today it looks like
+   an empty road, so its quarters are reliable, and their zeros lower the averages. Two hoses that
+   are both off for 18 hours of a week still cost about 10%. Leaving it out needs a limit on how long
+   a real road can be empty.
 
 ## Rules that must always hold
 1. Every pulse that was accepted is reported exactly once: in one axle, as a bounce, or as
@@ -26,7 +29,8 @@ None.
     reliable.
 12. Every quarter lies in exactly one reported day, whose counts are the sums of its reliable
     quarters.
-13. Memory doesn't grow with the survey's length.
+13. The counter's memory doesn't grow with the survey's length. A report's size goes by what it
+    has in it, so the one that ends a long silence has all the quarters and days that were waiting.
 
 ## Other rules
 - A hose has failed if it stays silent while the other takes `outage_hits` (8) hits in a row. A

@@ -1,7 +1,8 @@
 # roadtube
 A library for C that turns the pulses from two air hoses across a road into vehicles, each with its
-direction, speed and class, and into quarter-hour totals. Your program keeps the logger's connection
-and pushes each pulse. The library reads no clock, file or network.
+direction, speed and class, and into quarter-hour totals, days and the site's average day. Your
+program keeps the logger's connection and pushes each pulse. The library reads no clock, file or
+network.
 
 ## Build it and try it
 ```sh
@@ -19,6 +20,9 @@ quarter 2027-01-07 08:15:00.000 UNRELIABLE (a hose failed)
   A>B 1 at 55.4 km/h, van 1
   B>A 1 at 48.0 km/h, car 1
 ```
+It also prints each day and the final summary, in local time. A second argument gives the offset in
+minutes, as in `out/survey 1000 -300`. The other lines stay on the logger's clock.
+
 **It trusts its first line's time,** and starts the survey there. If that time is garbled, the survey
 gains empty quarters, or the good lines after it are refused as in the past or too far ahead.
 
@@ -62,8 +66,8 @@ int main(void) {
   Real pulses are then refused as `in_the_past`, until the logger's clock catches up. If you call
   `roadtube_Counter_advance` regularly, you can lower `max_jump_us` to a little over the longest
   time between your calls.
-- **Each call returns a report** of the vehicles, bounces, unexplained pulses, outages and quarters
-  that have become certain. Free it with `roadtube_drop_Report`.
+- **Each call returns a report** of the vehicles, bounces, unexplained pulses, outages, quarters
+  and days that have become certain. Free it with `roadtube_drop_Report`.
 - **A vehicle is reported within a minute** of the logger's time. While no pulses come, pass that
   time to `roadtube_Counter_advance`. Do that before you finish too, to say when the survey ended.
 - **Look at each quarter's `reliability`** before you use its totals. A quarter is held back until
@@ -93,6 +97,44 @@ A quarter's `unexplained` counts only its unexplained pulses, so it can be 0 in 
 
 **A common long vehicle that your table lacks will mark quarters `noisy` until you give it a row.**
 One with four axles among 37 cars is enough.
+
+## Days and the summary
+Set `utc_offset_min` to the minutes that local time is ahead of the logger's clock, which is taken
+as Unix time. It's 0 by default, and must be a multiple of 15 from -720 to 840, or the survey is
+refused with `bad_utc_offset`. Timestamps stay on the logger's clock, and a peak's `start_min` is in
+minutes after local midnight. **Every figure here is from `reliable` quarters alone.**
+
+**A day** runs between local midnights, or less at the survey's ends. It's in a report's `days`
+along with its last quarter, or at the finish if the survey ends before midnight. It has each
+direction's counts and 85th percentile speed, and the peak hours. It's `complete` just when it has
+96 reliable quarters. Don't add up days that aren't, since their counts are low.
+
+**The summary** covers the quarters reported so far, even those of an unfinished day.
+`roadtube_Counter_summary` gives it at any time and changes nothing. Free that one with
+`roadtube_drop_Summary`. The final one is the `summary` of the finish's report, and is freed with it.
+
+| Field | What it has |
+|-|-|
+| `weekday`, `weekend` | The average of the local Mondays to Fridays, or Saturdays and Sundays. |
+| their `times` | For each of the 96 times of day, how many reliable quarters it has, and their mean count in each direction, or none without any. |
+| their `totals` | The sums of those means, in all, by class and unclassified. None unless all 96 times have a mean. |
+| their peaks | The peak hours of the means. |
+| `average_daily_traffic` | Five weekdays plus two weekend days, divided by seven. None unless both have totals. |
+| `a_to_b_speed_85th_kmh`, `b_to_a_speed_85th_kmh` | The 85th percentile over the vehicles of all those quarters. |
+
+**A peak hour** is the four quarters in a row, within one day, with most vehicles in both directions
+together. All four must be reliable or, in an average, have a mean. It's a morning hour if it begins
+before noon. The earliest wins a tie, and there's none if no such hour has a vehicle.
+
+**The 85th percentile** is the lowest whole km/h that at least 85% of the speeds don't exceed, once
+each is rounded to the nearest, halves up. There's none without vehicles. Means aren't rounded.
+
+- **Daylight saving and holidays are ignored.** The offset holds for the whole survey, and a holiday
+  on a Monday is averaged as a weekday.
+- **The real peak may lie in quarters that were left out.** A slow queue can make its quarters
+  `noisy`, and that's likeliest when the road is busiest.
+- **Whatever looks like an empty road lowers the averages,** since those quarters are reliable. That
+  includes both hoses failing at once, lost pulses, and a garbled time that was believed.
 
 ## How well it reads traffic
 It tries many readings of the pulses at once. It weighs each by how steady the axles' speeds are,
@@ -198,6 +240,22 @@ These hold for any settings and pulses. The proofs are of the Stet source, and t
   `partial` or `reliable` just as the table of marks says, going by what was reported. So none is
   reliable if at least two of its pulses, and over a twentieth of those that aren't bounces, are
   doubtful. How near a reliable count is to the real traffic is only tested.
+
+**Days and the summary**
+- The days cover the survey with no gap or overlap, and are divided at each local midnight and
+  nowhere else. Every quarter lies in exactly one. A day that ends at midnight comes in the same
+  report as its last quarter.
+- A day's counts, by direction and class, are the sums of its reliable quarters, and it's complete
+  just when it has 96 of those. Its peak hours are theirs, by the rule above.
+- Each time of an average has the number of reliable quarters reported for that local time and kind
+  of day, and their means. Its peak hours begin where the rule says, going by the exact means.
+- An average has totals just when all 96 times have a mean, and there's an average daily traffic
+  just when both have totals. **The values of the totals, of the average daily traffic and of an
+  average's peak hours are only tested,** against a plain model on random surveys.
+- A quarter that isn't reliable changes nothing that the summary is made from.
+- Each 85th percentile follows the rule, over the vehicles that arrived in the reliable quarters,
+  if it's at most 250 km/h. That it always is, and so is never missing, is only tested.
+- That the counter's memory doesn't grow is only measured, over a busy week and ten quiet years.
 
 **Also only tested:** the limits of 5 to 250 km/h, 30 s and 16 axles; that bounces don't change how
 a lone vehicle is read, and that random chatter is marked `noisy`; a quarter's mean speed, and how
