@@ -1,10 +1,13 @@
 # Notes
 
 ## Open questions
-1. Should a long silence on both hoses be left out of the days and the summary? Today it looks like
-   an empty road, so its quarters are reliable, and their zeros lower the averages. Two hoses that
-   are both off for 18 hours of a week still cost about 10%. Leaving it out needs a limit on how long
-   a real road can be empty.
+1. Should there be a call that tells of a long silence while it lasts, as `failed_hose` does of an
+   outage? Its quarters can't always come early. If only one hose was heard in the quarter when it
+   began, the quarter before may yet turn out to have had a failed hose. Rule 3 holds that one back,
+   and the silence's quarters wait behind it, until pulses settle it or the survey ends.
+2. Is `silent` right for a quarter whose outage only shows after it was reported, as when both hoses
+   come off and just one is put back? We took it so, since waiting to find out would rule out any
+   early report. It's left out of the figures either way, and the outage is still reported in full.
 
 ## Rules that must always hold
 1. Every pulse that was accepted is reported exactly once: in one axle, as a bounce, or as
@@ -30,7 +33,9 @@
 12. Every quarter lies in exactly one reported day, whose counts are the sums of its reliable
     quarters.
 13. The counter's memory doesn't grow with the survey's length. A report's size goes by what it
-    has in it, so the one that ends a long silence has all the quarters and days that were waiting.
+    has in it, so the one that ends an empty spell has all the quarters and days that were waiting.
+14. No quarter that a long silence touches is reliable.
+15. With `max_silence_us` at 0, no silence is long, and no report is changed or comes any sooner.
 
 ## Other rules
 - A hose has failed if it stays silent while the other takes `outage_hits` (8) hits in a row. A
@@ -59,12 +64,21 @@
   `bounce_us`. Its further hits are unexplained, until it does.
 - The hoses are 0.1 to 6 m apart, even where that lets a slow queue be read as going the wrong way.
 - The table can't be empty, and its ranges include both ends.
-- Three reasons to refuse a survey come after all the others, in this order: a row with a range that
-  ends over `max_spacing_mm`, a row with one that ends under 500 mm, and a bad `utc_offset_min`.
+- Four reasons to refuse a survey come after all the others, in this order: a row with a range that
+  ends over `max_spacing_mm`, a row with one that ends under 500 mm, a bad `utc_offset_min`, and a
+  `max_silence_us` that's neither 0 nor from 15 minutes to 7 days.
 - A time that's more than `max_jump_us` (7 days) after the last one is refused as garbled. One
   inside that limit is believed.
 - An outage runs from when the silent hose was last heard until it's heard again, and every quarter
-  that it touches is `hose_failed`. If a hose chatters on an empty road, the quiet one is blamed.
+  that it touches is `hose_failed`, unless it was reported as `silent` before the outage showed. If
+  a hose chatters on an empty road, the quiet one is blamed.
+- A silence runs from one pulse to the next, on either hose and even if it's a bounce, or from the
+  survey's start, or to its end. It's long if it lasts more than `max_silence_us`. Every quarter from
+  the one in which it begins to the one in which it ends is then `silent`, unless it's `hose_failed`.
+- Once the clock shows that a silence is long, each of its quarters is reported as soon as it has
+  ended, its pulses are explained, and the quarter before it has been reported.
+- A pushed pulse's time counts before the pulse does. So a quarter that was due by then is `silent`
+  even if that pulse shows an outage, just as it would be after `advance`.
 - An unreliable quarter still has its counts, which aren't corrected, and may include false
   vehicles made from noise.
 - Quarters begin at multiples of 15 minutes on the logger's clock.
