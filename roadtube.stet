@@ -129,6 +129,7 @@ export fn Counter.new(site: Settings, start_us: Int) -> Counter fails BadSetting
       and site.table_reaches_minimum()
       and -720 <= site.utc_offset_min <= 840
       and site.utc_offset_min % 15 == 0
+      and (site.max_silence_us == 0 or 900_000_000 <= site.max_silence_us <= 604_800_000_000)
       and 0 <= start_us <= pulses.max_time_us)
   claim if succeeds { identical(result.site, site) and result.now == start_us }
   claim if succeeds {
@@ -150,6 +151,7 @@ export fn Counter.new(site: Settings, start_us: Int) -> Counter fails BadSetting
   if site.first_row_over_limit() is some(at) { fail :bad_class_row(at) }
   if site.first_row_under_minimum() is some(at) { fail :bad_class_row(at) }
   offset = UtcOffset.of(site.utc_offset_min) else fail :bad_utc_offset
+  if not site.has_usable_max_silence() { fail :bad_max_silence }
   Counter {
     site,
     now,

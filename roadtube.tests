@@ -232,6 +232,23 @@ test "every other reason to refuse a survey comes before the offset" {
   expect Counter.new(odd, -1) fails :bad_start
 }
 
+const week = 7 * 24 * 60 * minute
+
+test "the limit on a silence is 0, or from 15 minutes to 7 days" {
+  expect settings.default_settings(1000).max_silence_us == 0
+  expect Counter.new(Settings { ..site, max_silence_us: each(0, 15 * minute, week) }, 0) succeeds
+  max_silence_us = each(-1, 1, 15 * minute - 1, week + 1, Int.min_value(), Int.max_value())
+  expect Counter.new(Settings { ..site, max_silence_us }, 0) fails :bad_max_silence
+}
+
+test "every other reason to refuse a survey comes before the limit on a silence" {
+  odd = Settings { ..site, max_silence_us: each(-1, 15 * minute - 1, week + 1) }
+  expect Counter.new(Settings { ..odd, utc_offset_min: 10 }, 0) fails :bad_utc_offset
+  expect Counter.new(Settings { ..odd, max_spacing_mm: 7000 }, 0) fails :bad_class_row(5)
+  expect Counter.new(Settings { ..odd, max_jump_us: 0 }, 0) fails :bad_max_jump
+  expect Counter.new(odd, -1) fails :bad_start
+}
+
 test "a row is either refused, or its longest vehicle is counted in its class" (seed: Int) {
   var rng = random.new(seed)
   max_spacing_mm = rng.between(600, 20_000)

@@ -11,6 +11,10 @@ export const min_spacing_mm = 500
 export const min_bounce_us = 1000
 export const max_bounce_us = 1_000_000
 
+// The range of max_silence_us, unless it's 0.
+export const min_silence_limit_us = 15 * 60_000_000
+export const max_silence_limit_us = 7 * 24 * 3_600_000_000
+
 // Start from default_settings. The numbers are plain, and not ranged types, so that a bad one from
 // C is an ordinary failure and doesn't stop the process.
 pub data Settings {
@@ -32,6 +36,10 @@ pub data Settings {
   // The minutes to add to the logger's clock, taken as Unix time, to get local time. It's a
   // multiple of 15 from -720 to 840. Reported timestamps stay on the logger's clock.
   utc_offset_min: Int = 0,
+  // The longest that the road can really be empty. If neither hose has a pulse for longer, the
+  // quarters that this touches are marked silent. It's from 15 minutes to 7 days, or 0 for no
+  // limit.
+  max_silence_us: Int = 0,
 }
 
 // Which setting was refused. bad_class_row holds the row's index.
@@ -45,6 +53,7 @@ pub type BadSetting =
   | bad_outage_hits
   | bad_max_jump
   | bad_utc_offset
+  | bad_max_silence
 
 // Returns the usual settings, to which you add your table. They own no memory.
 export fn default_settings(hose_gap_mm: Int) -> Settings { Settings { hose_gap_mm } }
@@ -73,7 +82,7 @@ pub spec fn Settings.table_reaches_minimum(self) -> Bool {
   }
 }
 
-// Checks each setting on its own, apart from the offset, which is checked last of all.
+// Checks each setting on its own, apart from the offset and max_silence_us, which are checked last.
 pub fn Settings.problem(self) -> BadSetting? {
   claim (result is none) == @are_usable()
 
@@ -87,6 +96,10 @@ pub fn Settings.problem(self) -> BadSetting? {
   if @outage_hits < 2 { return :bad_outage_hits }
   if @max_jump_us < 1 { return :bad_max_jump }
   none
+}
+
+pub fn Settings.has_usable_max_silence(self) -> Bool {
+  @max_silence_us == 0 or min_silence_limit_us <= @max_silence_us <= max_silence_limit_us
 }
 
 // A vehicle with such a row's longest spacing would be counted as two.
