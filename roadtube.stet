@@ -12,6 +12,7 @@ import ./src/days { Day }
 import ./src/local_time { UtcOffset }
 import ./src/pulses { Hose, Pulse, Signal, Time, copies_of, uses_of }
 import ./src/settings { BadSetting, Settings }
+import ./src/silences { Silences }
 import ./src/totals { Quarter, Totals, class_ids_of, covers, in_reliable, quarter_end, quarter_us }
 import ./src/vehicles { Vehicle }
 import ./src/watch { Outage, Watch }
@@ -55,6 +56,7 @@ pub type Counter {
   totals: Totals,
   calendar: Calendar,
   watch: Watch,
+  silences: Silences,
   // What `new` was given, which only the claims use.
   given: ProofOnly<(Settings, Time)>,
 }
@@ -160,6 +162,7 @@ export fn Counter.new(site: Settings, start_us: Int) -> Counter fails BadSetting
     totals: Totals.new(now),
     calendar: Calendar.new(now, offset, class_ids_of(site.classes)),
     watch: Watch.new(now, site.outage_hits),
+    silences: Silences.new(now, site.max_silence_us),
     given: proof_only((site, now)),
   }
 }
@@ -214,6 +217,7 @@ export fn Counter.push(edit self, hose: Hose, time_us: Int) -> Report fails BadT
   found = @move_to(time_us)
   pulse = Pulse { hose, time_us: @now }
   @end_us = @now + 1
+  @silences.hear(@now)
   is_echo = @backlog.add(pulse, @site.bounce_us)
   ended = if is_echo { none } else { @watch.hear(pulse) }
   report_of(found, ended, @close_ready_quarters())
@@ -336,7 +340,9 @@ export fn Counter.finish(take self) -> Report {
 
     to_us = min(quarter_end(@totals.from_us), @end_us)
     has_outage = @watch.judge(@totals.from_us, to_us) is :one_failed
-    (quarter, day) = @calendar.close_quarter(edit @totals, to_us, has_outage, @site.classes)
+    has_silence = @silences.has_long_in(@totals.from_us, to_us, @now)
+    (quarter, day) =
+      @calendar.close_quarter(edit @totals, to_us, has_outage, has_silence, @site.classes)
     periods.quarters.push(quarter)
     if day is some(ended) { periods.days.push(ended) }
   }
@@ -420,12 +426,19 @@ fn Counter.close_ready_quarters(edit self) -> Periods {
 
     to_us = quarter_end(@totals.from_us)
     verdict = @watch.judge(@totals.from_us, to_us)
+    has_silence = @silences.has_long_in(@totals.from_us, to_us, @now)
     if verdict is :too_early { break }
-    (quarter, day) =
-      @calendar.close_quarter(edit @totals, to_us, verdict is :one_failed, @site.classes)
+    (quarter, day) = @calendar.close_quarter(
+      edit @totals,
+      to_us,
+      verdict is :one_failed,
+      has_silence,
+      @site.classes,
+    )
     periods.quarters.push(quarter)
     if day is some(ended) { periods.days.push(ended) }
     @watch.forget_before(to_us)
+    @silences.forget_before(to_us)
   }
 
   periods

@@ -168,6 +168,7 @@ pub fn Calendar.close_quarter(
   edit totals: Totals,
   to_us: Int,
   has_outage: Bool,
+  has_silence: Bool,
   rows: [ClassRow],
 ) -> (Quarter, Day?) {
   proved require @keeps_up_with(totals) and @class_ids == class_ids_of(rows)
@@ -183,9 +184,10 @@ pub fn Calendar.close_quarter(
     and result.0.to_us == to_us
     and totals.from_us == to_us
   claim (result.0.reliability is :hose_failed) == has_outage and result.0.has_classes_of(rows)
+  claim (result.0.reliability is :silent) == (has_silence and not has_outage)
 
   speeds = totals.speeds_before(to_us)
-  quarter = totals.close(to_us, has_outage, rows)
+  quarter = totals.close(to_us, has_outage, has_silence, rows)
   day = @add(quarter, speeds)
   (quarter, day)
 }

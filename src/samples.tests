@@ -67,6 +67,17 @@ pub fn Trip.axles(self, hose_gap_mm: Int = 1000) -> List<Axle> {
   })
 }
 
+// So many cars in each quarter between these times, a minute apart from a minute into it.
+pub fn cars(each_quarter: Int, from_us: Int, to_us: Int) -> List<Trip> {
+  minute = 60_000_000
+  var trips = List<Trip>()
+  for quarter_us in from_us..to_us by 15 * minute {
+    for number in 1..=each_quarter { trips.push(Trip { time_us: quarter_us + number * minute }) }
+  }
+
+  trips
+}
+
 // What the logger would send, in order.
 pub fn pulses_of(trips: [Trip], hose_gap_mm: Int = 1000) -> List<Pulse> {
   var pulses = List<Pulse>()

@@ -21,10 +21,12 @@ pub data Flow {
 
 // Whether a quarter's totals can be used. If several of these apply, the first is given.
 //   hose_failed: it overlaps an outage.
+//   silent: it's touched by a silence on both hoses that lasted more than max_silence_us.
 //   noisy: at least two of its pulses, and over a twentieth of those that aren't bounces, are
 //     doubtful. That means unexplained, or in an unclassified vehicle with four or more axles.
 //   partial: the survey covered only some of the quarter hour.
-pub type Reliability = hose_failed | noisy | partial | reliable
+// A new mark goes last, so that the others keep their numbers in C.
+pub type Reliability = hose_failed | noisy | partial | reliable | silent
 
 // A vehicle is counted in the quarter hour of its time_us.
 pub data Quarter {
@@ -82,8 +84,8 @@ pub spec fn Quarter.counts(self, all: [Vehicle]) -> Bool {
 
 spec fn pulses_in(passed: [Vehicle]) -> Int { passed.sum(vehicle => 2 * vehicle.axles.size) }
 
-// The quarter counts its unexplained pulses. Unless a hose failed, it has the mark that they, its
-// vehicles and its length call for.
+// The quarter counts its unexplained pulses. Unless a hose failed or both were silent, it has the
+// mark that they, its vehicles and its length call for.
 pub spec fn Quarter.is_rated_by(self, all: [Vehicle], strays: [Pulse]) -> Bool {
   passed = all.filter(vehicle => @from_us <= vehicle.time_us < @to_us)
   doubtful = @unexplained
@@ -91,7 +93,7 @@ pub spec fn Quarter.is_rated_by(self, all: [Vehicle], strays: [Pulse]) -> Bool {
   is_noisy = doubtful >= 2 and 20 * doubtful > @unexplained + pulses_in(passed)
   is_whole = @to_us - @from_us == 15 * 60 * 1_000_000
   @unexplained == strays.count(pulse => @from_us <= pulse.time_us < @to_us) and match @reliability {
-    :hose_failed => true
+    :hose_failed | :silent => true
     :noisy => is_noisy
     :partial => not is_noisy and not is_whole
     :reliable => not is_noisy and is_whole
@@ -189,12 +191,19 @@ pub fn Totals.speeds_before(self, to_us: Int) -> Speeds {
 }
 
 // Ends the next Quarter at to_us. Everything before then has to have been added.
-pub fn Totals.close(edit self, to_us: Int, has_outage: Bool, rows: [ClassRow]) -> Quarter {
+pub fn Totals.close(
+  edit self,
+  to_us: Int,
+  has_outage: Bool,
+  has_silence: Bool,
+  rows: [ClassRow],
+) -> Quarter {
   proved require @from_us < to_us and @from_us / quarter_us == (to_us - 1) / quarter_us
   proved require @closed.size == 0 or @from_us % quarter_us == 0
   claim identical(@closed, old @closed + [result]) and identical(@added, old @added)
   claim result.from_us == old @from_us and result.to_us == to_us and @from_us == to_us
   claim (result.reliability is :hose_failed) == has_outage
+  claim (result.reliability is :silent) == (has_silence and not has_outage)
   claim result.has_classes_of(rows) and result.can_be_added(class_ids_of(rows))
   claim if result.reliability is :reliable { to_us - result.from_us == quarter_us }
   claim @start_us == old @start_us and @strays == old @strays
@@ -219,7 +228,7 @@ pub fn Totals.close(edit self, to_us: Int, has_outage: Bool, rows: [ClassRow]) -
   quarter = Quarter {
     from_us: @from_us,
     to_us,
-    reliability: reliability(has_outage, pulse_count, doubtful, to_us - @from_us),
+    reliability: reliability(has_outage, has_silence, pulse_count, doubtful, to_us - @from_us),
     a_to_b: flow(passed, :a_to_b, rows),
     b_to_a: flow(passed, :b_to_a, rows),
     unexplained,
@@ -317,6 +326,7 @@ fn count_pulses(passed: [Vehicle]) -> i128 {
 // Bounces are in neither count.
 fn reliability(
   has_outage: Bool,
+  has_silence: Bool,
   pulse_count: i128,
   doubtful: i128,
   covered_us: Int,
@@ -324,6 +334,7 @@ fn reliability(
   proved require doubtful <= 1 << 114
 
   if has_outage { return :hose_failed }
+  if has_silence { return :silent }
 
   // One stray pulse can't be a lost vehicle, however quiet the road is.
   if doubtful >= 2 and 20 * doubtful > pulse_count { return :noisy }

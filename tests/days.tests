@@ -5,7 +5,7 @@ import ../src/averages { AverageDay, AveragePeakHour, AverageQuarter, MeanTraffi
 import ../src/calendar { Summary }
 import ../src/days { Day, PeakHour }
 import ../src/pulses { Pulse }
-import ../src/samples { Trip, car, class_table, pulses_of, van }
+import ../src/samples { Trip, car, cars, class_table, pulses_of, van }
 import ../src/settings { Settings }
 
 const minute = 60_000_000
@@ -18,16 +18,6 @@ const tuesday = monday + day
 const saturday = monday + 5 * day
 
 const site = Settings { hose_gap_mm: 1000, classes: class_table }
-
-// So many cars in each quarter between these times, a minute apart from a minute into it.
-fn cars(each_quarter: Int, from_us: Int, to_us: Int) -> List<Trip> {
-  var trips = List<Trip>()
-  for quarter_us in from_us..to_us by 15 * minute {
-    for number in 1..=each_quarter { trips.push(Trip { time_us: quarter_us + number * minute }) }
-  }
-
-  trips
-}
 
 // Each call's report, of which the last is the finish's.
 data Survey { reports: List<Report> }

@@ -49,6 +49,7 @@ static const char *const direction_names[] = {
 
 static const char *const reliability_names[] = {
   [roadtube_Reliability_hose_failed] = "UNRELIABLE (a hose failed)",
+  [roadtube_Reliability_silent] = "UNRELIABLE (both hoses silent)",
   [roadtube_Reliability_noisy] = "UNRELIABLE (many pulses doubtful)",
   [roadtube_Reliability_partial] = "partial",
   [roadtube_Reliability_reliable] = "reliable",

@@ -1,0 +1,145 @@
+// Spells with no pulse on either hose, and the quarters that they touch.
+
+import ../roadtube { Counter, Report }
+import ../src/calendar { Summary }
+import ../src/days { Day }
+import ../src/pulses { Hose, Pulse }
+import ../src/samples { Trip, cars, class_table, pulses_of }
+import ../src/settings { Settings }
+import ../src/totals { Quarter, Reliability }
+
+const minute = 60_000_000
+const hour = 60 * minute
+const day = 24 * hour
+
+// 4 January 2027.
+const monday = 1_799_020_800_000_000
+const tuesday = monday + day
+
+// From a car's first pulse to its last.
+const crossing_us = 266_400
+
+fn on_monday(hours: Int, minutes: Int = 0) -> Int { monday + hours * hour + minutes * minute }
+
+fn on_tuesday(hours: Int, minutes: Int = 0) -> Int { on_monday(hours, minutes) + day }
+
+data Log {
+  stream: List<Pulse>,
+  from_us: Int = monday,
+  to_us: Int = tuesday + day,
+  max_silence_us: Int = 2 * hour,
+}
+
+// Each call's time and report, of which the last is the finish's.
+data Survey { calls: List<(Int, Report)> }
+
+fn Log.survey(self) -> Survey {
+  site = Settings { hose_gap_mm: 1000, classes: class_table, max_silence_us: @max_silence_us }
+  var counter = Counter.new(site, @from_us), calls = List<(Int, Report)>()
+  for pulse in @stream.sorted_by(pulse => pulse.time_us) {
+    calls.push((pulse.time_us, counter.push(pulse.hose, pulse.time_us)))
+  }
+
+  calls.push((@to_us, counter.advance(@to_us)))
+  calls.push((@to_us, counter.finish()))
+  Survey { calls }
+}
+
+fn Survey.quarters(self) -> List<Quarter> { @calls.flat_map(((_, report)) => report.quarters) }
+
+fn Survey.days(self) -> List<Day> { @calls.flat_map(((_, report)) => report.days) }
+
+fn Survey.summary(self) -> Summary { @calls.last()?.1.summary else panic("the finish gives one") }
+
+fn Survey.marks(self) -> List<Reliability> { @quarters().map(quarter => quarter.reliability) }
+
+// Each mark, so many times.
+fn runs(counts: [(Int, Reliability)]) -> List<Reliability> {
+  counts.flat_map(((count, mark)) => List.filled(count, mark))
+}
+
+// One car a quarter, except on Tuesday from 10:00 to 14:00.
+fn lost_morning() -> List<Pulse> {
+  pulses_of(cars(1, monday, on_tuesday(10)) + cars(1, on_tuesday(14), tuesday + day))
+}
+
+test "a long silence's quarters keep their counts, and add nothing to the day or the summary" {
+  run = Log { stream: lost_morning() }.survey()
+  expect run.marks() == runs([(96 + 39, :reliable), (18, :silent), (39, :reliable)])
+
+  silent = run.quarters().filter(quarter => quarter.reliability is :silent)
+  expect silent[0].from_us == on_tuesday(9, 45) and silent[17].to_us == on_tuesday(14, 15)
+  expect silent.map(quarter => quarter.a_to_b.vehicles) == [1] + List.filled(16, 0) + [1]
+  expect run.days().map(each => (each.reliable_quarters, each.a_to_b.vehicles))
+    == [(96, 96), (78, 78)]
+  expect run.summary().weekday.totals?.a_to_b.vehicles == 96.0
+}
+
+test "with no limit, a silence looks like an empty road" {
+  run = Log { stream: lost_morning(), max_silence_us: 0 }.survey()
+  expect run.marks() == runs([(192, :reliable)])
+  expect run.summary().weekday.totals?.a_to_b.vehicles == 88.0
+}
+
+test "a quarter is silent rather than noisy" {
+  strays = [
+    Pulse { hose: :a, time_us: on_tuesday(9, 50) },
+    Pulse { hose: :b, time_us: on_tuesday(9, 51) },
+  ]
+
+  quarter = Log { stream: lost_morning() + strays }.survey().quarters()[96 + 39]
+  expect quarter.from_us == on_tuesday(9, 45)
+  expect quarter.unexplained == 2 and quarter.reliability is :silent
+}
+
+// Monday from 08:00 to 10:15, with a car at 08:01 and another this long after its last pulse.
+fn two_cars(apart_us: Int) -> Log {
+  times_us = [on_monday(8, 1), on_monday(8, 1) + crossing_us + apart_us]
+  stream = pulses_of(times_us.map(time_us => Trip { time_us }))
+  Log { stream, from_us: on_monday(8), to_us: on_monday(10, 15) }
+}
+
+test "a silence is long only if it lasts more than the limit" {
+  expect two_cars(2 * hour).survey().marks() == runs([(9, :reliable)])
+  expect two_cars(2 * hour + 1).survey().marks() == runs([(9, :silent)])
+}
+
+test "a silence begins at a bounce, if that's the last pulse" {
+  (late_us, mark) = each((0, Reliability.reliable), (1, Reliability.silent))
+  var log = two_cars(2 * hour + 5000 + late_us)
+  log.stream.push(Pulse { hose: :b, time_us: on_monday(8, 1) + crossing_us + 5000 })
+  expect log.survey().marks() == runs([(9, mark)])
+}
+
+test "a silence may run from the survey's start to its end, and is silent rather than partial" {
+  log = Log { stream: [], from_us: on_monday(8), to_us: on_monday(10) }
+  expect log.survey().marks() == runs([(8, :reliable)])
+  expect Log { ..log, to_us: on_monday(10, 5) }.survey().marks() == runs([(9, :silent)])
+}
+
+test "a pulse just as the quarter turns begins or ends a silence in the new quarter" {
+  (early_us, before) = each((0, 1), (1, 0))
+  stream = [
+    Pulse { hose: :a, time_us: on_monday(8, 15) - early_us },
+    Pulse { hose: :b, time_us: on_monday(11) - early_us },
+  ]
+
+  expect Log { stream, from_us: on_monday(8), to_us: on_monday(11, 30) }.survey().marks()
+    == runs([(before, :reliable), (12, :silent), (2 - before, :reliable)])
+}
+
+// One car a quarter on Monday between these hours, which only this hose feels.
+fn felt_by(hose: Hose, from_hour: Int, to_hour: Int) -> List<Pulse> {
+  pulses_of(cars(1, on_monday(from_hour), on_monday(to_hour))).filter(pulse => pulse.hose == hose)
+}
+
+test "a silence that begins in an outage leaves its quarters hose_failed" {
+  log = Log { stream: felt_by(each(:a, :b), 8, 9), from_us: on_monday(8), to_us: on_monday(12) }
+  expect log.survey().marks() == runs([(16, :hose_failed)])
+}
+
+test "both hoses being off for 18 hours doesn't lower a week's average daily traffic" {
+  (off_us, to_us) = (on_tuesday(4), monday + 7 * day)
+  stream = pulses_of(cars(2, monday, off_us) + cars(2, off_us + 18 * hour, to_us))
+  expect Log { stream, to_us }.survey().summary().average_daily_traffic?.a_to_b == 192.0
+}
