@@ -215,12 +215,20 @@ export fn Counter.push(edit self, hose: Hose, time_us: Int) -> Report fails BadT
   }
 
   found = @move_to(time_us)
+
+  // What's due by now is closed first, as `advance` would have done. Otherwise this pulse could
+  // show an outage in a silent quarter, whose mark would then depend on whether `advance` was
+  // called.
+  var periods = Periods {}
+  @close_ready_quarters(edit periods)
+
   pulse = Pulse { hose, time_us: @now }
   @end_us = @now + 1
   @silences.hear(@now)
   is_echo = @backlog.add(pulse, @site.bounce_us)
   ended = if is_echo { none } else { @watch.hear(pulse) }
-  report_of(found, ended, @close_ready_quarters())
+  @close_ready_quarters(edit periods)
+  report_of(found, ended, periods)
 }
 
 // Says that every pulse before this time has been pushed, so that vehicles don't have to wait for
@@ -255,7 +263,9 @@ export fn Counter.advance(edit self, time_us: Int) -> Report fails BadTime {
   claim if succeeds { result.outages.is_empty() }
 
   found = @move_to(time_us)
-  report_of(found, none, @close_ready_quarters())
+  var periods = Periods {}
+  @close_ready_quarters(edit periods)
+  report_of(found, none, periods)
 }
 
 // Returns the hose that's out of action now, if there is one, so that someone can go and mend it.
@@ -409,25 +419,26 @@ fn Counter.move_to(edit self, time_us: Int) -> Findings fails BadTime {
 }
 
 // A quarter is ready when all its pulses are explained, and it's known whether a hose failed in it.
-fn Counter.close_ready_quarters(edit self) -> Periods {
+// One that a long silence touches doesn't wait to know that, since it's unreliable either way.
+fn Counter.close_ready_quarters(edit self, edit periods: Periods) {
   claim @is_same_survey(old self)
   claim identical(@backlog, old @backlog) and @now == old @now and @watch.hits == old @watch.hits
   claim identical(@totals.added, old @totals.added) and @watch.ended == old @watch.ended
-  claim identical(@totals.closed, old @totals.closed + result.quarters)
-    and @totals.strays == old @totals.strays
-  claim identical(@calendar.ended, old @calendar.ended + result.days)
+  claim identical(
+    periods.quarters,
+    old periods.quarters + @totals.closed[old @totals.closed.size..],
+  ) and @totals.strays == old @totals.strays
+  claim identical(periods.days, old periods.days + @calendar.ended[old @calendar.ended.size..])
 
   settled_us = @backlog.oldest_us() else @now
-  var periods = Periods {}
   while quarter_end(@totals.from_us) <= settled_us {
     decreases settled_us - @totals.from_us
     invariant @calendar.keeps_up_with(@totals)
-    invariant identical(@calendar.ended, old @calendar.ended + periods.days)
 
     to_us = quarter_end(@totals.from_us)
     verdict = @watch.judge(@totals.from_us, to_us)
     has_silence = @silences.has_long_in(@totals.from_us, to_us, @now)
-    if verdict is :too_early { break }
+    if verdict is :too_early and not has_silence { break }
     (quarter, day) = @calendar.close_quarter(
       edit @totals,
       to_us,
@@ -440,8 +451,6 @@ fn Counter.close_ready_quarters(edit self) -> Periods {
     @watch.forget_before(to_us)
     @silences.forget_before(to_us)
   }
-
-  periods
 }
 
 fn report_of(

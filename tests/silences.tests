@@ -33,11 +33,18 @@ data Log {
 // Each call's time and report, of which the last is the finish's.
 data Survey { calls: List<(Int, Report)> }
 
-fn Log.survey(self) -> Survey {
+// If it's ticking, the clock is also advanced at each whole minute.
+fn Log.survey(self, is_ticking: Bool = false) -> Survey {
   site = Settings { hose_gap_mm: 1000, classes: class_table, max_silence_us: @max_silence_us }
   var counter = Counter.new(site, @from_us), calls = List<(Int, Report)>()
-  for pulse in @stream.sorted_by(pulse => pulse.time_us) {
-    calls.push((pulse.time_us, counter.push(pulse.hose, pulse.time_us)))
+  var steps = @stream.map(pulse => (pulse.time_us, some(pulse.hose)))
+  if is_ticking {
+    for time_us in @from_us..@to_us by minute { steps.push((time_us, none)) }
+  }
+
+  for (time_us, hit) in steps.sorted_by(step => step.0) {
+    report = if hit is some(hose) { counter.push(hose, time_us) } else { counter.advance(time_us) }
+    calls.push((time_us, report))
   }
 
   calls.push((@to_us, counter.advance(@to_us)))
@@ -142,4 +149,71 @@ test "both hoses being off for 18 hours doesn't lower a week's average daily tra
   (off_us, to_us) = (on_tuesday(4), monday + 7 * day)
   stream = pulses_of(cars(2, monday, off_us) + cars(2, off_us + 18 * hour, to_us))
   expect Log { stream, to_us }.survey().summary().average_daily_traffic?.a_to_b == 192.0
+}
+
+// The time of the call that gave each quarter, for those that begin between these times.
+fn Survey.reported_at(self, from_us: Int, to_us: Int) -> List<Int> {
+  @calls.flat_map(((time_us, report)) => {
+    report.quarters.filter(quarter => from_us <= quarter.from_us < to_us).map(_ => time_us)
+  })
+}
+
+test "once a silence is long, each of its quarters is reported as it ends" {
+  log = Log { stream: lost_morning() }
+  (run, plain) = (log.survey(is_ticking: true), log.survey())
+  expect run.reported_at(on_tuesday(9, 45), on_tuesday(14, 15))
+    == List.filled(8, on_tuesday(11, 47)) + List.filled_by(10, at => on_tuesday(12, 15 * at))
+  expect (run.quarters(), run.days(), run.summary())
+    == (plain.quarters(), plain.days(), plain.summary())
+}
+
+test "a silence's quarters come with the day that they end" {
+  run = Log { stream: pulses_of(cars(1, monday, on_monday(20))), to_us: tuesday }.survey()
+  [(_, advanced), (_, finished)] = run.calls.last_items(2) else panic("two calls")
+  expect advanced.quarters.map(quarter => quarter.reliability) == runs([(17, :silent)])
+  expect advanced.quarters[0].from_us == on_monday(19, 45)
+  expect advanced.days.map(each => (each.from_us, each.reliable_quarters, each.a_to_b.vehicles))
+    == [(monday, 79, 79)]
+  expect finished.quarters == [] and finished.days == []
+}
+
+test "a silence's last quarter waits for a car that's on the hoses as it ends" {
+  stream = pulses_of([Trip { time_us: on_monday(11) - 1 }])
+  run = Log { stream, from_us: on_monday(8), to_us: on_monday(11, 15) }.survey(is_ticking: true)
+  expect run.marks() == runs([(12, :silent), (1, :reliable)])
+  expect run.quarters()[11].a_to_b.vehicles == 1
+  expect run.reported_at(on_monday(10, 45), on_monday(11)) == [on_monday(11, 1)]
+}
+
+test "an outage that only shows after a long silence leaves its quarters silent" {
+  stream = pulses_of(cars(1, on_monday(8), on_monday(9))) + felt_by(:a, 12, 14)
+  run = Log { stream, from_us: on_monday(8), to_us: on_monday(14) }.survey(each(false, true))
+  expect run.marks() == runs([(3, :reliable), (14, :silent), (7, :hose_failed)])
+  expect run.calls.flat_map(((_, report)) => report.outages).map(outage => outage.from_us)
+    == [on_monday(8, 46) + crossing_us]
+}
+
+test "a pulse that ends a silence and shows an outage gives the same marks as after advance" {
+  strays = List.filled_by(7, at => Pulse { hose: :a, time_us: on_monday(8, 2 + at) })
+  stream = pulses_of(cars(1, on_monday(8), on_monday(8, 15))) + strays + felt_by(:a, 11, 12)
+  run = Log { stream, from_us: on_monday(8), to_us: on_monday(12) }.survey(each(false, true))
+  expect run.marks() == runs([(12, :silent), (4, :hose_failed)])
+}
+
+test "a silence's quarters wait behind one that may yet have had a failed hose" {
+  // B is last heard at 08:01, and A at 08:16. At noon, A comes back with or without B.
+  (later, expected) = each(
+    (felt_by(:a, 12, 13), runs([(20, :hose_failed)])),
+    (
+      pulses_of(cars(1, on_monday(12), on_monday(13))),
+      runs([(1, :reliable), (16, :silent), (3, :reliable)]),
+    ),
+  )
+
+  stream = pulses_of([Trip { time_us: on_monday(8, 1) }])
+    + [Pulse { hose: :a, time_us: on_monday(8, 16) }]
+    + later
+  run = Log { stream, from_us: on_monday(8), to_us: on_monday(13) }.survey(each(false, true))
+  expect run.marks() == expected
+  expect run.reported_at(on_monday(8), on_monday(13)).all(time_us => time_us > on_monday(12))
 }
