@@ -18,13 +18,15 @@ const day_us = 24 * 60 * minute
 
 data Log { site: Settings, start_us: Int, stream: List<Pulse>, end_us: Int }
 
-// A quiet road, so that hours often tie. It has noisy quarters, and spells with one hose dead.
+// A quiet road, so that hours often tie. It has noisy quarters, and spells with one hose dead. Half
+// of the sites have a limit, which some of their pauses may exceed.
 fn log_for(seed: Int) -> Log {
   var rng = random.new(seed)
   site = Settings {
     hose_gap_mm: 1000,
     classes: rng.sample(class_table, 6),
     utc_offset_min: 15 * rng.between(-48, 56),
+    max_silence_us: if rng.chance(0.5) { 0 } else { rng.between(15, 400) * minute },
   }
 
   base_us = [0, 1_799_020_800_000_000, (1 << 59) - 30 * day_us][rng.below(3)]

@@ -6,6 +6,7 @@ import ../roadtube { Counter, Report }
 import ../src/pulses { Direction, Hose, Pulse }
 import ../src/samples { Trip, class_table, pulses_of }
 import ../src/settings { Settings }
+import ../src/totals { Quarter }
 import ../src/vehicles { Vehicle }
 import ../src/watch { Outage }
 
@@ -266,7 +267,7 @@ test "a pulse that's in no axle is a bounce just when it follows a hit" (seed: I
 }
 
 // Each time that a hose was silent through enough hits on the other.
-fn silences(log: Log) -> List<Outage> {
+fn outages_in(log: Log) -> List<Outage> {
   var found = List<Outage>()
   (hits, _) = hits_and_echoes(log)
   runs = hits.chunks_by(hit => hit.hose)
@@ -283,7 +284,7 @@ fn silences(log: Log) -> List<Outage> {
 test "a quarter is marked as failed just when it overlaps a hose's silence" (seed: Int) {
   log = log_for(seed)
   report = survey(log)
-  expected = silences(log)
+  expected = outages_in(log)
 
   expect report.outages == expected
   for quarter in report.quarters {
@@ -422,4 +423,95 @@ test "waiting before the end of a survey moves no cut in a long queue" (seed: In
   }
 
   expect vehicles + patient.finish().vehicles == counter.finish().vehicles
+}
+
+// A drawn stream at a site with a limit. Some of its pauses are stretched to about that limit or
+// well past it, or to end as a quarter turns.
+fn silent_log_for(seed: Int) -> Log {
+  var rng = random.new(seed)
+  (site, drawn_us) = site_and_start(edit rng)
+  start_us = min(drawn_us, (1 << 59) - (1 << 42))
+  limit_us = pick(edit rng, [quarter_us, quarter_us + 1, 1_234_567_890, 8 * quarter_us])
+
+  var stream = List<Pulse>(), before_us = start_us, time_us = start_us
+  for pulse in random_stream(edit rng, site, start_us) {
+    to_turn_us = (time_us + limit_us).round_up(quarter_us) - time_us
+    stretches_us = [limit_us, limit_us + 1, 3 * limit_us, to_turn_us - 1, to_turn_us]
+    time_us += if rng.chance(0.03) {
+      pick(edit rng, stretches_us)
+    } else {
+      pulse.time_us - before_us
+    }
+
+    before_us = pulse.time_us
+    stream.push(Pulse { ..pulse, time_us })
+  }
+
+  Log { site: Settings { ..site, max_silence_us: limit_us }, start_us, stream }
+}
+
+// Whether a silence that's long by `now` touches the quarter that this time is in.
+fn Log.is_silent_at(self, time_us: Int, now: Int) -> Bool {
+  ends_us = [@start_us] + @stream.map(pulse => min(pulse.time_us, now)) + [now]
+  for at in 1..ends_us.size {
+    is_long = ends_us[at] - ends_us[at - 1] > @site.max_silence_us
+    if is_long
+        and ends_us[at - 1] / quarter_us <= time_us / quarter_us <= ends_us[at] / quarter_us {
+      return true
+    }
+  }
+
+  false
+}
+
+test "a limit changes just the marks of the quarters that a long silence touches" (seed: Int) {
+  log = silent_log_for(seed)
+  (report, plain) =
+    (survey(log), survey(Log { ..log, site: Settings { ..log.site, max_silence_us: 0 } }))
+  expect (report.vehicles, report.bounces, report.unexplained, report.outages)
+    == (plain.vehicles, plain.bounces, plain.unexplained, plain.outages)
+
+  expect report.quarters.size == plain.quarters.size
+  for at, quarter in report.quarters {
+    expect Quarter { ..quarter, reliability: plain.quarters[at].reliability } == plain.quarters[at]
+    if log.is_silent_at(quarter.from_us, log.end_us() - 1) {
+      expect quarter.reliability is :silent | :hose_failed
+    } else {
+      expect quarter.reliability == plain.quarters[at].reliability
+    }
+  }
+}
+
+test "with a limit, a quarter is hose_failed just when its outage had shown by its report" (
+  seed: Int,
+) {
+  log = silent_log_for(seed)
+  for at, (_, report) in calls(log, advances: 1) {
+    if report.quarters.is_empty() { continue }
+
+    // Every second call is a push.
+    so_far = Log { ..log, stream: log.stream[..(at + 1) / 2] }
+    shown = outages_in(so_far)
+    for quarter in report.quarters {
+      expect (quarter.reliability is :hose_failed) == shown.any(outage => {
+        is_open = outage.to_us == so_far.end_us()
+        outage.from_us < quarter.to_us and (is_open or quarter.from_us <= outage.to_us)
+      })
+    }
+  }
+}
+
+test "a long silence's quarter waits at most a minute, once it's the next to report" (seed: Int) {
+  log = silent_log_for(seed)
+  var reported_us = log.start_us
+  for (now, report) in calls(log, advances: 4) {
+    reported_us = report.quarters.last()?.to_us else reported_us
+    is_overdue = now - (reported_us + 1).round_up(quarter_us) >= 60_000_000
+    expect not (is_overdue and log.is_silent_at(reported_us, now))
+  }
+}
+
+test "calling advance in a long silence changes no result" (seed: Int) {
+  log = silent_log_for(seed)
+  expect survey(log, advances: 3) == survey(log)
 }
