@@ -33,7 +33,8 @@ line 6: the time is out of range
 line 7: the time is too far ahead
 END
 
-for arguments in '50' '1000 10' '1000 -735' '1000 855' '1000 60x' '1000 x' '1000 0 0'; do
+for arguments in '50' '1000 10' '1000 -735' '1000 855' '1000 60x' '1000 x' \
+  '1000 0 -1' '1000 0 14' '1000 0 10081' '1000 0 x' '1000 10 120' '1000 0 0 0'; do
   status=0
   dist/survey $arguments < /dev/null 2> /dev/null || status=$?
   test $status = 2
@@ -46,6 +47,16 @@ printf '0 -\n86400000000 -\n' | dist/survey 1000 -300 > dist/sample.out
 has_line 'quarter 1970-01-01 00:00:00.000 reliable'
 has_line 'day 1969-12-31 19:00:00.000 to 1970-01-01 00:00:00.000 local time, INCOMPLETE (20 of 96 quarters are reliable, and only those are counted)'
 has_line '  A>B 0.00'
+
+# A silence of two hours and five minutes is long just when the limit is under that.
+for limit in 15 124; do
+  printf '0 -\n7500000000 -\n' | dist/survey 1000 0 $limit > dist/sample.out
+  test "$(grep -cF 'UNRELIABLE (both hoses silent)' dist/sample.out)" = 9
+done
+printf '0 -\n7500000000 -\n' | dist/survey 1000 60 > dist/plain.out
+for limit in 0 125 10080; do
+  printf '0 -\n7500000000 -\n' | dist/survey 1000 60 $limit | diff dist/plain.out -
+done
 
 # Monday to Sunday, with one car a quarter on weekdays, two on Saturday and four on Sunday.
 awk 'BEGIN {

@@ -1,6 +1,6 @@
-// Tests the library from C at full size: a week on a busy road, ten years on a quiet one, hoses that
-// chatter up to a thousand times a second, and bursts. It also checks that memory doesn't grow as a
-// survey goes on.
+// Tests the library from C at full size: a week on a busy road, ten years on a quiet one and on a
+// silent one, hoses that chatter up to a thousand times a second, and bursts. It also checks that
+// memory doesn't grow as a survey goes on.
 #include <math.h>
 #include <stdio.h>
 #include <stdlib.h>
@@ -21,17 +21,18 @@ static const int64_t SECOND = 1000000, START = 1799308800000000;  // 2027-01-07 
 typedef struct {
   roadtube_Counter counter;
   clock_t began;
-  int64_t pushed, reported, vehicles, totaled, quarters, reliable_quarters;
+  int64_t pushed, reported, vehicles, totaled, quarters, reliable_quarters, silent_quarters;
   int64_t complete_days, in_days, in_reliable_quarters;
   roadtube_MeanTrafficOrNone daily_traffic;
 } Run;
 
-static Run begin(int64_t hose_gap_mm, int64_t bounce_us) {
+static Run begin(int64_t hose_gap_mm, int64_t bounce_us, int64_t max_silence_us) {
   roadtube_SpacingRange wheelbase = {.min_mm = 1800, .max_mm = 3200};
   roadtube_ClassRow car = {.class_id = 1, .spacings = {&wheelbase, 1, 0}};
   roadtube_Settings settings = roadtube_default_settings(hose_gap_mm);
   settings.classes = (roadtube_ClassRowList){&car, 1, 0};
   settings.bounce_us = bounce_us;
+  settings.max_silence_us = max_silence_us;
 
   // The table is copied, so it doesn't have to outlive this call.
   roadtube_CounterOrBadSetting made = roadtube_Counter_new(&settings, START);
@@ -47,6 +48,7 @@ static void tally(Run *run, roadtube_Report report) {
     const roadtube_Quarter *quarter = &report.quarters.data[i];
     run->quarters++;
     run->reliable_quarters += quarter->reliability == roadtube_Reliability_reliable;
+    run->silent_quarters += quarter->reliability == roadtube_Reliability_silent;
     run->totaled += quarter->a_to_b.vehicles + quarter->b_to_a.vehicles;
     if (quarter->reliability == roadtube_Reliability_reliable) {
       run->in_reliable_quarters += quarter->a_to_b.vehicles + quarter->b_to_a.vehicles;
@@ -68,12 +70,16 @@ static void push(Run *run, roadtube_Hose hose, int64_t elapsed_us) {
   tally(run, result.ok);
 }
 
-static double seconds_taken(const Run *run) { return (double)(clock() - run->began) / CLOCKS_PER_SEC; }
-
-static void finish(Run *run, int64_t elapsed_us, const char *title) {
+static void advance(Run *run, int64_t elapsed_us) {
   roadtube_ReportOrBadTime result = roadtube_Counter_advance(&run->counter, START + elapsed_us);
   EXPECT(result.kind == roadtube_ReportOrBadTime_ok);
   tally(run, result.ok);
+}
+
+static double seconds_taken(const Run *run) { return (double)(clock() - run->began) / CLOCKS_PER_SEC; }
+
+static void finish(Run *run, int64_t elapsed_us, const char *title) {
+  advance(run, elapsed_us);
   tally(run, roadtube_Counter_finish((roadtube_CounterTaken){&run->counter}));
 
   EXPECT(run->reported == run->pushed);
@@ -92,7 +98,7 @@ static long peak_kilobytes(void) {
 // A car every two seconds, day and night, in a random direction and at 40 to 70 km/h.
 static void test_busy_week(void) {
   const int64_t day = 24 * 3600 * SECOND;
-  Run run = begin(1000, 20000);
+  Run run = begin(1000, 20000, 0);
   long after_a_day = 0;
   for (int64_t now = 0; now < 7 * day; now += 2 * SECOND) {
     roadtube_Hose first = rand() % 2 ? roadtube_Hose_a : roadtube_Hose_b;
@@ -117,7 +123,7 @@ static void test_busy_week(void) {
 // A car an hour, with the summary asked for every day.
 static void test_quiet_decade(void) {
   const int64_t hour = 3600 * SECOND, days = 3650;
-  Run run = begin(1000, 20000);
+  Run run = begin(1000, 20000, 0);
   long after_a_week = 0;
   for (int64_t now = 0; now < days * 24 * hour; now += hour) {
     push(&run, roadtube_Hose_a, now);
@@ -138,9 +144,26 @@ static void test_quiet_decade(void) {
   EXPECT(peak_kilobytes() - after_a_week < 512);
 }
 
+// Five years in which every pause is a long silence, and then five with no pulse at all.
+static void test_silent_decade(void) {
+  const int64_t hour = 3600 * SECOND, hours = 3650 * 24;
+  Run run = begin(1000, 20000, roadtube_min_silence_limit_us);
+  long after_a_week = 0;
+  for (int64_t now = 0; now < hours * hour; now += hour) {
+    advance(&run, now);
+    EXPECT(run.quarters == 4 * now / hour);
+    if (now < hours / 2 * hour) push(&run, now / hour % 2 ? roadtube_Hose_a : roadtube_Hose_b, now);
+    if (now == 7 * 24 * hour) after_a_week = peak_kilobytes();
+  }
+
+  finish(&run, hours * hour, "a silent decade");
+  EXPECT(run.silent_quarters == 4 * hours && !run.daily_traffic.is_some);
+  EXPECT(peak_kilobytes() - after_a_week < 512);
+}
+
 // Pulses on random hoses, for long enough to fill the library's backlog.
 static void test_chatter(int64_t hose_gap_mm, int64_t bounce_us, int per_second) {
-  Run run = begin(hose_gap_mm, bounce_us);
+  Run run = begin(hose_gap_mm, bounce_us, 0);
   for (int64_t now = 0; now < roadtube_max_delay_us + SECOND; now += rand() % (2 * SECOND / per_second)) {
     push(&run, rand() % 2 ? roadtube_Hose_a : roadtube_Hose_b, now);
   }
@@ -152,7 +175,7 @@ static void test_chatter(int64_t hose_gap_mm, int64_t bounce_us, int per_second)
 // Pulses that are microseconds apart, or all at one time, as when the logger's clock has stuck. They
 // take a fraction of a second, and many seconds if each is tried with all the others.
 static void test_burst(int pulse_count, int64_t apart_us, bool is_on_both_hoses) {
-  Run run = begin(1000, 20000);
+  Run run = begin(1000, 20000, 0);
   for (int i = 0; i < pulse_count; i++) {
     push(&run, is_on_both_hoses && rand() % 2 ? roadtube_Hose_b : roadtube_Hose_a, i * apart_us);
   }
@@ -166,7 +189,7 @@ static void test_refusals(void) {
   roadtube_CounterOrBadSetting made = roadtube_Counter_new(&no_table, START);
   EXPECT(made.kind == roadtube_CounterOrBadSetting_failed && made.failed.kind == roadtube_BadSetting_no_classes);
 
-  Run run = begin(1000, 20000);
+  Run run = begin(1000, 20000, 0);
   roadtube_ReportOrBadTime result = roadtube_Counter_push(&run.counter, roadtube_Hose_a, INT64_MIN);
   EXPECT(result.kind == roadtube_ReportOrBadTime_failed && result.failed == roadtube_BadTime_out_of_range);
 
@@ -182,6 +205,7 @@ static void test_refusals(void) {
 int main(void) {
   test_refusals();
   test_quiet_decade();
+  test_silent_decade();
   test_busy_week();
   test_chatter(1000, 20000, 10);
   test_chatter(100, 20000, 200);

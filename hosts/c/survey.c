@@ -1,6 +1,6 @@
 // A small caller, which reads a logger's lines from standard input and prints what passed.
 //
-//   survey HOSE_GAP_MM [UTC_OFFSET_MIN] < pulses.log
+//   survey HOSE_GAP_MM [UTC_OFFSET_MIN [MAX_SILENCE_MIN]] < pulses.log
 //
 // A line is a Unix time in microseconds, and then A or B for a pulse, or - for the logger's clock
 // alone. The survey runs from the first line's time to the last one's. A bad line is reported and
@@ -16,6 +16,7 @@
 #include "roadtube.h"
 
 #define COUNT(array) (sizeof(array) / sizeof *(array))
+#define MINUTE_US INT64_C(60000000)
 
 // ---- The team's table ----
 
@@ -275,22 +276,31 @@ static bool parse_offset(const char *text, long *offset_min) {
          *offset_min % roadtube_quarter_min == 0;
 }
 
+static bool parse_max_silence(const char *text, long *minutes) {
+  return parse_number(text, 0, roadtube_max_silence_limit_us / MINUTE_US, minutes) &&
+         (*minutes == 0 || *minutes >= roadtube_min_silence_limit_us / MINUTE_US);
+}
+
 int main(int argc, char **argv) {
-  long hose_gap_mm, offset_min = 0;
-  if (argc < 2 || argc > 3 ||
+  long hose_gap_mm, offset_min = 0, max_silence_min = 0;
+  if (argc < 2 || argc > 4 ||
       !parse_number(argv[1], roadtube_min_hose_gap_mm, roadtube_max_hose_gap_mm, &hose_gap_mm) ||
-      (argc == 3 && !parse_offset(argv[2], &offset_min))) {
+      (argc >= 3 && !parse_offset(argv[2], &offset_min)) ||
+      (argc == 4 && !parse_max_silence(argv[3], &max_silence_min))) {
     fprintf(stderr,
-            "usage: survey HOSE_GAP_MM [UTC_OFFSET_MIN] < pulses.log, with a gap from %d to %d,\n"
-            "and an offset that's a multiple of %d from %d to %d\n",
+            "usage: survey HOSE_GAP_MM [UTC_OFFSET_MIN [MAX_SILENCE_MIN]] < pulses.log,\n"
+            "with a gap from %d to %d, an offset that's a multiple of %d from %d to %d,\n"
+            "and a limit on a silence from %d to %d, or 0 for no limit\n",
             roadtube_min_hose_gap_mm, roadtube_max_hose_gap_mm, roadtube_quarter_min,
-            roadtube_min_utc_offset_min, roadtube_max_utc_offset_min);
+            roadtube_min_utc_offset_min, roadtube_max_utc_offset_min,
+            (int)(roadtube_min_silence_limit_us / MINUTE_US), (int)(roadtube_max_silence_limit_us / MINUTE_US));
     return 2;
   }
 
   Survey survey = {.settings = roadtube_default_settings(hose_gap_mm)};
   survey.settings.classes = (roadtube_ClassRowList){class_table, COUNT(class_table), 0};
   survey.settings.utc_offset_min = offset_min;
+  survey.settings.max_silence_us = max_silence_min * MINUTE_US;
 
   int status = 0;
   char *line = NULL;
