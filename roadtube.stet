@@ -86,12 +86,29 @@ pub type Counter {
     and @calendar.class_ids == class_ids_of(@site.classes)
   // A quarter that wasn't marked can never turn out to have had a failed hose.
   claim every quarter in @totals.closed {
-    quarter.reliability is :hose_failed or @watch.has_cleared(quarter.from_us, quarter.to_us)
+    quarter.reliability is :hose_failed | :silent
+      or @watch.has_cleared(quarter.from_us, quarter.to_us)
   }
-  // One that was marked did have one.
+  // One that was marked hose_failed did have one.
   claim every quarter in @totals.closed {
     if quarter.reliability is :hose_failed { @watch.has_outage_in(quarter.from_us, quarter.to_us) }
   }
+  claim @silences.limit_us == @site.max_silence_us and @silences.forgotten_us <= @totals.from_us
+  claim @watch.latest_us() <= @silences.since_us <= @now
+  // Any other is silent just when a long silence touches it, even one that only shows later.
+  claim every quarter in @totals.closed { @is_marked_for_silence(quarter) }
+
+spec fn Counter.is_marked_for_silence(self, quarter: Quarter) -> Bool {
+  quarter.reliability is :hose_failed
+    or (quarter.reliability is :silent)
+      == @silences.has_long_in(quarter.from_us, quarter.to_us, @now)
+}
+
+// The next quarter to report isn't one of a long silence, unless it ended less than a minute ago.
+spec fn Counter.keeps_up_with_silences(self) -> Bool {
+  to_us = (@totals.from_us / quarter_us + 1) * quarter_us
+  @now - to_us < 60_000_000 or not @silences.has_long_in(@totals.from_us, to_us, @now)
+}
 
 // How many copies of this pulse have been pushed, and not reported yet.
 spec fn Counter.owes(self, pulse: Pulse) -> Int { copies_of(pulse, @backlog.signals) }
@@ -142,6 +159,7 @@ export fn Counter.new(site: Settings, start_us: Int) -> Counter fails BadSetting
       and result.calendar.ended.size == 0
       and result.watch.hits.size == 0
       and result.watch.ended.size == 0
+      and result.silences.times_us == [result.now]
   }
 
   claim if succeeds {
@@ -214,6 +232,19 @@ export fn Counter.push(edit self, hose: Hose, time_us: Int) -> Report fails BadT
       }
   }
 
+  // Every pulse ends a silence, even an echo.
+  claim if succeeds { @silences.times_us == old @silences.times_us + [@now] }
+  claim if succeeds { @keeps_up_with_silences() }
+
+  // An outage that had shown before this pulse comes before a silence.
+  claim if succeeds {
+    every quarter in result.quarters {
+      if (old @watch).has_outage_in(quarter.from_us, quarter.to_us) {
+        quarter.reliability is :hose_failed
+      }
+    }
+  }
+
   found = @move_to(time_us)
 
   // What's due by now is closed first, as `advance` would have done. Otherwise this pulse could
@@ -261,6 +292,13 @@ export fn Counter.advance(edit self, time_us: Int) -> Report fails BadTime {
 
   claim @watch.hits == old @watch.hits
   claim if succeeds { result.outages.is_empty() }
+  claim @silences.times_us == old @silences.times_us
+  claim if succeeds { @keeps_up_with_silences() }
+  claim if succeeds {
+    every quarter in result.quarters {
+      (quarter.reliability is :hose_failed) == @watch.has_outage_in(quarter.from_us, quarter.to_us)
+    }
+  }
 
   found = @move_to(time_us)
   var periods = Periods {}
@@ -308,14 +346,39 @@ export fn Counter.finish(take self) -> Report {
   claim every quarter in all_quarters { quarter.is_rated_by(all_vehicles, all_strays) }
   claim every quarter in all_quarters { quarter.has_classes_of(old @site.classes) }
   claim every quarter in all_quarters {
-    quarter.reliability is :hose_failed
+    quarter.reliability is :hose_failed | :silent
       or (old @watch).has_no_run_in(quarter.from_us, quarter.to_us)
   }
 
   spec all_outages = old @watch.ended + result.outages
   claim every quarter in all_quarters {
-    (quarter.reliability is :hose_failed)
-      == any outage in all_outages { outage.touches(quarter.from_us, quarter.to_us) }
+    quarter.reliability is :silent
+      or (quarter.reliability is :hose_failed)
+        == any outage in all_outages { outage.touches(quarter.from_us, quarter.to_us) }
+  }
+
+  // Only a quarter that was reported before its outage showed is silent in spite of one.
+  claim every quarter in result.quarters {
+    if quarter.reliability is :silent {
+      not (old @watch).has_outage_in(quarter.from_us, quarter.to_us)
+    }
+  }
+
+  claim every quarter in all_quarters { (old self).is_marked_for_silence(quarter) }
+  claim if old @site.max_silence_us == 0 {
+    every quarter in all_quarters { quarter.reliability is not :silent }
+  }
+
+  // No reliable quarter has any moment of a pause that's over the limit, not even its ends.
+  spec times_us = old @silences.times_us + [old @now]
+  claim every at in 1..times_us.size {
+    if 0 < old @site.max_silence_us < times_us[at] - times_us[at - 1] {
+      every quarter in all_quarters {
+        quarter.reliability is not :reliable
+          or quarter.to_us <= times_us[at - 1]
+          or times_us[at] < quarter.from_us
+      }
+    }
   }
 
   claim every vehicle in all_vehicles { old @totals.start_us <= vehicle.time_us < old @end_us }
@@ -348,9 +411,11 @@ export fn Counter.finish(take self) -> Report {
           == @watch.has_outage_in(quarter.from_us, quarter.to_us)
     }
 
+    invariant every quarter in periods.quarters { (old self).is_marked_for_silence(quarter) }
+
     to_us = min(quarter_end(@totals.from_us), @end_us)
     has_outage = @watch.judge(@totals.from_us, to_us) is :one_failed
-    has_silence = @silences.has_long_in(@totals.from_us, to_us, @now)
+    has_silence = @silences.judge(@totals.from_us, to_us, @now)
     (quarter, day) =
       @calendar.close_quarter(edit @totals, to_us, has_outage, has_silence, @site.classes)
     periods.quarters.push(quarter)
@@ -359,8 +424,9 @@ export fn Counter.finish(take self) -> Report {
 
   prove every quarter in old @totals.closed + periods.quarters {
     quarter.from_us < @end_us
-      and (quarter.reliability is :hose_failed)
-        == @watch.has_outage_in(quarter.from_us, quarter.to_us)
+      and (quarter.reliability is :silent
+        or (quarter.reliability is :hose_failed)
+          == @watch.has_outage_in(quarter.from_us, quarter.to_us))
   }
 
   spec quarters = old @totals.closed + periods.quarters
@@ -385,7 +451,7 @@ fn Counter.move_to(edit self, time_us: Int) -> Findings fails BadTime {
   }
 
   claim identical(@totals.closed, old @totals.closed) and identical(@watch, old @watch)
-  claim identical(@calendar, old @calendar)
+  claim identical(@calendar, old @calendar) and identical(@silences, old @silences)
   claim succeeds == (old self).accepts(time_us)
   claim if fails { identical(self, old self) } else { @now == time_us }
   claim if succeeds {
@@ -418,26 +484,42 @@ fn Counter.move_to(edit self, time_us: Int) -> Findings fails BadTime {
   found
 }
 
+// The history's quarters and days have grown by just those that were added to `earlier`.
+spec fn Counter.has_closed(self, before: Counter, periods: Periods, earlier: Periods) -> Bool {
+  if periods.quarters.size < earlier.quarters.size or periods.days.size < earlier.days.size {
+    return false
+  }
+
+  closed = periods.quarters[earlier.quarters.size..]
+  ended = periods.days[earlier.days.size..]
+  identical(periods.quarters, earlier.quarters + closed)
+    and identical(periods.days, earlier.days + ended)
+    and identical(@totals.closed, before.totals.closed + closed)
+    and identical(@calendar.ended, before.calendar.ended + ended)
+    and every quarter in closed {
+      (quarter.reliability is :hose_failed) == @watch.has_outage_in(quarter.from_us, quarter.to_us)
+    }
+}
+
 // A quarter is ready when all its pulses are explained, and it's known whether a hose failed in it.
 // One that a long silence touches doesn't wait to know that, since it's unreliable either way.
 fn Counter.close_ready_quarters(edit self, edit periods: Periods) {
   claim @is_same_survey(old self)
   claim identical(@backlog, old @backlog) and @now == old @now and @watch.hits == old @watch.hits
   claim identical(@totals.added, old @totals.added) and @watch.ended == old @watch.ended
-  claim identical(
-    periods.quarters,
-    old periods.quarters + @totals.closed[old @totals.closed.size..],
-  ) and @totals.strays == old @totals.strays
-  claim identical(periods.days, old periods.days + @calendar.ended[old @calendar.ended.size..])
+  claim @totals.strays == old @totals.strays and @silences.times_us == old @silences.times_us
+  claim @keeps_up_with_silences()
+  claim @has_closed(old self, periods, old periods)
 
   settled_us = @backlog.oldest_us() else @now
   while quarter_end(@totals.from_us) <= settled_us {
     decreases settled_us - @totals.from_us
     invariant @calendar.keeps_up_with(@totals)
+    invariant @has_closed(old self, periods, old periods)
 
     to_us = quarter_end(@totals.from_us)
     verdict = @watch.judge(@totals.from_us, to_us)
-    has_silence = @silences.has_long_in(@totals.from_us, to_us, @now)
+    has_silence = @silences.judge(@totals.from_us, to_us, @now)
     if verdict is :too_early and not has_silence { break }
     (quarter, day) = @calendar.close_quarter(
       edit @totals,

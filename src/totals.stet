@@ -20,7 +20,7 @@ pub data Flow {
 }
 
 // Whether a quarter's totals can be used. If several of these apply, the first is given.
-//   hose_failed: it overlaps an outage.
+//   hose_failed: it overlaps an outage. One that was reported as silent before that showed stays so.
 //   silent: it's touched by a silence on both hoses that lasted more than max_silence_us.
 //   noisy: at least two of its pulses, and over a twentieth of those that aren't bounces, are
 //     doubtful. That means unexplained, or in an unclassified vehicle with four or more axles.
