@@ -21,7 +21,9 @@ quarter 2027-01-07 08:15:00.000 UNRELIABLE (a hose failed)
   B>A 1 at 48.0 km/h, car 1
 ```
 It also prints each day and the final summary, in local time. A second argument gives the offset in
-minutes, as in `out/survey 1000 -300`. The other lines stay on the logger's clock.
+minutes, as in `out/survey 1000 -300`. The other lines stay on the logger's clock. A third gives the
+limit on a silence in minutes, as in `out/survey 1000 0 120`, and a quarter that a longer one touches
+is printed as `UNRELIABLE (both hoses silent)`.
 
 **It trusts its first line's time,** and starts the survey there. If that time is garbled, the survey
 gains empty quarters, or the good lines after it are refused as in the past or too far ahead.
@@ -62,21 +64,22 @@ int main(void) {
   first row that's too long, or else the first that's too short.
 - **Times** are microseconds, such as Unix time, and must not go backward.
 - **A garbled time is believed if it's ahead by no more than `max_jump_us`,** which is 7 days. The
-  quarters that it skips look like an empty road, and are marked reliable unless a hose has failed.
-  Real pulses are then refused as `in_the_past`, until the logger's clock catches up. If you call
-  `roadtube_Counter_advance` regularly, you can lower `max_jump_us` to a little over the longest
-  time between your calls.
+  quarters that it skips look like an empty road, and are marked reliable unless a hose has failed
+  or the silence is long. Real pulses are then refused as `in_the_past`, until the logger's clock
+  catches up. If you call `roadtube_Counter_advance` regularly, you can lower `max_jump_us` to a
+  little over the longest time between your calls.
 - **Each call returns a report** of the vehicles, bounces, unexplained pulses, outages, quarters
   and days that have become certain. Free it with `roadtube_drop_Report`.
 - **A vehicle is reported within a minute** of the logger's time. While no pulses come, pass that
   time to `roadtube_Counter_advance`. Do that before you finish too, to say when the survey ended.
 - **Look at each quarter's `reliability`** before you use its totals. A quarter is held back until
   both hoses have been heard after it or one is known to have failed, so on an empty road it waits
-  for the next vehicle. `roadtube_Counter_failed_hose` tells you of a failure while it lasts.
+  for the next vehicle, or for the silence to become long. `roadtube_Counter_failed_hose` tells you
+  of a failure while it lasts.
 - **If you lose pulses,** as when the connection drops, finish the counter and begin another.
-  Otherwise the gap looks like an empty road.
-- **Both hoses failing at once looks like an empty road,** and those quarters are marked reliable.
-  A failure only shows while the other hose is still being hit.
+  Otherwise the gap looks like an empty road, unless it's a long silence.
+- **Set `max_silence_us`, or both hoses failing at once looks like an empty road,** and those
+  quarters are marked reliable. A hose's failure only shows while the other is still being hit.
 - **Lay the hoses across one lane each way.** A second lane in one direction loses vehicles: of two
   that cross side by side, one may be lost or the two misread.
 - Use a counter from one thread at a time. out/roadtube.h describes every field and setting.
@@ -88,7 +91,8 @@ when it arrived. A quarter's `reliability` is the first of these that applies.
 
 | Mark | When |
 |-|-|
-| `hose_failed` | An outage touches it. |
+| `hose_failed` | An outage touches it, unless it was reported as `silent` before that showed. |
+| `silent` | A long silence touches it. |
 | `noisy` | At least two of its pulses, and over a twentieth of those that aren't bounces, are doubtful. |
 | `partial` | The survey covered only some of it. |
 | `reliable` | Otherwise. |
@@ -97,6 +101,31 @@ A quarter's `unexplained` counts only its unexplained pulses, so it can be 0 in 
 
 **A common long vehicle that your table lacks will mark quarters `noisy` until you give it a row.**
 One with four axles among 37 cars is enough.
+
+## Long silences
+Set `max_silence_us` to the longest that your road can really be empty. It's 0 by default, which
+means no limit. Otherwise it must be from 15 minutes to 7 days, or the survey is refused with
+`bad_max_silence`.
+
+A *silence* runs from one pulse to the next, on either hose and even if it's a bounce, or from the
+survey's start, or to its end. It's *long* if it lasts more than the limit. It touches every quarter
+from the one in which it begins to the one in which it ends. A `silent` quarter keeps its counts, and
+adds nothing to its day's figures or the summary.
+
+**To hear of one while it lasts, keep calling `roadtube_Counter_advance`.** The first call that shows
+it to be long gives its quarters so far. Each later one comes as it ends, with any day that it ends,
+or up to a minute later if it has pulses to explain.
+
+- **A shorter loss still looks like an empty road,** and lowers the averages. So does a longer one,
+  if stray pulses break it into short silences.
+- **Too low a limit leaves out real quiet spells, which raises the averages.** If it leaves out the
+  same time every night, an average has no totals at all.
+- **The early report can be held up.** If just one hose was heard in the quarter when the silence
+  began, it may yet turn out that the other had failed in the quarter before. Quarters come in order,
+  so they all wait until pulses settle that, or the survey ends.
+- If a hose was already known to have failed, the quarters are `hose_failed`. If that only shows
+  later, as when just one hose is put back, those that were reported stay `silent`, though the outage
+  covers them.
 
 ## Days and the summary
 Set `utc_offset_min` to the minutes that local time is ahead of the logger's clock, which is taken
@@ -134,7 +163,8 @@ each is rounded to the nearest, halves up. There's none without vehicles. Means 
 - **The real peak may lie in quarters that were left out.** A slow queue can make its quarters
   `noisy`, and that's likeliest when the road is busiest.
 - **Whatever looks like an empty road lowers the averages,** since those quarters are reliable. That
-  includes both hoses failing at once, lost pulses, and a garbled time that was believed.
+  includes both hoses failing at once, lost pulses, and a garbled time that was believed, unless
+  they make a long silence.
 
 ## How well it reads traffic
 It tries many readings of the pulses at once. It weighs each by how steady the axles' speeds are,
@@ -232,14 +262,19 @@ These hold for any settings and pulses. The proofs are of the Stet source, and t
   are those of the reported vehicles that arrived in it. It counts its unexplained pulses too.
 - Each `by_class` has every class of the table once, and no other. Their order is only tested.
 - If one hose takes `outage_hits` hits in a row while the other is silent, every quarter from the
-  first of those hits to the last is marked `hose_failed`.
+  first of those hits to the last is marked `hose_failed` or `silent`.
 - `roadtube_Counter_failed_hose` then names the silent hose until it's hit again. One outage is
   reported for that hose, from its hit before (or the start) to its next (or the end). Nothing else
   makes a hose count as failed.
-- A quarter is marked `hose_failed` just when a reported outage touches it. Any other is `noisy`,
-  `partial` or `reliable` just as the table of marks says, going by what was reported. So none is
-  reliable if at least two of its pulses, and over a twentieth of those that aren't bounces, are
-  doubtful. How near a reliable count is to the real traffic is only tested.
+- No quarter that a long silence touches is reliable. Unless it's `hose_failed`, a quarter is `silent`
+  just when one does. With no limit, none is `silent`.
+- Unless it's `silent`, a quarter is `hose_failed` just when a reported outage touches it. It's never
+  `silent` if that outage had shown before the call that reports it.
+- Any other is `noisy`, `partial` or `reliable` just as the table of marks says, going by what was
+  reported. So none is reliable if at least two of its pulses, and over a twentieth of those that
+  aren't bounces, are doubtful. How near a reliable count is to the real traffic is only tested.
+- Once the clock shows that a silence is long, each of its quarters is reported by the first call
+  that's a minute or more after its end, unless it's behind an earlier one that's held back.
 
 **Days and the summary**
 - The days cover the survey with no gap or overlap, and are divided at each local midnight and
@@ -255,10 +290,11 @@ These hold for any settings and pulses. The proofs are of the Stet source, and t
 - A quarter that isn't reliable changes nothing that the summary is made from.
 - Each 85th percentile follows the rule, over the vehicles that arrived in the reliable quarters,
   if it's at most 250 km/h. That it always is, and so is never missing, is only tested.
-- That the counter's memory doesn't grow is only measured, over a busy week and ten quiet years.
+- That the counter's memory doesn't grow is only measured, over a busy week, ten quiet years and ten
+  silent ones.
 
 **Also only tested:** the limits of 5 to 250 km/h, 30 s and 16 axles; that bounces don't change how
 a lone vehicle is read, and that random chatter is marked `noisy`; a quarter's mean speed, and how
-soon the quarter is reported; the order of vehicles and pulses in the reports; that `advance`
-changes no result; and the C callers. The rules in NOTES.md are tried on random traffic, at sites
-with random settings, and the limits and `advance` on long queues as well.
+soon a quarter is reported, beyond that minute for a long silence's; the order of vehicles and pulses
+in the reports; that `advance` changes no result; and the C callers. The rules in NOTES.md are tried
+on random traffic, at sites with random settings, and the limits and `advance` on long queues as well.

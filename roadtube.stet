@@ -263,7 +263,7 @@ export fn Counter.push(edit self, hose: Hose, time_us: Int) -> Report fails BadT
 }
 
 // Says that every pulse before this time has been pushed, so that vehicles don't have to wait for
-// the next pulse. It only changes when things are reported, and not what.
+// the next pulse, and a long silence shows. It only changes when things are reported, and not what.
 export fn Counter.advance(edit self, time_us: Int) -> Report fails BadTime {
   claim terminates
   claim @is_same_survey(old self)
