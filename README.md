@@ -229,6 +229,10 @@ of ten varied cars at about 10 km/h, with hoses 1 m apart.
 ## What's proved
 These hold for any settings and pulses. The proofs are of the Stet source, and trust its compiler.
 
+**It isn't proved that the reported vehicles are the ones that really passed,** or that any are found
+at all. That's only tested, as are the formulas for spacing and speed. The rules below go by what was
+reported, so even a reliable quarter's count can be wrong. REVIEWS.md has some cases.
+
 **Calls**
 - Every call ends, and none panics. Only a lack of memory or a misuse from C, such as an invalid
   `roadtube_Hose`, can abort the process. How long a call takes is only measured.
@@ -242,59 +246,58 @@ These hold for any settings and pulses. The proofs are of the Stet source, and t
 - Every accepted pulse is reported exactly once: in one axle, as a bounce or as unexplained. No
   other pulse is reported.
 - That happens by the first call whose time is a minute or more after it, or else at the finish.
-- A bounce comes at most `bounce_us` after a hit on its own hose. Any pulse that doesn't is a hit,
-  and only a hit is ever unexplained.
+- A pulse is a *hit* unless it comes at most `bounce_us` after a hit on the same hose. A hit is never
+  called a bounce, and only a hit is ever unexplained.
 
 **Vehicles**
 - A vehicle has at least two axles, and they all travel in its direction.
 - Its spacings are from 0.5 m to `max_spacing_mm`, and no axle is more than 1.5 times as fast as its
-  neighbor. The formulas for spacing and speed are only tested.
+  neighbor.
 - Its class is that of the first row that fits its reported spacings, or none if no row does.
 - An unclassified vehicle can't be cut at roomy gaps into vehicles that each fit a row, going by its
   reported spacings and times. Nor can a line of them with six axles or more be cut out of it,
   without leaving an axle alone.
-- Joining and cutting queues keeps every axle of the vehicles that the search found, and adds none.
-- **That the search finds the real vehicles, or any at all, is only tested,** and so is where a queue
-  is cut.
+- Cutting a queue into vehicles loses no axle, and adds none. Where the cuts fall is only tested, so
+  a line with roomy gaps isn't proved to be counted right.
 
 **Quarters**
 - The quarters cover the survey with no gap or overlap. Each one's counts, by direction and class,
   are those of the reported vehicles that arrived in it. It counts its unexplained pulses too.
 - Each `by_class` has every class of the table once, and no other. Their order is only tested.
-- If one hose takes `outage_hits` hits in a row while the other is silent, every quarter from the
-  first of those hits to the last is marked `hose_failed` or `silent`.
-- `roadtube_Counter_failed_hose` then names the silent hose until it's hit again. One outage is
-  reported for that hose, from its hit before (or the start) to its next (or the end). Nothing else
-  makes a hose count as failed.
-- No quarter that a long silence touches is reliable. Unless it's `hose_failed`, a quarter is `silent`
-  just when one does. With no limit, none is `silent`.
-- Unless it's `silent`, a quarter is `hose_failed` just when a reported outage touches it. It's never
-  `silent` if that outage had shown before the call that reports it.
-- Any other is `noisy`, `partial` or `reliable` just as the table of marks says, going by what was
-  reported. So none is reliable if at least two of its pulses, and over a twentieth of those that
-  aren't bounces, are doubtful. How near a reliable count is to the real traffic is only tested.
-- Once the clock shows that a silence is long, each of its quarters is reported by the first call
-  that's a minute or more after its end, unless it's behind an earlier one that's held back.
+- A hose counts as failed just when the latest `outage_hits` hits (8 by default) were all on the
+  other. `roadtube_Counter_failed_hose` then names it. One *outage* is reported for each failure, from
+  that hose's hit before (or the survey's start) to its next (or the end).
+- A quarter that an outage or a long silence touches is never reliable. It's `hose_failed` for an
+  outage and `silent` for a long silence, and no other quarter has those marks. So with no limit, none
+  is `silent`. One that both touch is `hose_failed` if the outage was known before the call that
+  reports the quarter, and may otherwise have either mark.
+- Any other quarter is `noisy`, `partial` or `reliable` just as the table of marks says. So none is
+  reliable if at least two of its pulses, and over a twentieth of those that aren't bounces, are
+  doubtful.
+- Once the clock shows that a silence is long, and the quarters before it have been reported, each of
+  its own comes by the first call that's a minute or more after that quarter's end. **How soon those
+  earlier quarters come is only tested.** One stray pulse can hold them back for the whole silence.
 
 **Days and the summary**
 - The days cover the survey with no gap or overlap, and are divided at each local midnight and
   nowhere else. Every quarter lies in exactly one. A day that ends at midnight comes in the same
   report as its last quarter.
 - A day's counts, by direction and class, are the sums of its reliable quarters, and it's complete
-  just when it has 96 of those. Its peak hours are theirs, by the rule above.
+  just when it has 96 of those. Its peak hours are the busiest among them, as defined above.
 - Each time of an average has the number of reliable quarters reported for that local time and kind
   of day, and their means. Its peak hours begin where the rule says, going by the exact means.
 - An average has totals just when all 96 times have a mean, and there's an average daily traffic
   just when both have totals. **The values of the totals, of the average daily traffic and of an
   average's peak hours are only tested,** against a plain model on random surveys.
 - A quarter that isn't reliable changes nothing that the summary is made from.
-- Each 85th percentile follows the rule, over the vehicles that arrived in the reliable quarters,
-  if it's at most 250 km/h. That it always is, and so is never missing, is only tested.
+- Each 85th percentile is as defined above, over the vehicles that arrived in reliable quarters. One
+  over 250 km/h would be missing, and it's only tested that no vehicle is reported as that fast.
 - That the counter's memory doesn't grow is only measured, over a busy week, ten quiet years and ten
   silent ones.
 
 **Also only tested:** the limits of 5 to 250 km/h, 30 s and 16 axles; that bounces don't change how
-a lone vehicle is read, and that random chatter is marked `noisy`; a quarter's mean speed, and how
-soon a quarter is reported, beyond that minute for a long silence's; the order of vehicles and pulses
-in the reports; that `advance` changes no result; and the C callers. The rules in NOTES.md are tried
-on random traffic, at sites with random settings, and the limits and `advance` on long queues as well.
+a lone vehicle is read, and that random chatter is marked `noisy`; a quarter's mean speed; how soon
+a quarter is reported if no long silence touches it; the order of vehicles and pulses in the reports;
+that calling `advance` between pulses changes no result; and the C callers. Most of the numbered
+rules in NOTES.md are also tried on random traffic, at sites with random settings, and the limits and
+`advance` on long queues as well.
