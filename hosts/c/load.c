@@ -95,6 +95,14 @@ static long peak_kilobytes(void) {
   return usage.ru_maxrss;
 }
 
+// The code that ends a survey and prints takes up to 500 KB once it has run. So this runs it before
+// any memory is measured, or it would look like growth.
+static void test_empty_survey(void) {
+  Run run = begin(1000, 20000, 0);
+  finish(&run, 900 * SECOND, "an empty quarter");
+  EXPECT(run.quarters == 1 && run.reliable_quarters == 1);
+}
+
 // A car every two seconds, day and night, in a random direction and at 40 to 70 km/h.
 static void test_busy_week(void) {
   const int64_t day = 24 * 3600 * SECOND;
@@ -204,6 +212,7 @@ static void test_refusals(void) {
 
 int main(void) {
   test_refusals();
+  test_empty_survey();
   test_quiet_decade();
   test_silent_decade();
   test_busy_week();
