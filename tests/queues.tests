@@ -4,7 +4,7 @@ import random
 import ../roadtube { Counter, Report }
 import ../src/classes
 import ../src/pulses { Direction, Pulse }
-import ../src/samples { Trip, car, class_table, pulses_of, semi, towing }
+import ../src/samples { Trip, car, class_table, pulses_of, semi, towing, truck }
 import ../src/settings { Settings }
 import ../src/vehicles { Vehicle }
 
@@ -128,6 +128,19 @@ test "a tight queue that's run together marks its quarter" {
 test "a slow long vehicle stays whole if it fits a row, or if its parts don't" {
   expect classes_of(queue([[3800, 1300, 9000, 1300]])) == [semi]
   expect classes_of(queue([[2700, 6500]])) == [none]
+}
+
+fn trucks(count: Size, wheelbase_mm: Int) -> List<List<Int>> { List.filled(count, [wheelbase_mm]) }
+
+test "five slow trucks are five trucks, though a car passed over 20 s before" {
+  line = queue(trucks(5, 7000), Trip { time_us: 27 * second, kmh: 6.0 }, 6000)
+  expect pulses_of(line)[..5].map(pulse => pulse.time_us / 100_000) == [270, 276, 312, 318, 348]
+
+  report = survey([Trip { time_us: each(0..=6) * second }] + line)
+  expect report.vehicles.map(vehicle => vehicle.spacings_mm) == cars(1) + trucks(5, 7000)
+  expect report.vehicles.map(vehicle => vehicle.class_id)
+    == [car, truck, truck, truck, truck, truck]
+  expect report.quarters.map(quarter => quarter.reliability) == [:reliable]
 }
 
 // How many vehicles are counted in 100 queues of ten varied cars, at about 10 km/h.
