@@ -425,6 +425,47 @@ test "waiting before the end of a survey moves no cut in a long queue" (seed: In
   expect vehicles + patient.finish().vehicles == counter.finish().vehicles
 }
 
+// A slow line of alike trucks, whose gaps could be wheelbases too. It may last up to a minute.
+fn random_line(edit rng: random.Rng, site: Settings, start_us: Int) -> List<Pulse> {
+  (wheelbase_mm, gap_mm) = (rng.between(4300, 7400), rng.between(3100, 7400))
+  lead = Trip {
+    time_us: start_us,
+    kmh: 5.5 + 6.0 * rng.float(),
+    direction: Direction.all[rng.below(2)],
+    spacings_mm: [wheelbase_mm],
+  }
+
+  trips = List.filled_by(rng.between(4, 8), at => {
+    Trip { ..lead, time_us: lead.time_after(at * (wheelbase_mm + gap_mm)) }
+  })
+
+  pulses_of(trips, site.hose_gap_mm)
+}
+
+fn random_traffic(edit rng: random.Rng, site: Settings, start_us: Int) -> List<Pulse> {
+  match rng.below(4) {
+    0 => random_stream(edit rng, site, start_us)
+    1 => random_queues(edit rng, site, start_us)
+    else => random_line(edit rng, site, start_us)
+  }
+}
+
+test "the pulses that follow 20 s without any give the same vehicles, whatever came before" (
+  seed: Int,
+) {
+  var rng = random.new(seed)
+  site = Settings { hose_gap_mm: pick(edit rng, [100, 1000, 1000, 6000]), classes: class_table }
+  past = random_traffic(edit rng, site, 0)
+  before = past.first_items(pick(edit rng, [1, 4, 10, 100, past.size]))
+  pause_us = 20_000_000 + pick(edit rng, [0, 1, 5_000_000, 9_000_000, 30_000_000])
+  resume_us = (before.last()?.time_us else 0) + pause_us
+  after = random_traffic(edit rng, site, resume_us)
+
+  both = survey(Log { site, start_us: 0, stream: before + after })
+  expect both.vehicles.filter(vehicle => vehicle.time_us >= resume_us)
+    == survey(Log { site, start_us: 0, stream: after }).vehicles
+}
+
 // A drawn stream at a site with a limit. Some of its pauses are stretched to about that limit or
 // well past it, or to end as a quarter turns.
 fn silent_log_for(seed: Int) -> Log {
