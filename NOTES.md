@@ -36,6 +36,8 @@
     has in it, so the one that ends an empty spell has all the quarters and days that were waiting.
 14. No quarter that a long silence touches is reliable.
 15. With `max_silence_us` at 0, no silence is long, and no report is changed or comes any sooner.
+16. With the default settings, the pulses that follow 20 s without any give the same vehicles,
+    whatever came before.
 
 ## Other rules
 - A hose has failed if it stays silent while the other takes `outage_hits` (8) hits in a row. A

@@ -152,6 +152,12 @@ test "a vehicle may take 30 s to cross and no more, wherever the backlog is cut"
   expect report.vehicles.any(vehicle => vehicle.axles == trip.axles()) == is_whole
 }
 
+test "a vehicle stays whole across a pause of 20 s, if max_spacing_mm allows one" {
+  trip = Trip { kmh: 5.0, spacings_mm: [30_000] }
+  at_site = Settings { ..site, classes: [samples.row(9, [(0, 30_000)])], max_spacing_mm: 30_000 }
+  expect survey(pulses_of([trip]), at_site).vehicles.map(vehicle => vehicle.axles) == [trip.axles()]
+}
+
 test "a car is counted from 5 to 250 km/h" {
   (kmh, count) = each((4.99, 0), (5.0, 1), (250.0, 1), (250.1, 0))
   expect survey(pulses_of([Trip { kmh, direction: each(:a_to_b, :b_to_a) }])).vehicles.size == count

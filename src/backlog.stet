@@ -11,6 +11,10 @@ import ./vehicles { Vehicle, axles_of }
 // within max_crossing_us of the oldest pulse, and then to finish.
 export const max_delay_us = 2 * max_crossing_us
 
+// The pulses that follow a pause this long are read as if none had come before. No vehicle can span
+// it with the default settings, since 13 m takes under 10 s at the lowest speed.
+const fresh_start_us = 20_000_000
+
 pub data Findings {
   vehicles: List<Vehicle> = [],
   bounces: List<Pulse> = [],
@@ -98,7 +102,7 @@ pub fn Backlog.settle(edit self, now: Int, site: Settings) -> Findings {
       pulses.max_time_us + 1 - @signals[0].pulse.time_us
     }
 
-    settle_before(oldest.pulse.time_us + max_crossing_us, site, edit @signals, edit found)
+    settle_before(next_cutoff_us(@signals), site, edit @signals, edit found)
   }
 
   prove every vehicle in found.vehicles { begins_in(vehicle, old @signals) } by {
@@ -106,6 +110,21 @@ pub fn Backlog.settle(edit self, now: Int, site: Settings) -> Findings {
   }
 
   found
+}
+
+// Where the pulses that one search explains end. It stops short at a long pause, so that what
+// follows gets a whole minute of its own.
+fn next_cutoff_us(signals: [Signal]) -> Int {
+  proved require signals.size >= 1 and is_in_order(signals)
+  claim result > signals[0].pulse.time_us
+
+  latest_us = signals[0].pulse.time_us + max_crossing_us
+  for at in 1..signals.size {
+    time_us = signals[at].pulse.time_us
+    if time_us - signals[at - 1].pulse.time_us >= fresh_start_us { return min(time_us, latest_us) }
+  }
+
+  latest_us
 }
 
 proof fn is_not_made_up(vehicle: Vehicle, found: Findings, signals: [Signal], site: Settings) {
