@@ -143,6 +143,22 @@ test "five slow trucks are five trucks, though a car passed over 20 s before" {
   expect report.quarters.map(quarter => quarter.reliability) == [:reliable]
 }
 
+// A car every 5 s from 1 s to 21 s, so that the road is never empty for long.
+fn early_cars(direction: Direction) -> List<Trip> {
+  List.filled_by(5, at => Trip { time_us: (1 + 5 * at) * second, direction })
+}
+
+test "a line of trucks that passes within 30 s loses none, alone or behind cars" {
+  (count, wheelbase_mm, kmh, gap_mm) =
+    each((12, 7000, 30.0, 5000), (20, 7000, 30.0, 5000), (6, 5500, 9.0, 3500), (8, 5500, 9.0, 3500))
+
+  direction = each(Direction.all)
+  (ahead, time_us) = each((List<Trip>(), second), (early_cars(direction), 27 * second))
+  line = queue(trucks(count, wheelbase_mm), Trip { time_us, kmh, direction }, gap_mm)
+  expect is_read_right(ahead + line)
+  expect classes_of(ahead + line)[ahead.size..].all(class_id => class_id == truck)
+}
+
 // How many vehicles are counted in 100 queues of ten varied cars, at about 10 km/h.
 fn counted_of_1000(min_gap_mm: Int, max_gap_mm: Int, seed: Int) -> Int {
   var rng = random.new(seed), trips = List<Trip>()
