@@ -3,7 +3,7 @@
 import random
 import ../roadtube { Counter, Report }
 import ../src/classes
-import ../src/pulses { Direction, Pulse }
+import ../src/pulses { Axle, Direction, Pulse }
 import ../src/samples { Trip, car, class_table, pulses_of, semi, towing, truck }
 import ../src/settings { Settings }
 import ../src/vehicles { Vehicle }
@@ -252,4 +252,67 @@ test "100 queues of the table's vehicles, with roomy gaps, leave nothing unclass
   trips = queue(shapes, Trip { kmh: 6.0 + 14.0 * rng.float() }, rng.between(3000, 5500))
   report = survey(trips)
   expect report.vehicles.all(vehicle => vehicle.class_id is not none) and report.unexplained == []
+}
+
+// Vehicles that each follow the last at a roomy gap, for as long as all pass within 30 s.
+fn roomy_line(edit rng: random.Rng, shapes: [List<Int>], lead: Trip) -> List<Trip> {
+  min_gap_mm = max(3050, (lead.kmh * 145.0).to_int() else panic("a low speed"))
+  usual_gap_mm = rng.between(min_gap_mm, 7000)
+  var line = List<Trip>(), behind_mm = 0
+  for spacings_mm in shapes {
+    behind_mm += spacings_mm.sum()
+    if lead.time_after(behind_mm + 1000) - lead.time_us > 30 * second { break }
+    line.push(Trip { ..lead, time_us: lead.time_after(behind_mm - spacings_mm.sum()), spacings_mm })
+    behind_mm += usual_gap_mm + rng.below(500)
+  }
+
+  line
+}
+
+fn random_lead(edit rng: random.Rng) -> Trip {
+  Trip {
+    time_us: rng.between(23 * second, 62 * second),
+    kmh: 6.0 + 30.0 * rng.float(),
+    direction: Direction.all[rng.below(2)],
+  }
+}
+
+// This goes by what really passed, and not by the rule for cutting.
+test "any line of trucks with roomy gaps is read right, if it passes within 30 s" (seed: Int) {
+  var rng = random.new(seed)
+  (lead, wheelbase_mm) = (random_lead(edit rng), rng.between(4300, 7100))
+  shapes = List.filled_by(rng.between(2, 30), _ => List.filled(1, wheelbase_mm + rng.below(300)))
+  ahead = early_cars(lead.direction).first_items(rng.between(0, 5))
+  expect is_read_right(ahead + roomy_line(edit rng, shapes, lead))
+}
+
+// Whether these vehicles of one lane, if taken together, could be cut into several of the table.
+fn can_be_cut_together(neighbors: [Vehicle]) -> Bool {
+  axles: List<Axle> = neighbors.flat_map(vehicle => vehicle.axles)
+  joined = vehicles.measure(axles, site.hose_gap_mm, class_table)
+  joined.class_id is none and can_be_cut(joined, 0, axles.size - 1)
+}
+
+test "no unclassified vehicle could be cut together with its neighbors within 30 s" (seed: Int) {
+  var rng = random.new(seed)
+  lead = random_lead(edit rng)
+
+  // Most are long enough to pass for a gap, and a few aren't in the table.
+  shapes = List<List<Int>>.filled_by(rng.between(2, 30), _ => match rng.below(20) {
+    0 => [8000]
+    1..=3 => random_shapes(edit rng)[0]
+    else => [rng.between(3300, 7400)]
+  })
+
+  trips = early_cars(lead.direction) + roomy_line(edit rng, shapes, lead)
+  lane = survey(trips).vehicles.filter(vehicle => vehicle.direction == lead.direction)
+  for first in 0..lane.size {
+    for last in first..lane.size {
+      neighbors = lane[first..last + 1]
+      is_brief = lane[last].axles.all(axle => axle.exit_us() - lane[first].time_us <= 30 * second)
+      if is_brief and neighbors.any(vehicle => vehicle.class_id is none) {
+        expect not can_be_cut_together(neighbors)
+      }
+    }
+  }
 }
