@@ -56,9 +56,10 @@
   of the table.
 - Where a queue could be cut in several ways, each vehicle from the front gets as few axles as it
   can, unless it and the next fit a row together.
-- An unclassified vehicle that can't be cut entirely is cut together with up to three of its
-  neighbors in the lane, if every part then fits a row and keeps the limits above. Otherwise its
-  longest line of six axles or more is cut out, and then any vehicle of the table in what's left.
+- An unclassified vehicle that can't be cut entirely is cut together with its neighbors in the lane,
+  at roomy gaps, if that gives several vehicles that each fit a row and keep the limits above. That
+  takes in up to three neighbors, or any number if they all pass within 30 s. Otherwise its longest
+  line of six axles or more is cut out, and then any vehicle of the table in what's left.
 - A pulse within `bounce_us` (20 ms) after a hit on the same hose is a bounce, unless it completes a
   vehicle better, as an oncoming wheel can. Only the first three after a hit are tried as wheels.
   Bounces don't extend that time, or count as hits.

@@ -171,6 +171,9 @@ It tries many readings of the pulses at once. It weighs each by how steady the a
 whether the spacings fit your table, and whether a follower would be implausibly close. So a tight
 table gives better counts, since two cars at the same speed that fit a row become one vehicle.
 
+With the default settings, the pulses that follow 20 s without any give the same vehicles, whatever
+came before.
+
 These figures are from simulated two-way traffic with bounces and millisecond times. It hasn't been
 tried on a real logger's data.
 
@@ -202,6 +205,12 @@ least half a second apart. **An unclassified vehicle is never reported if it cou
 gaps alone, into vehicles that each fit a row of your table.** Nor is one reported that has a line
 of such vehicles in it, with six axles or more, unless cutting the line out would leave an axle
 alone. A vehicle that fits a row as a whole needn't be cut.
+
+In a line of trucks, every gap can pass for a wheelbase, which leaves an unclassified vehicle at one
+end or both. So if an unclassified vehicle and its neighbors in the lane all pass within 30 s, and can
+be cut together into vehicles that each fit a row, they're cut so, however many they are. **A line
+that takes longer than 30 s can still lose a vehicle, in a reliable quarter,** with its gaps reported
+as trucks or vans. So can a shorter one, if both its ends pass for towing cars.
 
 **Cars are lost once gaps fall below 3 m,** or below half a second, which is 4.2 m at 30 km/h. A gap
 runs from one car's back axle to the next one's front axle. These figures are for simulated queues

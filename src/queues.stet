@@ -17,7 +17,8 @@ const min_roomy_us = 500_000
 // A real vehicle that the table lacks may have a part that fits a row, but seldom this much of it.
 const min_queue_axles = 6
 
-// This bounds the work for each vehicle, even when a hose chatters.
+// No more are joined if they take over max_crossing_us together, since the end of such a line may
+// be out of the search's sight.
 const max_joined = 4
 
 // Returns the vehicles that the search's groups of axles make, in the order that they arrived.
@@ -44,6 +45,11 @@ pub fn vehicles_in(take groups: List<List<Axle>>, site: Settings) -> List<Vehicl
     invariant axles_of(found) == axles_of(uncut[..at])
 
     found.append(cut(whole, site))
+  }
+
+  // Each line that's cut again has one of these in it, and leaves none.
+  for _ in 0..found.count(vehicle => vehicle.class_id is none) {
+    if not recut_a_line(edit found, site) { break }
   }
 
   // Oncoming vehicles may have arrived between those of a queue.
@@ -73,8 +79,7 @@ fn rejoin_latest(edit wholes: List<Vehicle>, direction: Direction, site: Setting
     if not is_needed { continue }
 
     joined = join(wholes[first..].filter(whole => whole.direction == direction), site) else return
-    parts = cut(joined, site)
-    if parts.size >= 2 and parts.all(part => part.class_id is not none and crosses_in_time(part)) {
+    if is_line(cut(joined, site)) {
       proof lanes_keep_axles(wholes[first..], direction)
       prove axles_of(wholes) == axles_of(wholes[..first]) + axles_of(wholes[first..])
       oncoming = wholes.split_off(first).into_filtered(whole => whole.direction != direction)
@@ -83,6 +88,70 @@ fn rejoin_latest(edit wholes: List<Vehicle>, direction: Direction, site: Setting
       return
     }
   }
+}
+
+// The search may take every gap in a line of trucks for a wheelbase, so that only its ends have no
+// class. This cuts the first such line again, and returns whether there was one.
+fn recut_a_line(edit found: List<Vehicle>, site: Settings) -> Bool {
+  proved require every vehicle in found { vehicle.is_sound(site) }
+  claim every vehicle in found { vehicle.is_sound(site) }
+  claim is_permutation(axles_of(found), axles_of(old found))
+
+  for last in 0..found.size {
+    direction = found[last].direction
+    for first in line_starts(found[..last + 1], site) {
+      stretch = found[first..last + 1]
+      joined = join(stretch.filter(other => other.direction == direction), site) else continue
+      parts = cut(joined, site)
+      if not is_line(parts) { continue }
+
+      oncoming = stretch.filter(other => other.direction != direction)
+      found = found[..first] + parts + oncoming + found[last + 1..]
+      return true
+    }
+  }
+
+  false
+}
+
+// Returns where a line that ends with the last of these vehicles could begin, nearest first. It has
+// to take in an unclassified vehicle, and be one that can be cut into vehicles of the table.
+fn line_starts(found: [Vehicle], site: Settings) -> List<Size> {
+  lane = close_neighbors(found, site)
+  if lane.all(at => found[at].class_id is not none) { return [] }
+
+  // One plan serves for them all, where cutting each in turn would be slow on a hose that chatters.
+  joined = join(lane.reversed().map(at => found[at]), site) else return []
+  backs = plan_cuts(joined, joined.axles.size - 1, site.classes)
+  var starts = List<Size>(), front = backs.size, is_needed = false
+  for at in lane {
+    front -= found[at].axles.size
+    is_needed = is_needed or found[at].class_id is none
+    if is_needed and backs[front] is not none { starts.push(at) }
+  }
+
+  starts
+}
+
+// The indexes of the last vehicle and those ahead of it in its lane, going back for as long as they
+// could be joined, and all pass within max_crossing_us.
+fn close_neighbors(found: [Vehicle], site: Settings) -> List<Size> {
+  var lane: List<Size> = [found.size - 1]
+  latest = found[found.size - 1]
+  end_us = latest.back().exit_us()
+  for at, ahead in reverse found[..found.size - 1] {
+    if ahead.direction != latest.direction { continue }
+    if end_us - ahead.time_us > max_crossing_us { break }
+    if spacing_behind(ahead.back(), found[lane[lane.size - 1]].axles[0], site) is none { break }
+    lane.push(at)
+  }
+
+  lane
+}
+
+// Whether these are several vehicles that each have a class, and cross in time.
+fn is_line(parts: [Vehicle]) -> Bool {
+  parts.size >= 2 and parts.all(part => part.class_id is not none and crosses_in_time(part))
 }
 
 // Whether it has a class, or can be cut into vehicles that do.
@@ -234,6 +303,7 @@ fn choose_back(whole: Vehicle, front: Size, backs: [Size?], rows: [ClassRow]) ->
       }
     }
 
+    if rows.all(row => row.spacings.size < back - front) { break }
     can_end = back == last or (is_roomy(whole, back) and backs[back + 1] is not none)
     if not can_end or classes.classify(rows, whole.spacings_mm[front..back]) is none { continue }
 

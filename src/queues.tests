@@ -70,16 +70,47 @@ test "a queue that was broken inside its trucks is joined, past an oncoming car"
   expect axle_counts_in([axles[..3], oncoming, axles[3..7], axles[7..]]) == [2, 2, 2, 2, 2, 2]
 }
 
-test "up to four pieces of a queue are joined" {
-  (piece_count, expected) = each((4, List.filled(7, 2)), (5, [3, 4, 4, 4, 3]))
-  spacings_mm = [2700] + List<List<Int>>.filled(piece_count - 1, [4300, 5000, 4300, 2700]).flatten()
-  axles = Trip { kmh: 9.0, spacings_mm }.axles()
-  rows = [samples.row(1, [(2600, 2800)]), samples.row(2, [(4900, 5100)])]
+const tight_site = Settings {
+  ..site,
+  classes: [samples.row(1, [(2600, 2800)]), samples.row(2, [(4900, 5100)])],
+}
 
-  // Each break is between a truck's two axles.
-  pieces =
-    List.filled_by(piece_count, at => copy axles[max(4 * at - 1, 0)..min(4 * at + 3, axles.size)])
-  expect axle_counts_in(pieces, Settings { ..site, classes: rows }) == expected
+// Cars and trucks in turn, in pieces. Each break is between a truck's two axles.
+fn broken_queue(piece_count: Size, kmh: F64) -> List<List<Axle>> {
+  spacings_mm = [2700] + List<List<Int>>.filled(piece_count - 1, [4300, 5000, 4300, 2700]).flatten()
+  axles = Trip { kmh, spacings_mm }.axles()
+  List.filled_by(piece_count, at => copy axles[max(4 * at - 1, 0)..min(4 * at + 3, axles.size)])
+}
+
+test "any number of pieces are joined if they pass within 30 s, and otherwise up to four" {
+  // Five pieces and the hoses are 68.9 m long, which takes 30 s at 8.268 km/h.
+  (piece_count, kmh, expected) = each(
+    (4, 9.0, List.filled(7, 2)),
+    (4, 5.0, List.filled(7, 2)),
+    (5, 9.0, List.filled(9, 2)),
+    (5, 8.268, List.filled(9, 2)),
+    (5, 8.267, [3, 4, 4, 4, 3]),
+    (15, 30.0, List.filled(29, 2)),
+  )
+
+  expect axle_counts_in(broken_queue(piece_count, kmh), tight_site) == expected
+}
+
+test "a long line is joined past oncoming cars, and so is a second line" {
+  first = broken_queue(6, 30.0)
+  oncoming = Trip { time_us: first[2][0].a_us + 1, direction: :b_to_a }.axles()
+  second = first.map(axles => axles.map(axle => {
+    Axle { a_us: axle.a_us + 15_000_000, b_us: axle.b_us + 15_000_000 }
+  }))
+
+  expect axle_counts_in(first[..3] + [oncoming] + first[3..] + second, tight_site)
+    == List.filled(23, 2)
+}
+
+test "what's left when a queue is cut out is joined with its own neighbors" {
+  spacings_mm = [8000, 4300, 2700, 4300, 2700, 4300, 2700, 4300, 2700, 4300, 5000, 4300, 2700]
+  axles = Trip { kmh: 9.0, spacings_mm }.axles()
+  expect axle_counts_in([axles[..11], axles[11..]], tight_site) == List.filled(7, 2)
 }
 
 fn site_with_limit(max_spacing_mm: Int) -> Settings {

@@ -101,6 +101,12 @@ pub spec fn Vehicle.has_room_behind(self, at: Int) -> Bool {
 
 pub spec fn axles_of(all: [Vehicle]) -> [Axle] { all.flat_map(vehicle => vehicle.axles) }
 
+pub fn Vehicle.back(self) -> Axle {
+  require @axles.size >= 1
+
+  @axles[@axles.size - 1]
+}
+
 pub fn speed_kmh(axle: Axle, hose_gap_mm: Int) -> F64 {
   3600.0 * F64(hose_gap_mm) / F64(axle.transit_us())
 }
