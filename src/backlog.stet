@@ -1,7 +1,7 @@
 // Holds each pulse until enough has come after it to tell what it was. The search only proposes
 // vehicles. It's this module that hands pulses out, so that each goes to just one place.
 
-import ./pulses { Axle, Pulse, Signal, Time, copies_of, uses_of }
+import ./pulses { Axle, Direction, Pulse, Signal, Time, copies_of, uses_of }
 import ./queues
 import ./search { max_crossing_us }
 import ./settings { Settings }
@@ -102,7 +102,9 @@ pub fn Backlog.settle(edit self, now: Int, site: Settings) -> Findings {
       pulses.max_time_us + 1 - @signals[0].pulse.time_us
     }
 
-    settle_before(next_cutoff_us(@signals), site, edit @signals, edit found)
+    proposed = propose_vehicles(@signals, site)
+    cutoff_us = next_cutoff_us(@signals, proposed, site)
+    settle_before(cutoff_us, proposed, edit @signals, edit found)
   }
 
   prove every vehicle in found.vehicles { begins_in(vehicle, old @signals) } by {
@@ -112,19 +114,31 @@ pub fn Backlog.settle(edit self, now: Int, site: Settings) -> Findings {
   found
 }
 
-// Where the pulses that one search explains end. It stops short at a long pause, so that what
-// follows gets a whole minute of its own.
-fn next_cutoff_us(signals: [Signal]) -> Int {
+// Where the pulses that one search explains end.
+fn next_cutoff_us(signals: [Signal], proposed: [Vehicle], site: Settings) -> Int {
   proved require signals.size >= 1 and is_in_order(signals)
   claim result > signals[0].pulse.time_us
 
-  latest_us = signals[0].pulse.time_us + max_crossing_us
+  oldest_us = signals[0].pulse.time_us
+  latest_us = oldest_us + max_crossing_us
+  var cutoff_us = latest_us
+
+  // What follows a long pause gets a whole minute of its own.
   for at in 1..signals.size {
     time_us = signals[at].pulse.time_us
-    if time_us - signals[at - 1].pulse.time_us >= fresh_start_us { return min(time_us, latest_us) }
+    if time_us - signals[at - 1].pulse.time_us >= fresh_start_us {
+      cutoff_us = min(cutoff_us, time_us)
+    }
   }
 
-  latest_us
+  // So does a short line that's in doubt. If its front were reported now, the next search might
+  // find a way to cut it all when that's too late.
+  for direction in Direction.all {
+    start_us = queues.doubtful_line_at(latest_us, direction, proposed, site) else continue
+    if start_us > oldest_us { cutoff_us = min(cutoff_us, start_us) }
+  }
+
+  cutoff_us
 }
 
 proof fn is_not_made_up(vehicle: Vehicle, found: Findings, signals: [Signal], site: Settings) {
@@ -142,7 +156,16 @@ proof fn is_not_made_up(vehicle: Vehicle, found: Findings, signals: [Signal], si
 }
 
 // Explains the pulses before the cutoff, and the rest of each vehicle that had begun by then.
-fn settle_before(cutoff_us: Int, site: Settings, edit signals: List<Signal>, edit found: Findings) {
+fn settle_before(
+  cutoff_us: Int,
+  take proposed: List<Vehicle>,
+  edit signals: List<Signal>,
+  edit found: Findings,
+) {
+  proved require every pulse: Pulse {
+    proposed.sum(vehicle => uses_of(pulse, vehicle.axles)) <= copies_of(pulse, signals)
+  }
+
   claim every pulse: Pulse {
     found.mentions(pulse) + copies_of(pulse, signals)
       == old (found.mentions(pulse) + copies_of(pulse, signals))
@@ -158,18 +181,13 @@ fn settle_before(cutoff_us: Int, site: Settings, edit signals: List<Signal>, edi
   }
 
   claim if is_in_order(old signals) { is_in_order(signals) }
-  claim if every vehicle in old found.vehicles { vehicle.is_sound(site) } {
-    every vehicle in found.vehicles { vehicle.is_sound(site) }
-  }
 
   // No vehicle is dropped, which would only show as more unexplained pulses.
   claim identical(
     found.vehicles,
-    old found.vehicles
-      + propose_vehicles(old signals, site).filter(vehicle => vehicle.time_us < cutoff_us),
+    old found.vehicles + (old proposed).filter(vehicle => vehicle.time_us < cutoff_us),
   )
 
-  proposed = propose_vehicles(signals, site)
   spec all = proposed
   for at, vehicle in take proposed {
     invariant every pulse: Pulse {

@@ -142,11 +142,41 @@ fn close_neighbors(found: [Vehicle], site: Settings) -> List<Size> {
   for at, ahead in reverse found[..found.size - 1] {
     if ahead.direction != latest.direction { continue }
     if end_us - ahead.time_us > max_crossing_us { break }
-    if spacing_behind(ahead.back(), found[lane[lane.size - 1]].axles[0], site) is none { break }
+    if not can_join(ahead, found[lane[lane.size - 1]], site) { break }
     lane.push(at)
   }
 
   lane
+}
+
+// When the line that's passing in this lane at time_us began, if it has an unclassified vehicle and
+// takes no more than max_crossing_us. The vehicles are in the order that they arrived.
+pub fn doubtful_line_at(
+  time_us: Int,
+  direction: Direction,
+  found: [Vehicle],
+  site: Settings,
+) -> Int? {
+  lane = found.filter(vehicle => vehicle.direction == direction)
+  var first = 0
+  for last, vehicle in lane {
+    if lane.get(last + 1) is some(next) and can_join(vehicle, next, site) { continue }
+    if vehicle.time_us < time_us {
+      first = last + 1
+      continue
+    }
+
+    start_us = lane[first].time_us
+    is_brief = vehicle.back().exit_us() - start_us <= max_crossing_us
+    is_doubtful = lane[first..last + 1].any(member => member.class_id is none)
+    return if is_brief and is_doubtful and start_us < time_us { start_us } else { none }
+  }
+
+  none
+}
+
+fn can_join(ahead: Vehicle, behind: Vehicle, site: Settings) -> Bool {
+  spacing_behind(ahead.back(), behind.axles[0], site) is not none
 }
 
 // Whether these are several vehicles that each have a class, and cross in time.

@@ -294,6 +294,15 @@ fn can_be_cut_together(neighbors: [Vehicle]) -> Bool {
 }
 
 test "no unclassified vehicle could be cut together with its neighbors within 30 s" (seed: Int) {
+  expect_nothing_left_to_cut(seed)
+}
+
+// Each has a vehicle that the table lacks, and begins just under 30 s after the first car.
+test "a line's front isn't reported from one reading of it, and its back from another" {
+  expect_nothing_left_to_cut(each(2820, 26_069))
+}
+
+fn expect_nothing_left_to_cut(seed: Int) {
   var rng = random.new(seed)
   lead = random_lead(edit rng)
 
