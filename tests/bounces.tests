@@ -1,0 +1,86 @@
+// Runs the counter on vehicles whose hits bounce, which must never add a vehicle.
+
+import ../roadtube { Counter, Report }
+import ../src/pulses { Direction, Hose, Pulse }
+import ../src/samples { Trip, car, class_table, pulses_of, truck }
+import ../src/settings { Settings }
+
+const site = Settings { hose_gap_mm: 1000, classes: class_table }
+const second = 1_000_000
+
+// Runs a survey from 0 to 900 s.
+fn survey(log: [Pulse], at_site: Settings = site) -> Report {
+  var counter = Counter.new(at_site, 0), reports = List<Report>()
+  for pulse in log.sorted_by(pulse => pulse.time_us) {
+    reports.push(counter.push(pulse.hose, pulse.time_us))
+  }
+
+  reports.push(counter.advance(900 * second))
+  reports.push(counter.finish())
+  Report {
+    vehicles: reports.flat_map(report => report.vehicles),
+    bounces: reports.flat_map(report => report.bounces),
+    unexplained: reports.flat_map(report => report.unexplained),
+    outages: reports.flat_map(report => report.outages),
+    quarters: reports.flat_map(report => report.quarters),
+    days: reports.flat_map(report => report.days),
+  }
+}
+
+fn hits_at(hose: Hose, times_ms: [Int]) -> List<Pulse> {
+  times_ms.map(time_ms => Pulse { hose, time_us: 1000 * time_ms })
+}
+
+// Each pulse, and its repeat this much later.
+fn bouncing(hits: [Pulse], delay_us: Int) -> List<Pulse> {
+  hits.flat_map(hit => [hit, Pulse { ..hit, time_us: hit.time_us + delay_us }])
+}
+
+// A car every 5 s from 1 s.
+fn early_cars(count: Size) -> List<Pulse> {
+  pulses_of(List.filled_by(count, at => Trip { time_us: (1 + 5 * at) * second }))
+}
+
+test "a car that meets another is counted once, though a third passed 30 s before" {
+  early_count = each(1, 6)
+  meeting =
+    hits_at(:a, [30_950, 31_057, 31_112, 31_251]) + hits_at(:b, [30_985, 31_010, 31_172, 31_179])
+
+  found = survey(early_cars(early_count) + bouncing(meeting, 15_000)).vehicles
+  expect found.map(vehicle => vehicle.class_id) == List<Int?>.filled(early_count + 2, car)
+  expect found.filter(vehicle => vehicle.direction is :b_to_a).map(vehicle => vehicle.time_us)
+    == [30_985_000]
+}
+
+test "a truck that meets a car gains no motorbike" {
+  meeting = pulses_of([
+    Trip { time_us: 30_950_000, spacings_mm: [4500, 1300] },
+    Trip { time_us: 31_032_000, kmh: 60.0, direction: :b_to_a },
+  ])
+
+  found = survey(early_cars(6) + bouncing(meeting, 10_000)).vehicles
+  expect found.map(vehicle => vehicle.class_id) == [car, car, car, car, car, car, truck, car]
+}
+
+fn expect_no_vehicle(report: Report) {
+  expect report.vehicles == [] and report.unexplained.size == 3 and report.bounces.size == 3
+  expect report.quarters.map(quarter => quarter.reliability) == [:noisy]
+}
+
+test "a fast car with a missed pulse is no vehicle, though its hits bounce" {
+  expect_no_vehicle(survey(bouncing(hits_at(:a, [1000, 1081]) + hits_at(:b, [1030]), 16_000)))
+}
+
+test "nor is a car with any pulse missed, on hoses 3 m apart" {
+  var hits = pulses_of([Trip { spacings_mm: [2300] }], 3000)
+  hits.remove(each(0..4))
+  expect_no_vehicle(survey(bouncing(hits, 9000), Settings { ..site, hose_gap_mm: 3000 }))
+}
+
+test "two axles are read as one just when they pass within bounce_us, as README.md says" {
+  (kmh, axle_count, bounce_count) = each((126.0, 3, 2), (125.0, 4, 0))
+  trip = Trip { kmh, direction: each(Direction.all), spacings_mm: [2700, 3500, 700] }
+  report = survey(pulses_of([trip]))
+  expect report.vehicles.map(vehicle => vehicle.axles.size) == [axle_count]
+  expect report.bounces.size == bounce_count and report.unexplained == []
+}
