@@ -10,11 +10,11 @@ import ./src/backlog { Backlog, Findings, listings }
 import ./src/calendar { Calendar, Summary, are_local_days, days_holding, is_day_of, is_summary_of }
 import ./src/days { Day }
 import ./src/local_time { UtcOffset }
-import ./src/pulses { Hose, Pulse, Signal, Time, copies_of, uses_of }
+import ./src/pulses { Hose, Pulse, Signal, Time, are_apart, copies_of, uses_of }
 import ./src/settings { BadSetting, Settings }
 import ./src/silences { Silences }
 import ./src/totals { Quarter, Totals, class_ids_of, covers, in_reliable, quarter_end, quarter_us }
-import ./src/vehicles { Vehicle }
+import ./src/vehicles { Vehicle, axles_of }
 import ./src/watch { Outage, Watch }
 
 // Each list is in order of time. Nothing is reported twice.
@@ -69,6 +69,8 @@ pub type Counter {
   claim @totals.from_us <= @now <= @end_us <= @now + 1
   claim @totals.closed.size == 0 or @totals.from_us % quarter_us == 0
   claim every vehicle in @totals.added { vehicle.time_us < @end_us }
+  // An axle's bounces are never reported as another axle, in its own vehicle or any other.
+  claim are_apart(axles_of(@totals.added), @site.bounce_us)
   claim @watch.outage_hits == @site.outage_hits
   claim @watch.forgotten_us <= @totals.from_us and @watch.latest_us() <= @now
   claim every hit in @watch.hits {
@@ -341,6 +343,7 @@ export fn Counter.finish(take self) -> Report {
   spec all_vehicles = old @totals.added + result.vehicles
   spec all_strays = old @totals.strays + result.unexplained
   spec all_quarters = old @totals.closed + result.quarters
+  claim are_apart(axles_of(all_vehicles), old @site.bounce_us)
   claim covers(all_quarters, old @totals.start_us, old @end_us)
   claim every quarter in all_quarters { quarter.counts(all_vehicles) }
   claim every quarter in all_quarters { quarter.is_rated_by(all_vehicles, all_strays) }

@@ -38,6 +38,19 @@ pub spec fn is_one_way(axles: [Axle]) -> Bool {
   every axle in axles { axle.direction() == axles[0].direction() }
 }
 
+// None is there twice, and no two in one direction are within bounce_us of each other on both
+// hoses.
+pub spec fn are_apart(axles: [Axle], bounce_us: Int) -> Bool {
+  every axle in axles {
+    axles.count_of(axle) == 1 and every other in axles {
+      other == axle
+        or other.direction() != axle.direction()
+        or (other.a_us - axle.a_us).abs() > bounce_us
+        or (other.b_us - axle.b_us).abs() > bounce_us
+    }
+  }
+}
+
 pub spec fn Axle.has(self, pulse: Pulse) -> Bool {
   pulse.time_us == if pulse.hose is :a { @a_us } else { @b_us }
 }

@@ -210,6 +210,21 @@ fn expect_plausible_vehicles(log: Log) {
   }
 }
 
+test "no two axles in one direction are within bounce_us on both hoses" (seed: Int) {
+  var log = log_for(seed)
+  delay_us = seed.floor_mod(log.site.bounce_us + 1)
+  bounces = log.stream.map(pulse => Pulse { ..pulse, time_us: pulse.time_us + delay_us })
+  log.stream = in_order(log.stream + bounces)
+
+  axles = survey(log).vehicles.flat_map(vehicle => vehicle.axles)
+  for at, axle in axles {
+    for other in axles[..at] {
+      apart_us = max((other.a_us - axle.a_us).abs(), (other.b_us - axle.b_us).abs())
+      expect other.direction() != axle.direction() or apart_us > log.site.bounce_us
+    }
+  }
+}
+
 test "the quarters cover the survey, and count what was reported in them" (seed: Int) {
   log = log_for(seed)
   report = survey(log)
