@@ -38,6 +38,8 @@
 15. With `max_silence_us` at 0, no silence is long, and no report is changed or comes any sooner.
 16. With the default settings, the pulses that follow 20 s without any give the same vehicles,
     whatever came before.
+17. No two reported axles in one direction, whether of one vehicle or of two, are within `bounce_us`
+    of each other on both hoses.
 
 ## Other rules
 - A hose has failed if it stays silent while the other takes `outage_hits` (8) hits in a row. A

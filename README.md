@@ -191,8 +191,10 @@ closer together than a car's axles. With hoses 1.5 m apart, 40 identical cars at
 wheelbases of 2.8 m and gaps of 3.05 m, give 29 vehicles going the wrong way. Lay the hoses about a
 meter apart if you can, where that queue is read right.
 
-**Two axles that pass within `bounce_us` can be read as one,** which can change the vehicle's class.
-With the default of 20 ms, that happens to axles 700 mm apart at 130 km/h.
+**Two real axles in one direction that pass within `bounce_us` of each other on both hoses are always
+read as one,** since pulses can't tell the second from bounces. That can change the vehicle's class,
+or lose it if it has no other axle. With the default of 20 ms, it happens to axles 700 mm apart from
+126 km/h. An oncoming wheel within `bounce_us` of a hit can still be read as a wheel.
 
 A week of a car every two seconds, which is 1.5 million pulses, takes about 3 seconds. Noise is
 slower. A minute of random pulses takes up to about a second with the default settings. With

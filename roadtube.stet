@@ -178,7 +178,7 @@ export fn Counter.new(site: Settings, start_us: Int) -> Counter fails BadSetting
     site,
     now,
     end_us: now,
-    backlog: Backlog.new(),
+    backlog: Backlog.new(site.bounce_us),
     totals: Totals.new(now),
     calendar: Calendar.new(now, offset, class_ids_of(site.classes)),
     watch: Watch.new(now, site.outage_hits),

@@ -94,7 +94,7 @@ test "bounces change nothing about a lone vehicle, however many there are" (seed
   expect report.vehicles == survey(hits, at_site).vehicles and report.unexplained == []
 }
 
-test "two axles that pass within bounce_us can be read as one, as README.md says" {
+test "two axles that pass within bounce_us are read as one, as README.md says" {
   (kmh, axle_count) = each((120.0, 4), (130.0, 3))
   report = survey(pulses_of([Trip { kmh, spacings_mm: [2700, 3500, 700] }]))
   expect report.vehicles.map(vehicle => vehicle.axles.size) == [axle_count]

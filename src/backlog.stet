@@ -1,6 +1,7 @@
 // Holds each pulse until enough has come after it to tell what it was. The search only proposes
 // vehicles. It's this module that hands pulses out, so that each goes to just one place.
 
+import ./lanes { Lanes }
 import ./pulses { Axle, Direction, Pulse, Signal, Time, copies_of, uses_of }
 import ./queues
 import ./search { max_crossing_us }
@@ -51,10 +52,16 @@ pub type Backlog {
   pub readonly signals: List<Signal> = [],
   // For each hose, its latest pulse that wasn't an echo.
   pub readonly last_hit_us: [Time?; 2] = [none, none],
+  // The axles that were reported, whose bounces may still be among the signals.
+  pub readonly lanes: Lanes,
 }
   claim is_in_order(@signals)
 
-pub fn Backlog.new() -> Backlog { Backlog {} }
+pub fn Backlog.new(bounce_us: Int) -> Backlog {
+  proved require bounce_us >= 0
+
+  Backlog { lanes: Lanes.new(bounce_us) }
+}
 
 pub fn Backlog.oldest_us(self) -> Time? { @signals.first()?.pulse.time_us }
 
@@ -102,9 +109,7 @@ pub fn Backlog.settle(edit self, now: Int, site: Settings) -> Findings {
       pulses.max_time_us + 1 - @signals[0].pulse.time_us
     }
 
-    proposed = propose_vehicles(@signals, site)
-    cutoff_us = next_cutoff_us(@signals, proposed, site)
-    settle_before(cutoff_us, proposed, edit @signals, edit found)
+    settle_oldest(site, edit @signals, edit @lanes, edit found)
   }
 
   prove every vehicle in found.vehicles { begins_in(vehicle, old @signals) } by {
@@ -155,17 +160,14 @@ proof fn is_not_made_up(vehicle: Vehicle, found: Findings, signals: [Signal], si
   prove uses_of(first, vehicle.axles) >= 1
 }
 
-// Explains the pulses before the cutoff, and the rest of each vehicle that had begun by then.
-fn settle_before(
-  cutoff_us: Int,
-  take proposed: List<Vehicle>,
+// Explains the pulses before the next cutoff, and the rest of each vehicle that had begun by then.
+fn settle_oldest(
+  site: Settings,
   edit signals: List<Signal>,
+  edit lanes: Lanes,
   edit found: Findings,
 ) {
-  proved require every pulse: Pulse {
-    proposed.sum(vehicle => uses_of(pulse, vehicle.axles)) <= copies_of(pulse, signals)
-  }
-
+  proved require signals.size >= 1 and is_in_order(signals)
   claim every pulse: Pulse {
     found.mentions(pulse) + copies_of(pulse, signals)
       == old (found.mentions(pulse) + copies_of(pulse, signals))
@@ -177,17 +179,24 @@ fn settle_before(
   }
 
   claim every signal in signals {
-    (old signals).has(signal) and signal.pulse.time_us >= cutoff_us
+    (old signals).has(signal) and signal.pulse.time_us > (old signals)[0].pulse.time_us
   }
 
-  claim if is_in_order(old signals) { is_in_order(signals) }
+  claim is_in_order(signals)
+  claim if every vehicle in old found.vehicles { vehicle.is_sound(site) } {
+    every vehicle in found.vehicles { vehicle.is_sound(site) }
+  }
 
   // No vehicle is dropped, which would only show as more unexplained pulses.
+  spec offered = propose_vehicles(old signals, old lanes, site)
+  spec due_us = next_cutoff_us(old signals, offered, site)
   claim identical(
     found.vehicles,
-    old found.vehicles + (old proposed).filter(vehicle => vehicle.time_us < cutoff_us),
+    old found.vehicles + offered.filter(vehicle => vehicle.time_us < due_us),
   )
 
+  proposed = propose_vehicles(signals, lanes, site)
+  cutoff_us = next_cutoff_us(signals, proposed, site)
   spec all = proposed
   for at, vehicle in take proposed {
     invariant every pulse: Pulse {
@@ -200,10 +209,11 @@ fn settle_before(
     }
 
     invariant every signal: Signal { signals.count_of(signal) <= (old signals).count_of(signal) }
-    invariant if is_in_order(old signals) { is_in_order(signals) }
+    invariant is_in_order(signals)
 
     if vehicle.time_us >= cutoff_us { continue }
     remove_axles(edit signals, vehicle.axles)
+    for axle in vehicle.axles { lanes.add(axle) }
     found.vehicles.push(vehicle)
   }
 
@@ -230,17 +240,17 @@ fn settle_before(
   signals.retain(signal => signal.pulse.time_us >= cutoff_us)
 }
 
-fn propose_vehicles(signals: [Signal], site: Settings) -> List<Vehicle> {
+fn propose_vehicles(signals: [Signal], reported: Lanes, site: Settings) -> List<Vehicle> {
   claim is_permutation(
     axles_of(result),
-    search.find_vehicles(signals, site).flat_map(axles => axles),
+    search.find_vehicles(signals, reported, site).flat_map(axles => axles),
   )
   claim every vehicle in result { vehicle.is_sound(site) }
   claim every pulse: Pulse {
     result.sum(vehicle => uses_of(pulse, vehicle.axles)) <= copies_of(pulse, signals)
   }
 
-  groups = search.find_vehicles(signals, site)
+  groups = search.find_vehicles(signals, reported, site)
   spec searched = groups
   proposed = queues.vehicles_in(groups, site)
   prove every pulse: Pulse {

@@ -6,6 +6,7 @@
 // every way that it can, and keeps the cheapest.
 
 import ./costs
+import ./lanes { Lanes }
 import ./pairings { Pairing, all_pairings, is_long_gone, possible_wheels, spacing_behind }
 import ./pulses { Axle, Direction, Pulse, Signal, Time, copies_of, is_one_way, uses_of }
 import ./settings { Settings }
@@ -45,6 +46,8 @@ data Reading {
   reserved: List<Size>,
   // One for each direction.
   tracks: [Track?; 2],
+  // The axles that were reported before this search, and then its own.
+  lanes: Lanes,
   last_link: Size?,
   // What its links lead through, oldest first. Only the claims use this.
   choices: ProofOnly<List<Choice>> = proof_only([]),
@@ -76,8 +79,9 @@ type Beam {
   }
   claim every method except [pass] { @passed == old @passed }
 
-// Returns each vehicle's axles, in the order that the vehicles arrived. The signals are in order.
-pub fn find_vehicles(signals: [Signal], site: Settings) -> List<List<Axle>> {
+// Returns each vehicle's axles, in the order that the vehicles arrived. The signals are in order,
+// and `reported` has the axles that earlier searches found.
+pub fn find_vehicles(signals: [Signal], reported: Lanes, site: Settings) -> List<List<Axle>> {
   claim every axles in result {
     axles.size >= 2 and is_one_way(axles) and is_chain(axles, site)
   }
@@ -86,7 +90,7 @@ pub fn find_vehicles(signals: [Signal], site: Settings) -> List<List<Axle>> {
     result.sum(axles => uses_of(pulse, axles)) <= copies_of(pulse, signals)
   }
 
-  choices = best_choices(possible_wheels(signals, site.bounce_us), site)
+  choices = best_choices(possible_wheels(signals, site.bounce_us), reported, site)
   group(choices, proof_only(site)).into_filtered(axles => axles.size >= 2)
 }
 
@@ -124,11 +128,18 @@ fn group(choices: [Choice], site: ProofOnly<Settings>) -> List<List<Axle>> {
   groups
 }
 
-fn best_choices(signals: [Signal], site: Settings) -> List<Choice> {
+fn best_choices(signals: [Signal], reported: Lanes, site: Settings) -> List<Choice> {
   claim is_linked(result, site)
   claim every pulse: Pulse { uses_in(result, pulse) <= copies_of(pulse, signals) }
 
-  empty = Reading { cost: 0.0, reserved: [], tracks: [none, none], last_link: none }
+  empty = Reading {
+    cost: 0.0,
+    reserved: [],
+    tracks: [none, none],
+    lanes: reported,
+    last_link: none,
+  }
+
   var beam = Beam { readings: [empty], site: proof_only(site), signals: proof_only(signals) }
 
   for at, options in all_pairings(signals, site) {
@@ -207,7 +218,10 @@ fn Beam.branch(
     reading.cost -= costs.deposit(signal)
   } else {
     for pairing in options {
-      if reading.reserved.has(pairing.partner) { continue }
+      if reading.reserved.has(pairing.partner) or not reading.lanes.admits(pairing.axle) {
+        continue
+      }
+
       @offer_next_axle(reading, pairing, site)
       @offer_front_axle(reading, pairing, site)
     }
@@ -289,10 +303,13 @@ fn Beam.offer_choice(edit self, reading: Reading, pairing: Pairing, take track: 
     :b_to_a => [reading.tracks[0], track]
   }
 
+  var lanes = reading.lanes
+  lanes.add(pairing.axle)
   @offer(Reading {
     cost,
     reserved,
     tracks,
+    lanes,
     last_link: @links.size - 1,
     choices: proof_only(choices),
   })

@@ -1,9 +1,11 @@
 import ./pulses { Pulse }
 import ./samples { Trip, class_table, pulses_of }
 
+const empty_road = Lanes.new(20_000)
+
 fn find(pulses: [Pulse], hose_gap_mm: Int = 1000) -> List<List<Axle>> {
   signals = pulses.sorted_by(pulse => pulse.time_us).map(pulse => Signal { pulse, is_echo: false })
-  find_vehicles(signals, Settings { hose_gap_mm, classes: class_table })
+  find_vehicles(signals, empty_road, Settings { hose_gap_mm, classes: class_table })
 }
 
 // Whether each vehicle is found with exactly its own pulses.
@@ -67,7 +69,8 @@ test "where the table allows either, speed tells a trailer from a follower" {
 
   pulses = pulses_of([leader, behind(leader, 8000, kmh)])
   signals = pulses.map(pulse => Signal { pulse, is_echo: false })
-  expect find_vehicles(signals, Settings { hose_gap_mm: 1000, classes: rows }).size == vehicle_count
+  expect find_vehicles(signals, empty_road, Settings { hose_gap_mm: 1000, classes: rows }).size
+    == vehicle_count
 }
 
 test "a line of identical cars is read as cars" {
@@ -104,5 +107,6 @@ test "a vehicle has more than 16 axles only if the table says so" {
 
   rows = [samples.row(9, List.filled(axle_count - 1, (1400, 1600)))]
   signals = pulses_of([trip]).map(pulse => Signal { pulse, is_echo: false })
-  expect find_vehicles(signals, Settings { hose_gap_mm: 1000, classes: rows }) == [trip.axles()]
+  expect find_vehicles(signals, empty_road, Settings { hose_gap_mm: 1000, classes: rows })
+    == [trip.axles()]
 }

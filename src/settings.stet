@@ -23,7 +23,8 @@ pub data Settings {
   // The spacing table. The first row that fits a vehicle gives its class. A table with a range that
   // ends under min_spacing_mm is refused with bad_class_row.
   classes: List<ClassRow> = [],
-  // A pulse this soon after a hit on the same hose is a bounce, unless a vehicle needs it.
+  // A pulse this soon after a hit on the same hose is a bounce, unless a vehicle needs it. Two
+  // axles in one direction that are this close on both hoses are read as one.
   bounce_us: Int = 20_000,
   // Axles that are further apart than this are never in the same vehicle. A table with a range
   // that ends above it is refused with bad_class_row.
