@@ -1,4 +1,4 @@
-// Runs the counter on vehicles whose hits bounce, which must never add a vehicle.
+// Runs the counter on hoses that bounce or chatter, which mustn't add vehicles.
 
 import ../roadtube { Counter, Report }
 import ../src/pulses { Direction, Hose, Pulse }
@@ -83,4 +83,17 @@ test "two axles are read as one just when they pass within bounce_us, as README.
   report = survey(pulses_of([trip]))
   expect report.vehicles.map(vehicle => vehicle.axles.size) == [axle_count]
   expect report.bounces.size == bounce_count and report.unexplained == []
+}
+
+test "hoses that chatter for five minutes give no vehicle after their first few hits" {
+  chatter = List.filled_by(20_000, at => second + at * 15_000).flat_map(time_us => {
+    [Pulse { hose: :a, time_us }, Pulse { hose: :b, time_us: time_us + 5000 }]
+  })
+
+  trip = Trip { time_us: 400 * second }
+  report = survey(chatter + pulses_of([trip]))
+  axles = report.vehicles.flat_map(vehicle => vehicle.axles)
+  expect axles.filter(axle => axle.exit_us() > 1_300_000) == trip.axles()
+  expect report.vehicles.last()?.class_id == car
+  expect report.quarters.map(quarter => quarter.reliability) == [:noisy]
 }
