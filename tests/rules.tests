@@ -281,6 +281,50 @@ test "a pulse that's in no axle is a bounce just when it follows a hit" (seed: I
   }
 }
 
+// Hoses that each rattle for up to 70 s, perhaps with a few lulls, while some cars pass.
+fn rattling_log_for(seed: Int) -> Log {
+  var rng = random.new(seed)
+  site = Settings { ..usual_site, bounce_us: pick(edit rng, [20_000, 50_000]) }
+  var stream = pulses_of(List.filled_by(8, _ => Trip { time_us: rng.below(70_000_000) }))
+  for hose in Hose.all {
+    var time_us = pick(edit rng, [0, 29_900_000]) + rng.below(100_000)
+    end_us = time_us + pick(edit rng, [1_000_000, 35_000_000, 70_000_000])
+    while time_us < end_us {
+      stream.push(Pulse { hose, time_us })
+      is_lull = rng.chance(0.001)
+      time_us += if is_lull { site.bounce_us + 1 } else { rng.between(1, site.bounce_us) }
+    }
+  }
+
+  Log { site, start_us: 0, stream: in_order(stream) }
+}
+
+// The times at which a hose could have felt a wheel: its first eight hits since it was last quiet,
+// and the first three pulses after each of those.
+fn wheel_times(log: Log, hose: Hose) -> Set<Int> {
+  var times_us = Set<Int>(), spell = List<List<Int>>(), last_us = 0
+  for pulse in log.stream.filter(pulse => pulse.hose == hose) {
+    if pulse.time_us - last_us > log.site.bounce_us { spell.clear() }
+    last_us = pulse.time_us
+    if spell.is_empty() or last_us - spell[spell.size - 1][0] > log.site.bounce_us {
+      spell.push([])
+    }
+
+    spell[spell.size - 1].push(last_us)
+    if spell.size <= 8 and spell[spell.size - 1].size <= 4 { times_us.add(last_us) }
+  }
+
+  times_us
+}
+
+test "no axle is made of a hose's chatter or ringing, however long it lasts" (seed: Int) {
+  log = rattling_log_for(seed)
+  (on_a, on_b) = (wheel_times(log, :a), wheel_times(log, :b))
+  for vehicle in survey(log).vehicles {
+    expect vehicle.axles.all(axle => on_a.has(axle.a_us) and on_b.has(axle.b_us))
+  }
+}
+
 // Each time that a hose was silent through enough hits on the other.
 fn outages_in(log: Log) -> List<Outage> {
   var found = List<Outage>()
