@@ -10,7 +10,7 @@ import ./src/backlog { Backlog, Findings, listings }
 import ./src/calendar { Calendar, Summary, are_local_days, days_holding, is_day_of, is_summary_of }
 import ./src/days { Day }
 import ./src/local_time { UtcOffset }
-import ./src/pulses { Hose, Pulse, Signal, Time, are_apart, copies_of, uses_of }
+import ./src/pulses { Hose, Pulse, Signal, Time, are_apart, copies_of, count_like, uses_of }
 import ./src/settings { BadSetting, Settings }
 import ./src/silences { Silences }
 import ./src/totals { Quarter, Totals, class_ids_of, covers, in_reliable, quarter_end, quarter_us }
@@ -115,7 +115,7 @@ spec fn Counter.keeps_up_with_silences(self) -> Bool {
 // How many copies of this pulse have been pushed, and not reported yet.
 spec fn Counter.owes(self, pulse: Pulse) -> Int { copies_of(pulse, @backlog.signals) }
 
-spec fn Counter.holds(self, signal: Signal) -> Int { @backlog.signals.count_of(signal) }
+spec fn Counter.holds(self, signal: Signal) -> Int { count_like(signal, @backlog.signals) }
 
 spec fn Counter.is_just_after_hit(self, pulse: Pulse) -> Bool {
   any hit in @watch.hits {

@@ -2,10 +2,11 @@
 // vehicles. It's this module that hands pulses out, so that each goes to just one place.
 
 import ./lanes { Lanes }
-import ./pulses { Axle, Direction, Pulse, Signal, Time, copies_of, uses_of }
+import ./pulses { Axle, Direction, Pulse, Signal, Time, copies_of, count_like, uses_of }
 import ./queues
 import ./search { max_crossing_us }
 import ./settings { Settings }
+import ./spells { Spell }
 import ./vehicles { Vehicle, axles_of }
 
 // A pulse is explained at most this long after it happened. That's time for a vehicle to begin
@@ -52,6 +53,8 @@ pub type Backlog {
   pub readonly signals: List<Signal> = [],
   // For each hose, its latest pulse that wasn't an echo.
   pub readonly last_hit_us: [Time?; 2] = [none, none],
+  // One for each hose. A spell can outlast its signals, so it's followed as they come.
+  spells: [Spell; 2] = [Spell.new(), Spell.new()],
   // The axles that were reported, whose bounces may still be among the signals.
   pub readonly lanes: Lanes,
 }
@@ -69,7 +72,8 @@ pub fn Backlog.oldest_us(self) -> Time? { @signals.first()?.pulse.time_us }
 // them, so a hose that chatters can't pass as one long bounce.
 pub fn Backlog.add(edit self, pulse: Pulse, bounce_us: Int) -> Bool {
   proved require every signal in @signals { signal.pulse.time_us <= pulse.time_us }
-  claim @signals == old @signals + [Signal { pulse, is_echo: result }]
+  claim @signals.last() is some(last)
+    and @signals == old @signals + [Signal { ..last, pulse, is_echo: result }]
   claim result
     == (old @last_hit_us[Int(pulse.hose)] is some(hit_us) and pulse.time_us - hit_us <= bounce_us)
   claim @last_hit_us[Int(pulse.hose)]
@@ -78,7 +82,8 @@ pub fn Backlog.add(edit self, pulse: Pulse, bounce_us: Int) -> Bool {
 
   is_echo = @last_hit_us[Int(pulse.hose)] is some(hit_us) and pulse.time_us - hit_us <= bounce_us
   if not is_echo { @last_hit_us[Int(pulse.hose)] = pulse.time_us }
-  @signals.push(Signal { pulse, is_echo })
+  could_be_wheel = @spells[Int(pulse.hose)].hear(pulse.time_us, is_echo, bounce_us)
+  @signals.push(Signal { pulse, is_echo, could_be_wheel })
   is_echo
 }
 
@@ -91,13 +96,19 @@ pub fn Backlog.settle(edit self, now: Int, site: Settings) -> Findings {
   }
 
   claim every signal: Signal {
-    result.lists(signal) + @signals.count_of(signal) <= (old @signals).count_of(signal)
+    result.lists(signal) + count_like(signal, @signals) <= count_like(signal, old @signals)
   }
 
   claim every vehicle in result.vehicles { vehicle.is_sound(site) }
   claim every signal in @signals { (old @signals).has(signal) }
-  claim every pulse in result.bounces { (old @signals).has(Signal { pulse, is_echo: true }) }
-  claim every pulse in result.unexplained { (old @signals).has(Signal { pulse, is_echo: false }) }
+  claim every pulse in result.bounces {
+    count_like(Signal { pulse, is_echo: true }, old @signals) >= 1
+  }
+
+  claim every pulse in result.unexplained {
+    count_like(Signal { pulse, is_echo: false }, old @signals) >= 1
+  }
+
   claim every vehicle in result.vehicles { begins_in(vehicle, old @signals) }
   claim @signals.is_empty() or now < @signals[0].pulse.time_us + max_delay_us
 
@@ -174,8 +185,8 @@ fn settle_oldest(
   }
 
   claim every signal: Signal {
-    found.lists(signal) + signals.count_of(signal)
-      <= old (found.lists(signal) + signals.count_of(signal))
+    found.lists(signal) + count_like(signal, signals)
+      <= old (found.lists(signal) + count_like(signal, signals))
   }
 
   claim every signal in signals {
@@ -208,7 +219,10 @@ fn settle_oldest(
         == old (found.mentions(pulse) + copies_of(pulse, signals))
     }
 
-    invariant every signal: Signal { signals.count_of(signal) <= (old signals).count_of(signal) }
+    invariant every signal: Signal {
+      count_like(signal, signals) <= count_like(signal, old signals)
+    }
+
     invariant is_in_order(signals)
 
     if vehicle.time_us >= cutoff_us { continue }
@@ -226,7 +240,7 @@ fn settle_oldest(
 
     invariant every other: Signal {
       found.lists(other) - before.lists(other)
-        == if other.pulse.time_us < cutoff_us { signals[..at].count_of(other) } else { 0 }
+        == if other.pulse.time_us < cutoff_us { count_like(other, signals[..at]) } else { 0 }
     }
 
     if signal.pulse.time_us >= cutoff_us { continue }
@@ -276,7 +290,10 @@ proof fn uses_by_group(groups: [List<Axle>], pulse: Pulse) {
 fn remove_axles(edit signals: List<Signal>, axles: [Axle]) {
   proved require every pulse: Pulse { uses_of(pulse, axles) <= copies_of(pulse, signals) }
   claim every signal in signals { (old signals).has(signal) }
-  claim every signal: Signal { signals.count_of(signal) <= (old signals).count_of(signal) }
+  claim every signal: Signal {
+    count_like(signal, signals) <= count_like(signal, old signals)
+  }
+
   claim if is_in_order(old signals) { is_in_order(signals) }
   claim every pulse: Pulse {
     copies_of(pulse, signals) + uses_of(pulse, axles) == copies_of(pulse, old signals)
@@ -291,7 +308,10 @@ fn remove_axles(edit signals: List<Signal>, axles: [Axle]) {
 fn remove_pulse(edit signals: List<Signal>, used: Pulse) {
   proved require copies_of(used, signals) >= 1
   claim every signal in signals { (old signals).has(signal) }
-  claim every signal: Signal { signals.count_of(signal) <= (old signals).count_of(signal) }
+  claim every signal: Signal {
+    count_like(signal, signals) <= count_like(signal, old signals)
+  }
+
   claim if is_in_order(old signals) { is_in_order(signals) }
   claim every pulse: Pulse {
     copies_of(pulse, signals) + Int(pulse == used) == copies_of(pulse, old signals)

@@ -1,7 +1,7 @@
 // Lists the pairs of pulses that could be an axle, and says which axles could be neighbors.
 
 import ./costs
-import ./pulses { Axle, Pulse, Signal, Time, copies_of }
+import ./pulses { Axle, Signal, Time }
 import ./settings { Settings, min_spacing_mm }
 import ./vehicles { are_neighbors, spacing_mm, speed_kmh }
 
@@ -14,14 +14,6 @@ const max_speed_ratio = 1.5
 
 // This bounds the work for each pulse, even when a hose chatters.
 const max_partners = 16
-
-// Only the first few echoes of a hit can be wheels, and the first few hits of a spell.
-const max_echoes = 3
-const max_spell_hits = 8
-
-// The pulses on a hose since it was last quiet for longer than a bounce. The echoes are those of
-// its latest hit.
-data Spell { last_us: Time = 0, hits: Int = 0, echoes: Int = 0 }
 
 // An axle that a signal could begin, with the index of the signal that would end it.
 pub data Pairing {
@@ -39,29 +31,6 @@ pub spec fn Pairing.begins_at(self, first: Int, signals: [Signal]) -> Bool {
     and signals[first].pulse.hose != signals[@partner].pulse.hose
     and @axle.has(signals[first].pulse)
     and @axle.has(signals[@partner].pulse)
-}
-
-// Returns the signals that could be wheels. The rest would crowd out the real axles with near
-// copies of them, or make vehicles of a hose's chatter.
-pub fn possible_wheels(signals: [Signal], bounce_us: Int) -> List<Signal> {
-  claim every pulse: Pulse { copies_of(pulse, result) <= copies_of(pulse, signals) }
-
-  var kept = List<Signal>(), spells = [Spell {}, Spell {}]
-  for signal in signals {
-    edit spell = spells[Int(signal.pulse.hose)]
-    if signal.pulse.time_us - spell.last_us > bounce_us { spell = Spell {} }
-    spell.last_us = signal.pulse.time_us
-    if signal.is_echo {
-      spell.echoes += 1
-    } else {
-      spell.hits += 1
-      spell.echoes = 0
-    }
-
-    if spell.hits <= max_spell_hits and spell.echoes <= max_echoes { kept.push(signal) }
-  }
-
-  kept
 }
 
 // Returns the axles that each signal could begin.

@@ -60,8 +60,18 @@ pub spec fn uses_of(pulse: Pulse, axles: [Axle]) -> Int { axles.count(axle => ax
 
 // A pulse that hasn't been explained yet. An echo came so soon after a hit on the same hose that
 // it's probably a bounce, but it could be a wheel of an oncoming vehicle.
-pub data Signal { pulse: Pulse, is_echo: Bool }
+pub data Signal {
+  pulse: Pulse,
+  is_echo: Bool,
+  // False if it's part of its hose's ringing or chatter.
+  could_be_wheel: Bool = true,
+}
 
 pub spec fn copies_of(pulse: Pulse, signals: [Signal]) -> Int {
   signals.count(signal => signal.pulse == pulse)
+}
+
+// How many of the signals have this one's pulse, and are hits or echoes as it is.
+pub spec fn count_like(signal: Signal, signals: [Signal]) -> Int {
+  signals.count(other => other.pulse == signal.pulse and other.is_echo == signal.is_echo)
 }

@@ -7,7 +7,7 @@
 
 import ./costs
 import ./lanes { Lanes }
-import ./pairings { Pairing, all_pairings, is_long_gone, possible_wheels, spacing_behind }
+import ./pairings { Pairing, all_pairings, is_long_gone, spacing_behind }
 import ./pulses { Axle, Direction, Pulse, Signal, Time, copies_of, is_one_way, uses_of }
 import ./settings { Settings }
 import ./vehicles { are_neighbors, is_chain }
@@ -90,7 +90,7 @@ pub fn find_vehicles(signals: [Signal], reported: Lanes, site: Settings) -> List
     result.sum(axles => uses_of(pulse, axles)) <= copies_of(pulse, signals)
   }
 
-  choices = best_choices(possible_wheels(signals, site.bounce_us), reported, site)
+  choices = best_choices(signals.filter(signal => signal.could_be_wheel), reported, site)
   group(choices, proof_only(site)).into_filtered(axles => axles.size >= 2)
 }
 
