@@ -33,6 +33,20 @@ line 6: the time is out of range
 line 7: the time is too far ahead
 END
 
+# So is a line with a zero byte, as in a log that was carried on after a power cut.
+for rest in '1266400 B' ''; do
+  status=0
+  printf '0 -\n1000000 A\n1072000 B\n1194400 A\000%s\n900000000 -\n' "$rest" |
+    dist/survey 1000 > dist/sample.out 2> dist/sample.err || status=$?
+  test $status = 1
+  echo 'line 4: it has a zero byte' | diff - dist/sample.err
+  grep -E '^(vehicle|bounce|unexplained)' dist/sample.out > dist/pulses.out
+  diff - dist/pulses.out <<END
+unexplained 1970-01-01 00:00:01.000 A
+unexplained 1970-01-01 00:00:01.072 B
+END
+done
+
 for arguments in '50' '1000 10' '1000 -735' '1000 855' '1000 60x' '1000 x' \
   '1000 0 -1' '1000 0 14' '1000 0 10081' '1000 0 x' '1000 10 120' '1000 0 0 0'; do
   status=0
