@@ -47,6 +47,30 @@ unexplained 1970-01-01 00:00:01.072 B
 END
 done
 
+# Wherever the zero byte is, the results are those of the log without that line. That includes a
+# first line, which would begin the survey, and a last one with no newline.
+skips_line() {
+  status=0
+  dist/survey 1000 < dist/zero.log > dist/sample.out 2> dist/sample.err || status=$?
+  test $status = 1
+  echo "line $1: it has a zero byte" | diff - dist/sample.err
+  diff hosts/c/sample.expected dist/sample.out
+}
+
+line_count=$(($(wc -l < hosts/c/sample.log)))
+for before in 0 3 $line_count; do
+  line="$(sed -n "$((before > 0 ? before : 1))s/ .*//p" hosts/c/sample.log) A "
+  for at in $(seq 0 ${#line}); do
+    {
+      awk "NR <= $before" hosts/c/sample.log
+      printf "%.${at}s\000%s" "$line" "$(echo "$line" | cut -c $((at + 1))-)"
+      test $before = $line_count || echo
+      awk "NR > $before" hosts/c/sample.log
+    } > dist/zero.log
+    skips_line $((before + 1))
+  done
+done
+
 for arguments in '50' '1000 10' '1000 -735' '1000 855' '1000 60x' '1000 x' \
   '1000 0 -1' '1000 0 14' '1000 0 10081' '1000 0 x' '1000 10 120' '1000 0 0 0'; do
   status=0
