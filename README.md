@@ -25,6 +25,9 @@ minutes, as in `out/survey 1000 -300`. The other lines stay on the logger's cloc
 limit on a silence in minutes, as in `out/survey 1000 0 120`, and a quarter that a longer one touches
 is printed as `UNRELIABLE (both hoses silent)`.
 
+A bad line, such as one with a zero byte anywhere in it, is reported by its number and skipped, and
+makes the exit status 1.
+
 **It trusts its first line's time,** and starts the survey there. If that time is garbled, the survey
 gains empty quarters, or the good lines after it are refused as in the past or too far ahead.
 

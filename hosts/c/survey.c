@@ -242,7 +242,10 @@ static bool parse_line(const char *line, int64_t *time_us, char *kind) {
 }
 
 // Returns what's wrong with the line, or NULL.
-static const char *take_line(Survey *survey, const char *line) {
+static const char *take_line(Survey *survey, const char *line, size_t size) {
+  // Parsing would stop at one, and lose the rest.
+  if (memchr(line, 0, size)) return "it has a zero byte";
+
   int64_t time_us;
   char kind;
   if (!parse_line(line, &time_us, &kind)) return "expected a time, and then A, B or -";
@@ -305,8 +308,9 @@ int main(int argc, char **argv) {
   int status = 0;
   char *line = NULL;
   size_t capacity = 0;
-  for (long number = 1; getline(&line, &capacity, stdin) != -1; number++) {
-    const char *problem = take_line(&survey, line);
+  ssize_t size;
+  for (long number = 1; (size = getline(&line, &capacity, stdin)) != -1; number++) {
+    const char *problem = take_line(&survey, line, size);
     if (problem) {
       fprintf(stderr, "line %ld: %s\n", number, problem);
       status = 1;
