@@ -1,13 +1,7 @@
 # Notes
 
 ## Open questions
-1. Should there be a call that tells of a long silence while it lasts, as `failed_hose` does of an
-   outage? Its quarters can't always come early. If only one hose was heard in the quarter when it
-   began, the quarter before may yet turn out to have had a failed hose. Rule 3 holds that one back,
-   and the silence's quarters wait behind it, until pulses settle it or the survey ends.
-2. Is `silent` right for a quarter whose outage only shows after it was reported, as when both hoses
-   come off and just one is put back? We took it so, since waiting to find out would rule out any
-   early report. It's left out of the figures either way, and the outage is still reported in full.
+None.
 
 ## Rules that must always hold
 1. Every pulse that was accepted is reported exactly once: in one axle, as a bounce, or as
