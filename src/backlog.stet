@@ -2,6 +2,7 @@
 // vehicles. It's this module that hands pulses out, so that each goes to just one place.
 
 import ./lanes { Lanes }
+import ./pairings
 import ./pulses { Axle, Direction, Pulse, Signal, Time, copies_of, count_like, uses_of }
 import ./queues
 import ./search { max_crossing_us }
@@ -13,9 +14,12 @@ import ./vehicles { Vehicle, axles_of }
 // within max_crossing_us of the oldest pulse, and then to finish.
 export const max_delay_us = 2 * max_crossing_us
 
-// The pulses that follow a pause this long are read as if none had come before. No vehicle can span
-// it with the default settings, since 13 m takes under 10 s at the lowest speed.
+// The pulses that follow a pause this long are read as if none had come before, unless the site's
+// max_spacing_mm is so large that a vehicle could span it.
 const fresh_start_us = 20_000_000
+
+// How long the slowest axle takes to go a millimeter.
+const slowest_us_per_mm = 3600 / pairings.min_speed_kmh
 
 pub data Findings {
   vehicles: List<Vehicle> = [],
@@ -130,6 +134,21 @@ pub fn Backlog.settle(edit self, now: Int, site: Settings) -> Findings {
   found
 }
 
+// How many of the signals come before the first long pause. A search needs no others.
+fn count_before_pause(signals: [Signal], site: Settings) -> Size {
+  claim min(signals.size, 1) <= result <= signals.size
+  claim result == signals.size or signals[result - 1].pulse.time_us < signals[result].pulse.time_us
+
+  for at in 1..signals.size {
+    pause_us = signals[at].pulse.time_us - signals[at - 1].pulse.time_us
+    if pause_us >= fresh_start_us and pause_us / slowest_us_per_mm > site.max_spacing_mm {
+      return at
+    }
+  }
+
+  signals.size
+}
+
 // Where the pulses that one search explains end.
 fn next_cutoff_us(signals: [Signal], proposed: [Vehicle], site: Settings) -> Int {
   proved require signals.size >= 1 and is_in_order(signals)
@@ -140,11 +159,8 @@ fn next_cutoff_us(signals: [Signal], proposed: [Vehicle], site: Settings) -> Int
   var cutoff_us = latest_us
 
   // What follows a long pause gets a whole minute of its own.
-  for at in 1..signals.size {
-    time_us = signals[at].pulse.time_us
-    if time_us - signals[at - 1].pulse.time_us >= fresh_start_us {
-      cutoff_us = min(cutoff_us, time_us)
-    }
+  if signals.get(count_before_pause(signals, site)) is some(next) {
+    cutoff_us = min(cutoff_us, next.pulse.time_us)
   }
 
   // So does a short line that's in doubt. If its front were reported now, the next search might
@@ -257,14 +273,15 @@ fn settle_oldest(
 fn propose_vehicles(signals: [Signal], reported: Lanes, site: Settings) -> List<Vehicle> {
   claim is_permutation(
     axles_of(result),
-    search.find_vehicles(signals, reported, site).flat_map(axles => axles),
+    search.find_vehicles(signals[..count_before_pause(signals, site)], reported, site)
+      .flat_map(axles => axles),
   )
   claim every vehicle in result { vehicle.is_sound(site) }
   claim every pulse: Pulse {
     result.sum(vehicle => uses_of(pulse, vehicle.axles)) <= copies_of(pulse, signals)
   }
 
-  groups = search.find_vehicles(signals, reported, site)
+  groups = search.find_vehicles(signals[..count_before_pause(signals, site)], reported, site)
   spec searched = groups
   proposed = queues.vehicles_in(groups, site)
   prove every pulse: Pulse {

@@ -157,6 +157,7 @@ pub fn doubtful_line_at(
   found: [Vehicle],
   site: Settings,
 ) -> Int? {
+  if found.all(vehicle => vehicle.class_id is not none) { return none }
   lane = found.filter(vehicle => vehicle.direction == direction)
   var first = 0
   for last, vehicle in lane {
