@@ -71,6 +71,8 @@ pub type Counter {
   claim every vehicle in @totals.added { vehicle.time_us < @end_us }
   // An axle's bounces are never reported as another axle, in its own vehicle or any other.
   claim are_apart(axles_of(@totals.added), @site.bounce_us)
+  claim @backlog.lanes.axles == axles_of(@totals.added)
+    and @backlog.lanes.bounce_us == @site.bounce_us
   claim @watch.outage_hits == @site.outage_hits
   claim @watch.forgotten_us <= @totals.from_us and @watch.latest_us() <= @now
   claim every hit in @watch.hits {

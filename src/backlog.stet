@@ -1,7 +1,7 @@
 // Holds each pulse until enough has come after it to tell what it was. The search only proposes
 // vehicles. It's this module that hands pulses out, so that each goes to just one place.
 
-import ./lanes { Lanes }
+import ./lanes { Lanes, fewer_are_in_file, is_in_file }
 import ./pairings
 import ./pulses { Axle, Direction, Pulse, Signal, Time, copies_of, count_like, uses_of }
 import ./queues
@@ -82,6 +82,7 @@ pub fn Backlog.add(edit self, pulse: Pulse, bounce_us: Int) -> Bool {
     == (old @last_hit_us[Int(pulse.hose)] is some(hit_us) and pulse.time_us - hit_us <= bounce_us)
   claim @last_hit_us[Int(pulse.hose)]
     == if result { old @last_hit_us[Int(pulse.hose)] } else { some(pulse.time_us) }
+  claim identical(@lanes, old @lanes)
   claim @last_hit_us[1 - Int(pulse.hose)] == old @last_hit_us[1 - Int(pulse.hose)]
 
   is_echo = @last_hit_us[Int(pulse.hose)] is some(hit_us) and pulse.time_us - hit_us <= bounce_us
@@ -94,7 +95,8 @@ pub fn Backlog.add(edit self, pulse: Pulse, bounce_us: Int) -> Bool {
 // Explains what it can, given that every pulse before `now` has been added. Call this before adding
 // each pulse. Then each search sees the same pulses, however often it's called in between.
 pub fn Backlog.settle(edit self, now: Int, site: Settings) -> Findings {
-  claim @last_hit_us == old @last_hit_us
+  claim @last_hit_us == old @last_hit_us and @lanes.bounce_us == old @lanes.bounce_us
+  claim @lanes.axles == old @lanes.axles + axles_of(result.vehicles)
   claim every pulse: Pulse {
     result.mentions(pulse) + copies_of(pulse, @signals) == copies_of(pulse, old @signals)
   }
@@ -124,6 +126,8 @@ pub fn Backlog.settle(edit self, now: Int, site: Settings) -> Findings {
       pulses.max_time_us + 1 - @signals[0].pulse.time_us
     }
 
+    invariant @lanes.axles == old @lanes.axles + axles_of(found.vehicles)
+
     settle_oldest(site, edit @signals, edit @lanes, edit found)
   }
 
@@ -152,6 +156,7 @@ fn count_before_pause(signals: [Signal], site: Settings) -> Size {
 // Where the pulses that one search explains end.
 fn next_cutoff_us(signals: [Signal], proposed: [Vehicle], site: Settings) -> Int {
   proved require signals.size >= 1 and is_in_order(signals)
+  proved require every vehicle in proposed { vehicle.axles.size >= 1 }
   claim result > signals[0].pulse.time_us
 
   oldest_us = signals[0].pulse.time_us
@@ -209,7 +214,9 @@ fn settle_oldest(
     (old signals).has(signal) and signal.pulse.time_us > (old signals)[0].pulse.time_us
   }
 
-  claim is_in_order(signals)
+  claim is_in_order(signals) and lanes.bounce_us == old lanes.bounce_us
+  claim (old found.vehicles).is_prefix_of(found.vehicles)
+    and lanes.axles == old lanes.axles + axles_of(found.vehicles[old found.vehicles.size..])
   claim if every vehicle in old found.vehicles { vehicle.is_sound(site) } {
     every vehicle in found.vehicles { vehicle.is_sound(site) }
   }
@@ -224,8 +231,14 @@ fn settle_oldest(
 
   proposed = propose_vehicles(signals, lanes, site)
   cutoff_us = next_cutoff_us(signals, proposed, site)
-  spec all = proposed
-  for at, vehicle in take proposed {
+  spec with_later = proposed
+  due = proposed.into_filtered(vehicle => vehicle.time_us < cutoff_us)
+  proof due_are_in_file(lanes, with_later, cutoff_us)
+  lanes.add_all(due.flat_map(vehicle => vehicle.axles))
+
+  spec all = due
+  for at, vehicle in take due {
+    invariant identical(found.vehicles, old found.vehicles + all[..at])
     invariant every pulse: Pulse {
       all[at..].sum(later => uses_of(pulse, later.axles)) <= copies_of(pulse, signals)
     }
@@ -239,11 +252,9 @@ fn settle_oldest(
       count_like(signal, signals) <= count_like(signal, old signals)
     }
 
-    invariant is_in_order(signals)
+    invariant is_in_order(signals) and every signal in signals { (old signals).has(signal) }
 
-    if vehicle.time_us >= cutoff_us { continue }
     remove_axles(edit signals, vehicle.axles)
-    for axle in vehicle.axles { lanes.add(axle) }
     found.vehicles.push(vehicle)
   }
 
@@ -270,6 +281,20 @@ fn settle_oldest(
   signals.retain(signal => signal.pulse.time_us >= cutoff_us)
 }
 
+proof fn due_are_in_file(lanes: Lanes, all: [Vehicle], cutoff_us: Int) {
+  require is_in_file(lanes.axles + axles_of(all), lanes.bounce_us)
+
+  spec due = all.filter(vehicle => vehicle.time_us < cutoff_us)
+  claim is_in_file(lanes.axles + axles_of(due), lanes.bounce_us)
+
+  prove every axle: Axle { axles_of(due).count_of(axle) <= axles_of(all).count_of(axle) } by {
+    queues.count_by_vehicle(due, axle)
+    queues.count_by_vehicle(all, axle)
+  }
+
+  fewer_are_in_file(lanes.axles + axles_of(due), lanes.axles + axles_of(all), lanes.bounce_us)
+}
+
 fn propose_vehicles(signals: [Signal], reported: Lanes, site: Settings) -> List<Vehicle> {
   claim is_permutation(
     axles_of(result),
@@ -277,6 +302,7 @@ fn propose_vehicles(signals: [Signal], reported: Lanes, site: Settings) -> List<
       .flat_map(axles => axles),
   )
   claim every vehicle in result { vehicle.is_sound(site) }
+  claim is_in_file(reported.axles + axles_of(result), reported.bounce_us)
   claim every pulse: Pulse {
     result.sum(vehicle => uses_of(pulse, vehicle.axles)) <= copies_of(pulse, signals)
   }
@@ -291,6 +317,12 @@ fn propose_vehicles(signals: [Signal], reported: Lanes, site: Settings) -> List<
     uses_by_vehicle(proposed, pulse)
     uses_by_group(searched, pulse)
   }
+
+  proof fewer_are_in_file(
+    reported.axles + axles_of(proposed),
+    reported.axles + searched.flat_map(axles => axles),
+    reported.bounce_us,
+  )
 
   proposed
 }

@@ -1,6 +1,6 @@
 // Keeps each lane's axles in single file, so that one's bounces are never taken for another.
 
-import ./pulses { Axle }
+import ./pulses { Axle, are_apart }
 
 // The road so far, of which only the last axle in each direction matters.
 pub type Lanes {
@@ -10,6 +10,7 @@ pub type Lanes {
   pub readonly axles: ProofOnly<List<Axle>> = proof_only([]),
 }
   claim @bounce_us >= 0 and is_in_file(@axles, @bounce_us)
+  claim are_apart(@axles, @bounce_us)
   claim every axle in @axles {
     @rears[Int(axle.direction())] is some(rear)
       and (rear == axle or is_behind(rear, axle, @bounce_us))
@@ -28,6 +29,12 @@ pub spec fn is_in_file(axles: [Axle], bounce_us: Int) -> Bool {
         or is_behind(axle, other, bounce_us)
     }
   }
+}
+
+pub proof fn fewer_are_in_file(fewer: [Axle], all: [Axle], bounce_us: Int) {
+  require is_in_file(all, bounce_us)
+  require every axle: Axle { fewer.count_of(axle) <= all.count_of(axle) }
+  claim is_in_file(fewer, bounce_us)
 }
 
 // The back axle arrives no sooner, and is too late on at least one hose to be the front's bounces.
@@ -57,4 +64,16 @@ pub fn Lanes.add(edit self, axle: Axle) {
 
   if @admits(axle) { @rears[Int(axle.direction())] = axle }
   @axles = proof_only(@axles + [axle])
+}
+
+pub fn Lanes.add_all(edit self, more: [Axle]) {
+  proved require is_in_file(@axles + more, @bounce_us)
+  claim @axles == old @axles + more and @bounce_us == old @bounce_us
+
+  for at, axle in more {
+    invariant @axles == old @axles + more[..at] and @bounce_us == old @bounce_us
+
+    proof fewer_are_in_file(@axles + [axle], old @axles + more, @bounce_us)
+    @add(axle)
+  }
 }

@@ -49,6 +49,9 @@ pub fn vehicles_in(take groups: List<List<Axle>>, site: Settings) -> List<Vehicl
 
   // Each line that's cut again has one of these in it, and leaves none.
   for _ in 0..found.count(vehicle => vehicle.class_id is none) {
+    invariant every vehicle in found { vehicle.is_sound(site) }
+    invariant is_permutation(axles_of(found), axles_of(uncut))
+
     if not recut_a_line(edit found, site) { break }
   }
 
@@ -106,6 +109,7 @@ fn recut_a_line(edit found: List<Vehicle>, site: Settings) -> Bool {
       if not is_line(parts) { continue }
 
       oncoming = stretch.filter(other => other.direction != direction)
+      proof swap_keeps_axles(found, first, last + 1, parts, direction)
       found = found[..first] + parts + oncoming + found[last + 1..]
       return true
     }
@@ -117,33 +121,43 @@ fn recut_a_line(edit found: List<Vehicle>, site: Settings) -> Bool {
 // Returns where a line that ends with the last of these vehicles could begin, nearest first. It has
 // to take in an unclassified vehicle, and be one that can be cut into vehicles of the table.
 fn line_starts(found: [Vehicle], site: Settings) -> List<Size> {
+  proved require found.size >= 1 and every vehicle in found { vehicle.is_sound(site) }
+  claim every at in result { at < found.size }
+
   lane = close_neighbors(found, site)
-  if lane.all(at => found[at].class_id is not none) { return [] }
+  last_needed = lane.find_last_where(at => found[at].class_id is none) else return []
 
   // One plan serves for them all, where cutting each in turn would be slow on a hose that chatters.
-  joined = join(lane.reversed().map(at => found[at]), site) else return []
+  pieces = lane.map(at => found[at])
+  joined = join(pieces, site) else return []
   backs = plan_cuts(joined, joined.axles.size - 1, site.classes)
-  var starts = List<Size>(), front = backs.size, is_needed = false
-  for at in lane {
-    front -= found[at].axles.size
-    is_needed = is_needed or found[at].class_id is none
-    if is_needed and backs[front] is not none { starts.push(at) }
+  var starts = List<Size>(), front = 0
+  for number in 0..last_needed + 1 {
+    invariant front == axles_of(pieces[..number]).size
+
+    prove axles_of(pieces)
+      == axles_of(pieces[..number]) + pieces[number].axles + axles_of(pieces[number + 1..])
+    if backs[front] is not none { starts.insert(0, lane[number]) }
+    front += pieces[number].axles.size
   }
 
   starts
 }
 
-// The indexes of the last vehicle and those ahead of it in its lane, going back for as long as they
-// could be joined, and all pass within max_crossing_us.
+// The indexes, in order, of the last vehicle and as many of those ahead of it in its lane as could
+// be joined to it, and all pass within max_crossing_us.
 fn close_neighbors(found: [Vehicle], site: Settings) -> List<Size> {
+  proved require found.size >= 1 and every vehicle in found { vehicle.axles.size >= 1 }
+  claim result.size >= 1 and every at in result { at < found.size }
+
   var lane: List<Size> = [found.size - 1]
   latest = found[found.size - 1]
   end_us = latest.back().exit_us()
   for at, ahead in reverse found[..found.size - 1] {
     if ahead.direction != latest.direction { continue }
     if end_us - ahead.time_us > max_crossing_us { break }
-    if not can_join(ahead, found[lane[lane.size - 1]], site) { break }
-    lane.push(at)
+    if not can_join(ahead, found[lane[0]], site) { break }
+    lane.insert(0, at)
   }
 
   lane
@@ -157,6 +171,8 @@ pub fn doubtful_line_at(
   found: [Vehicle],
   site: Settings,
 ) -> Int? {
+  proved require every vehicle in found { vehicle.axles.size >= 1 }
+
   if found.all(vehicle => vehicle.class_id is not none) { return none }
   lane = found.filter(vehicle => vehicle.direction == direction)
   var first = 0
@@ -177,6 +193,8 @@ pub fn doubtful_line_at(
 }
 
 fn can_join(ahead: Vehicle, behind: Vehicle, site: Settings) -> Bool {
+  proved require ahead.axles.size >= 1 and behind.axles.size >= 1
+
   spacing_behind(ahead.back(), behind.axles[0], site) is not none
 }
 
@@ -368,7 +386,7 @@ fn is_roomy(vehicle: Vehicle, at: Size) -> Bool {
   vehicle.spacings_mm[at] >= min_roomy_mm and delay_us >= min_roomy_us
 }
 
-proof fn count_by_vehicle(all: [Vehicle], axle: Axle) {
+pub proof fn count_by_vehicle(all: [Vehicle], axle: Axle) {
   claim axles_of(all).count_of(axle) == all.sum(vehicle => vehicle.axles.count_of(axle))
 }
 
@@ -407,4 +425,30 @@ proof fn lanes_keep_axles(all: [Vehicle], direction: Direction) {
     whole => whole.direction != direction,
   )
   order_keeps_axles(near + far, all)
+}
+
+// The vehicles from `first` up to `end` in one direction can give way to others with the same
+// axles.
+proof fn swap_keeps_axles(
+  all: [Vehicle],
+  first: Int,
+  end: Int,
+  parts: [Vehicle],
+  direction: Direction,
+) {
+  require 0 <= first <= end <= all.size
+
+  spec stretch = all[first..end]
+
+  require axles_of(parts) == axles_of(stretch.filter(other => other.direction == direction))
+
+  claim is_permutation(
+    axles_of(
+      all[..first] + parts + stretch.filter(other => other.direction != direction) + all[end..]
+    ),
+    axles_of(all),
+  )
+
+  lanes_keep_axles(stretch, direction)
+  prove axles_of(all) == axles_of(all[..first]) + axles_of(stretch) + axles_of(all[end..])
 }

@@ -6,7 +6,7 @@
 // every way that it can, and keeps the cheapest.
 
 import ./costs
-import ./lanes { Lanes }
+import ./lanes { Lanes, fewer_are_in_file, is_in_file }
 import ./pairings { Pairing, all_pairings, is_long_gone, spacing_behind }
 import ./pulses { Axle, Direction, Pulse, Signal, Time, copies_of, is_one_way, uses_of }
 import ./settings { Settings }
@@ -60,6 +60,7 @@ type Beam {
   // The rest is only for the claims. The readings have dealt with the first `passed` signals.
   site: ProofOnly<Settings>,
   signals: ProofOnly<List<Signal>>,
+  reported: ProofOnly<Lanes>,
   passed: ProofOnly<Int> = proof_only(0),
   // For each link, the choices up to and including its own.
   pasts: ProofOnly<List<List<Choice>>> = proof_only([]),
@@ -74,6 +75,8 @@ type Beam {
   claim every reading in @readings { leads_through(reading.last_link, reading.choices, @pasts) }
   claim every reading in @readings { reading.is_up_to(@passed, @signals) }
   claim every reading in @readings { reading.is_on_track(@site) }
+  claim every reading in @readings { reading.goes_on_from(@reported) }
+  claim every method { identical(@reported, old @reported) }
   claim every method {
     (old @pasts).is_prefix_of(@pasts) and identical(@site, old @site) and @signals == old @signals
   }
@@ -90,8 +93,25 @@ pub fn find_vehicles(signals: [Signal], reported: Lanes, site: Settings) -> List
     result.sum(axles => uses_of(pulse, axles)) <= copies_of(pulse, signals)
   }
 
+  claim is_in_file(reported.axles + result.flat_map(axles => axles), reported.bounce_us)
+
   choices = best_choices(signals.filter(signal => signal.could_be_wheel), reported, site)
-  group(choices, proof_only(site)).into_filtered(axles => axles.size >= 2)
+  groups = group(choices, proof_only(site))
+  spec all = groups
+  found = groups.into_filtered(axles => axles.size >= 2)
+  prove every axle: Axle {
+    found.flat_map(axles => axles).count_of(axle) <= axles_in(choices).count_of(axle)
+  } by {
+    count_by_group(found, axle)
+    prove found.sum(axles => axles.count_of(axle)) <= all.sum(axles => axles.count_of(axle))
+  }
+
+  proof fewer_are_in_file(
+    reported.axles + found.flat_map(axles => axles),
+    reported.axles + axles_in(choices),
+    reported.bounce_us,
+  )
+  found
 }
 
 fn group(choices: [Choice], site: ProofOnly<Settings>) -> List<List<Axle>> {
@@ -104,6 +124,10 @@ fn group(choices: [Choice], site: ProofOnly<Settings>) -> List<List<Axle>> {
     result.sum(axles => uses_of(pulse, axles)) == uses_in(choices, pulse)
   }
 
+  claim every axle: Axle {
+    result.sum(axles => axles.count_of(axle)) == axles_in(choices).count_of(axle)
+  }
+
   var groups = List<List<Axle>>()
   for at, choice in choices {
     invariant every axles in groups {
@@ -114,6 +138,10 @@ fn group(choices: [Choice], site: ProofOnly<Settings>) -> List<List<Axle>> {
     invariant latest_in_groups(groups, :b_to_a) == latest_axle(choices[..at], :b_to_a)
     invariant every pulse: Pulse {
       groups.sum(axles => uses_of(pulse, axles)) == uses_in(choices[..at], pulse)
+    }
+
+    invariant every axle: Axle {
+      groups.sum(axles => axles.count_of(axle)) == axles_in(choices[..at]).count_of(axle)
     }
 
     if choice.is_front {
@@ -130,6 +158,7 @@ fn group(choices: [Choice], site: ProofOnly<Settings>) -> List<List<Axle>> {
 
 fn best_choices(signals: [Signal], reported: Lanes, site: Settings) -> List<Choice> {
   claim is_linked(result, site)
+  claim is_in_file(reported.axles + axles_in(result), reported.bounce_us)
   claim every pulse: Pulse { uses_in(result, pulse) <= copies_of(pulse, signals) }
 
   empty = Reading {
@@ -140,11 +169,16 @@ fn best_choices(signals: [Signal], reported: Lanes, site: Settings) -> List<Choi
     last_link: none,
   }
 
-  var beam = Beam { readings: [empty], site: proof_only(site), signals: proof_only(signals) }
+  var beam = Beam {
+    readings: [empty],
+    site: proof_only(site),
+    signals: proof_only(signals),
+    reported: proof_only(reported),
+  }
 
   for at, options in all_pairings(signals, site) {
     invariant beam.readings.size > 0 and beam.passed == at and beam.signals == signals
-    invariant identical(beam.site, site)
+    invariant identical(beam.site, site) and identical(beam.reported, reported)
 
     beam.pass(at, signals[at], options, site)
   }
@@ -190,6 +224,7 @@ fn Beam.pass(edit self, at: Size, signal: Signal, options: [Pairing], site: Sett
     invariant (old @pasts).is_prefix_of(@pasts)
       and identical(@site, old @site)
       and @signals == old @signals
+      and identical(@reported, old @reported)
       and @passed == at + 1
 
     @branch(reading, at, signal, options, site)

@@ -51,6 +51,13 @@ spec fn Reading.is_on_track(self, site: Settings) -> Bool {
     and if @tracks[1] is some(track) { latest_axle(@choices, :b_to_a) == track.back }
 }
 
+// Its lanes have just the reported axles and its own.
+spec fn Reading.goes_on_from(self, reported: Lanes) -> Bool {
+  @lanes.bounce_us == reported.bounce_us and @lanes.axles == reported.axles + axles_in(@choices)
+}
+
+spec fn axles_in(choices: [Choice]) -> [Axle] { choices.map(choice => choice.axle) }
+
 // Following the links back from this one gives these choices.
 spec fn leads_through(link: Size?, choices: [Choice], pasts: [List<Choice>]) -> Bool {
   at = link else return choices.size == 0
@@ -58,17 +65,24 @@ spec fn leads_through(link: Size?, choices: [Choice], pasts: [List<Choice>]) -> 
 }
 
 spec fn Beam.can_hold(self, reading: Reading) -> Bool {
-  leads_through(reading.last_link, reading.choices, @pasts) and reading.is_on_track(@site)
+  leads_through(reading.last_link, reading.choices, @pasts)
+    and reading.is_on_track(@site)
+    and reading.goes_on_from(@reported)
 }
 
 // The pairing begins at the signal that's being passed, and the reading hasn't used its signals.
 spec fn Beam.can_add(self, pairing: Pairing, reading: Reading) -> Bool {
   reading.is_up_to(@passed - 1, @signals)
     and pairing.begins_at(@passed - 1, @signals)
+    and reading.lanes.admits(pairing.axle)
     and every later in reading.reserved { later != @passed - 1 and later != pairing.partner }
 }
 
 spec fn latest_in_groups(groups: [List<Axle>], direction: Direction) -> Axle? {
   at = try groups.find_last_where(axles => axles.size > 0 and axles[0].direction() == direction)
   groups[at].last()
+}
+
+proof fn count_by_group(groups: [List<Axle>], axle: Axle) {
+  claim groups.flat_map(axles => axles).count_of(axle) == groups.sum(axles => axles.count_of(axle))
 }
