@@ -95,23 +95,13 @@ pub fn find_vehicles(signals: [Signal], reported: Lanes, site: Settings) -> List
 
   claim is_in_file(reported.axles + result.flat_map(axles => axles), reported.bounce_us)
 
-  choices = best_choices(signals.filter(signal => signal.could_be_wheel), reported, site)
-  groups = group(choices, proof_only(site))
-  spec all = groups
-  found = groups.into_filtered(axles => axles.size >= 2)
-  prove every axle: Axle {
-    found.flat_map(axles => axles).count_of(axle) <= axles_in(choices).count_of(axle)
-  } by {
-    count_by_group(found, axle)
-    prove found.sum(axles => axles.count_of(axle)) <= all.sum(axles => axles.count_of(axle))
-  }
+  wheels = signals.filter(signal => signal.could_be_wheel)
+  prove every pulse: Pulse { copies_of(pulse, wheels) <= copies_of(pulse, signals) }
 
-  proof fewer_are_in_file(
-    reported.axles + found.flat_map(axles => axles),
-    reported.axles + axles_in(choices),
-    reported.bounce_us,
-  )
-  found
+  choices = best_choices(wheels, reported, site)
+  groups = group(choices, proof_only(site))
+  proof lone_axles_can_go(groups, choices, reported)
+  groups.into_filtered(axles => axles.size >= 2)
 }
 
 fn group(choices: [Choice], site: ProofOnly<Settings>) -> List<List<Axle>> {

@@ -83,6 +83,33 @@ spec fn latest_in_groups(groups: [List<Axle>], direction: Direction) -> Axle? {
   groups[at].last()
 }
 
+// Leaving out the groups of one axle uses no more pulses, and keeps the rest in single file.
+proof fn lone_axles_can_go(groups: [List<Axle>], choices: [Choice], reported: Lanes) {
+  require is_in_file(reported.axles + axles_in(choices), reported.bounce_us)
+  require every axle: Axle {
+    groups.sum(axles => axles.count_of(axle)) == axles_in(choices).count_of(axle)
+  }
+
+  spec kept = groups.filter(axles => axles.size >= 2)
+  claim is_in_file(reported.axles + kept.flat_map(axles => axles), reported.bounce_us)
+  claim every pulse: Pulse {
+    kept.sum(axles => uses_of(pulse, axles)) <= groups.sum(axles => uses_of(pulse, axles))
+  }
+
+  prove every axle: Axle {
+    kept.flat_map(axles => axles).count_of(axle) <= axles_in(choices).count_of(axle)
+  } by {
+    count_by_group(kept, axle)
+    prove kept.sum(axles => axles.count_of(axle)) <= groups.sum(axles => axles.count_of(axle))
+  }
+
+  fewer_are_in_file(
+    reported.axles + kept.flat_map(axles => axles),
+    reported.axles + axles_in(choices),
+    reported.bounce_us,
+  )
+}
+
 proof fn count_by_group(groups: [List<Axle>], axle: Axle) {
   claim groups.flat_map(axles => axles).count_of(axle) == groups.sum(axles => axles.count_of(axle))
 }
