@@ -126,6 +126,7 @@ pub fn Backlog.settle(edit self, now: Int, site: Settings) -> Findings {
       pulses.max_time_us + 1 - @signals[0].pulse.time_us
     }
 
+    // Each search goes on from all that the earlier ones reported.
     invariant @lanes.axles == old @lanes.axles + axles_of(found.vehicles)
 
     settle_oldest(site, edit @signals, edit @lanes, edit found)
@@ -289,6 +290,8 @@ proof fn due_are_in_file(lanes: Lanes, all: [Vehicle], cutoff_us: Int) {
 
   prove every axle: Axle { axles_of(due).count_of(axle) <= axles_of(all).count_of(axle) } by {
     queues.count_by_vehicle(due, axle)
+
+    // Both counts are sums over the vehicles, and the first has fewer terms.
     queues.count_by_vehicle(all, axle)
   }
 

@@ -49,7 +49,6 @@ pub fn vehicles_in(take groups: List<List<Axle>>, site: Settings) -> List<Vehicl
 
   // Each line that's cut again has one of these in it, and leaves none.
   for _ in 0..found.count(vehicle => vehicle.class_id is none) {
-    invariant every vehicle in found { vehicle.is_sound(site) }
     invariant is_permutation(axles_of(found), axles_of(uncut))
 
     if not recut_a_line(edit found, site) { break }

@@ -96,8 +96,6 @@ pub fn find_vehicles(signals: [Signal], reported: Lanes, site: Settings) -> List
   claim is_in_file(reported.axles + result.flat_map(axles => axles), reported.bounce_us)
 
   wheels = signals.filter(signal => signal.could_be_wheel)
-  prove every pulse: Pulse { copies_of(pulse, wheels) <= copies_of(pulse, signals) }
-
   choices = best_choices(wheels, reported, site)
   groups = group(choices, proof_only(site))
   proof lone_axles_can_go(groups, choices, reported)
@@ -168,7 +166,6 @@ fn best_choices(signals: [Signal], reported: Lanes, site: Settings) -> List<Choi
 
   for at, options in all_pairings(signals, site) {
     invariant beam.readings.size > 0 and beam.passed == at and beam.signals == signals
-    invariant identical(beam.site, site) and identical(beam.reported, reported)
 
     beam.pass(at, signals[at], options, site)
   }

@@ -100,7 +100,6 @@ proof fn lone_axles_can_go(groups: [List<Axle>], choices: [Choice], reported: La
     kept.flat_map(axles => axles).count_of(axle) <= axles_in(choices).count_of(axle)
   } by {
     count_by_group(kept, axle)
-    prove kept.sum(axles => axles.count_of(axle)) <= groups.sum(axles => axles.count_of(axle))
   }
 
   fewer_are_in_file(
