@@ -192,6 +192,19 @@ static void test_burst(int pulse_count, int64_t apart_us, bool is_on_both_hoses)
   EXPECT(seconds_taken(&run) < 5);
 }
 
+// Hoses that are hit in strict turn, as if by one endless line of axles 0.6 m apart at 240 km/h. It
+// makes the longest run of unclassified neighbors that could be tried as a line.
+static void test_endless_line(void) {
+  Run run = begin(100, roadtube_min_bounce_us, 0);
+  for (int64_t now = 0; now < roadtube_max_delay_us + SECOND; now += 9000) {
+    push(&run, roadtube_Hose_a, now);
+    push(&run, roadtube_Hose_b, now + 1500);
+  }
+
+  finish(&run, 900 * SECOND, "an endless line");
+  EXPECT(run.reliable_quarters == 0 && seconds_taken(&run) < 10);
+}
+
 static void test_refusals(void) {
   roadtube_Settings no_table = roadtube_default_settings(1000);
   roadtube_CounterOrBadSetting made = roadtube_Counter_new(&no_table, START);
@@ -221,6 +234,7 @@ int main(void) {
   test_chatter(1000, 20000, 500);
   test_chatter(1000, 20000, 1000);
   test_chatter(roadtube_max_hose_gap_mm, roadtube_min_bounce_us, 1000);
+  test_endless_line();
   test_burst(300000, 0, true);
   test_burst(300000, 10, false);
   test_burst(20000, 5, true);
