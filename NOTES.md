@@ -1,7 +1,9 @@
 # Notes
 
 ## Open questions
-None.
+1. Is it acceptable that a cut within 30 s can be missed, rarely, in a part of a longer line or while
+   both lanes have a line? The front may have been reported before the back is read again, since
+   every pulse has to be explained within a minute. We kept the minute.
 
 ## Rules that must always hold
 1. Every pulse that was accepted is reported exactly once: in one axle, as a bounce, or as
@@ -60,7 +62,7 @@ None.
   vehicle better, as an oncoming wheel can. Only the first three after a hit are tried as wheels.
   Bounces don't extend that time, or count as hits.
 - A hose is chattering once it has taken eight hits without falling quiet for longer than
-  `bounce_us`. Its further hits are unexplained, until it does.
+  `bounce_us`. Its further hits are unexplained, until it does, however long that takes.
 - The hoses are 0.1 to 6 m apart, even where that lets a slow queue be read as going the wrong way.
 - The table can't be empty, and its ranges include both ends.
 - Four reasons to refuse a survey come after all the others, in this order: a row with a range that

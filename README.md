@@ -187,7 +187,7 @@ tried on a real logger's data.
 | 1,200 at 50 km/h, with 1% of pulses missed | 1 m | 96.8% | 95% |
 | 1,200 at 50 km/h, with five bounces to each hit | 1 m | 100% | 99% |
 | 800 at 15 km/h | 1 m | 99.6% | 97% |
-| 800 at 15 km/h | 4.88 m | 97.6% | 74% |
+| 800 at 15 km/h | 4.88 m | 97.5% | 74% |
 
 **A slow queue can be read as going the wrong way,** in a reliable quarter, even when the hoses are
 closer together than a car's axles. With hoses 1.5 m apart, 40 identical cars at 6 km/h, with
@@ -215,7 +215,9 @@ In a line of trucks, every gap can pass for a wheelbase, which leaves an unclass
 end or both. So if an unclassified vehicle and its neighbors in the lane all pass within 30 s, and can
 be cut together into vehicles that each fit a row, they're cut so, however many they are. **A line
 that takes longer than 30 s can still lose a vehicle, in a reliable quarter,** with its gaps reported
-as trucks or vans. So can a shorter one, if both its ends pass for towing cars.
+as trucks or vans. So can a shorter one, if both its ends pass for towing cars. And since vehicles
+have to be reported within a minute, such a cut can be missed, rarely, in a part of a longer line or
+while both lanes have a line.
 
 **Cars are lost once gaps fall below 3 m,** or below half a second, which is 4.2 m at 30 km/h. A gap
 runs from one car's back axle to the next one's front axle. These figures are for simulated queues
@@ -267,6 +269,8 @@ reported, so even a reliable quarter's count can be wrong. REVIEWS.md has some c
 - A vehicle has at least two axles, and they all travel in its direction.
 - Its spacings are from 0.5 m to `max_spacing_mm`, and no axle is more than 1.5 times as fast as its
   neighbor.
+- No two reported axles in one direction, whether of one vehicle or of two, are within `bounce_us` of
+  each other on both hoses. Bounces can still be misread in other ways, as REVIEWS.md shows.
 - Its class is that of the first row that fits its reported spacings, or none if no row does.
 - An unclassified vehicle can't be cut at roomy gaps into vehicles that each fit a row, going by its
   reported spacings and times. Nor can a line of them with six axles or more be cut out of it,
@@ -309,9 +313,11 @@ reported, so even a reliable quarter's count can be wrong. REVIEWS.md has some c
 - That the counter's memory doesn't grow is only measured, over a busy week, ten quiet years and ten
   silent ones.
 
-**Also only tested:** the limits of 5 to 250 km/h, 30 s and 16 axles; that bounces don't change how
-a lone vehicle is read, and that random chatter is marked `noisy`; a quarter's mean speed; how soon
-a quarter is reported if no long silence touches it; the order of vehicles and pulses in the reports;
-that calling `advance` between pulses changes no result; and the C callers. Most of the numbered
-rules in NOTES.md are also tried on random traffic, at sites with random settings, and the limits and
-`advance` on long queues as well.
+**Also only tested:** the limits of 5 to 250 km/h, 30 s and 16 axles; that neighbors within 30 s
+are cut together; that nothing before a pause of 20 s changes the vehicles after it; that bounces
+don't change how a lone vehicle is read; that a chattering hose's further hits make no vehicle, and
+that random chatter is marked `noisy`; a quarter's mean speed; how soon a quarter is reported if no
+long silence touches it; the order of vehicles and pulses in the reports; that calling `advance`
+between pulses changes no result; and the C callers. Most of the numbered rules in NOTES.md are also
+tried on random traffic, at sites with random settings, and the limits and `advance` on long queues
+as well.

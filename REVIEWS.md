@@ -1,4 +1,6 @@
 # Reviews
+Each review is left as it was written. The first one's three bugs, and the second one's bugs 1 and 3,
+have since been fixed, and the two questions in NOTES.md were settled with no change.
 
 ## 2027-01-08, at a2f9c32
 I found three bugs, all in how pulses become vehicles, and none in the new long silences. Unless a
