@@ -169,10 +169,10 @@ fn next_cutoff_us(signals: [Signal], proposed: [Vehicle], site: Settings) -> Int
     cutoff_us = min(cutoff_us, next.pulse.time_us)
   }
 
-  // So does a short line that's in doubt. If its front were reported now, the next search might
+  // So does a short line that's unclear. If its front were reported now, the next search might
   // find a way to cut it all when that's too late.
   for direction in Direction.all {
-    start_us = queues.doubtful_line_at(latest_us, direction, proposed, site) else continue
+    start_us = queues.unclear_line_at(latest_us, direction, proposed, site) else continue
     if start_us > oldest_us { cutoff_us = min(cutoff_us, start_us) }
   }
 
@@ -229,6 +229,7 @@ fn settle_oldest(
     found.vehicles,
     old found.vehicles + offered.filter(vehicle => vehicle.time_us < due_us),
   )
+  claim every signal in signals { signal.pulse.time_us >= due_us }
 
   proposed = propose_vehicles(signals, lanes, site)
   cutoff_us = next_cutoff_us(signals, proposed, site)

@@ -164,7 +164,7 @@ fn close_neighbors(found: [Vehicle], site: Settings) -> List<Size> {
 
 // When the line that's passing in this lane at time_us began, if it has an unclassified vehicle and
 // takes no more than max_crossing_us. The vehicles are in the order that they arrived.
-pub fn doubtful_line_at(
+pub fn unclear_line_at(
   time_us: Int,
   direction: Direction,
   found: [Vehicle],
@@ -184,8 +184,8 @@ pub fn doubtful_line_at(
 
     start_us = lane[first].time_us
     is_brief = vehicle.back().exit_us() - start_us <= max_crossing_us
-    is_doubtful = lane[first..last + 1].any(member => member.class_id is none)
-    return if is_brief and is_doubtful and start_us < time_us { start_us } else { none }
+    is_unclear = lane[first..last + 1].any(member => member.class_id is none)
+    return if is_brief and is_unclear and start_us < time_us { start_us } else { none }
   }
 
   none
