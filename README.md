@@ -235,6 +235,8 @@ of ten varied cars at about 10 km/h, with hoses 1 m apart.
   in up to four more. A missed pulse, or a vehicle that your table lacks, can do much the same. Where
   many gaps are tight, eight cars can become one. Their pulses are then doubtful, and count toward
   marking the quarter `noisy`.
+- A real vehicle that your table lacks is cut together with its neighbors too, if every part then fits
+  a row. That's rare, and misreads the vehicles around it.
 - With gaps under about 4 m, three cars are sometimes read as two with trailers. Those have a class,
   so they don't mark the quarter.
 - **A slow long vehicle that your table lacks may be counted as two,** or more, if its parts fit
