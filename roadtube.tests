@@ -1,53 +1,22 @@
 import random
 import ./src/pulses { Direction }
-import ./src/samples { Trip, car, class_table, pulses_of, semi }
+import ./src/samples {
+  Trip, car, class_table, day, felt_by, minute, pulses_of, second, semi, usual_site,
+}
 import ./src/totals { Reliability }
-
-const site = Settings { hose_gap_mm: 1000, classes: class_table }
-const second = 1_000_000
-const minute = 60 * second
-
-fn Report.empty() -> Report {
-  Report { vehicles: [], bounces: [], unexplained: [], outages: [], quarters: [], days: [] }
-}
-
-fn Report.add(edit self, more: Report) {
-  @vehicles.extend(more.vehicles)
-  @bounces.extend(more.bounces)
-  @unexplained.extend(more.unexplained)
-  @outages.extend(more.outages)
-  @quarters.extend(more.quarters)
-  @days.extend(more.days)
-}
-
-// Runs a whole survey, and joins its reports. With no end_us, it ends at its last pulse.
-fn survey(
-  all_pulses: [Pulse],
-  at_site: Settings = site,
-  start_us: Int = 0,
-  end_us: Int? = none,
-) -> Report {
-  var counter = Counter.new(at_site, start_us), all = Report.empty()
-  for pulse in all_pulses.sorted_by(pulse => pulse.time_us) {
-    all.add(counter.push(pulse.hose, pulse.time_us))
-  }
-
-  if end_us is some(time_us) { all.add(counter.advance(time_us)) }
-  all.add(counter.finish())
-  all
-}
+import ./tests/surveys { joined, survey }
 
 fn delayed(originals: [Pulse], delay_us: Int) -> List<Pulse> {
   originals.map(pulse => Pulse { ..pulse, time_us: pulse.time_us + delay_us })
 }
 
 test "a car is reported a minute after it arrived" {
-  var counter = Counter.new(site, 0)
+  var counter = Counter.new(usual_site, 0)
   for pulse in pulses_of([Trip { time_us: second }]) {
-    expect counter.push(pulse.hose, pulse.time_us) == Report.empty()
+    expect counter.push(pulse.hose, pulse.time_us) == joined([])
   }
 
-  expect counter.advance(61 * second - 1) == Report.empty()
+  expect counter.advance(61 * second - 1) == joined([])
   expect counter.advance(61 * second).vehicles.map(vehicle => vehicle.class_id) == [car]
   expect counter.finish().vehicles == []
 }
@@ -69,7 +38,7 @@ test "a vehicle is read right though every hit bounces many times" {
 
   hits = pulses_of([trip], 3000)
   bounces = List.filled_by(bounce_count, at => delayed(hits, apart_us * (at + 1))).flatten()
-  report = survey(hits + bounces, Settings { ..site, hose_gap_mm: 3000 })
+  report = survey(hits + bounces, Settings { ..usual_site, hose_gap_mm: 3000 })
   expect report.vehicles.map(vehicle => vehicle.axles) == [trip.axles(3000)]
 }
 
@@ -82,7 +51,7 @@ test "bounces change nothing about a lone vehicle, however many there are" (seed
     spacings_mm: row.spacings.map(range => rng.between(range.min_mm, range.max_mm)),
   }
 
-  at_site = Settings { ..site, hose_gap_mm: rng.between(100, 6000) }
+  at_site = Settings { ..usual_site, hose_gap_mm: rng.between(100, 6000) }
   hits = pulses_of([trip], at_site.hose_gap_mm)
   most = rng.between(1, 30)
   var bounces = List<Pulse>()
@@ -104,7 +73,7 @@ test "hoses 1.5 m apart can reverse a slow queue, as README.md says" {
   (hose_gap_mm, wrong_way) = each((1000, 0), (1500, 29))
   lead = Trip { kmh: 6.0, spacings_mm: [2800] }
   trips = List.filled_by(40, at => Trip { ..lead, time_us: lead.time_after(at * (2800 + 3050)) })
-  report = survey(pulses_of(trips, hose_gap_mm), Settings { ..site, hose_gap_mm })
+  report = survey(pulses_of(trips, hose_gap_mm), Settings { ..usual_site, hose_gap_mm })
   expect report.vehicles.count(vehicle => vehicle.direction is :b_to_a) == wrong_way
 }
 
@@ -148,13 +117,18 @@ test "a vehicle may take 30 s to cross and no more, wherever the backlog is cut"
   }
 
   stray = Pulse { hose: :a, time_us: 0 }
-  report = survey(pulses_of([trip]) + [stray], Settings { ..site, classes: rows })
+  report = survey(pulses_of([trip]) + [stray], Settings { ..usual_site, classes: rows })
   expect report.vehicles.any(vehicle => vehicle.axles == trip.axles()) == is_whole
 }
 
 test "a vehicle stays whole across a pause of 20 s, if max_spacing_mm allows one" {
   trip = Trip { kmh: 5.0, spacings_mm: [30_000] }
-  at_site = Settings { ..site, classes: [samples.row(9, [(0, 30_000)])], max_spacing_mm: 30_000 }
+  at_site = Settings {
+    ..usual_site,
+    classes: [samples.row(9, [(0, 30_000)])],
+    max_spacing_mm: 30_000,
+  }
+
   expect survey(pulses_of([trip]), at_site).vehicles.map(vehicle => vehicle.axles) == [trip.axles()]
 }
 
@@ -170,7 +144,7 @@ test "two axles make a vehicle from 0.5 to 13 m apart" {
 
 test "a row for a long semi is refused until max_spacing_mm allows it" {
   long_semi = samples.row(semi, [(3000, 6000), (1000, 1800), (12_000, 14_000), (1000, 1800)])
-  var at_site = Settings { ..site, classes: class_table + [long_semi] }
+  var at_site = Settings { ..usual_site, classes: class_table + [long_semi] }
   expect Counter.new(at_site, 0) fails :bad_class_row(9)
   at_site.max_spacing_mm = 13_999
   expect Counter.new(at_site, 0) fails :bad_class_row(9)
@@ -181,13 +155,13 @@ test "a row for a long semi is refused until max_spacing_mm allows it" {
 }
 
 test "the first row that ends over max_spacing_mm is named" {
-  expect Counter.new(Settings { ..site, max_spacing_mm: 11_500 }, 0) succeeds
-  expect Counter.new(Settings { ..site, max_spacing_mm: 11_499 }, 0) fails :bad_class_row(8)
-  expect Counter.new(Settings { ..site, max_spacing_mm: 7000 }, 0) fails :bad_class_row(5)
+  expect Counter.new(Settings { ..usual_site, max_spacing_mm: 11_500 }, 0) succeeds
+  expect Counter.new(Settings { ..usual_site, max_spacing_mm: 11_499 }, 0) fails :bad_class_row(8)
+  expect Counter.new(Settings { ..usual_site, max_spacing_mm: 7000 }, 0) fails :bad_class_row(5)
 }
 
 test "any other reason to refuse a survey comes before a row that ends over the limit" {
-  tight = Settings { ..site, max_spacing_mm: 7000 }
+  tight = Settings { ..usual_site, max_spacing_mm: 7000 }
   expect Counter.new(Settings { ..tight, max_spacing_mm: 499 }, 0) fails :bad_max_spacing
   expect Counter.new(Settings { ..tight, hose_gap_mm: 99 }, 0) fails :bad_hose_gap
   expect Counter.new(Settings { ..tight, bounce_us: 999 }, 0) fails :bad_bounce
@@ -200,7 +174,7 @@ test "any other reason to refuse a survey comes before a row that ends over the 
 }
 
 fn with_row(ranges: [(Int, Int)]) -> Settings {
-  Settings { ..site, classes: class_table + [samples.row(9, ranges)] }
+  Settings { ..usual_site, classes: class_table + [samples.row(9, ranges)] }
 }
 
 test "the first row with a range that ends under 500 mm is named" {
@@ -209,7 +183,7 @@ test "the first row with a range that ends under 500 mm is named" {
   expect Counter.new(with_row([(0, 500)]), 0) succeeds
 
   twice = [class_table[0]] + List.filled(2, samples.row(9, [(180, 320)]))
-  expect Counter.new(Settings { ..site, classes: twice }, 0) fails :bad_class_row(1)
+  expect Counter.new(Settings { ..usual_site, classes: twice }, 0) fails :bad_class_row(1)
 }
 
 test "the older reasons to refuse a survey come before a row that ends under 500 mm" {
@@ -219,36 +193,39 @@ test "the older reasons to refuse a survey come before a row that ends under 500
   expect Counter.new(short, -1) fails :bad_start
 
   rows = short.classes + [samples.row(10, [(3000, 13_001)])]
-  expect Counter.new(Settings { ..site, classes: rows }, 0) fails :bad_class_row(10)
+  expect Counter.new(Settings { ..usual_site, classes: rows }, 0) fails :bad_class_row(10)
 }
 
 test "the offset is a multiple of 15 from -720 to 840" {
-  expect Counter.new(Settings { ..site, utc_offset_min: each(-720, 345, 840) }, 0) succeeds
+  expect Counter.new(Settings { ..usual_site, utc_offset_min: each(-720, 345, 840) }, 0) succeeds
   utc_offset_min = each(-735, -10, 10, 855, Int.min_value(), Int.max_value())
-  expect Counter.new(Settings { ..site, utc_offset_min }, 0) fails :bad_utc_offset
+  expect Counter.new(Settings { ..usual_site, utc_offset_min }, 0) fails :bad_utc_offset
 }
 
 test "every other reason to refuse a survey comes before the offset" {
   short = with_row([each((180, 320), (0, 499))])
   expect Counter.new(Settings { ..short, utc_offset_min: 10 }, 0) fails :bad_class_row(9)
 
-  odd = Settings { ..site, utc_offset_min: 10 }
+  odd = Settings { ..usual_site, utc_offset_min: 10 }
   expect Counter.new(Settings { ..odd, max_spacing_mm: 7000 }, 0) fails :bad_class_row(5)
   expect Counter.new(Settings { ..odd, max_jump_us: 0 }, 0) fails :bad_max_jump
   expect Counter.new(odd, -1) fails :bad_start
 }
 
-const week = 7 * 24 * 60 * minute
+const week = 7 * day
 
 test "the limit on a silence is 0, or from 15 minutes to 7 days" {
   expect settings.default_settings(1000).max_silence_us == 0
-  expect Counter.new(Settings { ..site, max_silence_us: each(0, 15 * minute, week) }, 0) succeeds
+  expect Counter.new(
+    Settings { ..usual_site, max_silence_us: each(0, 15 * minute, week) },
+    0,
+  ) succeeds
   max_silence_us = each(-1, 1, 15 * minute - 1, week + 1, Int.min_value(), Int.max_value())
-  expect Counter.new(Settings { ..site, max_silence_us }, 0) fails :bad_max_silence
+  expect Counter.new(Settings { ..usual_site, max_silence_us }, 0) fails :bad_max_silence
 }
 
 test "every other reason to refuse a survey comes before the limit on a silence" {
-  odd = Settings { ..site, max_silence_us: each(-1, 15 * minute - 1, week + 1) }
+  odd = Settings { ..usual_site, max_silence_us: each(-1, 15 * minute - 1, week + 1) }
   expect Counter.new(Settings { ..odd, utc_offset_min: 10 }, 0) fails :bad_utc_offset
   expect Counter.new(Settings { ..odd, max_spacing_mm: 7000 }, 0) fails :bad_class_row(5)
   expect Counter.new(Settings { ..odd, max_jump_us: 0 }, 0) fails :bad_max_jump
@@ -267,7 +244,7 @@ test "a row is either refused, or its longest vehicle is counted in its class" (
   })
 
   row = samples.row(9, spacings_mm.map(spacing => (0, spacing)))
-  at_site = Settings { ..site, classes: [row], max_spacing_mm }
+  at_site = Settings { ..usual_site, classes: [row], max_spacing_mm }
   _ = Counter.new(at_site, 0) catch problem {
     expect problem == :bad_class_row(0) and spacings_mm.any(spacing => spacing > max_spacing_mm)
     return
@@ -278,35 +255,34 @@ test "a row is either refused, or its longest vehicle is counted in its class" (
 }
 
 test "the time may jump by a whole week" {
-  var counter = Counter.new(site, second)
-  expect counter.advance(second + 7 * 24 * 60 * minute) succeeds
+  var counter = Counter.new(usual_site, second)
+  expect counter.advance(second + 7 * day) succeeds
   expect counter.finish().quarters.size == 7 * 24 * 4 + 1
 }
 
 test "a garbled time a day ahead is believed, unless max_jump_us was lowered" {
-  day = 24 * 60 * minute
-  var counter = Counter.new(site, 0)
+  var counter = Counter.new(usual_site, 0)
   quarters = counter.push(:a, day).quarters
   expect counter.push(:b, second) fails :in_the_past
   expect (quarters + counter.finish().quarters).map(quarter => quarter.reliability)
     == List.filled(96, Reliability.reliable) + [:partial]
 
-  var wary = Counter.new(Settings { ..site, max_jump_us: 60 * minute }, 0)
+  var wary = Counter.new(Settings { ..usual_site, max_jump_us: 60 * minute }, 0)
   expect wary.push(:a, day) fails :too_far_ahead
   expect wary.push(:b, second) succeeds
 }
 
 test "a bad time is refused, and changes nothing" {
-  expect Counter.new(site, each(-1, (1 << 59) + 1)) fails :bad_start
-  expect Counter.new(Settings { ..site, hose_gap_mm: 0 }, 0) fails :bad_hose_gap
+  expect Counter.new(usual_site, each(-1, (1 << 59) + 1)) fails :bad_start
+  expect Counter.new(Settings { ..usual_site, hose_gap_mm: 0 }, 0) fails :bad_hose_gap
 
-  var counter = Counter.new(site, 5 * second)
+  var counter = Counter.new(usual_site, 5 * second)
   expect counter.push(:a, 4 * second) fails :in_the_past
   _ = counter.push(:a, 6 * second)
   expect counter.push(:b, 6 * second - 1) fails :in_the_past
   expect counter.advance(6 * second - 1) fails :in_the_past
   expect counter.push(:b, each(-1, Int.max_value())) fails :out_of_range
-  expect counter.push(:b, 6 * second + 7 * 24 * 60 * minute + 1) fails :too_far_ahead
+  expect counter.push(:b, 6 * second + 7 * day + 1) fails :too_far_ahead
   expect counter.finish().unexplained == [Pulse { hose: :a, time_us: 6 * second }]
 }
 
@@ -335,7 +311,7 @@ test "a car that's on the hoses as the quarter turns is counted when it arrived"
 }
 
 test "quarters follow the clock from the start to the end, even when they're empty" {
-  var counter = Counter.new(site, 10 * minute)
+  var counter = Counter.new(usual_site, 10 * minute)
   (end_us, last) = each((45 * minute, List<(Int, Int)>()), (50 * minute, [(45, 50)]))
   quarters = counter.advance(end_us).quarters + counter.finish().quarters
 
@@ -351,7 +327,7 @@ test "a pulse at the last moment of a survey is in its totals" {
 }
 
 test "a survey can run to the end of time" {
-  var counter = Counter.new(site, (1 << 59) - 1)
+  var counter = Counter.new(usual_site, (1 << 59) - 1)
   _ = counter.push(:a, 1 << 59)
   expect counter.finish().quarters.map(quarter => quarter.unexplained) == [1]
 }
@@ -387,15 +363,18 @@ test "a quarter is marked even if the failure only shows after it has ended" {
 }
 
 test "a hose that never works is reported while the survey runs, and when it ends" {
-  var counter = Counter.new(site, 0), all = Report.empty()
+  var counter = Counter.new(usual_site, 0), reports = List<Report>()
   for at, pulse in cars_with_outage(minute, :a, 0, 99 * minute) {
-    all.add(counter.push(pulse.hose, pulse.time_us))
+    reports.push(counter.push(pulse.hose, pulse.time_us))
     expect counter.failed_hose() == if at >= 7 { some(:a) } else { none }
   }
 
-  expect all.quarters.size == 4 and all.outages == []
-  all.add(counter.advance(70 * minute))
-  all.add(counter.finish())
+  so_far = joined(reports)
+  expect so_far.quarters.size == 4 and so_far.outages == []
+
+  reports.push(counter.advance(70 * minute))
+  reports.push(counter.finish())
+  all = joined(reports)
   expect all.quarters.map(quarter => quarter.reliability) == List.filled(5, :hose_failed)
   expect all.outages == [Outage { hose: :a, from_us: 0, to_us: 70 * minute }]
 }
@@ -421,7 +400,7 @@ test "bounces don't count toward an outage" {
 }
 
 test "an empty road is reliable, and a quarter that's cut short says so" {
-  var counter = Counter.new(site, 10 * minute)
+  var counter = Counter.new(usual_site, 10 * minute)
   expect counter.advance(40 * minute).quarters == []
   expect counter.finish().quarters.map(quarter => quarter.reliability)
     == [:partial, :reliable, :partial]
@@ -432,13 +411,8 @@ fn steady_cars(count: Size) -> List<Trip> {
   List.filled_by(count, at => Trip { time_us: (10 + 8 * at) * second })
 }
 
-// The pulses of a vehicle that only one hose felt.
-fn felt_by(hose: Hose, trip: Trip) -> List<Pulse> {
-  pulses_of([trip]).filter(pulse => pulse.hose == hose)
-}
-
 fn whole_quarter(all_pulses: [Pulse]) -> Quarter {
-  [quarter] = survey(all_pulses, end_us: 15 * minute).quarters else panic("one quarter")
+  [quarter] = survey(all_pulses, until_us: 15 * minute).quarters else panic("one quarter")
   quarter
 }
 
@@ -451,7 +425,7 @@ test "hoses that are hit in strict turn for five minutes mark their quarter" {
 test "a hose that misses every sixth car marks its quarter" {
   var felt = List<Pulse>()
   for at, trip in steady_cars(100) {
-    felt.extend(if at % 6 == 0 { felt_by(:a, trip) } else { pulses_of([trip]) })
+    felt.extend(if at % 6 == 0 { felt_by(:a, [trip]) } else { pulses_of([trip]) })
   }
 
   quarter = whole_quarter(felt)
@@ -464,7 +438,7 @@ test "a quarter is noisy from just over a twentieth, and bounces don't count" {
   (is_towing, expected) = each((false, Reliability.noisy), (true, Reliability.reliable))
   var trips = steady_cars(9)
   if is_towing { trips[8].spacings_mm = [2700, 3500] }
-  hits = pulses_of(trips) + felt_by(:a, Trip { time_us: 850 * second })
+  hits = pulses_of(trips) + felt_by(:a, [Trip { time_us: 850 * second }])
 
   quarter = whole_quarter(if each(false, true) { hits + delayed(hits, 5000) } else { hits })
   expect quarter.reliability == expected and quarter.unexplained == 2
@@ -494,7 +468,7 @@ test "a short unclassified vehicle, a long one with a class, or one stray pulse 
 
 test "a doubtful vehicle marks just the quarter when it arrived, even a partial one" {
   trips = [odd_vehicle(899_800_000), Trip { time_us: 1000 * second }]
-  report = survey(pulses_of(trips), start_us: each(0, 800 * second), end_us: 30 * minute)
+  report = survey(pulses_of(trips), start_us: each(0, 800 * second), until_us: 30 * minute)
   expect report.quarters.map(quarter => quarter.reliability) == [:noisy, :reliable]
 }
 
@@ -504,7 +478,7 @@ test "dropouts and a tight queue can't leave a reliable quarter badly short" (se
   (free_count, miss_chance) = (rng.between(0, 85), 0.3 * rng.float())
   for trip in steady_cars(free_count) {
     hose = Hose.all[rng.below(2)]
-    felt.extend(if rng.chance(miss_chance) { felt_by(hose, trip) } else { pulses_of([trip]) })
+    felt.extend(if rng.chance(miss_chance) { felt_by(hose, [trip]) } else { pulses_of([trip]) })
   }
 
   queued_count = if rng.chance(0.5) { rng.between(2, 30) } else { 0 }

@@ -1,7 +1,17 @@
 // Samples that the tests share.
 
 import ./classes { ClassRow, SpacingRange }
-import ./pulses { Axle, Direction, Pulse, Time }
+import ./pulses { Axle, Direction, Hose, Pulse, Time }
+import ./settings { Settings }
+
+pub const second = 1_000_000
+pub const minute = 60 * second
+pub const hour = 60 * minute
+pub const day = 24 * hour
+
+// 4 January 2027.
+pub const monday = 1_799_020_800_000_000
+pub const tuesday = monday + day
 
 pub const bike = 1
 pub const car = 2
@@ -25,6 +35,8 @@ pub const class_table: List<ClassRow> = [
   row(semi, [(3000, 4500), (4500, 9000), (1000, 1800), (1000, 1800)]),
   row(semi, [(3000, 6000), (1000, 1800), (5000, 11_500), (1000, 1800)]),
 ]
+
+pub const usual_site = Settings { hose_gap_mm: 1000, classes: class_table }
 
 // These rows, with their ranges cut down to suit a site's max_spacing_mm.
 pub fn limited_to(max_spacing_mm: Int, rows: [ClassRow]) -> List<ClassRow> {
@@ -69,13 +81,17 @@ pub fn Trip.axles(self, hose_gap_mm: Int = 1000) -> List<Axle> {
 
 // So many cars in each quarter between these times, a minute apart from a minute into it.
 pub fn cars(each_quarter: Int, from_us: Int, to_us: Int) -> List<Trip> {
-  minute = 60_000_000
   var trips = List<Trip>()
   for quarter_us in from_us..to_us by 15 * minute {
     for number in 1..=each_quarter { trips.push(Trip { time_us: quarter_us + number * minute }) }
   }
 
   trips
+}
+
+// A car every 5 s from 1 s, so that the road isn't empty for long before what a test is about.
+pub fn early_cars(count: Size, direction: Direction = :a_to_b) -> List<Trip> {
+  List.filled_by(count, at => Trip { time_us: (1 + 5 * at) * second, direction })
 }
 
 // What the logger would send, in order.
@@ -91,4 +107,9 @@ pub fn pulses_of(trips: [Trip], hose_gap_mm: Int = 1000) -> List<Pulse> {
   }
 
   pulses.sorted_by(pulse => pulse.time_us)
+}
+
+// What it would send if only this hose felt them.
+pub fn felt_by(hose: Hose, trips: [Trip]) -> List<Pulse> {
+  pulses_of(trips).filter(pulse => pulse.hose == hose)
 }

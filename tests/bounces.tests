@@ -1,31 +1,12 @@
 // Runs the counter on hoses that bounce or chatter, which mustn't add vehicles.
 
-import ../roadtube { Counter, Report }
+import ../roadtube { Report }
 import ../src/pulses { Direction, Hose, Pulse }
-import ../src/samples { Trip, car, class_table, pulses_of, truck }
+import ../src/samples { Trip, car, early_cars, pulses_of, second, truck, usual_site }
 import ../src/settings { Settings }
+import ./surveys { survey }
 
-const site = Settings { hose_gap_mm: 1000, classes: class_table }
-const second = 1_000_000
-
-// Runs a survey from 0 to 900 s.
-fn survey(log: [Pulse], at_site: Settings = site) -> Report {
-  var counter = Counter.new(at_site, 0), reports = List<Report>()
-  for pulse in log.sorted_by(pulse => pulse.time_us) {
-    reports.push(counter.push(pulse.hose, pulse.time_us))
-  }
-
-  reports.push(counter.advance(900 * second))
-  reports.push(counter.finish())
-  Report {
-    vehicles: reports.flat_map(report => report.vehicles),
-    bounces: reports.flat_map(report => report.bounces),
-    unexplained: reports.flat_map(report => report.unexplained),
-    outages: reports.flat_map(report => report.outages),
-    quarters: reports.flat_map(report => report.quarters),
-    days: reports.flat_map(report => report.days),
-  }
-}
+const quarter_us = 900 * second
 
 fn hits_at(hose: Hose, times_ms: [Int]) -> List<Pulse> {
   times_ms.map(time_ms => Pulse { hose, time_us: 1000 * time_ms })
@@ -36,17 +17,13 @@ fn bouncing(hits: [Pulse], delay_us: Int) -> List<Pulse> {
   hits.flat_map(hit => [hit, Pulse { ..hit, time_us: hit.time_us + delay_us }])
 }
 
-// A car every 5 s from 1 s.
-fn early_cars(count: Size) -> List<Pulse> {
-  pulses_of(List.filled_by(count, at => Trip { time_us: (1 + 5 * at) * second }))
-}
-
 test "a car that meets another is counted once, though a third passed 30 s before" {
   early_count = each(1, 6)
   meeting =
     hits_at(:a, [30_950, 31_057, 31_112, 31_251]) + hits_at(:b, [30_985, 31_010, 31_172, 31_179])
 
-  found = survey(early_cars(early_count) + bouncing(meeting, 15_000)).vehicles
+  stream = pulses_of(early_cars(early_count)) + bouncing(meeting, 15_000)
+  found = survey(stream, until_us: quarter_us).vehicles
   expect found.map(vehicle => vehicle.class_id) == List<Int?>.filled(early_count + 2, car)
   expect found.filter(vehicle => vehicle.direction is :b_to_a).map(vehicle => vehicle.time_us)
     == [30_985_000]
@@ -58,7 +35,8 @@ test "a truck that meets a car gains no motorbike" {
     Trip { time_us: 31_032_000, kmh: 60.0, direction: :b_to_a },
   ])
 
-  found = survey(early_cars(6) + bouncing(meeting, 10_000)).vehicles
+  stream = pulses_of(early_cars(6)) + bouncing(meeting, 10_000)
+  found = survey(stream, until_us: quarter_us).vehicles
   expect found.map(vehicle => vehicle.class_id) == [car, car, car, car, car, car, truck, car]
 }
 
@@ -68,19 +46,21 @@ fn expect_no_vehicle(report: Report) {
 }
 
 test "a fast car with a missed pulse is no vehicle, though its hits bounce" {
-  expect_no_vehicle(survey(bouncing(hits_at(:a, [1000, 1081]) + hits_at(:b, [1030]), 16_000)))
+  hits = hits_at(:a, [1000, 1081]) + hits_at(:b, [1030])
+  expect_no_vehicle(survey(bouncing(hits, 16_000), until_us: quarter_us))
 }
 
 test "nor is a car with any pulse missed, on hoses 3 m apart" {
   var hits = pulses_of([Trip { spacings_mm: [2300] }], 3000)
   hits.remove(each(0..4))
-  expect_no_vehicle(survey(bouncing(hits, 9000), Settings { ..site, hose_gap_mm: 3000 }))
+  site = Settings { ..usual_site, hose_gap_mm: 3000 }
+  expect_no_vehicle(survey(bouncing(hits, 9000), site, until_us: quarter_us))
 }
 
 test "two axles are read as one just when they pass within bounce_us, as README.md says" {
   (kmh, axle_count, bounce_count) = each((126.0, 3, 2), (125.0, 4, 0))
   trip = Trip { kmh, direction: each(Direction.all), spacings_mm: [2700, 3500, 700] }
-  report = survey(pulses_of([trip]))
+  report = survey(pulses_of([trip]), until_us: quarter_us)
   expect report.vehicles.map(vehicle => vehicle.axles.size) == [axle_count]
   expect report.bounces.size == bounce_count and report.unexplained == []
 }
@@ -91,7 +71,7 @@ test "hoses that chatter for five minutes give no vehicle after their first few 
   })
 
   trip = Trip { time_us: 400 * second }
-  report = survey(chatter + pulses_of([trip]))
+  report = survey(chatter + pulses_of([trip]), until_us: quarter_us)
   axles = report.vehicles.flat_map(vehicle => vehicle.axles)
   expect axles.filter(axle => axle.exit_us() > 1_300_000) == trip.axles()
   expect report.vehicles.last()?.class_id == car

@@ -8,15 +8,13 @@ import ../src/averages { AverageDay }
 import ../src/calendar { Summary }
 import ../src/days { Day }
 import ../src/pulses { Direction, Hose, Pulse }
-import ../src/samples { Trip, class_table, pulses_of }
+import ../src/samples { Trip, class_table, minute, pulses_of }
 import ../src/settings { Settings }
 import ../src/totals { Quarter }
 import ../src/vehicles { Vehicle }
+import ./surveys { Log }
 
-const minute = 60_000_000
 const day_us = 24 * 60 * minute
-
-data Log { site: Settings, start_us: Int, stream: List<Pulse>, end_us: Int }
 
 // A quiet road, so that hours often tie. It has noisy quarters, and spells with one hose dead. Half
 // of the sites have a limit, which some of their pauses may exceed.
@@ -51,7 +49,7 @@ fn log_for(seed: Int) -> Log {
     time_us += minute * rng.between(1, if rng.chance(0.5) { 10 } else { longest_pause_min })
   }
 
-  Log { site, start_us, stream: stream.filter(pulse => pulse.time_us < end_us), end_us }
+  Log { site, start_us, stream: stream.filter(pulse => pulse.time_us < end_us), until_us: end_us }
 }
 
 // A quarter with its vehicles, and where it falls in local time.
@@ -198,11 +196,11 @@ test "the days and the summaries are those of the reliable quarters" (seed: Int)
     if at == log.stream.size * 2 / 3 { expect_summary(counter.summary(), reports, log.site) }
   }
 
-  for time_us in (log.stream.last()?.time_us else log.start_us)..log.end_us by day_us {
+  for time_us in (log.stream.last()?.time_us else log.start_us)..log.end_us() by day_us {
     reports.push(counter.advance(time_us))
   }
 
-  reports.push(counter.advance(log.end_us))
+  reports.push(counter.advance(log.end_us()))
   reports.push(counter.finish())
   final = reports.last()?.summary else panic("the finish gives one")
   expect_summary(final, reports, log.site)

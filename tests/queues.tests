@@ -1,46 +1,23 @@
 // Runs the counter on slow queues, whose gaps are no longer than a truck's wheelbase.
 
 import random
-import ../roadtube { Counter, Report }
 import ../src/classes
-import ../src/pulses { Axle, Direction, Pulse }
-import ../src/samples { Trip, car, class_table, pulses_of, semi, towing, truck }
-import ../src/settings { Settings }
+import ../src/pulses { Axle, Direction }
+import ../src/samples {
+  Trip, car, class_table, early_cars, pulses_of, second, semi, towing, truck, usual_site,
+}
 import ../src/vehicles { Vehicle }
+import ./surveys { survey }
 
-const site = Settings { hose_gap_mm: 1000, classes: class_table }
-const second = 1_000_000
 const slow = Trip { time_us: second, kmh: 9.0 }
 
-// Runs a survey from time 0 until the end of the last pulse's quarter hour.
-fn survey_pulses(log: [Pulse]) -> Report {
-  var counter = Counter.new(site, 0), reports = List<Report>(), last_us = 0
-  for pulse in log {
-    reports.push(counter.push(pulse.hose, pulse.time_us))
-    last_us = pulse.time_us
-  }
-
-  reports.push(counter.advance(last_us.round_up(900 * second)))
-  reports.push(counter.finish())
-  Report {
-    vehicles: reports.flat_map(report => report.vehicles),
-    bounces: reports.flat_map(report => report.bounces),
-    unexplained: reports.flat_map(report => report.unexplained),
-    outages: reports.flat_map(report => report.outages),
-    quarters: reports.flat_map(report => report.quarters),
-    days: reports.flat_map(report => report.days),
-  }
-}
-
-fn survey(trips: [Trip]) -> Report { survey_pulses(pulses_of(trips)) }
-
 fn classes_of(trips: [Trip]) -> List<Int?> {
-  survey(trips).vehicles.map(vehicle => vehicle.class_id)
+  survey(pulses_of(trips)).vehicles.map(vehicle => vehicle.class_id)
 }
 
 // Whether each vehicle is reported with exactly its own pulses.
 fn is_read_right(trips: [Trip]) -> Bool {
-  survey(trips).vehicles.map(vehicle => vehicle.axles) == trips.map(trip => trip.axles())
+  survey(pulses_of(trips)).vehicles.map(vehicle => vehicle.axles) == trips.map(trip => trip.axles())
 }
 
 fn cars(count: Size) -> List<List<Int>> { List.filled(count, [2700]) }
@@ -60,7 +37,7 @@ test "eight cars at 9 km/h are eight cars" {
   trips = queue(cars(8))
   expect pulses_of(trips)[..5].map(pulse => pulse.time_us / 1000) == [1000, 1400, 2080, 2480, 3800]
 
-  report = survey(trips)
+  report = survey(pulses_of(trips))
   expect report.vehicles.size == 8 and report.unexplained == []
   for vehicle in report.vehicles {
     expect vehicle.class_id == car and vehicle.direction is :a_to_b
@@ -89,28 +66,30 @@ test "a truck that's longer than the gaps doesn't hide the cars around it" {
 test "a missed pulse loses its own car, and at most two more" {
   var log = pulses_of(queue(cars(24)))
   log.remove(each(0..log.size))
-  expect 21 <= survey_pulses(log).vehicles.size <= 23
+  expect 21 <= survey(log).vehicles.size <= 23
 }
 
 test "a vehicle that the table lacks hides at most three of the cars around it" {
   ahead = each(0..25)
-  expect 22 <= survey(queue(cars(ahead) + [[8000]] + cars(24 - ahead))).vehicles.size <= 25
+  trips = queue(cars(ahead) + [[8000]] + cars(24 - ahead))
+  expect 22 <= survey(pulses_of(trips)).vehicles.size <= 25
 }
 
 test "two cars that are too close don't hide the cars around them" {
   ahead = each(0..23)
   trips = queue(cars(ahead) + [[2700, 2800, 2700]] + cars(22 - ahead))
-  expect 23 <= survey(trips).vehicles.size <= 24
+  expect 23 <= survey(pulses_of(trips)).vehicles.size <= 24
 }
 
 test "a crawling queue that the search breaks inside a semi keeps its cars" {
   shapes = [3803, 2804, 2333, 2569, 4047, 2441, 2953, 2792, 3654].map(mm => List.filled(1, mm))
     + [[4169, 7286, 1419, 1412], [2891], [2991], [2836], [2842], [4156, 1320], [2446], [2597]]
-  expect survey(queue(shapes, Trip { kmh: 6.4984 }, 3161)).vehicles.size == 17
+  expect survey(pulses_of(queue(shapes, Trip { kmh: 6.4984 }, 3161))).vehicles.size == 17
 }
 
 test "each car of a queue is counted in the quarter when it arrived" {
-  quarters = survey(queue(cars(8), Trip { ..slow, time_us: 890 * second })).quarters
+  trips = queue(cars(8), Trip { ..slow, time_us: 890 * second })
+  quarters = survey(pulses_of(trips), until_us: 1800 * second).quarters
   expect quarters.map(quarter => quarter.to_us / second) == [900, 1800]
   for quarter in quarters {
     expect quarter.reliability is :reliable and quarter.a_to_b.vehicles == 4
@@ -119,7 +98,7 @@ test "each car of a queue is counted in the quarter when it arrived" {
 }
 
 test "a tight queue that's run together marks its quarter" {
-  report = survey(queue(cars(24), gap_mm: 2800))
+  report = survey(pulses_of(queue(cars(24), gap_mm: 2800)), until_us: 900 * second)
   expect report.vehicles.map(vehicle => vehicle.class_id) == [none, none, none]
   expect report.unexplained == []
   expect report.quarters.map(quarter => quarter.reliability) == [:noisy]
@@ -136,16 +115,12 @@ test "five slow trucks are five trucks, though a car passed over 20 s before" {
   line = queue(trucks(5, 7000), Trip { time_us: 27 * second, kmh: 6.0 }, 6000)
   expect pulses_of(line)[..5].map(pulse => pulse.time_us / 100_000) == [270, 276, 312, 318, 348]
 
-  report = survey([Trip { time_us: each(0..=6) * second }] + line)
+  trips = [Trip { time_us: each(0..=6) * second }] + line
+  report = survey(pulses_of(trips), until_us: 900 * second)
   expect report.vehicles.map(vehicle => vehicle.spacings_mm) == cars(1) + trucks(5, 7000)
   expect report.vehicles.map(vehicle => vehicle.class_id)
     == [car, truck, truck, truck, truck, truck]
   expect report.quarters.map(quarter => quarter.reliability) == [:reliable]
-}
-
-// A car every 5 s from 1 s to 21 s, so that the road is never empty for long.
-fn early_cars(direction: Direction) -> List<Trip> {
-  List.filled_by(5, at => Trip { time_us: (1 + 5 * at) * second, direction })
 }
 
 test "a line of trucks that passes within 30 s loses none, alone or behind cars" {
@@ -153,7 +128,7 @@ test "a line of trucks that passes within 30 s loses none, alone or behind cars"
     each((12, 7000, 30.0, 5000), (20, 7000, 30.0, 5000), (6, 5500, 9.0, 3500), (8, 5500, 9.0, 3500))
 
   direction = each(Direction.all)
-  (ahead, time_us) = each((List<Trip>(), second), (early_cars(direction), 27 * second))
+  (ahead, time_us) = each((List<Trip>(), second), (early_cars(5, direction), 27 * second))
   line = queue(trucks(count, wheelbase_mm), Trip { time_us, kmh, direction }, gap_mm)
   expect is_read_right(ahead + line)
   expect classes_of(ahead + line)[ahead.size..].all(class_id => class_id == truck)
@@ -171,7 +146,7 @@ fn counted_of_1000(min_gap_mm: Int, max_gap_mm: Int, seed: Int) -> Int {
     }
   }
 
-  survey(trips).vehicles.size
+  survey(pulses_of(trips)).vehicles.size
 }
 
 test "nearly all of 1,000 varied cars in queues are counted" {
@@ -240,7 +215,7 @@ test "queues are reported in order, and never in an unclassified vehicle" (seed:
     log.remove(missed)
   }
 
-  found = survey_pulses(log).vehicles
+  found = survey(log).vehicles
   expect found.map(vehicle => vehicle.time_us).is_sorted()
   expect not found.any(vehicle => vehicle.class_id is none and has_queue(vehicle))
 }
@@ -250,7 +225,7 @@ test "100 queues of the table's vehicles, with roomy gaps, leave nothing unclass
   var rng = random.new(each(0..100))
   shapes = random_shapes(edit rng)
   trips = queue(shapes, Trip { kmh: 6.0 + 14.0 * rng.float() }, rng.between(3000, 5500))
-  report = survey(trips)
+  report = survey(pulses_of(trips))
   expect report.vehicles.all(vehicle => vehicle.class_id is not none) and report.unexplained == []
 }
 
@@ -282,14 +257,14 @@ test "any line of trucks with roomy gaps is read right, if it passes within 30 s
   var rng = random.new(seed)
   (lead, wheelbase_mm) = (random_lead(edit rng), rng.between(4300, 7100))
   shapes = List.filled_by(rng.between(2, 30), _ => List.filled(1, wheelbase_mm + rng.below(300)))
-  ahead = early_cars(lead.direction).first_items(rng.between(0, 5))
+  ahead = early_cars(rng.between(0, 5), lead.direction)
   expect is_read_right(ahead + roomy_line(edit rng, shapes, lead))
 }
 
 // Whether these vehicles of one lane, if taken together, could be cut into several of the table.
 fn can_be_cut_together(neighbors: [Vehicle]) -> Bool {
   axles: List<Axle> = neighbors.flat_map(vehicle => vehicle.axles)
-  joined = vehicles.measure(axles, site.hose_gap_mm, class_table)
+  joined = vehicles.measure(axles, usual_site.hose_gap_mm, class_table)
   joined.class_id is none and can_be_cut(joined, 0, axles.size - 1)
 }
 
@@ -313,8 +288,8 @@ fn expect_nothing_left_to_cut(seed: Int) {
     else => [rng.between(3300, 7400)]
   })
 
-  trips = early_cars(lead.direction) + roomy_line(edit rng, shapes, lead)
-  lane = survey(trips).vehicles.filter(vehicle => vehicle.direction == lead.direction)
+  trips = early_cars(5, lead.direction) + roomy_line(edit rng, shapes, lead)
+  lane = survey(pulses_of(trips)).vehicles.filter(vehicle => vehicle.direction == lead.direction)
   for first in 0..lane.size {
     for last in first..lane.size {
       neighbors = lane[first..last + 1]

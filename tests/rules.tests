@@ -2,20 +2,19 @@
 // worked out from the whole stream, with nothing of the library's.
 
 import random
-import ../roadtube { Counter, Report }
+import ../roadtube { Counter }
 import ../src/pulses { Direction, Hose, Pulse }
-import ../src/samples { Trip, class_table, pulses_of }
+import ../src/samples { Trip, class_table, pulses_of, usual_site }
 import ../src/settings { Settings }
 import ../src/totals { Quarter }
 import ../src/vehicles { Vehicle }
 import ../src/watch { Outage }
+import ./surveys { Call, Log, survey }
 
 const quarter_us = 900_000_000
 
-// All that a survey is given.
-data Log { site: Settings, start_us: Int, stream: List<Pulse> }
-
-const usual_site = Settings { hose_gap_mm: 1000, classes: class_table, outage_hits: 4 }
+// It takes a hose to have failed sooner than usual, so that outages are common.
+const wary_site = Settings { ..usual_site, outage_hits: 4 }
 
 fn pick(edit rng: random.Rng, options: [Int]) -> Int { options[rng.below(options.size)] }
 
@@ -76,37 +75,6 @@ fn random_stream(edit rng: random.Rng, site: Settings, start_us: Int) -> List<Pu
   stream.sorted_by(pulse => pulse.time_us)
 }
 
-// Returns each call's time and report. Before each pulse, it calls `advance` this many times.
-fn calls(log: Log, advances: Int) -> List<(Int, Report)> {
-  var counter = Counter.new(log.site, log.start_us), made = List<(Int, Report)>()
-  var now = log.start_us
-  for pulse in log.stream {
-    for step in 1..=advances {
-      time_us = now + (pulse.time_us - now) * step / advances
-      made.push((time_us, counter.advance(time_us)))
-    }
-
-    now = pulse.time_us
-    made.push((now, counter.push(pulse.hose, now)))
-  }
-
-  made.push((now, counter.finish()))
-  made
-}
-
-fn survey(log: Log, advances: Int = 0) -> Report {
-  reports = calls(log, advances).map(((_, report)) => report)
-  Report {
-    vehicles: reports.flat_map(report => report.vehicles),
-    bounces: reports.flat_map(report => report.bounces),
-    unexplained: reports.flat_map(report => report.unexplained),
-    outages: reports.flat_map(report => report.outages),
-    quarters: reports.flat_map(report => report.quarters),
-    days: reports.flat_map(report => report.days),
-    summary: reports.last()?.summary,
-  }
-}
-
 // A queue in one lane or both. It lasts over a minute, so its front is reported while its back is
 // still to come. Its gaps may or may not be roomy, and a few of its pulses may be missed.
 fn random_queues(edit rng: random.Rng, site: Settings, start_us: Int) -> List<Pulse> {
@@ -134,9 +102,9 @@ fn random_queues(edit rng: random.Rng, site: Settings, start_us: Int) -> List<Pu
   stream
 }
 
-// Each seed is tried at the usual site, and at one that's drawn.
+// Each seed is tried at the wary site, and at one that's drawn.
 fn site_and_start(edit rng: random.Rng) -> (Settings, Int) {
-  if each(true, false) { return (usual_site, 600_000_000) }
+  if each(true, false) { return (wary_site, 600_000_000) }
   site = random_site(edit rng)
   (site, pick(edit rng, [0, quarter_us - 1, 1_799_308_800_000_000, (1 << 59) - (1 << 36)]))
 }
@@ -153,17 +121,13 @@ fn queue_log_for(seed: Int) -> Log {
   Log { site, start_us, stream: random_queues(edit rng, site, start_us) }
 }
 
-fn Log.end_us(self) -> Int {
-  @stream.last().map(pulse => pulse.time_us + 1) else @start_us
-}
-
 fn in_order(stream: [Pulse]) -> List<Pulse> {
   stream.sorted_by(pulse => (pulse.time_us, Int(pulse.hose)))
 }
 
 test "every pulse is reported exactly once" (seed: Int) {
   log = log_for(seed)
-  report = survey(log)
+  report = log.survey()
   in_axles = report.vehicles.flat_map(vehicle => vehicle.axles).flat_map(axle => {
     [Pulse { hose: :a, time_us: axle.a_us }, Pulse { hose: :b, time_us: axle.b_us }]
   })
@@ -173,7 +137,7 @@ test "every pulse is reported exactly once" (seed: Int) {
 
 test "a bounce comes just after another pulse on its hose" (seed: Int) {
   log = log_for(seed)
-  for bounce in survey(log).bounces {
+  for bounce in log.survey().bounces {
     expect log.stream.count(
       pulse => pulse.hose == bounce.hose
         and 0 <= bounce.time_us - pulse.time_us <= log.site.bounce_us
@@ -190,7 +154,7 @@ test "vehicles that were cut from a long queue keep the same limits" (seed: Int)
 }
 
 fn expect_plausible_vehicles(log: Log) {
-  vehicles = survey(log).vehicles
+  vehicles = log.survey().vehicles
   expect vehicles.map(vehicle => vehicle.time_us).is_sorted()
 
   for vehicle in vehicles {
@@ -216,7 +180,7 @@ test "no two axles in one direction are within bounce_us on both hoses" (seed: I
   bounces = log.stream.map(pulse => Pulse { ..pulse, time_us: pulse.time_us + delay_us })
   log.stream = in_order(log.stream + bounces)
 
-  axles = survey(log).vehicles.flat_map(vehicle => vehicle.axles)
+  axles = log.survey().vehicles.flat_map(vehicle => vehicle.axles)
   for at, axle in axles {
     for other in axles[..at] {
       apart_us = max((other.a_us - axle.a_us).abs(), (other.b_us - axle.b_us).abs())
@@ -227,7 +191,7 @@ test "no two axles in one direction are within bounce_us on both hoses" (seed: I
 
 test "the quarters cover the survey, and count what was reported in them" (seed: Int) {
   log = log_for(seed)
-  report = survey(log)
+  report = log.survey()
 
   var from_us = log.start_us
   end_us = log.end_us()
@@ -272,7 +236,7 @@ fn hits_and_echoes(log: Log) -> (List<Pulse>, List<Pulse>) {
 
 test "a pulse that's in no axle is a bounce just when it follows a hit" (seed: Int) {
   log = log_for(seed)
-  report = survey(log)
+  report = log.survey()
   (hits, echoes) = hits_and_echoes(log)
   for (listed, allowed) in [(report.bounces, echoes), (report.unexplained, hits)] {
     for pulse in listed {
@@ -284,7 +248,7 @@ test "a pulse that's in no axle is a bounce just when it follows a hit" (seed: I
 // Hoses that each rattle for up to 70 s, perhaps with a few lulls, while some cars pass.
 fn rattling_log_for(seed: Int) -> Log {
   var rng = random.new(seed)
-  site = Settings { ..usual_site, bounce_us: pick(edit rng, [20_000, 50_000]) }
+  site = Settings { ..wary_site, bounce_us: pick(edit rng, [20_000, 50_000]) }
   var stream = pulses_of(List.filled_by(8, _ => Trip { time_us: rng.below(70_000_000) }))
   for hose in Hose.all {
     var time_us = pick(edit rng, [0, 29_900_000]) + rng.below(100_000)
@@ -320,7 +284,7 @@ fn wheel_times(log: Log, hose: Hose) -> Set<Int> {
 test "no axle is made of a hose's chatter or ringing, however long it lasts" (seed: Int) {
   log = rattling_log_for(seed)
   (on_a, on_b) = (wheel_times(log, :a), wheel_times(log, :b))
-  for vehicle in survey(log).vehicles {
+  for vehicle in log.survey().vehicles {
     expect vehicle.axles.all(axle => on_a.has(axle.a_us) and on_b.has(axle.b_us))
   }
 }
@@ -342,7 +306,7 @@ fn outages_in(log: Log) -> List<Outage> {
 
 test "a quarter is marked as failed just when it overlaps a hose's silence" (seed: Int) {
   log = log_for(seed)
-  report = survey(log)
+  report = log.survey()
   expected = outages_in(log)
 
   expect report.outages == expected
@@ -378,7 +342,7 @@ test "a quarter that has a long queue in it is marked by the same rule" (seed: I
 }
 
 fn expect_right_marks(log: Log) {
-  report = survey(log)
+  report = log.survey()
   for quarter in report.quarters {
     if quarter.reliability is :hose_failed { continue }
     (from_us, to_us) = (quarter.from_us, quarter.to_us)
@@ -404,7 +368,7 @@ fn expect_right_marks(log: Log) {
 
 test "a quarter has each class once, in the table's order, and its mean speeds" (seed: Int) {
   log = log_for(seed)
-  report = survey(log)
+  report = log.survey()
   class_ids = Set.of(log.site.classes.map(row => row.class_id)).keys()
   for quarter in report.quarters {
     for direction in Direction.all {
@@ -429,7 +393,7 @@ test "a quarter has each class once, in the table's order, and its mean speeds" 
 test "each pulse is reported within a minute, and those in no axle come in order" (seed: Int) {
   log = log_for(seed)
   var before_us = log.start_us
-  for (now, report) in calls(log, advances: 2) {
+  for Call { time_us: now, report } in log.calls(:before_each_pulse(2)) {
     // None was a minute old yet at the call before, or it would have been due then.
     expect report.vehicles.all(vehicle => before_us - vehicle.time_us < 60_000_000)
     expect (report.bounces + report.unexplained).all(
@@ -438,7 +402,7 @@ test "each pulse is reported within a minute, and those in no axle come in order
     before_us = now
   }
 
-  all = survey(log)
+  all = log.survey()
   expect all.bounces.map(pulse => pulse.time_us).is_sorted()
   expect all.unexplained.map(pulse => pulse.time_us).is_sorted()
 }
@@ -463,12 +427,12 @@ test "a quarter is held back over a minute only while a hose's silence is in dou
 
 test "calling advance between pulses changes no result" (seed: Int) {
   log = log_for(seed)
-  expect survey(log, advances: 3) == survey(log)
+  expect log.survey(:before_each_pulse(3)) == log.survey()
 }
 
 test "calling advance moves no cut in a long queue" (seed: Int) {
   log = queue_log_for(seed)
-  expect survey(log, advances: 3) == survey(log)
+  expect log.survey(:before_each_pulse(3)) == log.survey()
 }
 
 test "waiting before the end of a survey moves no cut in a long queue" (seed: Int) {
@@ -520,9 +484,9 @@ test "the pulses that follow 20 s without any give the same vehicles, whatever c
   resume_us = (before.last()?.time_us else 0) + pause_us
   after = random_traffic(edit rng, site, resume_us)
 
-  both = survey(Log { site, start_us: 0, stream: before + after })
+  both = survey(before + after, site)
   expect both.vehicles.filter(vehicle => vehicle.time_us >= resume_us)
-    == survey(Log { site, start_us: 0, stream: after }).vehicles
+    == survey(after, site).vehicles
 }
 
 // A drawn stream at a site with a limit. Some of its pauses are stretched to about that limit or
@@ -567,7 +531,7 @@ fn Log.is_silent_at(self, time_us: Int, now: Int) -> Bool {
 test "a limit changes just the marks of the quarters that a long silence touches" (seed: Int) {
   log = silent_log_for(seed)
   (report, plain) =
-    (survey(log), survey(Log { ..log, site: Settings { ..log.site, max_silence_us: 0 } }))
+    (log.survey(), Log { ..log, site: Settings { ..log.site, max_silence_us: 0 } }.survey())
   expect (report.vehicles, report.bounces, report.unexplained, report.outages)
     == (plain.vehicles, plain.bounces, plain.unexplained, plain.outages)
 
@@ -586,7 +550,7 @@ test "with a limit, a quarter is hose_failed just when its outage had shown by i
   seed: Int,
 ) {
   log = silent_log_for(seed)
-  for at, (_, report) in calls(log, advances: 1) {
+  for at, Call { report, .. } in log.calls(:before_each_pulse(1)) {
     if report.quarters.is_empty() { continue }
 
     // Every second call is a push.
@@ -604,7 +568,7 @@ test "with a limit, a quarter is hose_failed just when its outage had shown by i
 test "a long silence's quarter waits at most a minute, once it's the next to report" (seed: Int) {
   log = silent_log_for(seed)
   var reported_us = log.start_us
-  for (now, report) in calls(log, advances: 4) {
+  for Call { time_us: now, report } in log.calls(:before_each_pulse(4)) {
     reported_us = report.quarters.last()?.to_us else reported_us
     is_overdue = now - (reported_us + 1).round_up(quarter_us) >= 60_000_000
     expect not (is_overdue and log.is_silent_at(reported_us, now))
@@ -613,5 +577,5 @@ test "a long silence's quarter waits at most a minute, once it's the next to rep
 
 test "calling advance in a long silence changes no result" (seed: Int) {
   log = silent_log_for(seed)
-  expect survey(log, advances: 3) == survey(log)
+  expect log.survey(:before_each_pulse(3)) == log.survey()
 }

@@ -1,20 +1,17 @@
 // Spells with no pulse on either hose, and the quarters that they touch.
 
-import ../roadtube { Counter, Report }
-import ../src/calendar { Summary }
-import ../src/days { Day }
-import ../src/pulses { Hose, Pulse }
-import ../src/samples { Trip, cars, class_table, pulses_of }
+import ../roadtube { Report }
+import ../src/pulses { Pulse }
+import ../src/samples {
+  Trip, cars, day, felt_by, hour, minute, monday, pulses_of, tuesday, usual_site,
+}
 import ../src/settings { Settings }
-import ../src/totals { Quarter, Reliability }
+import ../src/totals { Reliability }
+import ./surveys { Call, Log, Ticks }
 
-const minute = 60_000_000
-const hour = 60 * minute
-const day = 24 * hour
+const site = Settings { ..usual_site, max_silence_us: 2 * hour }
 
-// 4 January 2027.
-const monday = 1_799_020_800_000_000
-const tuesday = monday + day
+const each_minute = Ticks.at_intervals(minute)
 
 // From a car's first pulse to its last.
 const crossing_us = 266_400
@@ -23,42 +20,15 @@ fn on_monday(hours: Int, minutes: Int = 0) -> Int { monday + hours * hour + minu
 
 fn on_tuesday(hours: Int, minutes: Int = 0) -> Int { on_monday(hours, minutes) + day }
 
-data Log {
-  stream: List<Pulse>,
-  from_us: Int = monday,
-  to_us: Int = tuesday + day,
-  max_silence_us: Int = 2 * hour,
+fn two_days(stream: [Pulse]) -> Log {
+  Log { stream, site, start_us: monday, until_us: tuesday + day }
 }
 
-// Each call's time and report, of which the last is the finish's.
-data Survey { calls: List<(Int, Report)> }
-
-// If it's ticking, the clock is also advanced at each whole minute.
-fn Log.survey(self, is_ticking: Bool = false) -> Survey {
-  site = Settings { hose_gap_mm: 1000, classes: class_table, max_silence_us: @max_silence_us }
-  var counter = Counter.new(site, @from_us), calls = List<(Int, Report)>()
-  var steps = @stream.map(pulse => (pulse.time_us, some(pulse.hose)))
-  if is_ticking {
-    for time_us in @from_us..@to_us by minute { steps.push((time_us, none)) }
-  }
-
-  for (time_us, hit) in steps.sorted_by(step => step.0) {
-    report = if hit is some(hose) { counter.push(hose, time_us) } else { counter.advance(time_us) }
-    calls.push((time_us, report))
-  }
-
-  calls.push((@to_us, counter.advance(@to_us)))
-  calls.push((@to_us, counter.finish()))
-  Survey { calls }
+fn monday_from_eight(stream: [Pulse], until_us: Int) -> Log {
+  Log { stream, site, start_us: on_monday(8), until_us }
 }
 
-fn Survey.quarters(self) -> List<Quarter> { @calls.flat_map(((_, report)) => report.quarters) }
-
-fn Survey.days(self) -> List<Day> { @calls.flat_map(((_, report)) => report.days) }
-
-fn Survey.summary(self) -> Summary { @calls.last()?.1.summary else panic("the finish gives one") }
-
-fn Survey.marks(self) -> List<Reliability> { @quarters().map(quarter => quarter.reliability) }
+fn Report.marks(self) -> List<Reliability> { @quarters.map(quarter => quarter.reliability) }
 
 // Each mark, so many times.
 fn runs(counts: [(Int, Reliability)]) -> List<Reliability> {
@@ -71,21 +41,21 @@ fn lost_morning() -> List<Pulse> {
 }
 
 test "a long silence's quarters keep their counts, and add nothing to the day or the summary" {
-  run = Log { stream: lost_morning() }.survey()
+  run = two_days(lost_morning()).survey()
   expect run.marks() == runs([(96 + 39, :reliable), (18, :silent), (39, :reliable)])
 
-  silent = run.quarters().filter(quarter => quarter.reliability is :silent)
+  silent = run.quarters.filter(quarter => quarter.reliability is :silent)
   expect silent[0].from_us == on_tuesday(9, 45) and silent[17].to_us == on_tuesday(14, 15)
   expect silent.map(quarter => quarter.a_to_b.vehicles) == [1] + List.filled(16, 0) + [1]
-  expect run.days().map(each => (each.reliable_quarters, each.a_to_b.vehicles))
+  expect run.days.map(each => (each.reliable_quarters, each.a_to_b.vehicles))
     == [(96, 96), (78, 78)]
-  expect run.summary().weekday.totals?.a_to_b.vehicles == 96.0
+  expect run.summary?.weekday.totals?.a_to_b.vehicles == 96.0
 }
 
 test "with no limit, a silence looks like an empty road" {
-  run = Log { stream: lost_morning(), max_silence_us: 0 }.survey()
+  run = Log { ..two_days(lost_morning()), site: usual_site }.survey()
   expect run.marks() == runs([(192, :reliable)])
-  expect run.summary().weekday.totals?.a_to_b.vehicles == 88.0
+  expect run.summary?.weekday.totals?.a_to_b.vehicles == 88.0
 }
 
 test "a quarter is silent rather than noisy" {
@@ -94,7 +64,7 @@ test "a quarter is silent rather than noisy" {
     Pulse { hose: :b, time_us: on_tuesday(9, 51) },
   ]
 
-  quarter = Log { stream: lost_morning() + strays }.survey().quarters()[96 + 39]
+  quarter = two_days(lost_morning() + strays).survey().quarters[96 + 39]
   expect quarter.from_us == on_tuesday(9, 45)
   expect quarter.unexplained == 2 and quarter.reliability is :silent
 }
@@ -103,7 +73,7 @@ test "a quarter is silent rather than noisy" {
 fn two_cars(apart_us: Int) -> Log {
   times_us = [on_monday(8, 1), on_monday(8, 1) + crossing_us + apart_us]
   stream = pulses_of(times_us.map(time_us => Trip { time_us }))
-  Log { stream, from_us: on_monday(8), to_us: on_monday(10, 15) }
+  monday_from_eight(stream, on_monday(10, 15))
 }
 
 test "a silence is long only if it lasts more than the limit" {
@@ -119,9 +89,9 @@ test "a silence begins at a bounce, if that's the last pulse" {
 }
 
 test "a silence may run from the survey's start to its end, and is silent rather than partial" {
-  log = Log { stream: [], from_us: on_monday(8), to_us: on_monday(10) }
+  log = monday_from_eight([], on_monday(10))
   expect log.survey().marks() == runs([(8, :reliable)])
-  expect Log { ..log, to_us: on_monday(10, 5) }.survey().marks() == runs([(9, :silent)])
+  expect Log { ..log, until_us: on_monday(10, 5) }.survey().marks() == runs([(9, :silent)])
 }
 
 test "a pulse just as the quarter turns begins or ends a silence in the new quarter" {
@@ -131,45 +101,47 @@ test "a pulse just as the quarter turns begins or ends a silence in the new quar
     Pulse { hose: :b, time_us: on_monday(11) - early_us },
   ]
 
-  expect Log { stream, from_us: on_monday(8), to_us: on_monday(11, 30) }.survey().marks()
+  expect monday_from_eight(stream, on_monday(11, 30)).survey().marks()
     == runs([(before, :reliable), (12, :silent), (2 - before, :reliable)])
 }
 
-// One car a quarter on Monday between these hours, which only this hose feels.
-fn felt_by(hose: Hose, from_hour: Int, to_hour: Int) -> List<Pulse> {
-  pulses_of(cars(1, on_monday(from_hour), on_monday(to_hour))).filter(pulse => pulse.hose == hose)
+// One car a quarter between these hours.
+fn monday_cars(from_hour: Int, to_hour: Int) -> List<Trip> {
+  cars(1, on_monday(from_hour), on_monday(to_hour))
 }
 
 test "a silence that begins in an outage leaves its quarters hose_failed" {
-  log = Log { stream: felt_by(each(:a, :b), 8, 9), from_us: on_monday(8), to_us: on_monday(12) }
+  log = monday_from_eight(felt_by(each(:a, :b), monday_cars(8, 9)), on_monday(12))
   expect log.survey().marks() == runs([(16, :hose_failed)])
 }
 
 test "both hoses being off for 18 hours doesn't lower a week's average daily traffic" {
   (off_us, to_us) = (on_tuesday(4), monday + 7 * day)
   stream = pulses_of(cars(2, monday, off_us) + cars(2, off_us + 18 * hour, to_us))
-  expect Log { stream, to_us }.survey().summary().average_daily_traffic?.a_to_b == 192.0
+  run = Log { stream, site, start_us: monday, until_us: to_us }.survey()
+  expect run.summary?.average_daily_traffic?.a_to_b == 192.0
 }
 
 // The time of the call that gave each quarter, for those that begin between these times.
-fn Survey.reported_at(self, from_us: Int, to_us: Int) -> List<Int> {
-  @calls.flat_map(((time_us, report)) => {
-    report.quarters.filter(quarter => from_us <= quarter.from_us < to_us).map(_ => time_us)
+fn reported_at(calls: [Call], from_us: Int, to_us: Int) -> List<Int> {
+  calls.flat_map(call => {
+    call.report.quarters
+      .filter(quarter => from_us <= quarter.from_us < to_us)
+      .map(_ => call.time_us)
   })
 }
 
 test "once a silence is long, each of its quarters is reported as it ends" {
-  log = Log { stream: lost_morning() }
-  (run, plain) = (log.survey(is_ticking: true), log.survey())
-  expect run.reported_at(on_tuesday(9, 45), on_tuesday(14, 15))
+  log = two_days(lost_morning())
+  expect reported_at(log.calls(each_minute), on_tuesday(9, 45), on_tuesday(14, 15))
     == List.filled(8, on_tuesday(11, 47)) + List.filled_by(10, at => on_tuesday(12, 15 * at))
-  expect (run.quarters(), run.days(), run.summary())
-    == (plain.quarters(), plain.days(), plain.summary())
+  expect log.survey(each_minute) == log.survey()
 }
 
 test "a silence's quarters come with the day that they end" {
-  run = Log { stream: pulses_of(cars(1, monday, on_monday(20))), to_us: tuesday }.survey()
-  [(_, advanced), (_, finished)] = run.calls.last_items(2) else panic("two calls")
+  log = Log { stream: pulses_of(monday_cars(0, 20)), site, start_us: monday, until_us: tuesday }
+  reports = log.calls().map(call => call.report)
+  [advanced, finished] = reports.last_items(2) else panic("two calls")
   expect advanced.quarters.map(quarter => quarter.reliability) == runs([(17, :silent)])
   expect advanced.quarters[0].from_us == on_monday(19, 45)
   expect advanced.days.map(each => (each.from_us, each.reliable_quarters, each.a_to_b.vehicles))
@@ -179,41 +151,41 @@ test "a silence's quarters come with the day that they end" {
 
 test "a silence's last quarter waits for a car that's on the hoses as it ends" {
   stream = pulses_of([Trip { time_us: on_monday(11) - 1 }])
-  run = Log { stream, from_us: on_monday(8), to_us: on_monday(11, 15) }.survey(is_ticking: true)
+  log = monday_from_eight(stream, on_monday(11, 15))
+  run = log.survey(each_minute)
   expect run.marks() == runs([(12, :silent), (1, :reliable)])
-  expect run.quarters()[11].a_to_b.vehicles == 1
-  expect run.reported_at(on_monday(10, 45), on_monday(11)) == [on_monday(11, 1)]
+  expect run.quarters[11].a_to_b.vehicles == 1
+  expect reported_at(log.calls(each_minute), on_monday(10, 45), on_monday(11)) == [on_monday(11, 1)]
 }
 
 test "an outage that only shows after a long silence leaves its quarters silent" {
-  stream = pulses_of(cars(1, on_monday(8), on_monday(9))) + felt_by(:a, 12, 14)
-  run = Log { stream, from_us: on_monday(8), to_us: on_monday(14) }.survey(each(false, true))
+  stream = pulses_of(monday_cars(8, 9)) + felt_by(:a, monday_cars(12, 14))
+  run = monday_from_eight(stream, on_monday(14)).survey(each(:no_ticks, each_minute))
   expect run.marks() == runs([(3, :reliable), (14, :silent), (7, :hose_failed)])
-  expect run.calls.flat_map(((_, report)) => report.outages).map(outage => outage.from_us)
-    == [on_monday(8, 46) + crossing_us]
+  expect run.outages.map(outage => outage.from_us) == [on_monday(8, 46) + crossing_us]
 }
 
 test "a pulse that ends a silence and shows an outage gives the same marks as after advance" {
   strays = List.filled_by(7, at => Pulse { hose: :a, time_us: on_monday(8, 2 + at) })
-  stream = pulses_of(cars(1, on_monday(8), on_monday(8, 15))) + strays + felt_by(:a, 11, 12)
-  run = Log { stream, from_us: on_monday(8), to_us: on_monday(12) }.survey(each(false, true))
+  stream =
+    pulses_of(cars(1, on_monday(8), on_monday(8, 15))) + strays + felt_by(:a, monday_cars(11, 12))
+  run = monday_from_eight(stream, on_monday(12)).survey(each(:no_ticks, each_minute))
   expect run.marks() == runs([(12, :silent), (4, :hose_failed)])
 }
 
 test "a silence's quarters wait behind one that may yet have had a failed hose" {
   // B is last heard at 08:01, and A at 08:16. At noon, A comes back with or without B.
   (later, expected) = each(
-    (felt_by(:a, 12, 13), runs([(20, :hose_failed)])),
-    (
-      pulses_of(cars(1, on_monday(12), on_monday(13))),
-      runs([(1, :reliable), (16, :silent), (3, :reliable)]),
-    ),
+    (felt_by(:a, monday_cars(12, 13)), runs([(20, :hose_failed)])),
+    (pulses_of(monday_cars(12, 13)), runs([(1, :reliable), (16, :silent), (3, :reliable)])),
   )
 
   stream = pulses_of([Trip { time_us: on_monday(8, 1) }])
     + [Pulse { hose: :a, time_us: on_monday(8, 16) }]
     + later
-  run = Log { stream, from_us: on_monday(8), to_us: on_monday(13) }.survey(each(false, true))
-  expect run.marks() == expected
-  expect run.reported_at(on_monday(8), on_monday(13)).all(time_us => time_us > on_monday(12))
+  log = monday_from_eight(stream, on_monday(13))
+  ticks = each(Ticks.no_ticks, each_minute)
+  expect log.survey(ticks).marks() == expected
+  expect reported_at(log.calls(ticks), on_monday(8), on_monday(13))
+    .all(time_us => time_us > on_monday(12))
 }

@@ -2,11 +2,11 @@
 // passed.
 
 import random
-import ../roadtube { Counter }
 import ../src/pulses { Direction, Pulse }
-import ../src/samples { Trip, bike, car, class_table, pulses_of, semi, towing, truck, van }
+import ../src/samples { Trip, bike, car, pulses_of, semi, towing, truck, usual_site, van }
 import ../src/settings { Settings }
 import ../src/vehicles { Vehicle }
+import ./surveys { survey }
 
 data Road {
   vehicles_per_hour_each_way: F64,
@@ -100,13 +100,8 @@ fn score(road: Road, seed: Int) -> Score {
   var rng = random.new(seed)
   passages = Direction.all.flat_map(direction => random_lane(edit rng, road, direction))
 
-  var counter = Counter.new(Settings { hose_gap_mm: road.hose_gap_mm, classes: class_table }, 0)
-  var found = List<Vehicle>()
-  for pulse in logged(edit rng, road, passages) {
-    found.extend(counter.push(pulse.hose, pulse.time_us).vehicles)
-  }
-
-  found.extend(counter.finish().vehicles)
+  site = Settings { ..usual_site, hose_gap_mm: road.hose_gap_mm }
+  found = survey(logged(edit rng, road, passages), site).vehicles
   read_right = passages.count(passage => {
     near = found.partition_point(vehicle => vehicle.time_us <= passage.trip.time_us - 20_000)
     found[near..].first_items(2).any(vehicle => is_read_right(passage, vehicle))
