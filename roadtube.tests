@@ -1,14 +1,9 @@
 import random
-import ./src/pulses { Direction }
 import ./src/samples {
-  Trip, car, class_table, day, felt_by, minute, pulses_of, second, semi, usual_site,
+  Trip, car, class_table, day, delayed, felt_by, minute, pulses_of, second, semi, usual_site,
 }
 import ./src/totals { Reliability }
 import ./tests/surveys { joined, survey }
-
-fn delayed(originals: [Pulse], delay_us: Int) -> List<Pulse> {
-  originals.map(pulse => Pulse { ..pulse, time_us: pulse.time_us + delay_us })
-}
 
 test "a car is reported a minute after it arrived" {
   var counter = Counter.new(usual_site, 0)
@@ -19,77 +14,6 @@ test "a car is reported a minute after it arrived" {
   expect counter.advance(61 * second - 1) == joined([])
   expect counter.advance(61 * second).vehicles.map(vehicle => vehicle.class_id) == [car]
   expect counter.finish().vehicles == []
-}
-
-test "bounces are removed, even if every pulse has one" {
-  trip = Trip { kmh: each(10.0, 50.0, 130.0), spacings_mm: each([2700], [3800, 1300, 9000, 1300]) }
-  bounces = delayed(pulses_of([trip]), each(0, 5000, 20_000))
-
-  report = survey(pulses_of([trip]) + bounces)
-  expect report.vehicles.map(vehicle => vehicle.axles) == [trip.axles()]
-  expect report.bounces == bounces and report.unexplained == []
-}
-
-test "a vehicle is read right though every hit bounces many times" {
-  (trip, bounce_count, apart_us) = each(
-    (Trip { kmh: 24.0, spacings_mm: [3823, 7806, 1310, 1310] }, 8, 2000),
-    (Trip { kmh: 46.0, spacings_mm: [2333] }, 16, 1200),
-  )
-
-  hits = pulses_of([trip], 3000)
-  bounces = List.filled_by(bounce_count, at => delayed(hits, apart_us * (at + 1))).flatten()
-  report = survey(hits + bounces, Settings { ..usual_site, hose_gap_mm: 3000 })
-  expect report.vehicles.map(vehicle => vehicle.axles) == [trip.axles(3000)]
-}
-
-test "bounces change nothing about a lone vehicle, however many there are" (seed: Int) {
-  var rng = random.new(seed)
-  row = class_table[rng.below(class_table.size)]
-  trip = Trip {
-    kmh: 6.0 + 94.0 * rng.float(),
-    direction: Direction.all[rng.below(2)],
-    spacings_mm: row.spacings.map(range => rng.between(range.min_mm, range.max_mm)),
-  }
-
-  at_site = Settings { ..usual_site, hose_gap_mm: rng.between(100, 6000) }
-  hits = pulses_of([trip], at_site.hose_gap_mm)
-  most = rng.between(1, 30)
-  var bounces = List<Pulse>()
-  for hit in hits {
-    for _ in 0..rng.between(0, most) { bounces.extend(delayed([hit], rng.between(0, 20_000))) }
-  }
-
-  report = survey(hits + bounces, at_site)
-  expect report.vehicles == survey(hits, at_site).vehicles and report.unexplained == []
-}
-
-test "two axles that pass within bounce_us are read as one, as README.md says" {
-  (kmh, axle_count) = each((120.0, 4), (130.0, 3))
-  report = survey(pulses_of([Trip { kmh, spacings_mm: [2700, 3500, 700] }]))
-  expect report.vehicles.map(vehicle => vehicle.axles.size) == [axle_count]
-}
-
-test "hoses 1.5 m apart can reverse a slow queue, as README.md says" {
-  (hose_gap_mm, wrong_way) = each((1000, 0), (1500, 29))
-  lead = Trip { kmh: 6.0, spacings_mm: [2800] }
-  trips = List.filled_by(40, at => Trip { ..lead, time_us: lead.time_after(at * (2800 + 3050)) })
-  report = survey(pulses_of(trips, hose_gap_mm), Settings { ..usual_site, hose_gap_mm })
-  expect report.vehicles.count(vehicle => vehicle.direction is :b_to_a) == wrong_way
-}
-
-test "a hose that chatters isn't one long bounce" {
-  report = survey([0, 15_000, 20_001, 30_000].map(time_us => Pulse { hose: :a, time_us }))
-  expect report.unexplained.map(pulse => pulse.time_us) == [0, 20_001]
-  expect report.bounces.map(pulse => pulse.time_us) == [15_000, 30_000]
-}
-
-test "an oncoming wheel that looks like a bounce still gets its axle" {
-  near = Trip {}
-  oncoming = Trip { time_us: near.axles()[1].b_us + 8000, kmh: 70.0, direction: :b_to_a }
-
-  report = survey(pulses_of([near, oncoming]))
-  expect report.vehicles.map(vehicle => vehicle.axles) == [near.axles(), oncoming.axles()]
-  expect report.bounces == []
 }
 
 test "a slow truck stays whole wherever the backlog is cut" {
@@ -392,11 +316,6 @@ test "a hose that feels only some wheels marks its quarters" {
   }
 
   expect first_hour(survey(felt)) == List.filled(4, :noisy)
-}
-
-test "bounces don't count toward an outage" {
-  hits = List.filled_by(7, at => Pulse { hose: :a, time_us: at * second })
-  expect survey(hits + delayed(hits, 5000)).outages == []
 }
 
 test "an empty road is reliable, and a quarter that's cut short says so" {

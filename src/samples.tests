@@ -113,3 +113,7 @@ pub fn pulses_of(trips: [Trip], hose_gap_mm: Int = 1000) -> List<Pulse> {
 pub fn felt_by(hose: Hose, trips: [Trip]) -> List<Pulse> {
   pulses_of(trips).filter(pulse => pulse.hose == hose)
 }
+
+pub fn delayed(originals: [Pulse], delay_us: Int) -> List<Pulse> {
+  originals.map(pulse => Pulse { ..pulse, time_us: pulse.time_us + delay_us })
+}

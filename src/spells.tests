@@ -1,5 +1,5 @@
 // Each pulse is its time in milliseconds, and whether it's an echo.
-fn possible_wheels(heard: [(Int, Bool)]) -> List<(Int, Bool)> {
+fn wheels_among(heard: [(Int, Bool)]) -> List<(Int, Bool)> {
   var spell = Spell.new(), wheels = List<(Int, Bool)>()
   for (time_ms, is_echo) in heard {
     if spell.hear(1000 * time_ms, is_echo, 20_000) { wheels.push((time_ms, is_echo)) }
@@ -11,11 +11,11 @@ fn possible_wheels(heard: [(Int, Bool)]) -> List<(Int, Bool)> {
 test "only the first three echoes of a hit can be wheels" {
   ringing = List.filled_by(6, at => (at, at > 0))
   later = [(21, false), (22, true)]
-  expect possible_wheels(ringing + later) == ringing[..4] + later
+  expect wheels_among(ringing + later) == ringing[..4] + later
 }
 
 test "a hose that doesn't fall quiet has no wheels after its eighth hit, until it does" {
   chatter = List.filled_by(30, at => (20 * at, at % 2 == 1))
   after_quiet = (20 * 29 + 21, false)
-  expect possible_wheels(chatter + [after_quiet]) == chatter[..16] + [after_quiet]
+  expect wheels_among(chatter + [after_quiet]) == chatter[..16] + [after_quiet]
 }

@@ -1,12 +1,71 @@
 // Runs the counter on hoses that bounce or chatter, which mustn't add vehicles.
 
+import random
 import ../roadtube { Report }
 import ../src/pulses { Direction, Hose, Pulse }
-import ../src/samples { Trip, car, early_cars, pulses_of, second, truck, usual_site }
+import ../src/samples {
+  Trip, car, class_table, delayed, early_cars, pulses_of, second, truck, usual_site,
+}
 import ../src/settings { Settings }
 import ./surveys { survey }
 
 const quarter_us = 900 * second
+
+test "bounces are removed, even if every pulse has one" {
+  trip = Trip { kmh: each(10.0, 50.0, 130.0), spacings_mm: each([2700], [3800, 1300, 9000, 1300]) }
+  bounces = delayed(pulses_of([trip]), each(0, 5000, 20_000))
+
+  report = survey(pulses_of([trip]) + bounces)
+  expect report.vehicles.map(vehicle => vehicle.axles) == [trip.axles()]
+  expect report.bounces == bounces and report.unexplained == []
+}
+
+test "a vehicle is read right though every hit bounces many times" {
+  (trip, bounce_count, apart_us) = each(
+    (Trip { kmh: 24.0, spacings_mm: [3823, 7806, 1310, 1310] }, 8, 2000),
+    (Trip { kmh: 46.0, spacings_mm: [2333] }, 16, 1200),
+  )
+
+  hits = pulses_of([trip], 3000)
+  bounces = List.filled_by(bounce_count, at => delayed(hits, apart_us * (at + 1))).flatten()
+  report = survey(hits + bounces, Settings { ..usual_site, hose_gap_mm: 3000 })
+  expect report.vehicles.map(vehicle => vehicle.axles) == [trip.axles(3000)]
+}
+
+test "bounces change nothing about a lone vehicle, however many there are" (seed: Int) {
+  var rng = random.new(seed)
+  row = class_table[rng.below(class_table.size)]
+  trip = Trip {
+    kmh: 6.0 + 94.0 * rng.float(),
+    direction: Direction.all[rng.below(2)],
+    spacings_mm: row.spacings.map(range => rng.between(range.min_mm, range.max_mm)),
+  }
+
+  at_site = Settings { ..usual_site, hose_gap_mm: rng.between(100, 6000) }
+  hits = pulses_of([trip], at_site.hose_gap_mm)
+  most = rng.between(1, 30)
+  var bounces = List<Pulse>()
+  for hit in hits {
+    for _ in 0..rng.between(0, most) { bounces.extend(delayed([hit], rng.between(0, 20_000))) }
+  }
+
+  report = survey(hits + bounces, at_site)
+  expect report.vehicles == survey(hits, at_site).vehicles and report.unexplained == []
+}
+
+test "an oncoming wheel that looks like a bounce still gets its axle" {
+  near = Trip {}
+  oncoming = Trip { time_us: near.axles()[1].b_us + 8000, kmh: 70.0, direction: :b_to_a }
+
+  report = survey(pulses_of([near, oncoming]))
+  expect report.vehicles.map(vehicle => vehicle.axles) == [near.axles(), oncoming.axles()]
+  expect report.bounces == []
+}
+
+test "bounces don't count toward an outage" {
+  hits = List.filled_by(7, at => Pulse { hose: :a, time_us: at * second })
+  expect survey(hits + delayed(hits, 5000)).outages == []
+}
 
 fn hits_at(hose: Hose, times_ms: [Int]) -> List<Pulse> {
   times_ms.map(time_ms => Pulse { hose, time_us: 1000 * time_ms })
@@ -63,6 +122,12 @@ test "two axles are read as one just when they pass within bounce_us, as README.
   report = survey(pulses_of([trip]), until_us: quarter_us)
   expect report.vehicles.map(vehicle => vehicle.axles.size) == [axle_count]
   expect report.bounces.size == bounce_count and report.unexplained == []
+}
+
+test "a hose that chatters isn't one long bounce" {
+  report = survey([0, 15_000, 20_001, 30_000].map(time_us => Pulse { hose: :a, time_us }))
+  expect report.unexplained.map(pulse => pulse.time_us) == [0, 20_001]
+  expect report.bounces.map(pulse => pulse.time_us) == [15_000, 30_000]
 }
 
 test "hoses that chatter for five minutes give no vehicle after their first few hits" {

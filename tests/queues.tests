@@ -6,6 +6,7 @@ import ../src/pulses { Axle, Direction }
 import ../src/samples {
   Trip, car, class_table, early_cars, pulses_of, second, semi, towing, truck, usual_site,
 }
+import ../src/settings { Settings }
 import ../src/vehicles { Vehicle }
 import ./surveys { survey }
 
@@ -107,6 +108,14 @@ test "a tight queue that's run together marks its quarter" {
 test "a slow long vehicle stays whole if it fits a row, or if its parts don't" {
   expect classes_of(queue([[3800, 1300, 9000, 1300]])) == [semi]
   expect classes_of(queue([[2700, 6500]])) == [none]
+}
+
+test "hoses 1.5 m apart can reverse a slow queue, as README.md says" {
+  (hose_gap_mm, wrong_way) = each((1000, 0), (1500, 29))
+  lead = Trip { kmh: 6.0, spacings_mm: [2800] }
+  trips = List.filled_by(40, at => Trip { ..lead, time_us: lead.time_after(at * (2800 + 3050)) })
+  report = survey(pulses_of(trips, hose_gap_mm), Settings { ..usual_site, hose_gap_mm })
+  expect report.vehicles.count(vehicle => vehicle.direction is :b_to_a) == wrong_way
 }
 
 fn trucks(count: Size, wheelbase_mm: Int) -> List<List<Int>> { List.filled(count, [wheelbase_mm]) }
