@@ -278,15 +278,6 @@ fn can_be_cut_together(neighbors: [Vehicle]) -> Bool {
 }
 
 test "no unclassified vehicle could be cut together with its neighbors within 30 s" (seed: Int) {
-  expect_nothing_left_to_cut(seed)
-}
-
-// Each has a vehicle that the table lacks, and begins just under 30 s after the first car.
-test "a line's front isn't reported from one reading of it, and its back from another" {
-  expect_nothing_left_to_cut(each(2820, 26_069))
-}
-
-fn expect_nothing_left_to_cut(seed: Int) {
   var rng = random.new(seed)
   lead = random_lead(edit rng)
 
@@ -297,8 +288,74 @@ fn expect_nothing_left_to_cut(seed: Int) {
     else => [rng.between(3300, 7400)]
   })
 
-  trips = early_cars(5, lead.direction) + roomy_line(edit rng, shapes, lead)
-  lane = survey(pulses_of(trips)).vehicles.filter(vehicle => vehicle.direction == lead.direction)
+  expect_nothing_left_to_cut(early_cars(5, lead.direction) + roomy_line(edit rng, shapes, lead))
+}
+
+// Each vehicle is its time of arrival and its spacings.
+fn line_at(kmh: F64, arrivals: [(Int, List<Int>)]) -> List<Trip> {
+  arrivals.map(((time_us, spacings_mm)) => Trip { time_us, kmh, spacings_mm })
+}
+
+fn line_with_a_semi() -> List<Trip> {
+  line_at(26.31290479433393, [
+    (27_753_232, [3733]),
+    (28_876_209, [3958]),
+    (30_086_475, [3340, 6667, 1111, 1792]),
+    (32_528_896, [5987]),
+    (34_015_254, [6282]),
+    (35_488_205, [8000]),
+    (37_259_959, [3361]),
+    (38_350_785, [6976]),
+    (39_962_329, [3652]),
+    (41_135_381, [6089]),
+    (42_609_836, [6581]),
+    (44_167_201, [2733]),
+    (45_217_940, [4030]),
+    (46_394_959, [4831]),
+    (47_674_590, [6852]),
+    (49_267_254, [5805]),
+    (50_702_169, [8000]),
+    (52_423_165, [3856]),
+    (53_590_197, [8000]),
+  ])
+}
+
+fn line_with_a_tandem() -> List<Trip> {
+  line_at(35.6230942467127, [
+    (24_589_333, [3327]),
+    (25_500_169, [5975]),
+    (26_690_330, [5080]),
+    (27_760_130, [4199]),
+    (28_741_201, [5099, 1412]),
+    (29_970_067, [5795]),
+    (31_115_863, [5851]),
+    (32_295_210, [5138]),
+    (33_367_638, [7384]),
+    (34_659_261, [4085]),
+    (35_640_130, [7269]),
+    (36_954_794, [2459]),
+    (37_785_997, [6516]),
+    (39_008_597, [8000]),
+    (40_396_730, [3418]),
+    (41_291_397, [2924]),
+    (42_162_315, [4658]),
+    (43_176_736, [2797]),
+    (44_028_352, [8000]),
+    (45_412_746, [3575]),
+    (46_363_601, [2747]),
+  ])
+}
+
+// The test above once drew these lines. Each has vehicles that the table lacks, and is passing 30 s
+// after the first car, where a search would end if it didn't wait for them.
+test "a line's front isn't reported from one reading of it, and its back from another" {
+  expect_nothing_left_to_cut(early_cars(5) + each(line_with_a_semi(), line_with_a_tandem()))
+}
+
+// The trips are all in one direction.
+fn expect_nothing_left_to_cut(trips: [Trip]) {
+  found = survey(pulses_of(trips)).vehicles
+  lane = found.filter(vehicle => vehicle.direction == trips[0].direction)
   for first in 0..lane.size {
     for last in first..lane.size {
       neighbors = lane[first..last + 1]
