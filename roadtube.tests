@@ -3,7 +3,7 @@ import ./src/samples {
   Trip, car, class_table, day, delayed, felt_by, minute, pulses_of, second, semi, usual_site,
 }
 import ./src/totals { Reliability }
-import ./tests/surveys { joined, survey }
+import ./tests/surveys { Log, joined, survey }
 
 test "a car is reported a minute after it arrived" {
   var counter = Counter.new(usual_site, 0)
@@ -14,6 +14,14 @@ test "a car is reported a minute after it arrived" {
   expect counter.advance(61 * second - 1) == joined([])
   expect counter.advance(61 * second).vehicles.map(vehicle => vehicle.class_id) == [car]
   expect counter.finish().vehicles == []
+}
+
+test "a car that follows a pause of 20 s gets a minute of its own" {
+  (time_us, reported_s) = each((21_266_400, [61, 82]), (21_266_399, [61, 61]))
+  log = Log { stream: pulses_of([Trip {}, Trip { time_us }]), until_us: 15 * minute }
+  calls = log.calls(:at_intervals(second))
+  expect calls.flat_map(call => call.report.vehicles.map(_ => call.time_us))
+    == reported_s.map(seconds => seconds * second)
 }
 
 test "a slow truck stays whole wherever the backlog is cut" {

@@ -17,6 +17,12 @@ diff hosts/c/sample.expected dist/sample.out
 printf '0 A\n1000000 A\n' | dist/survey 1000 > dist/sample.out
 grep -qxF 'quarter 1970-01-01 00:00:00.000 UNRELIABLE (many pulses doubtful)' dist/sample.out
 
+# An empty log is no survey, and a log's lines may end in CRLF.
+dist/survey 1000 < /dev/null > dist/sample.out 2>&1
+test ! -s dist/sample.out
+awk '{ printf "%s\r\n", $0 }' hosts/c/sample.log | dist/survey 1000 > dist/sample.out
+diff hosts/c/sample.expected dist/sample.out
+
 # Bad lines are reported, and leave the results as they were.
 status=0
 sed '3a\
@@ -33,7 +39,21 @@ line 6: the time is out of range
 line 7: the time is too far ahead
 END
 
-# So is a line with a zero byte, as in a log that was carried on after a power cut.
+# A blank line is a bad one, but a last line needs no newline.
+status=0
+printf '0 -\n\n1000000 A\n1072000 B\n1194400 A\n1266400 B' |
+  dist/survey 1000 > dist/sample.out 2> dist/sample.err || status=$?
+test $status = 1
+echo 'line 2: expected a time, and then A, B or -' | diff - dist/sample.err
+sed '/^day/,$d' dist/sample.out > dist/pulses.out
+diff - dist/pulses.out <<END
+vehicle 1970-01-01 00:00:01.000 A>B 50.0 km/h car, spacings 2.70 m
+quarter 1970-01-01 00:00:00.000 partial
+  A>B 1 at 50.0 km/h, car 1
+  B>A 0
+END
+
+# A line with a zero byte is bad too, as in a log that was carried on after a power cut.
 for rest in '1266400 B' ''; do
   status=0
   printf '0 -\n1000000 A\n1072000 B\n1194400 A\000%s\n900000000 -\n' "$rest" |

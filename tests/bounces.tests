@@ -7,6 +7,7 @@ import ../src/samples {
   Trip, car, class_table, delayed, early_cars, pulses_of, second, truck, usual_site,
 }
 import ../src/settings { Settings }
+import ../src/watch { Outage }
 import ./surveys { survey }
 
 const quarter_us = 900 * second
@@ -128,6 +129,17 @@ test "a hose that chatters isn't one long bounce" {
   report = survey([0, 15_000, 20_001, 30_000].map(time_us => Pulse { hose: :a, time_us }))
   expect report.unexplained.map(pulse => pulse.time_us) == [0, 20_001]
   expect report.bounces.map(pulse => pulse.time_us) == [15_000, 30_000]
+}
+
+test "a hose that chatters between two cars gets the quiet one blamed" {
+  trips = [Trip {}, Trip { time_us: 20 * second }]
+  chatter = hits_at(:a, List.filled_by(40, at => 10_000 + 15 * at))
+
+  report = survey(pulses_of(trips) + chatter, until_us: quarter_us)
+  expect report.vehicles.map(vehicle => vehicle.axles) == trips.map(trip => trip.axles())
+  expect report.unexplained.size == 20 and report.bounces.size == 20
+  expect report.outages == [Outage { hose: :b, from_us: 1_266_400, to_us: 20_072_000 }]
+  expect report.quarters.map(quarter => quarter.reliability) == [:hose_failed]
 }
 
 test "hoses that chatter for five minutes give no vehicle after their first few hits" {
