@@ -9,7 +9,6 @@ must not panic
 import ./src/backlog { Backlog, Findings, listings }
 import ./src/calendar { Calendar, Summary, are_local_days, days_holding, is_day_of, is_summary_of }
 import ./src/days { Day }
-import ./src/local_time { UtcOffset }
 import ./src/pulses { Hose, Pulse, Signal, Time, are_apart, copies_of, count_like, uses_of }
 import ./src/settings { BadSetting, Settings }
 import ./src/silences { Silences }
@@ -146,14 +145,7 @@ spec fn Counter.accepts(self, time_us: Int) -> Bool {
 
 // Begins a survey. The settings and their table are copied.
 export fn Counter.new(site: Settings, start_us: Int) -> Counter fails BadSetting {
-  claim succeeds
-    == (site.problem() is none
-      and site.table_is_within_limit()
-      and site.table_reaches_minimum()
-      and -720 <= site.utc_offset_min <= 840
-      and site.utc_offset_min % 15 == 0
-      and (site.max_silence_us == 0 or 900_000_000 <= site.max_silence_us <= 604_800_000_000)
-      and 0 <= start_us <= pulses.max_time_us)
+  claim succeeds == (site.are_usable() and 0 <= start_us <= pulses.max_time_us)
   claim if succeeds { identical(result.site, site) and result.now == start_us }
   claim if succeeds {
     result.totals.start_us == start_us
@@ -170,19 +162,15 @@ export fn Counter.new(site: Settings, start_us: Int) -> Counter fails BadSetting
     every pulse: Pulse { result.owes(pulse) == 0 }
   }
 
-  if site.problem() is some(problem) { fail problem }
-  now = Time.of(start_us) else fail :bad_start
-  if site.first_row_over_limit() is some(at) { fail :bad_class_row(at) }
-  if site.first_row_under_minimum() is some(at) { fail :bad_class_row(at) }
-  offset = UtcOffset.of(site.utc_offset_min) else fail :bad_utc_offset
-  if not site.has_usable_max_silence() { fail :bad_max_silence }
+  if site.problem(start_us) is some(problem) { fail problem }
+  now: Time = start_us
   Counter {
     site,
     now,
     end_us: now,
     backlog: Backlog.new(site.bounce_us),
     totals: Totals.new(now),
-    calendar: Calendar.new(now, offset, class_ids_of(site.classes)),
+    calendar: Calendar.new(now, site.utc_offset_min, class_ids_of(site.classes)),
     watch: Watch.new(now, site.outage_hits),
     silences: Silences.new(now, site.max_silence_us),
     given: proof_only((site, now)),

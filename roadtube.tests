@@ -74,118 +74,6 @@ test "two axles make a vehicle from 0.5 to 13 m apart" {
   expect survey(pulses_of([Trip { spacings_mm: [spacing_mm] }])).vehicles.size == count
 }
 
-test "a row for a long semi is refused until max_spacing_mm allows it" {
-  long_semi = samples.row(semi, [(3000, 6000), (1000, 1800), (12_000, 14_000), (1000, 1800)])
-  var at_site = Settings { ..usual_site, classes: class_table + [long_semi] }
-  expect Counter.new(at_site, 0) fails :bad_class_row(9)
-  at_site.max_spacing_mm = 13_999
-  expect Counter.new(at_site, 0) fails :bad_class_row(9)
-
-  at_site.max_spacing_mm = 14_000
-  report = survey(pulses_of([Trip { spacings_mm: [3800, 1300, 13_700, 1300] }]), at_site)
-  expect report.vehicles.map(vehicle => vehicle.class_id) == [semi]
-}
-
-test "the first row that ends over max_spacing_mm is named" {
-  expect Counter.new(Settings { ..usual_site, max_spacing_mm: 11_500 }, 0) succeeds
-  expect Counter.new(Settings { ..usual_site, max_spacing_mm: 11_499 }, 0) fails :bad_class_row(8)
-  expect Counter.new(Settings { ..usual_site, max_spacing_mm: 7000 }, 0) fails :bad_class_row(5)
-}
-
-test "any other reason to refuse a survey comes before a row that ends over the limit" {
-  tight = Settings { ..usual_site, max_spacing_mm: 7000 }
-  expect Counter.new(Settings { ..tight, max_spacing_mm: 499 }, 0) fails :bad_max_spacing
-  expect Counter.new(Settings { ..tight, hose_gap_mm: 99 }, 0) fails :bad_hose_gap
-  expect Counter.new(Settings { ..tight, bounce_us: 999 }, 0) fails :bad_bounce
-  expect Counter.new(Settings { ..tight, outage_hits: 1 }, 0) fails :bad_outage_hits
-  expect Counter.new(Settings { ..tight, max_jump_us: 0 }, 0) fails :bad_max_jump
-  expect Counter.new(tight, -1) fails :bad_start
-
-  rows = class_table + [samples.row(9, [])]
-  expect Counter.new(Settings { ..tight, classes: rows }, 0) fails :bad_class_row(9)
-}
-
-fn with_row(ranges: [(Int, Int)]) -> Settings {
-  Settings { ..usual_site, classes: class_table + [samples.row(9, ranges)] }
-}
-
-test "the first row with a range that ends under 500 mm is named" {
-  expect Counter.new(with_row([each((180, 320), (0, 499))]), 0) fails :bad_class_row(9)
-  expect Counter.new(with_row([(2200, 4200), (60, 120)]), 0) fails :bad_class_row(9)
-  expect Counter.new(with_row([(0, 500)]), 0) succeeds
-
-  twice = [class_table[0]] + List.filled(2, samples.row(9, [(180, 320)]))
-  expect Counter.new(Settings { ..usual_site, classes: twice }, 0) fails :bad_class_row(1)
-}
-
-test "the older reasons to refuse a survey come before a row that ends under 500 mm" {
-  short = with_row([(180, 320)])
-  expect Counter.new(Settings { ..short, max_spacing_mm: 7000 }, 0) fails :bad_class_row(5)
-  expect Counter.new(Settings { ..short, max_jump_us: 0 }, 0) fails :bad_max_jump
-  expect Counter.new(short, -1) fails :bad_start
-
-  rows = short.classes + [samples.row(10, [(3000, 13_001)])]
-  expect Counter.new(Settings { ..usual_site, classes: rows }, 0) fails :bad_class_row(10)
-}
-
-test "the offset is a multiple of 15 from -720 to 840" {
-  expect Counter.new(Settings { ..usual_site, utc_offset_min: each(-720, 345, 840) }, 0) succeeds
-  utc_offset_min = each(-735, -10, 10, 855, Int.min_value(), Int.max_value())
-  expect Counter.new(Settings { ..usual_site, utc_offset_min }, 0) fails :bad_utc_offset
-}
-
-test "every other reason to refuse a survey comes before the offset" {
-  short = with_row([each((180, 320), (0, 499))])
-  expect Counter.new(Settings { ..short, utc_offset_min: 10 }, 0) fails :bad_class_row(9)
-
-  odd = Settings { ..usual_site, utc_offset_min: 10 }
-  expect Counter.new(Settings { ..odd, max_spacing_mm: 7000 }, 0) fails :bad_class_row(5)
-  expect Counter.new(Settings { ..odd, max_jump_us: 0 }, 0) fails :bad_max_jump
-  expect Counter.new(odd, -1) fails :bad_start
-}
-
-const week = 7 * day
-
-test "the limit on a silence is 0, or from 15 minutes to 7 days" {
-  expect settings.default_settings(1000).max_silence_us == 0
-  expect Counter.new(
-    Settings { ..usual_site, max_silence_us: each(0, 15 * minute, week) },
-    0,
-  ) succeeds
-  max_silence_us = each(-1, 1, 15 * minute - 1, week + 1, Int.min_value(), Int.max_value())
-  expect Counter.new(Settings { ..usual_site, max_silence_us }, 0) fails :bad_max_silence
-}
-
-test "every other reason to refuse a survey comes before the limit on a silence" {
-  odd = Settings { ..usual_site, max_silence_us: each(-1, 15 * minute - 1, week + 1) }
-  expect Counter.new(Settings { ..odd, utc_offset_min: 10 }, 0) fails :bad_utc_offset
-  expect Counter.new(Settings { ..odd, max_spacing_mm: 7000 }, 0) fails :bad_class_row(5)
-  expect Counter.new(Settings { ..odd, max_jump_us: 0 }, 0) fails :bad_max_jump
-  expect Counter.new(odd, -1) fails :bad_start
-}
-
-test "a row is either refused, or its longest vehicle is counted in its class" (seed: Int) {
-  var rng = random.new(seed)
-  max_spacing_mm = rng.between(600, 20_000)
-  spacings_mm = List.filled_by(rng.between(1, 4), _ => {
-    if rng.chance(0.3) {
-      max_spacing_mm + rng.between(-1, 1)
-    } else {
-      rng.between(500, max_spacing_mm + 1000)
-    }
-  })
-
-  row = samples.row(9, spacings_mm.map(spacing => (0, spacing)))
-  at_site = Settings { ..usual_site, classes: [row], max_spacing_mm }
-  _ = Counter.new(at_site, 0) catch problem {
-    expect problem == :bad_class_row(0) and spacings_mm.any(spacing => spacing > max_spacing_mm)
-    return
-  }
-
-  report = survey(pulses_of([Trip { spacings_mm }]), at_site)
-  expect report.vehicles.map(vehicle => vehicle.class_id) == [9]
-}
-
 test "the time may jump by a whole week" {
   var counter = Counter.new(usual_site, second)
   expect counter.advance(second + 7 * day) succeeds

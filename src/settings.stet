@@ -1,6 +1,8 @@
 // What the team says about its site.
 
 import ./classes { ClassRow }
+import ./local_time { UtcOffset }
+import ./pulses { Time }
 
 export const min_hose_gap_mm = 100
 export const max_hose_gap_mm = 6000
@@ -59,13 +61,18 @@ pub type BadSetting =
 // Returns the usual settings, to which you add your table. They own no memory.
 export fn default_settings(hose_gap_mm: Int) -> Settings { Settings { hose_gap_mm } }
 
-spec fn Settings.are_usable(self) -> Bool {
+// A survey is accepted with just these settings, if its start is in range.
+pub spec fn Settings.are_usable(self) -> Bool {
   100 <= @hose_gap_mm <= 6000
     and 1000 <= @bounce_us <= 1_000_000
     and @max_spacing_mm >= 500
     and @outage_hits >= 2
     and @max_jump_us >= 1
+    and (-720 <= @utc_offset_min <= 840 and @utc_offset_min % 15 == 0)
+    and (@max_silence_us == 0 or 900_000_000 <= @max_silence_us <= 604_800_000_000)
     and @classes.size >= 1
+    and @table_is_within_limit()
+    and @table_reaches_minimum()
     and every row in @classes {
       row.spacings.size >= 1 and every range in row.spacings { 0 <= range.min_mm <= range.max_mm }
     }
@@ -83,9 +90,9 @@ pub spec fn Settings.table_reaches_minimum(self) -> Bool {
   }
 }
 
-// Checks each setting on its own, apart from the offset and max_silence_us, which are checked last.
-pub fn Settings.problem(self) -> BadSetting? {
-  claim (result is none) == @are_usable()
+// Returns the first reason to refuse a survey. A caller can see their order, which NOTES.md gives.
+pub fn Settings.problem(self, start_us: Int) -> BadSetting? {
+  claim (result is none) == (@are_usable() and 0 <= start_us <= pulses.max_time_us)
 
   if not min_hose_gap_mm <= @hose_gap_mm <= max_hose_gap_mm { return :bad_hose_gap }
 
@@ -96,22 +103,27 @@ pub fn Settings.problem(self) -> BadSetting? {
   if @max_spacing_mm < min_spacing_mm { return :bad_max_spacing }
   if @outage_hits < 2 { return :bad_outage_hits }
   if @max_jump_us < 1 { return :bad_max_jump }
+  if Time.of(start_us) is none { return :bad_start }
+  if @first_row_over_limit() is some(at) { return :bad_class_row(at) }
+  if @first_row_under_minimum() is some(at) { return :bad_class_row(at) }
+  if UtcOffset.of(@utc_offset_min) is none { return :bad_utc_offset }
+  if not @has_usable_max_silence() { return :bad_max_silence }
   none
 }
 
-pub fn Settings.has_usable_max_silence(self) -> Bool {
+fn Settings.has_usable_max_silence(self) -> Bool {
   @max_silence_us == 0 or min_silence_limit_us <= @max_silence_us <= max_silence_limit_us
 }
 
 // A vehicle with such a row's longest spacing would be counted as two.
-pub fn Settings.first_row_over_limit(self) -> Size? {
+fn Settings.first_row_over_limit(self) -> Size? {
   claim (result is none) == @table_is_within_limit()
 
   @classes.find_where(row => row.spacings.any(range => range.max_mm > @max_spacing_mm))
 }
 
 // No vehicle could fit such a row, which may have been given in centimeters.
-pub fn Settings.first_row_under_minimum(self) -> Size? {
+fn Settings.first_row_under_minimum(self) -> Size? {
   claim (result is none) == @table_reaches_minimum()
 
   @classes.find_where(row => row.spacings.any(range => range.max_mm < min_spacing_mm))
