@@ -9,6 +9,7 @@ must not panic
 import ./src/backlog { Backlog, Findings, listings }
 import ./src/calendar { Calendar, Summary, are_local_days, days_holding, is_day_of, is_summary_of }
 import ./src/days { Day }
+import ./src/periods { Periods }
 import ./src/pulses { Hose, Pulse, Signal, Time, are_apart, copies_of, count_like, uses_of }
 import ./src/settings { BadSetting, Settings }
 import ./src/silences { Silences }
@@ -29,9 +30,6 @@ pub data Report {
   // The final summary, which only the finish gives.
   summary: Summary? = none,
 }
-
-// The quarters and days that one call has ended.
-data Periods { quarters: List<Quarter> = [], days: List<Day> = [] }
 
 spec fn Report.mentions(self, pulse: Pulse) -> Int {
   @vehicles.sum(vehicle => uses_of(pulse, vehicle.axles))
@@ -391,29 +389,7 @@ export fn Counter.finish(take self) -> Report {
   @totals.add(found.vehicles, found.unexplained)
 
   var periods = Periods {}
-  while @totals.from_us < @end_us {
-    decreases @end_us - @totals.from_us
-    invariant @totals.from_us <= @end_us
-    invariant @calendar.offset == offset and @calendar.class_ids == old @calendar.class_ids
-    invariant identical(@totals.closed, old @totals.closed + periods.quarters)
-    invariant @calendar.keeps_up_with(@totals)
-    invariant identical(@calendar.ended, old @calendar.ended + periods.days)
-    invariant every quarter in periods.quarters {
-      quarter.from_us < @end_us
-        and (quarter.reliability is :hose_failed)
-          == @watch.has_outage_in(quarter.from_us, quarter.to_us)
-    }
-
-    invariant every quarter in periods.quarters { (old self).is_marked_for_silence(quarter) }
-
-    to_us = min(quarter_end(@totals.from_us), @end_us)
-    has_outage = @watch.judge(@totals.from_us, to_us) is :one_failed
-    has_silence = @silences.judge(@totals.from_us, to_us, @now)
-    (quarter, day) =
-      @calendar.close_quarter(edit @totals, to_us, has_outage, has_silence, @site.classes)
-    periods.quarters.push(quarter)
-    if day is some(ended) { periods.days.push(ended) }
-  }
+  periods.close(:to_end(@end_us), edit @totals, edit @calendar, @watch, @silences, @now, @site)
 
   prove every quarter in old @totals.closed + periods.quarters {
     quarter.from_us < @end_us
@@ -477,55 +453,24 @@ fn Counter.move_to(edit self, time_us: Int) -> Findings fails BadTime {
   found
 }
 
-// The history's quarters and days have grown by just those that were added to `earlier`.
-spec fn Counter.has_closed(self, before: Counter, periods: Periods, earlier: Periods) -> Bool {
-  if periods.quarters.size < earlier.quarters.size or periods.days.size < earlier.days.size {
-    return false
-  }
-
-  closed = periods.quarters[earlier.quarters.size..]
-  ended = periods.days[earlier.days.size..]
-  identical(periods.quarters, earlier.quarters + closed)
-    and identical(periods.days, earlier.days + ended)
-    and identical(@totals.closed, before.totals.closed + closed)
-    and identical(@calendar.ended, before.calendar.ended + ended)
-    and every quarter in closed {
-      (quarter.reliability is :hose_failed) == @watch.has_outage_in(quarter.from_us, quarter.to_us)
-    }
-}
-
-// A quarter is ready when all its pulses are explained, and it's known whether a hose failed in it.
-// One that a long silence touches doesn't wait to know that, since it's unreliable either way.
+// A quarter can't be ready until all its pulses are explained.
 fn Counter.close_ready_quarters(edit self, edit periods: Periods) {
   claim @is_same_survey(old self)
   claim identical(@backlog, old @backlog) and @now == old @now and @watch.hits == old @watch.hits
   claim identical(@totals.added, old @totals.added) and @watch.ended == old @watch.ended
   claim @totals.strays == old @totals.strays and @silences.times_us == old @silences.times_us
   claim @keeps_up_with_silences()
-  claim @has_closed(old self, periods, old periods)
+  claim periods.has_grown_with(@calendar, old periods, old @calendar)
+  claim every quarter in periods.quarters[old periods.quarters.size..] {
+    (quarter.reliability is :hose_failed) == @watch.has_outage_in(quarter.from_us, quarter.to_us)
+  }
 
   settled_us = @backlog.oldest_us() else @now
-  while quarter_end(@totals.from_us) <= settled_us {
-    decreases settled_us - @totals.from_us
-    invariant @calendar.keeps_up_with(@totals)
-    invariant @has_closed(old self, periods, old periods)
+  if settled_us < quarter_end(@totals.from_us) { return }
 
-    to_us = quarter_end(@totals.from_us)
-    verdict = @watch.judge(@totals.from_us, to_us)
-    has_silence = @silences.judge(@totals.from_us, to_us, @now)
-    if verdict is :too_early and not has_silence { break }
-    (quarter, day) = @calendar.close_quarter(
-      edit @totals,
-      to_us,
-      verdict is :one_failed,
-      has_silence,
-      @site.classes,
-    )
-    periods.quarters.push(quarter)
-    if day is some(ended) { periods.days.push(ended) }
-    @watch.forget_before(to_us)
-    @silences.forget_before(to_us)
-  }
+  periods.close(:ready_by(settled_us), edit @totals, edit @calendar, @watch, @silences, @now, @site)
+  @watch.forget_before(@totals.from_us)
+  @silences.forget_before(@totals.from_us)
 }
 
 fn report_of(

@@ -9,7 +9,7 @@ import ./local_time {
 }
 import ./pulses { Time }
 import ./speeds { Speeds, is_85th }
-import ./totals { Quarter, Totals, class_ids_of, in_reliable, quarter_us }
+import ./totals { Faults, Quarter, Totals, class_ids_of, in_reliable, quarter_us }
 import ./vehicles { Vehicle }
 
 // All of its figures are from reliable quarters alone.
@@ -167,8 +167,7 @@ pub fn Calendar.close_quarter(
   edit self,
   edit totals: Totals,
   to_us: Int,
-  has_outage: Bool,
-  has_silence: Bool,
+  faults: Faults,
   rows: [ClassRow],
 ) -> (Quarter, Day?) {
   proved require @keeps_up_with(totals) and @class_ids == class_ids_of(rows)
@@ -183,11 +182,12 @@ pub fn Calendar.close_quarter(
   claim result.0.from_us == old totals.from_us
     and result.0.to_us == to_us
     and totals.from_us == to_us
-  claim (result.0.reliability is :hose_failed) == has_outage and result.0.has_classes_of(rows)
-  claim (result.0.reliability is :silent) == (has_silence and not has_outage)
+  claim (result.0.reliability is :hose_failed) == faults.has_outage
+    and result.0.has_classes_of(rows)
+  claim (result.0.reliability is :silent) == (faults.has_silence and not faults.has_outage)
 
   speeds = totals.speeds_before(to_us)
-  quarter = totals.close(to_us, has_outage, has_silence, rows)
+  quarter = totals.close(to_us, faults, rows)
   day = @add(quarter, speeds)
   (quarter, day)
 }

@@ -28,6 +28,9 @@ pub data Flow {
 // A new mark goes last, so that the others keep their numbers in C.
 pub type Reliability = hose_failed | noisy | partial | reliable | silent
 
+// What went wrong with the hoses in a quarter, which its own pulses can't show.
+pub data Faults { has_outage: Bool, has_silence: Bool }
+
 // A vehicle is counted in the quarter hour of its time_us.
 pub data Quarter {
   // The time that's covered, which includes from_us and not to_us. It's a quarter hour by the
@@ -191,19 +194,13 @@ pub fn Totals.speeds_before(self, to_us: Int) -> Speeds {
 }
 
 // Ends the next Quarter at to_us. Everything before then has to have been added.
-pub fn Totals.close(
-  edit self,
-  to_us: Int,
-  has_outage: Bool,
-  has_silence: Bool,
-  rows: [ClassRow],
-) -> Quarter {
+pub fn Totals.close(edit self, to_us: Int, faults: Faults, rows: [ClassRow]) -> Quarter {
   proved require @from_us < to_us and @from_us / quarter_us == (to_us - 1) / quarter_us
   proved require @closed.size == 0 or @from_us % quarter_us == 0
   claim identical(@closed, old @closed + [result]) and identical(@added, old @added)
   claim result.from_us == old @from_us and result.to_us == to_us and @from_us == to_us
-  claim (result.reliability is :hose_failed) == has_outage
-  claim (result.reliability is :silent) == (has_silence and not has_outage)
+  claim (result.reliability is :hose_failed) == faults.has_outage
+  claim (result.reliability is :silent) == (faults.has_silence and not faults.has_outage)
   claim result.has_classes_of(rows) and result.can_be_added(class_ids_of(rows))
   claim if result.reliability is :reliable { to_us - result.from_us == quarter_us }
   claim @start_us == old @start_us and @strays == old @strays
@@ -228,7 +225,7 @@ pub fn Totals.close(
   quarter = Quarter {
     from_us: @from_us,
     to_us,
-    reliability: reliability(has_outage, has_silence, pulse_count, doubtful, to_us - @from_us),
+    reliability: reliability(faults, pulse_count, doubtful, to_us - @from_us),
     a_to_b: flow(passed, :a_to_b, rows),
     b_to_a: flow(passed, :b_to_a, rows),
     unexplained,
@@ -324,17 +321,11 @@ fn count_pulses(passed: [Vehicle]) -> i128 {
 }
 
 // Bounces are in neither count.
-fn reliability(
-  has_outage: Bool,
-  has_silence: Bool,
-  pulse_count: i128,
-  doubtful: i128,
-  covered_us: Int,
-) -> Reliability {
+fn reliability(faults: Faults, pulse_count: i128, doubtful: i128, covered_us: Int) -> Reliability {
   proved require doubtful <= 1 << 114
 
-  if has_outage { return :hose_failed }
-  if has_silence { return :silent }
+  if faults.has_outage { return :hose_failed }
+  if faults.has_silence { return :silent }
 
   // One stray pulse can't be a lost vehicle, however quiet the road is.
   if doubtful >= 2 and 20 * doubtful > pulse_count { return :noisy }
