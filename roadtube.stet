@@ -73,10 +73,10 @@ pub type Counter {
   claim @watch.outage_hits == @site.outage_hits
   claim @watch.forgotten_us <= @totals.from_us and @watch.latest_us() <= @now
   claim every hit in @watch.hits {
-    @backlog.last_hit_us[Int(hit.hose)] is some(last_us) and hit.time_us <= last_us <= @now
+    @backlog.last_hit_us(hit.hose) is some(last_us) and hit.time_us <= last_us <= @now
   }
   claim every hose: Hose {
-    if @backlog.last_hit_us[Int(hose)] is some(time_us) { @watch.hits.has(Pulse { hose, time_us }) }
+    if @backlog.last_hit_us(hose) is some(time_us) { @watch.hits.has(Pulse { hose, time_us }) }
   }
   claim every signal in @backlog.signals {
     if signal.is_echo { @is_just_after_hit(signal.pulse) }
@@ -246,7 +246,7 @@ export fn Counter.push(edit self, hose: Hose, time_us: Int) -> Report fails BadT
   pulse = Pulse { hose, time_us: @now }
   @end_us = @now + 1
   @silences.hear(@now)
-  is_echo = @backlog.add(pulse, @site.bounce_us)
+  is_echo = @backlog.add(pulse)
   ended = if is_echo { none } else { @watch.hear(pulse) }
   @close_ready_quarters(edit periods)
   report_of(found, ended, periods)

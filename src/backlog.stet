@@ -3,7 +3,7 @@
 
 import ./lanes { Lanes, fewer_are_in_file, is_in_file }
 import ./pairings
-import ./pulses { Axle, Direction, Pulse, Signal, Time, copies_of, count_like, uses_of }
+import ./pulses { Axle, Direction, Hose, Pulse, Signal, Time, copies_of, count_like, uses_of }
 import ./queues
 import ./search { max_crossing_us }
 import ./settings { Settings }
@@ -55,10 +55,8 @@ spec fn is_in_order(signals: [Signal]) -> Bool {
 pub type Backlog {
   // Oldest first.
   pub readonly signals: List<Signal> = [],
-  // For each hose, its latest pulse that wasn't an echo.
-  pub readonly last_hit_us: [Time?; 2] = [none, none],
   // One for each hose. A spell can outlast its signals, so it's followed as they come.
-  spells: [Spell; 2] = [Spell.new(), Spell.new()],
+  pub readonly spells: [Spell; 2] = [Spell.new(), Spell.new()],
   // The axles that were reported, whose bounces may still be among the signals.
   pub readonly lanes: Lanes,
 }
@@ -72,30 +70,38 @@ pub fn Backlog.new(bounce_us: Int) -> Backlog {
 
 pub fn Backlog.oldest_us(self) -> Time? { @signals.first()?.pulse.time_us }
 
-// Returns whether the pulse is an echo. The time for echoes starts at a hit and isn't extended by
-// them, so a hose that chatters can't pass as one long bounce.
-pub fn Backlog.add(edit self, pulse: Pulse, bounce_us: Int) -> Bool {
+pub spec fn Backlog.last_hit_us(self, hose: Hose) -> Time? { @spells[Int(hose)].last_hit_us }
+
+// Returns whether the pulse is an echo.
+pub fn Backlog.add(edit self, pulse: Pulse) -> Bool {
   proved require every signal in @signals { signal.pulse.time_us <= pulse.time_us }
   claim @signals.last() is some(last)
-    and @signals == old @signals + [Signal { ..last, pulse, is_echo: result }]
+    and last.pulse == pulse
+    and last.is_echo == result
+    and @signals == old @signals + [last]
   claim result
-    == (old @last_hit_us[Int(pulse.hose)] is some(hit_us) and pulse.time_us - hit_us <= bounce_us)
-  claim @last_hit_us[Int(pulse.hose)]
-    == if result { old @last_hit_us[Int(pulse.hose)] } else { some(pulse.time_us) }
-  claim identical(@lanes, old @lanes)
-  claim @last_hit_us[1 - Int(pulse.hose)] == old @last_hit_us[1 - Int(pulse.hose)]
+    == ((old self).last_hit_us(pulse.hose) is some(hit_us)
+      and pulse.time_us - hit_us <= @lanes.bounce_us)
+  claim every hose: Hose {
+    @last_hit_us(hose)
+      == if hose == pulse.hose and not result {
+        some(pulse.time_us)
+      } else {
+        (old self).last_hit_us(hose)
+      }
+  }
 
-  is_echo = @last_hit_us[Int(pulse.hose)] is some(hit_us) and pulse.time_us - hit_us <= bounce_us
-  if not is_echo { @last_hit_us[Int(pulse.hose)] = pulse.time_us }
-  could_be_wheel = @spells[Int(pulse.hose)].hear(pulse.time_us, is_echo, bounce_us)
-  @signals.push(Signal { pulse, is_echo, could_be_wheel })
-  is_echo
+  claim identical(@lanes, old @lanes)
+
+  signal = @spells[Int(pulse.hose)].hear(pulse, @lanes.bounce_us)
+  @signals.push(signal)
+  signal.is_echo
 }
 
 // Explains what it can, given that every pulse before `now` has been added. Call this before adding
 // each pulse. Then each search sees the same pulses, however often it's called in between.
 pub fn Backlog.settle(edit self, now: Int, site: Settings) -> Findings {
-  claim @last_hit_us == old @last_hit_us and @lanes.bounce_us == old @lanes.bounce_us
+  claim identical(@spells, old @spells) and @lanes.bounce_us == old @lanes.bounce_us
   claim @lanes.axles == old @lanes.axles + axles_of(result.vehicles)
   claim every pulse: Pulse {
     result.mentions(pulse) + copies_of(pulse, @signals) == copies_of(pulse, old @signals)

@@ -62,6 +62,8 @@ pub fn Lanes.add(edit self, axle: Axle) {
   proved require is_in_file(@axles + [axle], @bounce_us)
   claim @axles == old @axles + [axle] and @bounce_us == old @bounce_us
 
+  // Axles are only required to be in file, and not to be added in order. One that's ahead of the
+  // rear mustn't take its place, or the rear's bounces would be admitted.
   if @admits(axle) { @rears[Int(axle.direction())] = axle }
   @axles = proof_only(@axles + [axle])
 }

@@ -1,8 +1,10 @@
-// Each pulse is its time in milliseconds, and whether it's an echo.
+// Each pulse is its time in milliseconds, and whether it should be heard as an echo.
 fn wheels_among(heard: [(Int, Bool)]) -> List<(Int, Bool)> {
   var spell = Spell.new(), wheels = List<(Int, Bool)>()
   for (time_ms, is_echo) in heard {
-    if spell.hear(1000 * time_ms, is_echo, 20_000) { wheels.push((time_ms, is_echo)) }
+    signal = spell.hear(Pulse { hose: :a, time_us: 1000 * time_ms }, 20_000)
+    expect signal.is_echo == is_echo
+    if signal.could_be_wheel { wheels.push((time_ms, is_echo)) }
   }
 
   wheels
