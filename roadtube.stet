@@ -6,11 +6,12 @@
 // A panic would end the C program, so each index, sum and `never` has to be proved.
 must not panic
 
-import ./src/backlog { Backlog, Findings, listings }
+import ./src/backlog { Backlog }
 import ./src/calendar { Calendar, Summary, are_local_days, days_holding, is_day_of, is_summary_of }
 import ./src/days { Day }
+import ./src/findings { Findings, listings_of, mentions_of }
 import ./src/periods { Periods }
-import ./src/pulses { Hose, Pulse, Signal, Time, are_apart, copies_of, count_like, uses_of }
+import ./src/pulses { Hose, Pulse, Time, are_apart, copies_as, copies_of }
 import ./src/settings { BadSetting, Settings }
 import ./src/silences { Silences }
 import ./src/totals { Quarter, Totals, class_ids_of, covers, in_reliable, quarter_end, quarter_us }
@@ -32,12 +33,12 @@ pub data Report {
 }
 
 spec fn Report.mentions(self, pulse: Pulse) -> Int {
-  @vehicles.sum(vehicle => uses_of(pulse, vehicle.axles))
-    + @bounces.count_of(pulse)
-    + @unexplained.count_of(pulse)
+  mentions_of(pulse, @vehicles, @bounces, @unexplained)
 }
 
-spec fn Report.lists(self, signal: Signal) -> Int { listings(signal, @bounces, @unexplained) }
+spec fn Report.lists(self, pulse: Pulse, is_echo: Bool) -> Int {
+  listings_of(pulse, is_echo, @bounces, @unexplained)
+}
 
 // Why a time was refused. The counter is left as it was, and can still be used.
 pub type BadTime = out_of_range | in_the_past | too_far_ahead
@@ -114,7 +115,9 @@ spec fn Counter.keeps_up_with_silences(self) -> Bool {
 // How many copies of this pulse have been pushed, and not reported yet.
 spec fn Counter.owes(self, pulse: Pulse) -> Int { copies_of(pulse, @backlog.signals) }
 
-spec fn Counter.holds(self, signal: Signal) -> Int { count_like(signal, @backlog.signals) }
+spec fn Counter.holds(self, pulse: Pulse, is_echo: Bool) -> Int {
+  copies_as(pulse, is_echo, @backlog.signals)
+}
 
 spec fn Counter.is_just_after_hit(self, pulse: Pulse) -> Bool {
   any hit in @watch.hits {
@@ -204,9 +207,10 @@ export fn Counter.push(edit self, hose: Hose, time_us: Int) -> Report fails BadT
 
   // Only such an echo is ever called a bounce, and only a hit is ever unexplained.
   claim if succeeds {
-    every signal: Signal {
-      is_new = signal.pulse == Pulse { hose, time_us: @now } and signal.is_echo == follows_hit
-      result.lists(signal) + @holds(signal) <= (old self).holds(signal) + Int(is_new)
+    every pulse: Pulse, is_echo: Bool {
+      is_new = pulse == Pulse { hose, time_us: @now } and is_echo == follows_hit
+      result.lists(pulse, is_echo) + @holds(pulse, is_echo)
+        <= (old self).holds(pulse, is_echo) + Int(is_new)
     }
   }
 
@@ -271,8 +275,8 @@ export fn Counter.advance(edit self, time_us: Int) -> Report fails BadTime {
   }
 
   claim if succeeds {
-    every signal: Signal {
-      result.lists(signal) + @holds(signal) <= (old self).holds(signal)
+    every pulse: Pulse, is_echo: Bool {
+      result.lists(pulse, is_echo) + @holds(pulse, is_echo) <= (old self).holds(pulse, is_echo)
     }
   }
 
@@ -321,7 +325,10 @@ export fn Counter.summary(self) -> Summary {
 export fn Counter.finish(take self) -> Report {
   claim terminates
   claim every pulse: Pulse { result.mentions(pulse) == (old self).owes(pulse) }
-  claim every signal: Signal { result.lists(signal) <= (old self).holds(signal) }
+  claim every pulse: Pulse, is_echo: Bool {
+    result.lists(pulse, is_echo) <= (old self).holds(pulse, is_echo)
+  }
+
   claim every bounce in result.bounces { (old self).is_just_after_hit(bounce) }
   claim every vehicle in result.vehicles { vehicle.is_sound(old @site) }
 
@@ -386,6 +393,7 @@ export fn Counter.finish(take self) -> Report {
   claim result.summary is some(summary) and is_summary_of(summary, all_quarters, trusted, offset)
 
   found = @backlog.settle(@now + backlog.max_delay_us, @site)
+  proof findings.listed_are_among(found, old @backlog.signals)
   @totals.add(found.vehicles, found.unexplained)
 
   var periods = Periods {}
@@ -434,8 +442,8 @@ fn Counter.move_to(edit self, time_us: Int) -> Findings fails BadTime {
   }
 
   claim if succeeds {
-    every signal: Signal {
-      result.lists(signal) + @holds(signal) <= (old self).holds(signal)
+    every pulse: Pulse, is_echo: Bool {
+      result.lists(pulse, is_echo) + @holds(pulse, is_echo) <= (old self).holds(pulse, is_echo)
     }
   }
 
@@ -449,6 +457,7 @@ fn Counter.move_to(edit self, time_us: Int) -> Findings fails BadTime {
 
   (@now, @end_us) = (now, max(@end_us, now))
   found = @backlog.settle(now, @site)
+  proof findings.listed_are_among(found, old @backlog.signals)
   @totals.add(found.vehicles, found.unexplained)
   found
 }

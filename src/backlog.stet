@@ -1,9 +1,10 @@
 // Holds each pulse until enough has come after it to tell what it was. The search only proposes
 // vehicles. It's this module that hands pulses out, so that each goes to just one place.
 
+import ./findings { Findings }
 import ./lanes { Lanes, fewer_are_in_file, is_in_file }
 import ./pairings
-import ./pulses { Axle, Direction, Hose, Pulse, Signal, Time, copies_of, count_like, uses_of }
+import ./pulses { Axle, Direction, Hose, Pulse, Signal, Time, copies_as, copies_of, uses_of }
 import ./queues
 import ./search { max_crossing_us }
 import ./settings { Settings }
@@ -20,26 +21,6 @@ const fresh_start_us = 20_000_000
 
 // How long the slowest axle takes to go a millimeter.
 const slowest_us_per_mm = 3600 / pairings.min_speed_kmh
-
-pub data Findings {
-  vehicles: List<Vehicle> = [],
-  bounces: List<Pulse> = [],
-  unexplained: List<Pulse> = [],
-}
-
-pub spec fn Findings.mentions(self, pulse: Pulse) -> Int {
-  @vehicles.sum(vehicle => uses_of(pulse, vehicle.axles))
-    + @bounces.count_of(pulse)
-    + @unexplained.count_of(pulse)
-}
-
-// How often the signal is listed as being in no axle: an echo as a bounce, and a hit as
-// unexplained.
-pub spec fn listings(signal: Signal, bounces: [Pulse], unexplained: [Pulse]) -> Int {
-  if signal.is_echo { bounces.count_of(signal.pulse) } else { unexplained.count_of(signal.pulse) }
-}
-
-pub spec fn Findings.lists(self, signal: Signal) -> Int { listings(signal, @bounces, @unexplained) }
 
 // Whether the vehicle arrived at the time of one of these signals.
 pub spec fn begins_in(vehicle: Vehicle, signals: [Signal]) -> Bool {
@@ -107,20 +88,13 @@ pub fn Backlog.settle(edit self, now: Int, site: Settings) -> Findings {
     result.mentions(pulse) + copies_of(pulse, @signals) == copies_of(pulse, old @signals)
   }
 
-  claim every signal: Signal {
-    result.lists(signal) + count_like(signal, @signals) <= count_like(signal, old @signals)
+  claim every pulse: Pulse, is_echo: Bool {
+    result.lists(pulse, is_echo) + copies_as(pulse, is_echo, @signals)
+      <= copies_as(pulse, is_echo, old @signals)
   }
 
   claim every vehicle in result.vehicles { vehicle.is_sound(site) }
   claim every signal in @signals { (old @signals).has(signal) }
-  claim every pulse in result.bounces {
-    count_like(Signal { pulse, is_echo: true }, old @signals) >= 1
-  }
-
-  claim every pulse in result.unexplained {
-    count_like(Signal { pulse, is_echo: false }, old @signals) >= 1
-  }
-
   claim every vehicle in result.vehicles { begins_in(vehicle, old @signals) }
   claim @signals.is_empty() or now < @signals[0].pulse.time_us + max_delay_us
 
@@ -212,9 +186,9 @@ fn settle_oldest(
       == old (found.mentions(pulse) + copies_of(pulse, signals))
   }
 
-  claim every signal: Signal {
-    found.lists(signal) + count_like(signal, signals)
-      <= old (found.lists(signal) + count_like(signal, signals))
+  claim every pulse: Pulse, is_echo: Bool {
+    found.lists(pulse, is_echo) + copies_as(pulse, is_echo, signals)
+      <= old (found.lists(pulse, is_echo) + copies_as(pulse, is_echo, signals))
   }
 
   claim every signal in signals {
@@ -256,8 +230,8 @@ fn settle_oldest(
         == old (found.mentions(pulse) + copies_of(pulse, signals))
     }
 
-    invariant every signal: Signal {
-      count_like(signal, signals) <= count_like(signal, old signals)
+    invariant every pulse: Pulse, is_echo: Bool {
+      copies_as(pulse, is_echo, signals) <= copies_as(pulse, is_echo, old signals)
     }
 
     invariant is_in_order(signals) and every signal in signals { (old signals).has(signal) }
@@ -273,9 +247,9 @@ fn settle_oldest(
         == if pulse.time_us < cutoff_us { copies_of(pulse, signals[..at]) } else { 0 }
     }
 
-    invariant every other: Signal {
-      found.lists(other) - before.lists(other)
-        == if other.pulse.time_us < cutoff_us { count_like(other, signals[..at]) } else { 0 }
+    invariant every pulse: Pulse, is_echo: Bool {
+      found.lists(pulse, is_echo) - before.lists(pulse, is_echo)
+        == if pulse.time_us < cutoff_us { copies_as(pulse, is_echo, signals[..at]) } else { 0 }
     }
 
     if signal.pulse.time_us >= cutoff_us { continue }
@@ -349,8 +323,8 @@ proof fn uses_by_group(groups: [List<Axle>], pulse: Pulse) {
 fn remove_axles(edit signals: List<Signal>, axles: [Axle]) {
   proved require every pulse: Pulse { uses_of(pulse, axles) <= copies_of(pulse, signals) }
   claim every signal in signals { (old signals).has(signal) }
-  claim every signal: Signal {
-    count_like(signal, signals) <= count_like(signal, old signals)
+  claim every pulse: Pulse, is_echo: Bool {
+    copies_as(pulse, is_echo, signals) <= copies_as(pulse, is_echo, old signals)
   }
 
   claim if is_in_order(old signals) { is_in_order(signals) }
@@ -367,8 +341,8 @@ fn remove_axles(edit signals: List<Signal>, axles: [Axle]) {
 fn remove_pulse(edit signals: List<Signal>, used: Pulse) {
   proved require copies_of(used, signals) >= 1
   claim every signal in signals { (old signals).has(signal) }
-  claim every signal: Signal {
-    count_like(signal, signals) <= count_like(signal, old signals)
+  claim every pulse: Pulse, is_echo: Bool {
+    copies_as(pulse, is_echo, signals) <= copies_as(pulse, is_echo, old signals)
   }
 
   claim if is_in_order(old signals) { is_in_order(signals) }

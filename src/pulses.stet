@@ -64,14 +64,14 @@ pub data Signal {
   pulse: Pulse,
   is_echo: Bool,
   // False if it's part of its hose's ringing or chatter.
-  could_be_wheel: Bool = true,
+  could_be_wheel: Bool,
 }
 
 pub spec fn copies_of(pulse: Pulse, signals: [Signal]) -> Int {
   signals.count(signal => signal.pulse == pulse)
 }
 
-// How many of the signals have this one's pulse, and are hits or echoes as it is.
-pub spec fn count_like(signal: Signal, signals: [Signal]) -> Int {
-  signals.count(other => other.pulse == signal.pulse and other.is_echo == signal.is_echo)
+// How many of those copies are echoes, or how many are hits.
+pub spec fn copies_as(pulse: Pulse, is_echo: Bool, signals: [Signal]) -> Int {
+  signals.count(signal => signal.pulse == pulse and signal.is_echo == is_echo)
 }

@@ -3,8 +3,12 @@ import ./samples { Trip, class_table, pulses_of }
 
 const empty_road = Lanes.new(20_000)
 
+fn as_hits(pulses: [Pulse]) -> List<Signal> {
+  pulses.map(pulse => Signal { pulse, is_echo: false, could_be_wheel: true })
+}
+
 fn find(pulses: [Pulse], hose_gap_mm: Int = 1000) -> List<List<Axle>> {
-  signals = pulses.sorted_by(pulse => pulse.time_us).map(pulse => Signal { pulse, is_echo: false })
+  signals = as_hits(pulses.sorted_by(pulse => pulse.time_us))
   find_vehicles(signals, empty_road, Settings { hose_gap_mm, classes: class_table })
 }
 
@@ -67,8 +71,7 @@ test "where the table allows either, speed tells a trailer from a follower" {
   leader = Trip { kmh: 50.0 }
   (kmh, vehicle_count) = each((50.0, 1), (56.0, 2))
 
-  pulses = pulses_of([leader, behind(leader, 8000, kmh)])
-  signals = pulses.map(pulse => Signal { pulse, is_echo: false })
+  signals = as_hits(pulses_of([leader, behind(leader, 8000, kmh)]))
   expect find_vehicles(signals, empty_road, Settings { hose_gap_mm: 1000, classes: rows }).size
     == vehicle_count
 }
@@ -106,7 +109,7 @@ test "a vehicle has more than 16 axles only if the table says so" {
   expect is_read_right([trip]) == (axle_count == 16)
 
   rows = [samples.row(9, List.filled(axle_count - 1, (1400, 1600)))]
-  signals = pulses_of([trip]).map(pulse => Signal { pulse, is_echo: false })
+  signals = as_hits(pulses_of([trip]))
   expect find_vehicles(signals, empty_road, Settings { hose_gap_mm: 1000, classes: rows })
     == [trip.axles()]
 }
