@@ -1,6 +1,7 @@
 // Holds each pulse until enough has come after it to tell what it was. The search only proposes
 // vehicles. It's this module that hands pulses out, so that each goes to just one place.
 
+import ./axle_counts
 import ./findings { Findings }
 import ./lanes { Lanes, fewer_are_in_file, is_in_file }
 import ./pairings
@@ -270,10 +271,10 @@ proof fn due_are_in_file(lanes: Lanes, all: [Vehicle], cutoff_us: Int) {
   claim is_in_file(lanes.axles + axles_of(due), lanes.bounce_us)
 
   prove every axle: Axle { axles_of(due).count_of(axle) <= axles_of(all).count_of(axle) } by {
-    queues.count_by_vehicle(due, axle)
+    axle_counts.count_by_vehicle(due, axle)
 
     // Both counts are sums over the vehicles, and the first has fewer terms.
-    queues.count_by_vehicle(all, axle)
+    axle_counts.count_by_vehicle(all, axle)
   }
 
   fewer_are_in_file(lanes.axles + axles_of(due), lanes.axles + axles_of(all), lanes.bounce_us)
@@ -298,8 +299,8 @@ fn propose_vehicles(signals: [Signal], reported: Lanes, site: Settings) -> List<
     proposed.sum(vehicle => uses_of(pulse, vehicle.axles))
       == searched.sum(axles => uses_of(pulse, axles))
   } by {
-    uses_by_vehicle(proposed, pulse)
-    uses_by_group(searched, pulse)
+    axle_counts.uses_by_vehicle(proposed, pulse)
+    axle_counts.uses_by_group(searched, pulse)
   }
 
   proof fewer_are_in_file(
@@ -309,15 +310,6 @@ fn propose_vehicles(signals: [Signal], reported: Lanes, site: Settings) -> List<
   )
 
   proposed
-}
-
-proof fn uses_by_vehicle(all: [Vehicle], pulse: Pulse) {
-  claim all.sum(vehicle => uses_of(pulse, vehicle.axles)) == uses_of(pulse, axles_of(all))
-}
-
-proof fn uses_by_group(groups: [List<Axle>], pulse: Pulse) {
-  claim groups.sum(axles => uses_of(pulse, axles))
-    == uses_of(pulse, groups.flat_map(axles => axles))
 }
 
 fn remove_axles(edit signals: List<Signal>, axles: [Axle]) {

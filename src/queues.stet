@@ -4,6 +4,7 @@
 // runs the vehicles of a slow queue together. Charging more for a long shape doesn't help, since it
 // then reads three cars as two with trailers, and breaks up real vehicles that the table lacks.
 
+import ./axle_counts
 import ./classes { ClassRow }
 import ./pairings { spacing_behind }
 import ./pulses { Axle, Direction, is_one_way }
@@ -57,7 +58,7 @@ pub fn vehicles_in(take groups: List<List<Axle>>, site: Settings) -> List<Vehicl
   // Oncoming vehicles may have arrived between those of a queue.
   spec unsorted = found
   found.sort_by(vehicle => vehicle.time_us)
-  proof order_keeps_axles(found, unsorted)
+  proof axle_counts.order_keeps_axles(found, unsorted)
   found
 }
 
@@ -82,7 +83,7 @@ fn rejoin_latest(edit wholes: List<Vehicle>, direction: Direction, site: Setting
 
     joined = join(wholes[first..].filter(whole => whole.direction == direction), site) else return
     if is_line(cut(joined, site)) {
-      proof lanes_keep_axles(wholes[first..], direction)
+      proof axle_counts.lanes_keep_axles(wholes[first..], direction)
       prove axles_of(wholes) == axles_of(wholes[..first]) + axles_of(wholes[first..])
       oncoming = wholes.split_off(first).into_filtered(whole => whole.direction != direction)
       wholes.push(joined)
@@ -108,7 +109,7 @@ fn recut_a_line(edit found: List<Vehicle>, site: Settings) -> Bool {
       if not is_line(parts) { continue }
 
       oncoming = stretch.filter(other => other.direction != direction)
-      proof swap_keeps_axles(found, first, last + 1, parts, direction)
+      proof axle_counts.swap_keeps_axles(found, first, last + 1, parts, direction)
       found = found[..first] + parts + oncoming + found[last + 1..]
       return true
     }
@@ -383,71 +384,4 @@ fn is_roomy(vehicle: Vehicle, at: Size) -> Bool {
 
   delay_us = vehicle.axles[at + 1].entry_us() - vehicle.axles[at].entry_us()
   vehicle.spacings_mm[at] >= min_roomy_mm and delay_us >= min_roomy_us
-}
-
-pub proof fn count_by_vehicle(all: [Vehicle], axle: Axle) {
-  claim axles_of(all).count_of(axle) == all.sum(vehicle => vehicle.axles.count_of(axle))
-}
-
-proof fn order_keeps_axles(after: [Vehicle], before: [Vehicle]) {
-  require is_permutation(after, before)
-  claim is_permutation(axles_of(after), axles_of(before))
-
-  // Each count is a sum over the vehicles, which their order doesn't change.
-  prove every axle: Axle {
-    axles_of(after).count_of(axle) == axles_of(before).count_of(axle)
-  } by {
-    count_by_vehicle(after, axle)
-
-    // The same holds of the old order.
-    count_by_vehicle(before, axle)
-
-    // And the two sums have the same terms.
-    permutation_sum(after, before, vehicle => vehicle.axles.count_of(axle))
-  }
-}
-
-proof fn lanes_keep_axles(all: [Vehicle], direction: Direction) {
-  claim is_permutation(
-    axles_of(all.filter(whole => whole.direction == direction))
-      + axles_of(all.filter(whole => whole.direction != direction)),
-    axles_of(all),
-  )
-
-  near = all.filter(whole => whole.direction == direction)
-  far = all.filter(whole => whole.direction != direction)
-
-  // Each vehicle is in just one of the lanes.
-  permutation_partition(
-    all,
-    whole => whole.direction == direction,
-    whole => whole.direction != direction,
-  )
-  order_keeps_axles(near + far, all)
-}
-
-// The vehicles from `first` up to `end` in one direction can give way to others with the same
-// axles.
-proof fn swap_keeps_axles(
-  all: [Vehicle],
-  first: Int,
-  end: Int,
-  parts: [Vehicle],
-  direction: Direction,
-) {
-  require 0 <= first <= end <= all.size
-
-  spec stretch = all[first..end]
-
-  require axles_of(parts) == axles_of(stretch.filter(other => other.direction == direction))
-
-  claim is_permutation(
-    axles_of(
-      all[..first] + parts + stretch.filter(other => other.direction != direction) + all[end..]
-    ),
-    axles_of(all),
-  )
-
-  lanes_keep_axles(stretch, direction)
-  prove axles_of(all) == axles_of(all[..first]) + axles_of(stretch) + axles_of(all[end..])
 }

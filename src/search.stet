@@ -5,6 +5,7 @@
 // It goes through the pulses in order with a few dozen readings of them, continues each reading in
 // every way that it can, and keeps the cheapest.
 
+import ./axle_counts
 import ./costs
 import ./lanes { Lanes, fewer_are_in_file, is_in_file }
 import ./pairings { Pairing, all_pairings, is_long_gone, spacing_behind }

@@ -99,7 +99,7 @@ proof fn lone_axles_can_go(groups: [List<Axle>], choices: [Choice], reported: La
   prove every axle: Axle {
     kept.flat_map(axles => axles).count_of(axle) <= axles_in(choices).count_of(axle)
   } by {
-    count_by_group(kept, axle)
+    axle_counts.count_by_group(kept, axle)
   }
 
   fewer_are_in_file(
@@ -107,8 +107,4 @@ proof fn lone_axles_can_go(groups: [List<Axle>], choices: [Choice], reported: La
     reported.axles + axles_in(choices),
     reported.bounce_us,
   )
-}
-
-proof fn count_by_group(groups: [List<Axle>], axle: Axle) {
-  claim groups.flat_map(axles => axles).count_of(axle) == groups.sum(axles => axles.count_of(axle))
 }
