@@ -2,11 +2,11 @@
 // vehicles. It's this module that hands pulses out, so that each goes to just one place.
 
 import ./axle_counts
+import ./cutoffs { count_before_pause, next_cutoff_us }
 import ./findings { Findings }
 import ./lanes { Lanes, fewer_are_in_file, is_in_file }
-import ./pairings
-import ./pulses { Axle, Direction, Hose, Pulse, Signal, Time, copies_as, copies_of, uses_of }
-import ./queues
+import ./lines
+import ./pulses { Axle, Hose, Pulse, Signal, Time, copies_as, copies_of, is_in_order, uses_of }
 import ./search { max_crossing_us }
 import ./settings { Settings }
 import ./spells { Spell }
@@ -16,22 +16,9 @@ import ./vehicles { Vehicle, axles_of }
 // within max_crossing_us of the oldest pulse, and then to finish.
 export const max_delay_us = 2 * max_crossing_us
 
-// The pulses that follow a pause this long are read as if none had come before, unless the site's
-// max_spacing_mm is so large that a vehicle could span it.
-const fresh_start_us = 20_000_000
-
-// How long the slowest axle takes to go a millimeter.
-const slowest_us_per_mm = 3600 / pairings.min_speed_kmh
-
 // Whether the vehicle arrived at the time of one of these signals.
 pub spec fn begins_in(vehicle: Vehicle, signals: [Signal]) -> Bool {
   any signal in signals { signal.pulse.time_us == vehicle.time_us }
-}
-
-spec fn is_in_order(signals: [Signal]) -> Bool {
-  every later in 0..signals.size {
-    every at in 0..later { signals[at].pulse.time_us <= signals[later].pulse.time_us }
-  }
 }
 
 pub type Backlog {
@@ -118,46 +105,6 @@ pub fn Backlog.settle(edit self, now: Int, site: Settings) -> Findings {
   }
 
   found
-}
-
-// How many of the signals come before the first long pause. A search needs no others.
-fn count_before_pause(signals: [Signal], site: Settings) -> Size {
-  claim min(signals.size, 1) <= result <= signals.size
-  claim result == signals.size or signals[result - 1].pulse.time_us < signals[result].pulse.time_us
-
-  for at in 1..signals.size {
-    pause_us = signals[at].pulse.time_us - signals[at - 1].pulse.time_us
-    if pause_us >= fresh_start_us and pause_us / slowest_us_per_mm > site.max_spacing_mm {
-      return at
-    }
-  }
-
-  signals.size
-}
-
-// Where the pulses that one search explains end.
-fn next_cutoff_us(signals: [Signal], proposed: [Vehicle], site: Settings) -> Int {
-  proved require signals.size >= 1 and is_in_order(signals)
-  proved require every vehicle in proposed { vehicle.axles.size >= 1 }
-  claim result > signals[0].pulse.time_us
-
-  oldest_us = signals[0].pulse.time_us
-  latest_us = oldest_us + max_crossing_us
-  var cutoff_us = latest_us
-
-  // What follows a long pause gets a whole minute of its own.
-  if signals.get(count_before_pause(signals, site)) is some(next) {
-    cutoff_us = min(cutoff_us, next.pulse.time_us)
-  }
-
-  // So does a short line that's unclear. If its front were reported now, the next search might
-  // find a way to cut it all when that's too late.
-  for direction in Direction.all {
-    start_us = queues.unclear_line_at(latest_us, direction, proposed, site) else continue
-    if start_us > oldest_us { cutoff_us = min(cutoff_us, start_us) }
-  }
-
-  cutoff_us
 }
 
 proof fn is_not_made_up(vehicle: Vehicle, found: Findings, signals: [Signal], site: Settings) {
@@ -294,7 +241,7 @@ fn propose_vehicles(signals: [Signal], reported: Lanes, site: Settings) -> List<
 
   groups = search.find_vehicles(signals[..count_before_pause(signals, site)], reported, site)
   spec searched = groups
-  proposed = queues.vehicles_in(groups, site)
+  proposed = lines.vehicles_in(groups, site)
   prove every pulse: Pulse {
     proposed.sum(vehicle => uses_of(pulse, vehicle.axles))
       == searched.sum(axles => uses_of(pulse, axles))

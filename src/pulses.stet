@@ -75,3 +75,9 @@ pub spec fn copies_of(pulse: Pulse, signals: [Signal]) -> Int {
 pub spec fn copies_as(pulse: Pulse, is_echo: Bool, signals: [Signal]) -> Int {
   signals.count(signal => signal.pulse == pulse and signal.is_echo == is_echo)
 }
+
+pub spec fn is_in_order(signals: [Signal]) -> Bool {
+  every later in 0..signals.size {
+    every at in 0..later { signals[at].pulse.time_us <= signals[later].pulse.time_us }
+  }
+}
