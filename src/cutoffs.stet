@@ -1,7 +1,7 @@
 // Chooses where a search ends: which signals it looks at, and how much of what it finds is reported
 // now. The rest waits for the next search, which sees more of what followed.
 
-import ./lines { can_join }
+import ./lines { can_join, close_neighbors }
 import ./pairings
 import ./pulses { Direction, Signal, is_in_order }
 import ./search { max_crossing_us }
@@ -62,19 +62,13 @@ fn unclear_line_at(time_us: Int, direction: Direction, found: [Vehicle], site: S
 
   if found.all(vehicle => vehicle.class_id is not none) { return none }
   lane = found.filter(vehicle => vehicle.direction == direction)
-  var first = 0
-  for last, vehicle in lane {
-    if lane.get(last + 1) is some(next) and can_join(vehicle, next, site) { continue }
-    if vehicle.time_us < time_us {
-      first = last + 1
-      continue
-    }
+  var last = try lane.find_where(vehicle => vehicle.time_us >= time_us)
+  while last + 1 < lane.size and can_join(lane[last], lane[last + 1], site) { last += 1 }
 
-    start_us = lane[first].time_us
-    is_brief = vehicle.back().exit_us() - start_us <= max_crossing_us
-    is_unclear = lane[first..last + 1].any(member => member.class_id is none)
-    return if is_brief and is_unclear and start_us < time_us { start_us } else { none }
-  }
+  // If one more could be joined at the front, the whole line takes too long.
+  first = close_neighbors(lane[..last + 1], site)[0]
+  if first > 0 and can_join(lane[first - 1], lane[first], site) { return none }
 
-  none
+  is_unclear = lane[first..last + 1].any(vehicle => vehicle.class_id is none)
+  if is_unclear and lane[first].time_us < time_us { lane[first].time_us } else { none }
 }

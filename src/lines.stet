@@ -144,7 +144,7 @@ fn line_starts(found: [Vehicle], site: Settings) -> List<Size> {
 
 // The indexes, in order, of the last vehicle and as many of those ahead of it in its lane as could
 // be joined to it, and all pass within max_crossing_us.
-fn close_neighbors(found: [Vehicle], site: Settings) -> List<Size> {
+pub fn close_neighbors(found: [Vehicle], site: Settings) -> List<Size> {
   proved require found.size >= 1 and every vehicle in found { vehicle.axles.size >= 1 }
   claim result.size >= 1 and every at in result { at < found.size }
 
