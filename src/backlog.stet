@@ -1,25 +1,22 @@
-// Holds each pulse until enough has come after it to tell what it was. The search only proposes
-// vehicles. It's this module that hands pulses out, so that each goes to just one place.
+// Holds each pulse until enough has come after it to tell what it was, and then hands it out: in a
+// vehicle, as a bounce or as unexplained. Other modules only propose vehicles and a cutoff. It's
+// this one that takes pulses off the list, so that each goes to just one place.
 
-import ./axle_counts
-import ./cutoffs { count_before_pause, next_cutoff_us }
+import ./cutoffs { next_cutoff_us }
 import ./findings { Findings }
-import ./lanes { Lanes, fewer_are_in_file, is_in_file }
-import ./lines
+import ./lanes { Lanes }
+import ./proposals { due_are_in_file, propose_vehicles }
 import ./pulses { Axle, Hose, Pulse, Signal, Time, copies_as, copies_of, is_in_order, uses_of }
 import ./search { max_crossing_us }
 import ./settings { Settings }
 import ./spells { Spell }
 import ./vehicles { Vehicle, axles_of }
 
+part backlog_terms
+
 // A pulse is explained at most this long after it happened. That's time for a vehicle to begin
 // within max_crossing_us of the oldest pulse, and then to finish.
 export const max_delay_us = 2 * max_crossing_us
-
-// Whether the vehicle arrived at the time of one of these signals.
-pub spec fn begins_in(vehicle: Vehicle, signals: [Signal]) -> Bool {
-  any signal in signals { signal.pulse.time_us == vehicle.time_us }
-}
 
 pub type Backlog {
   // Oldest first.
@@ -107,20 +104,6 @@ pub fn Backlog.settle(edit self, now: Int, site: Settings) -> Findings {
   found
 }
 
-proof fn is_not_made_up(vehicle: Vehicle, found: Findings, signals: [Signal], site: Settings) {
-  require any each_one in found.vehicles { identical(each_one, vehicle) }
-  require vehicle.is_sound(site)
-  require every pulse: Pulse { found.mentions(pulse) <= copies_of(pulse, signals) }
-  claim begins_in(vehicle, signals)
-
-  first = Pulse {
-    hose: if vehicle.direction is :a_to_b { :a } else { :b },
-    time_us: vehicle.time_us,
-  }
-
-  prove uses_of(first, vehicle.axles) >= 1
-}
-
 // Explains the pulses before the next cutoff, and the rest of each vehicle that had begun by then.
 fn settle_oldest(
   site: Settings,
@@ -129,21 +112,8 @@ fn settle_oldest(
   edit found: Findings,
 ) {
   proved require signals.size >= 1 and is_in_order(signals)
-  claim every pulse: Pulse {
-    found.mentions(pulse) + copies_of(pulse, signals)
-      == old (found.mentions(pulse) + copies_of(pulse, signals))
-  }
-
-  claim every pulse: Pulse, is_echo: Bool {
-    found.lists(pulse, is_echo) + copies_as(pulse, is_echo, signals)
-      <= old (found.lists(pulse, is_echo) + copies_as(pulse, is_echo, signals))
-  }
-
-  claim every signal in signals {
-    (old signals).has(signal) and signal.pulse.time_us > (old signals)[0].pulse.time_us
-  }
-
-  claim is_in_order(signals) and lanes.bounce_us == old lanes.bounce_us
+  claim is_handed_out(found, signals, old found, old signals)
+  claim lanes.bounce_us == old lanes.bounce_us
   claim (old found.vehicles).is_prefix_of(found.vehicles)
     and lanes.axles == old lanes.axles + axles_of(found.vehicles[old found.vehicles.size..])
   claim if every vehicle in old found.vehicles { vehicle.is_sound(site) } {
@@ -157,7 +127,9 @@ fn settle_oldest(
     found.vehicles,
     old found.vehicles + offered.filter(vehicle => vehicle.time_us < due_us),
   )
-  claim every signal in signals { signal.pulse.time_us >= due_us }
+  claim every signal in signals {
+    signal.pulse.time_us >= due_us > (old signals)[0].pulse.time_us
+  }
 
   proposed = propose_vehicles(signals, lanes, site)
   cutoff_us = next_cutoff_us(signals, proposed, site)
@@ -165,6 +137,17 @@ fn settle_oldest(
   due = proposed.into_filtered(vehicle => vehicle.time_us < cutoff_us)
   proof due_are_in_file(lanes, with_later, cutoff_us)
   lanes.add_all(due.flat_map(vehicle => vehicle.axles))
+  hand_out_vehicles(due, edit signals, edit found)
+  hand_out_rest(cutoff_us, edit signals, edit found)
+}
+
+fn hand_out_vehicles(take due: List<Vehicle>, edit signals: List<Signal>, edit found: Findings) {
+  proved require every pulse: Pulse {
+    due.sum(vehicle => uses_of(pulse, vehicle.axles)) <= copies_of(pulse, signals)
+  }
+
+  claim is_handed_out(found, signals, old found, old signals)
+  claim identical(found.vehicles, old found.vehicles + old due)
 
   spec all = due
   for at, vehicle in take due {
@@ -173,30 +156,27 @@ fn settle_oldest(
       all[at..].sum(later => uses_of(pulse, later.axles)) <= copies_of(pulse, signals)
     }
 
-    invariant every pulse: Pulse {
-      found.mentions(pulse) + copies_of(pulse, signals)
-        == old (found.mentions(pulse) + copies_of(pulse, signals))
-    }
-
-    invariant every pulse: Pulse, is_echo: Bool {
-      copies_as(pulse, is_echo, signals) <= copies_as(pulse, is_echo, old signals)
-    }
-
-    invariant is_in_order(signals) and every signal in signals { (old signals).has(signal) }
+    invariant is_handed_out(found, signals, old found, old signals)
 
     remove_axles(edit signals, vehicle.axles)
     found.vehicles.push(vehicle)
   }
+}
 
-  spec before = found
+// What's before the cutoff, and in no vehicle, is a bounce or unexplained.
+fn hand_out_rest(cutoff_us: Int, edit signals: List<Signal>, edit found: Findings) {
+  claim is_handed_out(found, signals, old found, old signals)
+  claim identical(found.vehicles, old found.vehicles)
+  claim every signal in signals { signal.pulse.time_us >= cutoff_us }
+
   for at, signal in signals {
     invariant every pulse: Pulse {
-      found.mentions(pulse) - before.mentions(pulse)
+      found.mentions(pulse) - (old found).mentions(pulse)
         == if pulse.time_us < cutoff_us { copies_of(pulse, signals[..at]) } else { 0 }
     }
 
     invariant every pulse: Pulse, is_echo: Bool {
-      found.lists(pulse, is_echo) - before.lists(pulse, is_echo)
+      found.lists(pulse, is_echo) - (old found).lists(pulse, is_echo)
         == if pulse.time_us < cutoff_us { copies_as(pulse, is_echo, signals[..at]) } else { 0 }
     }
 
@@ -211,62 +191,9 @@ fn settle_oldest(
   signals.retain(signal => signal.pulse.time_us >= cutoff_us)
 }
 
-proof fn due_are_in_file(lanes: Lanes, all: [Vehicle], cutoff_us: Int) {
-  require is_in_file(lanes.axles + axles_of(all), lanes.bounce_us)
-
-  spec due = all.filter(vehicle => vehicle.time_us < cutoff_us)
-  claim is_in_file(lanes.axles + axles_of(due), lanes.bounce_us)
-
-  prove every axle: Axle { axles_of(due).count_of(axle) <= axles_of(all).count_of(axle) } by {
-    axle_counts.count_by_vehicle(due, axle)
-
-    // Both counts are sums over the vehicles, and the first has fewer terms.
-    axle_counts.count_by_vehicle(all, axle)
-  }
-
-  fewer_are_in_file(lanes.axles + axles_of(due), lanes.axles + axles_of(all), lanes.bounce_us)
-}
-
-fn propose_vehicles(signals: [Signal], reported: Lanes, site: Settings) -> List<Vehicle> {
-  claim is_permutation(
-    axles_of(result),
-    search.find_vehicles(signals[..count_before_pause(signals, site)], reported, site)
-      .flat_map(axles => axles),
-  )
-  claim every vehicle in result { vehicle.is_sound(site) }
-  claim is_in_file(reported.axles + axles_of(result), reported.bounce_us)
-  claim every pulse: Pulse {
-    result.sum(vehicle => uses_of(pulse, vehicle.axles)) <= copies_of(pulse, signals)
-  }
-
-  groups = search.find_vehicles(signals[..count_before_pause(signals, site)], reported, site)
-  spec searched = groups
-  proposed = lines.vehicles_in(groups, site)
-  prove every pulse: Pulse {
-    proposed.sum(vehicle => uses_of(pulse, vehicle.axles))
-      == searched.sum(axles => uses_of(pulse, axles))
-  } by {
-    axle_counts.uses_by_vehicle(proposed, pulse)
-    axle_counts.uses_by_group(searched, pulse)
-  }
-
-  proof fewer_are_in_file(
-    reported.axles + axles_of(proposed),
-    reported.axles + searched.flat_map(axles => axles),
-    reported.bounce_us,
-  )
-
-  proposed
-}
-
 fn remove_axles(edit signals: List<Signal>, axles: [Axle]) {
   proved require every pulse: Pulse { uses_of(pulse, axles) <= copies_of(pulse, signals) }
-  claim every signal in signals { (old signals).has(signal) }
-  claim every pulse: Pulse, is_echo: Bool {
-    copies_as(pulse, is_echo, signals) <= copies_as(pulse, is_echo, old signals)
-  }
-
-  claim if is_in_order(old signals) { is_in_order(signals) }
+  claim are_left_from(signals, old signals)
   claim every pulse: Pulse {
     copies_of(pulse, signals) + uses_of(pulse, axles) == copies_of(pulse, old signals)
   }
@@ -279,12 +206,7 @@ fn remove_axles(edit signals: List<Signal>, axles: [Axle]) {
 
 fn remove_pulse(edit signals: List<Signal>, used: Pulse) {
   proved require copies_of(used, signals) >= 1
-  claim every signal in signals { (old signals).has(signal) }
-  claim every pulse: Pulse, is_echo: Bool {
-    copies_as(pulse, is_echo, signals) <= copies_as(pulse, is_echo, old signals)
-  }
-
-  claim if is_in_order(old signals) { is_in_order(signals) }
+  claim are_left_from(signals, old signals)
   claim every pulse: Pulse {
     copies_of(pulse, signals) + Int(pulse == used) == copies_of(pulse, old signals)
   }
