@@ -10,7 +10,7 @@ import ./src/backlog { Backlog }
 import ./src/calendar { Calendar, Summary, are_local_days, days_holding, is_day_of, is_summary_of }
 import ./src/days { Day }
 import ./src/findings { Findings, listings_of, mentions_of }
-import ./src/periods { Periods }
+import ./src/periods { Periods, must_wait }
 import ./src/pulses { Hose, Pulse, Time, are_apart, copies_as, copies_of }
 import ./src/settings { BadSetting, Settings }
 import ./src/silences { Silences }
@@ -474,8 +474,9 @@ fn Counter.close_ready_quarters(edit self, edit periods: Periods) {
     (quarter.reliability is :hose_failed) == @watch.has_outage_in(quarter.from_us, quarter.to_us)
   }
 
-  settled_us = @backlog.oldest_us() else @now
-  if settled_us < quarter_end(@totals.from_us) { return }
+  // Nearly every call closes nothing, which is quicker to find out here.
+  (settled_us, to_us) = (@backlog.oldest_us() else @now, quarter_end(@totals.from_us))
+  if settled_us < to_us or must_wait(@totals.from_us, to_us, @watch, @silences, @now) { return }
 
   periods.close(:ready_by(settled_us), edit @totals, edit @calendar, @watch, @silences, @now, @site)
   @watch.forget_before(@totals.from_us)

@@ -49,6 +49,14 @@ spec fn is_marked_by(quarter: Quarter, watch: Watch, silences: Silences, now: In
       == (silences.has_long_in(quarter.from_us, quarter.to_us, now) and not has_outage)
 }
 
+// Whether a hose may yet prove to have failed in this quarter. One that a long silence touches
+// doesn't wait to know that, since it's unreliable either way.
+pub fn must_wait(from_us: Int, to_us: Int, watch: Watch, silences: Silences, now: Time) -> Bool {
+  proved require max(watch.forgotten_us, silences.forgotten_us) <= from_us <= now
+
+  watch.judge(from_us, to_us) is :too_early and not silences.judge(from_us, to_us, now)
+}
+
 pub fn Periods.close(
   edit self,
   reach: Reach,
@@ -89,15 +97,14 @@ pub fn Periods.close(
   while totals.from_us < end_us {
     decreases end_us - totals.from_us
 
-    to_us = min(quarter_end(totals.from_us), end_us)
-    verdict = watch.judge(totals.from_us, to_us)
+    (from_us, to_us) = (totals.from_us, min(quarter_end(totals.from_us), end_us))
+    if reach is :ready_by(_) and must_wait(from_us, to_us, watch, silences, now) { break }
+
     faults = Faults {
-      has_outage: verdict is :one_failed,
-      has_silence: silences.judge(totals.from_us, to_us, now),
+      has_outage: watch.judge(from_us, to_us) is :one_failed,
+      has_silence: silences.judge(from_us, to_us, now),
     }
 
-    // A quarter that a long silence touches doesn't wait, since it's unreliable either way.
-    if reach is :ready_by(_) and verdict is :too_early and not faults.has_silence { break }
     (quarter, day) = calendar.close_quarter(edit totals, to_us, faults, site.classes)
     @quarters.push(quarter)
     if day is some(ended) { @days.push(ended) }
