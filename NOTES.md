@@ -37,7 +37,6 @@ There are none.
 These are the ones that neither SPEC.md nor README.md gives.
 
 **Settings**
-- The hoses are 0.1 to 6 m apart. The table can't be empty, and its ranges include both ends.
 - If there are several reasons to refuse a survey, the first of these is given: the hose gap, an empty
   table, a row with no ranges or with one that's negative or backward, `bounce_us`, `max_spacing_mm`,
   `outage_hits`, `max_jump_us`, the start, a row with a range that ends over `max_spacing_mm`, a row

@@ -4,13 +4,20 @@ set -eu
 
 stet build --lib c roadtube.stet -o dist/c
 compile() {
-  cc -O2 -Wall -Wextra -Werror -iquote dist/c "hosts/c/$1.c" dist/c/libroadtube.a -pthread -lm -o "dist/$1"
+  cc -O2 -Wall -Wextra -Werror -iquote dist/c "$1" dist/c/libroadtube.a -pthread -lm -o "dist/$(basename "$1" .c)"
 }
 
-compile load
+compile hosts/c/load.c
 dist/load
 
-compile survey
+# README.md's example prints just what's shown below it.
+first_block() { awk -v fence='```'"$1" '$0 == fence { inside = 1; next } inside && /^```/ { exit } inside' README.md; }
+first_block c > dist/example.c
+compile dist/example.c
+dist/example > dist/sample.out
+first_block text | diff - dist/sample.out
+
+compile hosts/c/survey.c
 dist/survey 1000 < hosts/c/sample.log > dist/sample.out
 diff hosts/c/sample.expected dist/sample.out
 
