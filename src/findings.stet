@@ -48,13 +48,9 @@ pub proof fn listed_are_among(found: Findings, signals: [Signal]) {
 
   claim every pulse in found.bounces {
     any signal in signals { signal.pulse == pulse and signal.is_echo }
-  } by {
-    prove found.lists(pulse, true) >= 1
   }
 
   claim every pulse in found.unexplained {
     any signal in signals { signal.pulse == pulse }
-  } by {
-    prove found.lists(pulse, false) >= 1
   }
 }
